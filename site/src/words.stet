@@ -1,0 +1,98 @@
+// Turns a typed line into sentences of words.
+import json { Json }
+import unicode
+
+// Two words are the same word if they have the same key, however each was capitalized.
+pub data Word { spelling: Text, key: Text, is_shouted: Bool = false }
+pub data Sentence { words: List<Word>, is_exclaimed: Bool = false }
+
+Word is Json
+Sentence is Json
+
+pub type Tone = calm | excited | shouted
+
+// A full stop after one of these doesn't end the sentence.
+const titles = ["mr", "mrs", "ms", "dr", "rev", "st"]
+
+pub fn sentences(line: Str) -> List<Sentence> {
+  var found = List<Sentence>(), spellings = List<Text>()
+  for (spelling, gap) in split_words(line) {
+    spellings.push(spelling)
+    if ends_sentence(spelling, gap) {
+      found.push(sentence(spellings, is_exclaimed: gap.contains("!") or gap.contains("！")))
+      spellings.clear()
+    }
+  }
+
+  if not spellings.is_empty() { found.push(sentence(spellings)) }
+  found
+}
+
+// A line is shouted if most of its words are, so that one "OK" or "TV" doesn't make it so.
+pub fn tone(line: [Sentence]) -> Tone {
+  shouted = line.sum(it => it.words.count(word => word.is_shouted))
+  if shouted * 2 > line.sum(it => it.words.size) { return :shouted }
+  if line.any(it => it.is_exclaimed) { :excited } else { :calm }
+}
+
+pub fn spell(words: [Word]) -> Text { words.map(word => word.spelling).join(" ") }
+
+// Gives each word with the spaces and punctuation that follow it.
+fn split_words(line: Str) -> List<(Text, Text)> {
+  var chars = List<Char>(), found = List<(Text, Text)>()
+  for c in unicode.nfc(line).chars { chars.push(c) }
+
+  for at, c in chars {
+    is_in_word = is_word_part(c) or joins_neighbors(chars, at)
+    if is_in_word and (found.last()?.1 else " ") != "" { found.push(("", "")) }
+    if found.is_empty() { continue }
+
+    edit last = found[found.size - 1]
+    if is_in_word { last.0.push_char(c) } else { last.1.push_char(c) }
+  }
+
+  found
+}
+
+// An emoji can carry an invisible mark, which would otherwise count as a word.
+fn is_word_part(c: Char) -> Bool {
+  unicode.is_word_char(c) and not unicode.is_default_ignorable(c)
+}
+
+// Some punctuation belongs to the word that it's in, as in "don't", "half-baked" and "3.50".
+fn joins_neighbors(chars: [Char], at: Int) -> Bool {
+  if at < 1 or at >= chars.size - 1 { return false }
+  (before, after) = (chars[at - 1], chars[at + 1])
+  match chars[at] {
+    '\'' | '’' | '-' => is_word_part(before) and is_word_part(after)
+    '.' | ',' | ':' => before.is_digit() and after.is_digit()
+    else => false
+  }
+}
+
+fn ends_sentence(spelling: Str, gap: Str) -> Bool {
+  if gap.trim() == "." and titles.has(spelling.lower_ascii()) { return false }
+  [".", "!", "?", ";", "…", "。", "！", "？"].any(mark => gap.contains(mark))
+}
+
+fn sentence(spellings: [Text], is_exclaimed: Bool = false) -> Sentence {
+  var words = List<Word>()
+  for at, spelling in spellings {
+    key = unicode.lower(spelling).replace("’", "'")
+    words.push(Word { spelling, key, is_shouted: is_shouted(spellings, at) })
+  }
+
+  Sentence { words, is_exclaimed }
+}
+
+// "I", "A" and "42" look the same when they're shouted, so they take after the words beside them.
+fn is_shouted(spellings: [Text], at: Int) -> Bool {
+  nearby = spellings[max(at - 1, 0)..min(at + 2, spellings.size)]
+  has_no_lower_case(spellings[at]) and nearby.any(spelling => is_in_capitals(spelling))
+}
+
+fn has_no_lower_case(spelling: Str) -> Bool { not spelling.chars.any(unicode.is_lower) }
+
+fn is_in_capitals(spelling: Str) -> Bool {
+  has_no_lower_case(spelling) and spelling.chars.filter(unicode.is_upper).size >= 2
+}
