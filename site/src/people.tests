@@ -1,0 +1,12 @@
+import ./helpers { words_of }
+
+test "everyone answers to their own title, and to nobody else's" {
+  (person, other) = (each(Person.all), each(Person.all))
+  is_named = meaning.gist(words_of(other.title)).any(stem => person.answers_to(stem))
+  expect is_named == (person == other)
+}
+
+test "only visitors have trust to earn" {
+  person = each(Person.all)
+  expect person.is_visitor() == (person.wariness > 0)
+}
