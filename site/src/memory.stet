@@ -1,0 +1,151 @@
+// All that the parrot has heard, and the phrases that he has made of it.
+//
+// A phrase holds no words of its own, only the places where he heard them. So he has no way to say
+// a word that nobody typed, and each phrase can show where it came from.
+import json { Json }
+import ./scenes { Scene }
+import ./words { Sentence, Word }
+
+pub data Heard { sentence: Sentence, scene: Scene, day: Int }
+
+// One word of one sentence that he heard.
+pub data Place { heard: Int, at: Int }
+
+pub data Phrase { places: List<Place>, rehearsals: Int = 0 }
+
+// Both lists only grow, so a position in either serves as an id.
+pub type Memory { pub readonly heard: List<Heard> = [], pub readonly phrases: List<Phrase> = [] }
+  // allow(slow-guard): It looks at each word of each phrase once, so its time is linear.
+  claim every phrase in @phrases {
+    is_traceable(@heard, phrase.places) and phrase.rehearsals >= 0
+  }
+
+Heard is Json
+Place is Json
+Phrase is Json
+pub Memory is Json
+
+// Each place exists, and the word that he heard just before it is the word that he says before it.
+fn is_traceable(heard: [Heard], places: [Place]) -> Bool {
+  places.size > 0
+    and (places.all(place => exists(heard, place)))
+    and every i in 1..places.size { follows(heard, places[i - 1], places[i]) }
+}
+
+fn exists(heard: [Heard], place: Place) -> Bool {
+  0 <= place.heard < heard.size and 0 <= place.at < heard[place.heard].sentence.words.size
+}
+
+fn follows(heard: [Heard], first: Place, second: Place) -> Bool {
+  before = Place { heard: second.heard, at: second.at - 1 }
+  exists(heard, first)
+    and exists(heard, before)
+    and word_at(heard, before).key == word_at(heard, first).key
+}
+
+fn word_at(heard: [Heard], place: Place) -> read Word {
+  heard[place.heard].sentence.words[place.at]
+}
+
+spec fn was_heard(heard: [Heard], word: Word) -> Bool {
+  any it in heard {
+    any other in it.sentence.words { other == word }
+  }
+}
+
+spec fn were_heard_together(heard: [Heard], first: Word, second: Word) -> Bool {
+  any it in heard {
+    any at in 1..it.sentence.words.size {
+      it.sentence.words[at - 1].key == first.key and it.sentence.words[at].key == second.key
+    }
+  }
+}
+
+pub fn Memory.new() -> Memory { Memory {} }
+
+pub fn Memory.has(self, id: Int) -> Bool { 0 <= id < @phrases.size }
+
+pub fn Memory.is_rehearsed(self, id: Int) -> Bool { @has(id) and @phrases[id].rehearsals > 0 }
+
+// Whatever he mutters or performs is put into words here.
+pub fn Memory.words(self, id: Int) -> List<Word> {
+  require @has(id)
+  claim result.size == @phrases[id].places.size and result.size > 0
+  claim every word in result { was_heard(@heard, word) }
+  claim every i in 1..result.size { were_heard_together(@heard, result[i - 1], result[i]) }
+
+  @phrases[id].places.map(place => word_at(@heard, place))
+}
+
+pub fn Memory.text(self, id: Int) -> Text { words.spell(@words(id)) }
+
+pub fn Memory.hear(edit self, take heard: Heard) {
+  claim @heard == old @heard + [heard] and @phrases == old @phrases
+
+  @heard.push(heard)
+}
+
+// Makes a phrase of the words `from..to` of a sentence that he heard, and returns its id.
+pub fn Memory.pick_up(edit self, heard: Int, from: Int, to: Int) -> Int {
+  require 0 <= heard < @heard.size and 0 <= from < to <= @heard[heard].sentence.words.size
+  claim @has_added(old self, result)
+
+  @phrases.push(Phrase { places: List.filled_by(to - from, i => Place { heard, at: from + i }) })
+  @phrases.size - 1
+}
+
+// The head phrase's word at `head_at` is the tail phrase's word at `tail_at`.
+pub data Joint { head: Int, head_at: Int, tail: Int, tail_at: Int }
+
+pub fn Memory.is_joint(self, joint: Joint) -> Bool {
+  if not @has(joint.head) or not @has(joint.tail) { return false }
+  head_place = @phrases[joint.head].places.get(joint.head_at) else return false
+  tail_place = @phrases[joint.tail].places.get(joint.tail_at) else return false
+  word_at(@heard, head_place).key == word_at(@heard, tail_place).key
+}
+
+// Makes a phrase that runs up to the shared word as the head does, and on from it as the tail does.
+pub fn Memory.splice(edit self, joint: Joint) -> Int {
+  require @is_joint(joint)
+  claim @has_added(old self, result)
+
+  (head, tail) = (@phrases[joint.head].places, @phrases[joint.tail].places)
+  places = head[..joint.head_at + 1] + tail[joint.tail_at + 1..]
+  @phrases.push(Phrase { places })
+  @phrases.size - 1
+}
+
+// The only change since `before` is one new phrase, which he hasn't rehearsed.
+spec fn Memory.has_added(self, before: Memory, id: Int) -> Bool {
+  @heard == before.heard
+    and id == before.phrases.size
+    and @phrases.size == id + 1
+    and @phrases[id].rehearsals == 0
+    and every i in 0..id { @phrases[i] == before.phrases[i] }
+}
+
+pub fn Memory.rehearse(edit self, id: Int) {
+  require @has(id)
+  claim @heard == old @heard and @phrases.size == old @phrases.size and @is_rehearsed(id)
+  claim every other in 0..@phrases.size { other == id or @phrases[other] == old @phrases[other] }
+
+  @phrases[id].rehearsals += 1
+}
+
+// A stretch of a phrase that comes from one sentence, where it's the words `from..to`.
+pub data Clip { heard: Int, from: Int, to: Int }
+
+pub fn Memory.clips(self, id: Int) -> List<Clip> {
+  var clips = List<Clip>()
+  for place in @phrases[id].places {
+    if clips.last() is some(last) and last.heard == place.heard and last.to == place.at {
+      clips[clips.size - 1].to += 1
+    } else {
+      clips.push(Clip { heard: place.heard, from: place.at, to: place.at + 1 })
+    }
+  }
+
+  clips
+}
+
+pub fn Memory.is_spliced(self, id: Int) -> Bool { @clips(id).size > 1 }
