@@ -124,6 +124,13 @@ spec fn Memory.has_added(self, before: Memory, id: Int) -> Bool {
     and every i in 0..id { @phrases[i] == before.phrases[i] }
 }
 
+// He has every phrase that he had before, and has done no rehearsing.
+pub spec fn Memory.has_only_learned_since(self, before: Memory) -> Bool {
+  @phrases.size >= before.phrases.size and every id, phrase in @phrases {
+    if id < before.phrases.size { phrase == before.phrases[id] } else { phrase.rehearsals == 0 }
+  }
+}
+
 pub fn Memory.rehearse(edit self, id: Int) {
   require @has(id)
   claim @heard == old @heard and @phrases.size == old @phrases.size and @is_rehearsed(id)

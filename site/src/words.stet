@@ -37,6 +37,14 @@ pub fn tone(line: [Sentence]) -> Tone {
 
 pub fn spell(words: [Word]) -> Text { words.map(word => word.spelling).join(" ") }
 
+pub fn are_same(a: [Word], b: [Word]) -> Bool {
+  a.size == b.size and every i in 0..a.size { a[i].key == b[i].key }
+}
+
+pub fn contains(whole: [Word], part: [Word]) -> Bool {
+  any to in part.size..=whole.size { are_same(whole[to - part.size..to], part) }
+}
+
 // Gives each word with the spaces and punctuation that follow it.
 fn split_words(line: Str) -> List<(Text, Text)> {
   var chars = List<Char>(), found = List<(Text, Text)>()

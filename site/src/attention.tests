@@ -1,0 +1,48 @@
+// Says the lines in turn, and gives all that he picked up.
+fn learned(lines: [Str], scene: Scene = :phone) -> List<Text> {
+  var known = Memory()
+  for line in lines { _ = listen(edit known, words.sentences(line), scene, 1) }
+  List.filled_by(known.phrases.size, id => known.text(id))
+}
+
+test "a calm line sticks the third time, and is then familiar" {
+  var known = Memory()
+  line = words.sentences("Tell him I'm out.")
+  expect listen(edit known, line, :phone, 1) == :not_yet(1)
+  expect listen(edit known, line, :phone, 1) == :not_yet(2)
+  expect listen(edit known, line, :phone, 1) == :picked_up([0])
+  expect listen(edit known, line, :phone, 1) == :familiar
+  expect known.phrases.size == 1
+}
+
+test "in a flap it sticks the second time" {
+  expect learned(["Oh bother"], scene: :toast).is_empty()
+  expect learned(["Oh bother", "Oh bother"], scene: :toast) == ["Oh bother"]
+}
+
+test "an exclamation sticks at once, without the calm sentence beside it" {
+  expect learned(["Good morning. The toast is on fire!"]) == ["The toast is on fire"]
+  expect learned(["No!"]) == ["No"]
+}
+
+test "only the shouted part of a calm line sticks" {
+  expect learned(["I find it a TOTAL DISGRACE really"]) == ["TOTAL DISGRACE"]
+  expect learned(["That is RIDICULOUS"]) == ["RIDICULOUS"]
+}
+
+test "only the repeated part of three lines sticks, without a loose end" {
+  lines = ["Please feed the cat", "Did you feed the dog", "I always feed the fish"]
+  expect learned(lines) == ["feed"]
+  expect learned(["Say not today", "Well not today Bob", "Sorry not today"]) == ["not today"]
+}
+
+test "fillers and scraps of what he knows aren't picked up" {
+  expect learned(["Pop it in the bin", "Sit in the car", "Look in the box"]).is_empty()
+  expect learned(["The rent is in the post!", "A card is in the post"])
+    == ["The rent is in the post"]
+  expect learned(["I love you too!", "I love you!"]) == ["I love you too", "I love you"]
+}
+
+test "a long outburst is picked up in pieces" {
+  expect learned(["b c d e f g h j k l m n o p!"]) == ["b c d e f g h j k l m n", "o p"]
+}
