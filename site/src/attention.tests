@@ -2,7 +2,7 @@
 fn learned(lines: [Str], scene: Scene = :phone) -> List<Text> {
   var known = Memory()
   for line in lines { _ = listen(edit known, words.sentences(line), scene, 1) }
-  List.filled_by(known.phrases.size, id => known.text(id))
+  known.ids().map(id => known.text(id))
 }
 
 test "a calm line sticks the third time, and is then familiar" {

@@ -63,6 +63,8 @@ spec fn were_heard_together(heard: [Heard], first: Word, second: Word) -> Bool {
 
 pub fn Memory.new() -> Memory { Memory {} }
 
+pub fn Memory.ids(self) -> List<Int> { List.filled_by(@phrases.size, id => id) }
+
 pub fn Memory.has(self, id: Int) -> Bool { 0 <= id < @phrases.size }
 
 pub fn Memory.is_rehearsed(self, id: Int) -> Bool { @has(id) and @phrases[id].rehearsals > 0 }

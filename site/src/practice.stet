@@ -1,0 +1,129 @@
+// What the parrot does when the room is empty: he goes over his new fragments, and tries joining
+// them to each other and to his old ones.
+import random { Rng }
+import ./meaning
+import ./memory { Joint, Memory }
+import ./words { Word }
+
+const fragments_per_session = 8
+const splices_per_session = 4
+const shortest_session = 3
+const longest_splice = 12
+
+// Trying every pair would get slower each day, so he only has this many old phrases in mind at
+// once.
+const old_phrases_in_mind = 16
+
+// Returns the phrases that he muttered, in order.
+pub fn practice(edit known: Memory, edit rng: Rng) -> List<Int> {
+  claim known.heard == old known.heard
+  claim every id in result { known.is_rehearsed(id) }
+  claim every id in 0..old known.phrases.size {
+    known.has(id) and if (old known).is_rehearsed(id) { known.is_rehearsed(id) }
+  }
+
+  // Nothing comes to count as rehearsed unless he muttered it.
+  claim every id in 0..known.phrases.size {
+    if known.is_rehearsed(id) { (old known).is_rehearsed(id) or result.has(id) }
+  }
+
+  var session = List<Int>()
+  for step in plan(known) {
+    id = choose(edit known, step, session, edit rng) else continue
+    known.rehearse(id)
+    session.push(id)
+  }
+
+  session
+}
+
+type Step = go_over(Int) | invent | fill_in
+
+// He tries a splice after every second fragment, so that a listener doesn't wait long for one.
+fn plan(known: Memory) -> List<Step> {
+  fresh = known.ids().filter(id => not known.is_rehearsed(id))
+  newest = fresh[max(fresh.size - fragments_per_session, 0)..]
+  var steps = List<Step>()
+  for at, id in newest {
+    steps.push(:go_over(id))
+    if at % 2 == 1 { steps.push(:invent) }
+  }
+
+  for _ in newest.size / 2..splices_per_session { steps.push(:invent) }
+  for _ in 0..shortest_session { steps.push(:fill_in) }
+  steps
+}
+
+fn choose(edit known: Memory, step: Step, session: [Int], edit rng: Rng) -> Int? {
+  claim known.heard == old known.heard and known.has_only_learned_since(old known)
+
+  match step {
+    :go_over(id) => id
+    :invent => known.splice(try choose_joint(known, session, edit rng))
+    :fill_in if session.size < shortest_session => rng.choice(old_phrases(known, session))
+    :fill_in => none
+  }
+}
+
+fn old_phrases(known: Memory, session: [Int]) -> List<Int> {
+  known.ids().filter(id => known.is_rehearsed(id) and not session.has(id))
+}
+
+fn choose_joint(known: Memory, session: [Int], edit rng: Rng) -> Joint? {
+  others = old_phrases(known, session)
+  joints = joints_among(known, session + rng.sample(others, min(old_phrases_in_mind, others.size)))
+  var weights = joints.map(joint => promise(known, joint, session))
+  while rng.weighted(weights) is some(at) {
+    if is_original(known, joined(known, joints[at])) { return joints[at] }
+    weights[at] = 0.0
+  }
+
+  none
+}
+
+// Every place where two of these phrases share a word.
+fn joints_among(known: Memory, ids: [Int]) -> List<Joint> {
+  var uses = Map<Text, List<(Int, Int)>>(), joints = List<Joint>()
+  for id in ids {
+    for at, word in known.words(id) { uses.get_or_insert(word.key, []).push((id, at)) }
+  }
+
+  for _, spots in uses {
+    for (head, head_at) in spots {
+      for (tail, tail_at) in spots {
+        if head != tail { joints.push(Joint { head, head_at, tail, tail_at }) }
+      }
+    }
+  }
+
+  joints
+}
+
+fn joined(known: Memory, joint: Joint) -> List<Word> {
+  known.words(joint.head)[..joint.head_at + 1] + known.words(joint.tail)[joint.tail_at + 1..]
+}
+
+// How likely he is to try a joint. Any shared word will do, but some make better sentences.
+fn promise(known: Memory, joint: Joint, session: [Int]) -> F64 {
+  (head, tail) = (known.words(joint.head), known.words(joint.tail))
+  (opening, ending) = (head[..joint.head_at], tail[joint.tail_at + 1..])
+  if opening.is_empty() or ending.is_empty() { return 0.0 }
+  if opening.size + 1 + ending.size > longest_splice { return 0.0 }
+
+  (subjects, objects) = (meaning.gist(opening), meaning.gist(ending))
+  var weight = 1.0
+  if joint.tail_at > 0 { weight *= 12.0 }  // Otherwise two whole sentences run together.
+  if ["is", "are", "was", "has"].has(head[joint.head_at].key) { weight *= 2.0 }
+  if not subjects.is_empty() and not objects.is_empty() { weight *= 3.0 }
+  if subjects.any(stem => objects.has(stem)) { weight /= 20.0 }
+  for parent in [joint.head, joint.tail] {
+    if known.is_spliced(parent) { weight /= 8.0 } else if session.has(parent) { weight *= 3.0 }
+  }
+
+  weight
+}
+
+fn is_original(known: Memory, splice: [Word]) -> Bool {
+  not known.heard.any(it => words.contains(it.sentence.words, splice))
+    and not known.ids().any(id => words.are_same(known.words(id), splice))
+}

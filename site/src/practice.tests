@@ -1,0 +1,44 @@
+import ./helpers { knowing }
+
+fn mutters(edit known: Memory, seed: Int) -> List<Text> {
+  var rng = random.new(seed)
+  session = practice(edit known, edit rng)
+  session.map(id => known.text(id))
+}
+
+test "he goes over two fragments, and then joins them both ways" (seed: Int) {
+  var known = knowing("The toast is on fire. Your mother is lovely.")
+  said = mutters(edit known, seed)
+  expect said[..2] == ["The toast is on fire", "Your mother is lovely"]
+  expect said[2..].sorted() == ["The toast is lovely", "Your mother is on fire"]
+}
+
+test "the last word of one phrase can be the first of another" (seed: Int) {
+  var known = knowing("Feed the cat. Cat burglar.")
+  expect mutters(edit known, seed) == ["Feed the cat", "Cat burglar", "Feed the cat burglar"]
+}
+
+test "with no shared word there's no splice, and later he goes over old ones" (seed: Int) {
+  var known = knowing("Good morning. Oh bother.")
+  expect mutters(edit known, seed) == ["Good morning", "Oh bother"]
+  expect mutters(edit known, seed).sorted() == ["Good morning", "Oh bother"]
+  expect known.phrases.map(it => it.rehearsals) == [2, 2]
+}
+
+test "with nothing to practice he's silent" {
+  var known = Memory()
+  expect mutters(edit known, 1).is_empty()
+}
+
+test "the newest eight fragments come first, and the rest wait for the next session" {
+  var known = knowing("b. c. d. e. f. g. h. j. k. l.")
+  expect mutters(edit known, 1) == ["d", "e", "f", "g", "h", "j", "k", "l"]
+  expect mutters(edit known, 1)[..2] == ["b", "c"]
+}
+
+test "he never invents the same phrase twice" (seed: Int) {
+  var known = knowing("The rent is in the post. My boss is a dragon. I hid the cat in a box.")
+  for _ in 0..6 { _ = mutters(edit known, seed) }
+  texts = known.ids().map(id => known.text(id).lower_ascii())
+  expect texts.size > 8 and Set.of(texts).size == texts.size
+}
