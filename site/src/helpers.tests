@@ -1,8 +1,7 @@
 import ./memory { Heard, Memory }
+import ./reactions { Opening, Performance }
 import ./scenes { Scene }
-import ./words { Word }
-
-pub fn words_of(line: Str) -> List<Word> { words.sentences(line).flat_map(it => it.words) }
+import ./words
 
 // A memory in which each sentence has been picked up whole.
 pub fn knowing(line: Str, scene: Scene = :phone) -> Memory {
@@ -13,4 +12,13 @@ pub fn knowing(line: Str, scene: Scene = :phone) -> Memory {
   }
 
   known
+}
+
+pub fn after(line: Str, scene: Scene, day: Int = 9) -> Opening {
+  audience = scene.audience else panic("the room is empty")
+  Opening { scene, day, audience, speaker: audience, line }
+}
+
+pub fn told(phrase: Int, scene: Scene, timing: Int, day: Int = 1) -> Performance {
+  Performance { phrase, opening: after("Well?", scene, day: day), motive: :boredom, timing }
 }

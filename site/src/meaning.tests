@@ -1,15 +1,16 @@
-import ./helpers { words_of }
+import ./words
 
 test "the gist leaves out fillers, plurals and repeats" {
-  expect gist(words_of("The landlord's rats are in the RAT trap")) == ["landlord", "rat", "trap"]
-  expect gist(words_of("the boss has gas")) == ["boss", "gas"]
-  expect gist(words_of("It is what it is")).is_empty()
+  expect gist(words.all_in("The landlord's rats are in the RAT trap"))
+    == ["landlord", "rat", "trap"]
+  expect gist(words.all_in("the boss has gas")) == ["boss", "gas"]
+  expect gist(words.all_in("It is what it is")).is_empty()
 }
 
 test "every word of a topic is recognized when it's typed" {
   topic = each(Topic.all)
   for key in keys_in(vocabulary(topic)) {
-    expect gist(words_of(key)).any(found => topic.covers(found))
+    expect gist(words.all_in(key)).any(found => topic.covers(found))
   }
 
   expect not topic.covers("teapot")

@@ -1,8 +1,8 @@
-import ./helpers { words_of }
+import ./words
 
 test "everyone answers to their own title, and to nobody else's" {
   (person, other) = (each(Person.all), each(Person.all))
-  is_named = meaning.gist(words_of(other.title)).any(stem => person.answers_to(stem))
+  is_named = meaning.gist(words.all_in(other.title)).any(stem => person.answers_to(stem))
   expect is_named == (person == other)
 }
 

@@ -28,6 +28,8 @@ pub fn sentences(line: Str) -> List<Sentence> {
   found
 }
 
+pub fn all_in(line: Str) -> List<Word> { sentences(line).flat_map(it => it.words) }
+
 // A line is shouted if most of its words are, so that one "OK" or "TV" doesn't make it so.
 pub fn tone(line: [Sentence]) -> Tone {
   shouted = line.sum(it => it.words.count(word => word.is_shouted))

@@ -1,0 +1,30 @@
+import ./helpers { after, knowing, told }
+import ./memory { Joint }
+
+test "each thing that makes a remark land adds to its timing" {
+  var known = knowing("The rent is late. Grimsby is a toad. Nice weather.")
+  toad_rent = known.splice(Joint { head: 0, head_at: 2, tail: 1, tail_at: 1 })
+
+  expect timing(known, 2, after("Hello.", :landlord), []) == 0
+  expect timing(known, 2, after("Hello?", :landlord), []) == 1
+  expect timing(known, 1, after("Hello.", :landlord), []) == 2
+  expect timing(known, 0, after("Hello.", :landlord), []) == 3
+  expect timing(known, 0, after("Hello.", :vicar), []) == 0
+  expect timing(known, 2, after("Weather like this is nice.", :vicar), []) == 4
+  expect timing(known, toad_rent, after("Where is my rent?", :landlord), []) == 2 + 3 + 2 + 1
+}
+
+test "repeating the line that was just said is no joke" {
+  expect timing(knowing("Nice weather"), 0, after("Nice weather today.", :vicar), []) == 0
+}
+
+test "a joke wears thin on someone who has heard it, but not on anyone else" {
+  known = knowing("The rent is late")
+  expect timing(known, 0, after("Hello.", :landlord), [told(0, :landlord, 3)]) == 0
+  expect timing(known, 0, after("Hello.", :landlord), [told(0, :vicar, 3)]) == 3
+}
+
+test "better timing gets a stronger reaction" {
+  stars = [-3, 0, 1, 2, 3, 4, 5, 7, 8, 12].map(score => reaction_to(score).stars)
+  expect stars == [0, 0, 1, 1, 2, 2, 3, 3, 4, 4]
+}
