@@ -1,0 +1,107 @@
+// Whether the parrot speaks at an opening, and which of his phrases he picks.
+import ./meaning
+import ./memory { Memory }
+import ./people { Person }
+import ./reactions { Motive, Opening, Performance }
+import ./words { Word }
+
+// He picks the phrase that appeals to him most, or holds his tongue if none reaches his standard.
+pub fn choose(known: Memory, opening: Opening, past: [Performance], standard: Int) -> Performance? {
+  claim if result is some(chosen) {
+    known.is_rehearsed(chosen.phrase) and chosen.opening == opening
+  }
+
+  room = Room {
+    opening,
+    line: words.all_in(opening.line),
+    tastes: tastes(known, opening.audience, past),
+  }
+
+  appeals: List<Int?> = List.filled_by(known.phrases.size, id => {
+    if is_ready(known, id, opening, past) { some(appeal(known, id, room, past)) } else { none }
+  })
+
+  id = try favorite(appeals, standard)
+  motive = strongest(urges(known, id, room))
+  Performance { phrase: id, opening, motive, timing: reactions.timing(known, id, opening, past) }
+}
+
+// What he makes of an opening, worked out once for all of his phrases.
+data Room { opening: Opening, line: List<Word>, tastes: Map<Text, Int> }
+
+// Each phrase has an appeal, or none if he can't use it now. A tie goes to the newer phrase.
+fn favorite(appeals: [Int?], standard: Int) -> Int? {
+  claim is_favorite(result, appeals, standard)
+
+  var best: Int? = none, to_match = standard
+  for id, found in appeals {
+    invariant is_favorite(best, appeals[..id], standard)
+    invariant if best is some(at) { appeals[at] == to_match } else { to_match == standard }
+
+    if found is some(score) and score >= to_match {
+      best = id
+      to_match = score
+    }
+  }
+
+  best
+}
+
+spec fn is_favorite(chosen: Int?, appeals: [Int?], standard: Int) -> Bool {
+  match chosen {
+    some(id) => 0 <= id < appeals.size
+      and appeals[id] is some(top)
+      and top >= standard
+      and every other in appeals {
+        if other is some(score) { score <= top }
+      }
+    none => every other in appeals {
+      if other is some(score) { score < standard }
+    }
+  }
+}
+
+// He has rehearsed it, and hasn't already used it in this scene.
+fn is_ready(known: Memory, id: Int, opening: Opening, past: [Performance]) -> Bool {
+  known.is_rehearsed(id) and not past.any(it => {
+    it.phrase == id and it.opening.day == opening.day and it.opening.scene == opening.scene
+  })
+}
+
+fn appeal(known: Memory, id: Int, room: Room, past: [Performance]) -> Int {
+  told_today = past.count(it => it.phrase == id and it.opening.day == room.opening.day)
+  staleness = 4 * reactions.times_told(past, id, room.opening.audience) + 2 * told_today
+  urges(known, id, room).sum(urge => urge.strength) - staleness
+}
+
+data Urge { motive: Motive, strength: Int }
+
+fn urges(known: Memory, id: Int, room: Room) -> List<Urge> {
+  phrase = known.words(id)
+  belongs_here = known.clips(id).any(clip => known.heard[clip.heard].scene == room.opening.scene)
+  track_record = meaning.gist(phrase).sum(stem => room.tastes.get(stem) else 0)
+  [
+    Urge { motive: :echo, strength: 3 * reactions.echoes(phrase, room.line) },
+    Urge { motive: :audience, strength: reactions.sting(phrase, room.opening.audience) },
+    Urge { motive: :past_success, strength: track_record.clamp(-3, 3) },
+    Urge { motive: :situation, strength: if belongs_here { 2 } else { 0 } },
+    Urge { motive: :pride, strength: if known.is_spliced(id) { 2 } else { 0 } },
+  ]
+}
+
+fn strongest(all: [Urge]) -> Motive {
+  all.filter(urge => urge.strength > 0).min_by(urge => -urge.strength)?.motive else :boredom
+}
+
+// How each idea has gone down with this person. A shrug counts against it, and a smirk is neutral.
+fn tastes(known: Memory, person: Person, past: [Performance]) -> Map<Text, Int> {
+  var found = Map<Text, Int>()
+  for it in past {
+    if it.opening.audience != person { continue }
+    for stem in meaning.gist(known.words(it.phrase)) {
+      found.get_or_insert(stem, 0) += it.reaction().stars - 1
+    }
+  }
+
+  found
+}

@@ -1,0 +1,59 @@
+import ./helpers { after, knowing, told }
+import ./memory { Joint }
+
+fn rehearsed(take known: Memory) -> Memory {
+  for id in known.ids() { known.rehearse(id) }
+  known
+}
+
+fn pick(known: Memory, opening: Opening, past: [Performance] = [], standard: Int = 0) -> Text {
+  chosen = choose(known, opening, past, standard) else return "nothing"
+  "{known.text(chosen.phrase)} ({chosen.motive.name})"
+}
+
+test "the perfect remark goes unsaid until he has rehearsed it" {
+  known = knowing("The rent is late")
+  expect pick(known, after("Where is my rent?", :landlord)) == "nothing"
+  expect pick(rehearsed(known), after("Where is my rent?", :landlord)) == "The rent is late (echo)"
+}
+
+test "he picks by what was just said" {
+  known = rehearsed(knowing("Nice hat. Nice weather. Big feet."))
+  expect pick(known, after("Do you like my hat?", :dinner)) == "Nice hat (echo)"
+  expect pick(known, after("What weather!", :dinner)) == "Nice weather (echo)"
+}
+
+test "he picks by who is listening" {
+  known = rehearsed(knowing("Damn it. Hide the body. Big feet."))
+  expect pick(known, after("Hello.", :vicar)) == "Damn it (audience)"
+  expect pick(known, after("Hello.", :inspector)) == "Hide the body (audience)"
+}
+
+test "he picks by where he heard it" {
+  known = rehearsed(knowing("Hello there", scene: :phone))
+  expect pick(known, after("Hm.", :phone), standard: 2) == "Hello there (situation)"
+  expect pick(known, after("Hm.", :dinner), standard: 2) == "nothing"
+  expect pick(known, after("Hm.", :dinner)) == "Hello there (boredom)"
+}
+
+test "he favors the words that got a reaction from this person, and avoids those that didn't" {
+  known = rehearsed(knowing("Purple hat. Purple socks. Big feet. Big ears."))
+  opening = after("Hello.", :gran)
+  expect pick(known, opening) == "Big ears (boredom)"
+  expect pick(known, opening, past: [told(0, :gran, 8)]) == "Purple socks (past_success)"
+  expect pick(known, opening, past: [told(0, :vicar, 8)]) == "Big ears (boredom)"
+  expect pick(known, opening, past: [told(2, :gran, 0)]) == "Purple socks (boredom)"
+}
+
+test "he's proud of his own splices" {
+  var known = knowing("Bob is tall. Sue is small.")
+  _ = known.splice(Joint { head: 0, head_at: 1, tail: 1, tail_at: 1 })
+  expect pick(rehearsed(known), after("Hm.", :dinner), standard: 2) == "Bob is small (pride)"
+}
+
+test "he doesn't use a phrase twice in one scene, however apt" {
+  known = rehearsed(knowing("Grimsby wants rent money"))
+  opening = after("My rent money?", :landlord, day: 3)
+  expect pick(known, opening, past: [told(0, :landlord, 9, day: 3)]) == "nothing"
+  expect pick(known, opening, past: [told(0, :landlord, 9, day: 2)]) != "nothing"
+}
