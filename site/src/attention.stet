@@ -20,6 +20,9 @@ Uptake is Json
 pub fn listen(edit known: Memory, line: [Sentence], scene: Scene, day: Int) -> Uptake {
   claim known.heard == old known.heard + line.map(sentence => Heard { sentence, scene, day })
   claim known.has_only_learned_since(old known)
+  claim if result is :picked_up(ids) {
+    every id in ids { known.has(id) }
+  }
 
   var picked = List<Int>(), weakest = firm_grip
   for sentence in line {
@@ -34,6 +37,7 @@ pub fn listen(edit known: Memory, line: [Sentence], scene: Scene, day: Int) -> U
 
 fn pick_up_fragments(edit known: Memory, heard: Int) -> List<Int> {
   claim known.heard == old known.heard and known.has_only_learned_since(old known)
+  claim every id in result { known.has(id) }
 
   said = copy known.heard[heard].sentence.words
   var picked = List<Int>()

@@ -1,3 +1,4 @@
+import ./game { Game }
 import ./memory { Heard, Memory }
 import ./reactions { Opening, Performance }
 import ./scenes { Scene }
@@ -21,4 +22,23 @@ pub fn after(line: Str, scene: Scene, day: Int = 9) -> Opening {
 
 pub fn told(phrase: Int, scene: Scene, timing: Int, day: Int = 1) -> Performance {
   Performance { phrase, opening: after("Well?", scene, day: day), motive: :boredom, timing }
+}
+
+pub fn say_all(edit game: Game, lines: [Str]) {
+  for line in lines { _ = game.say(line) }
+}
+
+pub fn go_through(edit game: Game, route: [Scene]) {
+  for scene in route {
+    game.go(scene, 1)
+    if game.scene != scene { panic("that scene can't come next") }
+  }
+}
+
+// A game in which he has heard the lines over the toast, and is now home alone.
+pub fn left_alone_with(lines: [Str]) -> Game {
+  var game = Game()
+  say_all(edit game, lines)
+  go_through(edit game, [:leaving, :out_at_work])
+  game
 }

@@ -1,0 +1,212 @@
+// The whole game: the days and scenes of the house, and the parrot's part in them.
+import json { Json }
+import random
+import ./attention
+import ./choice
+import ./lines { Aside, Line }
+import ./memory { Heard, Memory }
+import ./people { Person }
+import ./practice
+import ./reactions { Opening, Performance }
+import ./scenes { Scene }
+import ./script { Beat }
+import ./trust { Trust }
+import ./words { Tone }
+
+// His standard for a remark drops by one at each opening that he lets pass.
+const first_standard = 5
+const standard_after_a_remark = 8
+
+const gentle_words_per_visit = 2
+
+type Day = Int where it >= 1
+type Count = Int where it >= 0
+
+// What starts afresh with each scene.
+pub data Progress {
+  turn: Count = 0,
+  standard: Count = first_standard,
+  gentle_words: Count = 0,
+  has_had_cracker: Bool = false,
+}
+
+pub type Game {
+  pub readonly day: Day = 1,
+  pub readonly scene: Scene = :toast,
+  pub readonly earlier_today: List<Scene> = [],
+  pub readonly progress: Progress = Progress {},
+  pub readonly lines: List<Line> = [],
+  // The mutters of this rehearsal that the player has yet to overhear.
+  pub readonly unheard: List<Int> = [],
+  // The phrases that the player has overheard at any time.
+  pub readonly overheard: Set<Int> = Set(),
+  pub readonly memory: Memory = Memory(),
+  pub readonly trust: Trust = Trust(),
+  pub readonly performances: List<Performance> = [],
+}
+  claim every it in @performances { may_perform(@memory, @trust, it.opening.scene, it.phrase) }
+  claim every line in @lines { is_in_character(line, @memory, @trust, @scene) }
+  claim every id in @unheard { is_in_character(:mutter(id), @memory, @trust, @scene) }
+
+  // He hears only what's typed, and rehearses only when he has the room to himself.
+  claim every method except [say] { @memory.heard == old @memory.heard }
+  claim every method {
+    @scene.is_empty() or @memory.has_only_learned_since(old @memory)
+  }
+
+Progress is Json
+pub Game is Json
+
+// He has rehearsed the phrase, and he trusts whoever is listening.
+fn may_perform(known: Memory, trusted: Trust, scene: Scene, id: Int) -> Bool {
+  known.is_rehearsed(id) and scene.audience is some(person) and trusted.trusts(person)
+}
+
+fn is_in_character(line: Line, known: Memory, trusted: Trust, scene: Scene) -> Bool {
+  match line {
+    :remark(it) => may_perform(known, trusted, scene, it.phrase)
+    :mutter(id) => scene.is_empty() and known.is_rehearsed(id)
+    :uptake(:picked_up(ids)) => ids.all(id => known.has(id))
+    else => true
+  }
+}
+
+pub fn Game.new() -> Game {
+  var game = Game {}
+  game.give_cue()
+  game
+}
+
+pub fn Game.beat(self) -> Beat? { script.beat_at(@scene, @day, @progress.turn) }
+
+// The visitor, for as long as he doesn't trust them.
+pub fn Game.stranger(self) -> Person? {
+  person = try @scene.audience
+  if @trust.trusts(person) { none } else { person }
+}
+
+pub fn Game.next_scenes(self) -> List<Scene> {
+  Scene.all.filter(next => {
+    is_done = next == @scene or @earlier_today.has(next)
+    scenes.can_follow(@scene.hour, next.hour) and (@scene.hour == :night or not is_done)
+  })
+}
+
+// Does nothing if that scene can't come next. The seed decides what he tries in an empty room.
+pub fn Game.go(edit self, next: Scene, seed: Int) {
+  if not @next_scenes().has(next) { return }
+
+  was_alone = @scene.is_empty()
+  if @scene.hour == :night {
+    @day += 1
+    @earlier_today = []
+  } else {
+    @earlier_today.push(@scene)
+  }
+
+  @lines = []
+  @unheard = []
+  @progress = Progress {}
+  @scene = next
+  if next.is_empty() {
+    var rng = random.new(seed)
+    @unheard = practice.practice(edit @memory, edit rng)
+    return
+  }
+
+  if was_alone { @lines.push(:aside(:alibi)) }
+  @give_cue()
+  if @stranger() is not none { @lines.push(:aside(:denial)) }
+}
+
+// The player listens at the door for one more mutter.
+pub fn Game.eavesdrop(edit self) {
+  id = @unheard.first() else return
+  _ = @unheard.remove(0)
+  @overheard.add(id)
+  @lines.push(:mutter(id))
+}
+
+// The household says a line. Returns false if it has no words, or nobody's in the room to say it.
+pub fn Game.say(edit self, line: Str) -> Bool {
+  claim result == (not old @scene.is_empty() and not words.sentences(line).is_empty())
+  claim if not result { identical(self, old self) }
+  claim if result {
+    @memory.heard
+      == old @memory.heard + words.sentences(line)
+        .map(sentence => Heard { sentence, scene: old @scene, day: old @day })
+  }
+
+  sentences = words.sentences(line)
+  if @scene.is_empty() or sentences.is_empty() { return false }
+
+  uptake = attention.listen(edit @memory, sentences, @scene, @day)
+  @lines.push(:typed(line))
+  @lines.push(:uptake(uptake))
+  @weigh_up_stranger(words.tone(sentences))
+  @progress.turn += 1
+
+  // If he interrupts the speaker, he lets the next cue go by.
+  if @pipe_up(@scene.speaker, line) {
+    if @beat() is some(beat) { @lines.push(:cue(beat.cue)) }
+  } else {
+    @give_cue()
+  }
+
+  true
+}
+
+pub fn Game.can_offer_cracker(self) -> Bool {
+  @stranger() is not none and not @progress.has_had_cracker
+}
+
+pub fn Game.offer_cracker(edit self) {
+  if not @can_offer_cracker() { return }
+  @progress.has_had_cracker = true
+  @warm_to_stranger(:fed)
+}
+
+// He judges a stranger by how the household talks to them.
+fn Game.weigh_up_stranger(edit self, tone: Tone) {
+  stranger = @stranger() else return
+  if tone == :shouted {
+    @trust.note(stranger, :fright)
+    @lines.push(:aside(:frightened))
+  } else if tone == :calm and @progress.gentle_words < gentle_words_per_visit {
+    @progress.gentle_words += 1
+    @warm_to_stranger(:warmed)
+  } else {
+    @lines.push(:aside(:denial))
+  }
+}
+
+fn Game.warm_to_stranger(edit self, aside: Aside) {
+  stranger = @stranger() else return
+  @trust.note(stranger, :kindness)
+  @lines.push(:aside(if @trust.trusts(stranger) { :won_over } else { aside }))
+}
+
+fn Game.give_cue(edit self) {
+  audience = @scene.audience else return
+  beat = @beat() else return
+  @lines.push(:cue(beat.cue))
+  _ = @pipe_up(audience, beat.cue)
+}
+
+// Gives him his chance after a line, and returns whether he took it.
+fn Game.pipe_up(edit self, speaker: Person, line: Str) -> Bool {
+  audience = @scene.audience else return false
+  if not @trust.trusts(audience) { return false }
+
+  opening = Opening { scene: @scene, day: @day, audience, speaker, line }
+  performance = choice.choose(@memory, opening, @performances, @progress.standard) else {
+    @progress.standard = max(@progress.standard - 1, 0)
+    return false
+  }
+
+  @progress.standard = standard_after_a_remark
+  @performances.push(performance)
+  @lines.push(:remark(performance))
+  @lines.push(:retort(performance))
+  true
+}

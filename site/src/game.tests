@@ -1,0 +1,114 @@
+import ./helpers { go_through, left_alone_with, say_all }
+
+fn remarks(game: Game) -> List<Text> { game.performances.map(it => game.memory.text(it.phrase)) }
+
+test "a day runs from the morning to the small hours, with each scene at most once" {
+  var game = Game()
+  expect game.next_scenes() == [:phone, :keys, :leaving]
+  game.go(:dinner, 1)
+  expect game.scene == :toast
+  go_through(edit game, [:keys])
+  expect game.next_scenes() == [:phone, :leaving]
+  go_through(edit game, [:leaving, :out_at_work, :gran, :dinner])
+  expect not game.next_scenes().has(:gran) and game.next_scenes().has(:vicar)
+  go_through(edit game, [:lights_out, :asleep])
+  expect game.day == 1 and game.next_scenes() == [:toast, :phone, :keys]
+  go_through(edit game, [:keys])
+  expect game.day == 2 and game.next_scenes() == [:toast, :phone, :leaving]
+}
+
+test "he keeps a phrase to himself until he has had the room alone" {
+  var game = Game()
+  for _ in 0..12 {
+    say_all(edit game, ["This casserole is a crime!", "Casserole?"])
+  }
+
+  expect remarks(game).is_empty()
+  go_through(edit game, [:leaving, :out_at_work, :dinner])
+  expect remarks(game) == ["This casserole is a crime"]
+}
+
+test "he hears nothing from the hall, and nothing that wasn't typed" {
+  var game = left_alone_with([])
+  expect not game.say("Can you hear me!")
+  go_through(edit game, [:dinner])
+  expect game.memory.heard.is_empty()
+}
+
+test "he rehearses whether or not anyone listens" {
+  var game = left_alone_with(["Oh bother!", "Good grief!"])
+  game.eavesdrop()
+  expect game.lines == [:mutter(0)] and game.unheard == [1]
+  go_through(edit game, [:dinner])
+  game.eavesdrop()
+  expect game.overheard == Set.of([0]) and game.memory.is_rehearsed(1)
+}
+
+test "he waits for a better moment, but settles for a dull remark in the end" {
+  var game = left_alone_with(["Big feet!"])
+  go_through(edit game, [:dinner])
+  say_all(edit game, ["Hm.", "Yes."])
+  expect remarks(game).is_empty()
+  say_all(edit game, ["Quite."])
+  expect remarks(game) == ["Big feet"]
+}
+
+test "the landlord has to come back before he hears about the rent" {
+  var game = left_alone_with(["We spent the rent!"])
+  go_through(edit game, [:landlord])
+  game.offer_cracker()
+  game.offer_cracker()
+  say_all(edit game, ["The rent.", "The rent.", "The rent.", "The rent."])
+  expect game.trust.points(:landlord) == 3 and remarks(game).is_empty()
+
+  go_through(edit game, [:lights_out, :asleep, :keys, :leaving, :out_at_work, :landlord])
+  expect game.stranger() == :landlord
+  say_all(edit game, ["About the rent."])
+  expect game.stranger() is none and remarks(game).last() == "We spent the rent"
+}
+
+test "shouting sets a stranger back, and an exclamation wins nothing" {
+  var game = left_alone_with([])
+  go_through(edit game, [:boss])
+  say_all(edit game, ["Hello.", "Come in!"])
+  expect game.trust.points(:boss) == 1
+  say_all(edit game, ["MIND THE STEP"])
+  expect game.trust.points(:boss) == 0
+}
+
+type Small = Int where 0 <= it < 8
+type Move = speak(List<Small>, is_excited: Bool) | move_on(Small) | listen | feed
+
+// This keeps its own record of what was typed and muttered, and shares no code with the claims.
+test "however the game is played, he keeps to the rules" (moves: List<Move>, seed: Int) {
+  vocabulary = ["the", "rent", "is", "late", "toast", "vicar", "my", "gin"]
+  var game = left_alone_with(["the rent is late!", "my toast is gin!"])
+  var typed = " the rent is late | my toast is gin |"
+  var muttered = Set.of(game.unheard.map(id => game.memory.text(id)))
+  for move in moves {
+    performed_before = game.performances.size
+    match move {
+      :speak(picks, is_excited) => {
+        line = picks.map(at => vocabulary[at]).join(" ")
+        if game.say(if is_excited { "{line}!" } else { line }) { typed.add(" {line} |") }
+      }
+      :move_on(at) => game.go(game.next_scenes()[at % game.next_scenes().size], seed)
+      :listen => game.eavesdrop()
+      :feed => game.offer_cracker()
+    }
+
+    for text in remarks(game)[performed_before..] {
+      expect muttered.has(text) and game.stranger() is none
+    }
+
+    for id in game.unheard { muttered.add(game.memory.text(id)) }
+  }
+
+  for text in muttered {
+    said = text.words().list()
+    expect typed.contains(" {said[0]} ")
+    for i in 1..said.size { expect typed.contains(" {said[i - 1]} {said[i]} ") }
+  }
+
+  expect json.try_decode<Game>(json.encode(game)) == game
+}

@@ -1,0 +1,19 @@
+// The lines of a scene, in the order that they happen.
+import json { Json }
+import ./attention { Uptake }
+import ./reactions { Performance }
+
+pub type Line =
+  | cue(Text)
+  | typed(Text)
+  | uptake(Uptake)
+  | aside(Aside)
+  | remark(Performance)
+  | retort(Performance)
+  | mutter(phrase: Int)
+
+// Something that the parrot does without a word.
+pub type Aside = alibi | denial | warmed | frightened | fed | won_over
+
+Line is Json
+Aside is Json
