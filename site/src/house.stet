@@ -1,0 +1,45 @@
+// The saved game, and the pace at which its lines are shown.
+import storage
+import ./game { Game }
+import ./lines { Line }
+import ./scenes { Scene }
+
+live saved = storage.slot("parrot", Game(), on.outside_change: play_out(0))
+
+pub live now = @saved.value
+
+// A move is played and saved all at once, but a joke needs timing, so its last lines are held back.
+var held_back = 0
+pub live shown: List<Line> = @now.lines[..max(@now.lines.size - @held_back, 0)]
+
+pub fn say(line: Str) -> Bool {
+  before = @now.lines.size
+  typed = Text(line)
+  if not @saved.change(it => it.say(typed)) { return false }
+  play_out(@now.lines.size - before - 1)
+  true
+}
+
+pub fn go(next: Scene) {
+  seed = Random.below(1_000_000_000)
+  @saved.change(it => it.go(next, seed))
+  play_out(@now.lines.size - 1)
+}
+
+action play_out(count: Int) {
+  restart if running
+
+  @held_back = count.clamp(0, @now.lines.size)
+  while @held_back > 0 {
+    next = @now.lines.get(@now.lines.size - @held_back) else break
+    await sleep(pause_before(next))
+    @held_back -= 1
+  }
+}
+
+table pause_before(line: Line) -> Duration {
+  :remark(_) => 1200ms
+  :retort(_) => 1300ms
+  :cue(_)    => 800ms
+  else       => 400ms
+}

@@ -1,0 +1,44 @@
+// The stage directions. They describe the parrot, and never put words in his mouth.
+import ./attention { Uptake }
+import ./lines { Aside }
+import ./memory { Memory }
+import ./people { Person }
+
+const denials = [
+  "examines his foot",
+  "has never spoken a word in his life",
+  "does his impression of a stuffed parrot",
+  "takes a deep interest in the ceiling",
+  "blinks, one eye at a time",
+  "is just an ordinary bird",
+  "looks behind him for the culprit",
+]
+
+const alibis = [
+  "Gerald has been asleep the whole time. Ask anyone.",
+  "Gerald is exactly where he was left, and slightly out of breath.",
+  "Gerald didn’t hear any talking. Did you?",
+]
+
+pub fn denial(variety: Int) -> Str { denials[variety.floor_mod(denials.size)] }
+
+pub fn describe_aside(aside: Aside, audience: Person, variety: Int) -> Text {
+  match aside {
+    :alibi => alibis[variety.floor_mod(alibis.size)]
+    :denial => "He doesn’t trust {audience.title}. Gerald {denial(variety)}."
+    :warmed => "That sounded friendly. Gerald edges toward {audience.title}."
+    :frightened => "Shouting! Gerald backs away from {audience.title}."
+    :fed => "Gerald takes the cracker from {audience.title}, without comment."
+    :won_over => "Gerald has decided that {audience.title} can be trusted. Oh dear."
+  }
+}
+
+pub fn describe_uptake(uptake: Uptake, known: Memory) -> Text {
+  match uptake {
+    :picked_up(ids) => "Gerald picks up {ids.map(id => "“{known.text(id)}”").join(" and ")}."
+    :familiar => "Gerald has heard that before."
+    :not_yet(grip) if grip + 1 >= attention.firm_grip =>
+      "Gerald tilts his head. Once more should do it."
+    :not_yet(_) => "Gerald half listens. It hasn’t stuck yet."
+  }
+}
