@@ -1,5 +1,6 @@
 import ./controls { NextScenes, SayForm }
 import ./house
+import ./stage { Stage }
 import ./transcript { Transcript }
 
 view Page() {
@@ -11,6 +12,7 @@ view Page() {
 
 view House() {
   <div class="house">
+    <Stage/>
     <div class="desk">
       if not house.now.scene.is_empty() { <SayForm key={house.now.scene}/> }
       <NextScenes/>
