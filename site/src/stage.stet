@@ -1,8 +1,11 @@
 // The picture of the room, with whoever is in it.
+import ./art/figures { Figure }
 import ./art/parrot { Parrot, Perch, Pose }
+import ./art/props { Props }
 import ./art/room { Room }
 import ./house
 import ./lines { Line }
+import ./people { Person, Reaction }
 
 // The lines since the player last spoke, which are the ones that the picture shows.
 live exchange: List<Line> =
@@ -19,6 +22,12 @@ table pose_for(line: Line) -> Pose? {
   else                                => none
 }
 
+live reaction: Reaction? = @exchange.filter_map(reaction_in).last()
+
+fn reaction_in(line: Line) -> Reaction? {
+  if line is :retort(it) { it.reaction() } else { none }
+}
+
 pub view Stage() {
   <div class="stage">
     <svg
@@ -32,6 +41,22 @@ pub view Stage() {
         <Perch/>
         <Parrot pose={@pose}/>
       </g>
+      if house.now.scene.audience is some(audience) { <Cast audience={audience}/> }
+      <Props scene={house.now.scene}/>
     </svg>
   </div>
+}
+
+view Cast(audience: Person) {
+  // The speaker is mortified whenever the audience is shocked.
+  live mortified: Reaction? = if @reaction is some(:gasp | :uproar) { :gasp } else { none }
+
+  <g transform="translate(290 244)">
+    <Figure
+      person={house.now.scene.speaker}
+      reaction={@mortified}
+      has_phone={house.now.scene == :phone}
+    />
+  </g>
+  <g transform="translate(676 244) scale(-1 1)"><Figure person={audience} reaction={@reaction}/></g>
 }

@@ -18,3 +18,18 @@ test "Gerald's pose follows what he's up to" {
   wait(2s)
   expect pose_of(tab).contains("smug")
 }
+
+test "the audience is shaken only once the remark has landed, and recovers at the next line" {
+  tab = open_tab("/")
+  expect tab.count(css(".stage .figure")) == 2
+  say(tab, "The casserole is ready! The cat is disgusting!")
+  leave_for_work(tab)
+  expect tab.count(css(".stage .figure")) == 0
+  tab.click("Sit down to dinner")
+  wait(2500ms)
+  expect tab.count(css(".shaken")) == 0
+  wait(2s)
+  expect tab.count(css(".shaken")) == 1
+  say(tab, "Sorry.")
+  expect tab.count(css(".shaken")) == 0
+}
