@@ -67,6 +67,28 @@ h1 em { color: var(--butter) }
   box-shadow: var(--lift);
 }
 
+.verdict {
+  padding: 0.15em 0.55em;
+  border-radius: 0.35em;
+  background: var(--faded);
+  color: white;
+  font: 700 0.72em var(--font-sans);
+  letter-spacing: 0.08em;
+  text-transform: uppercase;
+  vertical-align: 0.15em;
+  white-space: nowrap;
+}
+
+.reaction-smirk { background: var(--cobalt) }
+.reaction-laugh { background: var(--leaf) }
+.reaction-gasp { background: #a85400 }
+.reaction-uproar { background: var(--scarlet) }
+
+@keyframes pop {
+  from { opacity: 0; transform: scale(0.7) }
+  70% { transform: scale(1.04) }
+}
+
 @keyframes fade-in {
   from { opacity: 0 }
 }

@@ -12,6 +12,10 @@ pub live now = @saved.value
 var held_back = 0
 pub live shown: List<Line> = @now.lines[..max(@now.lines.size - @held_back, 0)]
 
+// The lines since the player last spoke, which are the ones that the picture shows.
+pub live exchange_start = @shown.find_last_where(line => line is :typed(_)) else 0
+pub live exchange: List<Line> = @shown[@exchange_start..]
+
 pub fn say(line: Str) -> Bool {
   before = @now.lines.size
   typed = Text(line)

@@ -1,5 +1,6 @@
 // The stage directions. They describe the parrot, and never put words in his mouth.
 import ./attention { Uptake }
+import ./game { Game }
 import ./lines { Aside }
 import ./memory { Memory }
 import ./people { Person }
@@ -22,7 +23,16 @@ const alibis = [
 
 pub fn denial(variety: Int) -> Str { denials[variety.floor_mod(denials.size)] }
 
-pub fn describe_aside(aside: Aside, audience: Person, variety: Int) -> Text {
+// The direction for the scene's line at this position, or none if that line is spoken.
+pub fn direction(game: Game, at: Int) -> Text? {
+  match try game.lines.get(at) {
+    :uptake(uptake) => describe_uptake(uptake, game.memory)
+    :aside(aside) => describe_aside(aside, try game.scene.audience, game.day + at)
+    else => none
+  }
+}
+
+fn describe_aside(aside: Aside, audience: Person, variety: Int) -> Text {
   match aside {
     :alibi => alibis[variety.floor_mod(alibis.size)]
     :denial => "He doesn’t trust {audience.title}. Gerald {denial(variety)}."
@@ -33,7 +43,7 @@ pub fn describe_aside(aside: Aside, audience: Person, variety: Int) -> Text {
   }
 }
 
-pub fn describe_uptake(uptake: Uptake, known: Memory) -> Text {
+fn describe_uptake(uptake: Uptake, known: Memory) -> Text {
   match uptake {
     :picked_up(ids) => "Gerald picks up {ids.map(id => "“{known.text(id)}”").join(" and ")}."
     :familiar => "Gerald has heard that before."

@@ -3,16 +3,13 @@ import ./art/figures { Figure }
 import ./art/parrot { Parrot, Perch, Pose }
 import ./art/props { Props }
 import ./art/room { Room }
+import ./bubbles { Bubbles }
 import ./house
 import ./lines { Line }
 import ./people { Person, Reaction }
 
-// The lines since the player last spoke, which are the ones that the picture shows.
-live exchange: List<Line> =
-  house.shown[(house.shown.find_last_where(line => line is :typed(_)) else 0)..]
-
 // He holds the pose of the last thing that he did.
-live pose = @exchange.filter_map(pose_for).last() else Pose.idle
+live pose = house.exchange.filter_map(pose_for).last() else Pose.idle
 
 table pose_for(line: Line) -> Pose? {
   :remark(_)                          => some(:performing)
@@ -22,7 +19,7 @@ table pose_for(line: Line) -> Pose? {
   else                                => none
 }
 
-live reaction: Reaction? = @exchange.filter_map(reaction_in).last()
+live reaction: Reaction? = house.exchange.filter_map(reaction_in).last()
 
 fn reaction_in(line: Line) -> Reaction? {
   if line is :retort(it) { it.reaction() } else { none }
@@ -44,6 +41,7 @@ pub view Stage() {
       if house.now.scene.audience is some(audience) { <Cast audience={audience}/> }
       <Props scene={house.now.scene}/>
     </svg>
+    <Bubbles/>
   </div>
 }
 

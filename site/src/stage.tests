@@ -33,3 +33,18 @@ test "the audience is shaken only once the remark has landed, and recovers at th
   say(tab, "Sorry.")
   expect tab.count(css(".shaken")) == 0
 }
+
+test "the bubbles show who said what in the latest exchange" {
+  tab = open_tab("/")
+  say(tab, "The casserole is ready!")
+  say(tab, "The cat is disgusting!")
+  expect tab.texts(css(".speaker .bubble")) == ["The cat is disgusting!"]
+  expect tab.texts(css(".audience .bubble")) == ["Whose fault is this?"]
+  expect tab.texts(css(".caption")) == ["Gerald picks up “The cat is disgusting”."]
+
+  leave_for_work(tab)
+  choose(tab, ["Sit down to dinner"])
+  expect tab.count(css(".speaker .bubble")) == 0
+  expect tab.texts(css(".gerald .bubble")) == ["The casserole is disgusting"]
+  expect tab.texts(css(".retort .verdict")) == ["Uproar"]
+}

@@ -11,7 +11,7 @@ h2 {
   margin: 0 1.25rem;
   padding-block: 1rem 0.75rem;
   border-bottom: 3px double var(--rule);
-  font-size: 1.4rem;
+  font: 700 1.4rem var(--font-heading);
 }
 
 h2 small,

@@ -11,23 +11,23 @@ pub view Transcript() {
     <h2><small>"Day {house.now.day}"</small>" "{house.now.scene.title}</h2>
     <div class="lines" role="log" tabindex="0" follow={house.shown.size}>
       <p class="direction">{scenes.setting(house.now.scene)}</p>
-      for i, line in house.shown key i { <ScriptLine line={line} variety={house.now.day + i}/> }
+      for i, line in house.shown key i { <ScriptLine line={line} at={i}/> }
     </div>
   </section>
 }
 
-view ScriptLine(line: Line, variety: Int) {
+view ScriptLine(line: Line, at: Int) {
   live speaker = house.now.scene.speaker
   live audience = house.now.scene.audience else @speaker
 
   match line {
     :cue(text) => <p class="speech"><b>{@audience.title}</b>" {text}"</p>
     :typed(text) => <p class="speech"><b>{@speaker.title}</b>" {text}"</p>
-    :uptake(uptake) => <p class="direction" class.good-news={uptake is :picked_up(_)}>
-      {narration.describe_uptake(uptake, house.now.memory)}
-    </p>
-    :aside(aside) => <p class="direction" class.good-news={aside == :won_over}>
-      {narration.describe_aside(aside, @audience, variety)}
+    :uptake(_) | :aside(_) => <p
+      class="direction"
+      class.good-news={line is :uptake(:picked_up(_)) | :aside(:won_over)}
+    >
+      {narration.direction(house.now, at) else ""}
     </p>
     :remark(it) => <p class="speech remark"><b>"Gerald"</b>" "<Quote id={it.phrase}/></p>
     :retort(it) => <p class="speech">

@@ -2,22 +2,22 @@
 import ../people { Person, Reaction }
 
 table skin(person: Person) -> Literal {
-  :maggie or :gran => "#f3c7a5"
+  :maggie or :gran     => "#f3c7a5"
   :dennis or :landlord => "#efb48f"
-  :neighbor => "#f6d0b8"
-  :vicar => "#96603f"
-  :boss => "#c98d5f"
-  :inspector => "#e2ac84"
+  :neighbor            => "#f6d0b8"
+  :vicar               => "#96603f"
+  :boss                => "#c98d5f"
+  :inspector           => "#e2ac84"
 }
 
 table clothes(person: Person) -> Literal {
-  :maggie => "#2f8f83"
-  :dennis => "#e58f2a"
-  :gran => "#9b7fc0"
-  :neighbor => "#e0709a"
-  :vicar => "#33323c"
-  :landlord => "#6b5a44"
-  :boss => "#2c4678"
+  :maggie    => "#2f8f83"
+  :dennis    => "#e58f2a"
+  :gran      => "#9b7fc0"
+  :neighbor  => "#e0709a"
+  :vicar     => "#33323c"
+  :landlord  => "#6b5a44"
+  :boss      => "#2c4678"
   :inspector => "#b99a62"
 }
 
@@ -42,19 +42,19 @@ pub view Portrait(person: Person, reaction: Reaction? = none) {
 }
 
 table arms(reaction: Reaction?, has_phone: Bool) -> Str {
-  some(:uproar) | _ => "M-34 62Q-74 48-78-8M34 62Q74 48 78-8"
-  some(:gasp) | _ => "M-36 62Q-72 88-44 32M36 62Q72 88 46 32"
-  some(:shrug) | _ => "M-36 62Q-48 118-74 92M36 62Q48 118 74 92"
-  _ | true => "M-36 62Q-76 84-50 22M36 62Q74 104 42 132"
-  _ | false => "M-36 62Q-56 100-50 148M36 62Q74 104 42 132"
+  some(:uproar) | _     => "M-34 62Q-74 48-78-8M34 62Q74 48 78-8"
+  some(:gasp)   | _     => "M-36 62Q-72 88-44 32M36 62Q72 88 46 32"
+  some(:shrug)  | _     => "M-36 62Q-48 118-74 92M36 62Q48 118 74 92"
+  _             | true  => "M-36 62Q-76 84-50 22M36 62Q74 104 42 132"
+  _             | false => "M-36 62Q-56 100-50 148M36 62Q74 104 42 132"
 }
 
 table hands(reaction: Reaction?, has_phone: Bool) -> Str {
-  some(:uproar) | _ => "M-78-16h0M78-16h0"
-  some(:gasp) | _ => "M-40 24h0M42 24h0"
-  some(:shrug) | _ => "M-80 86h0M80 86h0"
-  _ | true => "M-47 14h0M38 136h0"
-  _ | false => "M-49 154h0M38 136h0"
+  some(:uproar) | _     => "M-78-16h0M78-16h0"
+  some(:gasp)   | _     => "M-40 24h0M42 24h0"
+  some(:shrug)  | _     => "M-80 86h0M80 86h0"
+  _             | true  => "M-47 14h0M38 136h0"
+  _             | false => "M-49 154h0M38 136h0"
 }
 
 view Torso(person: Person) {
@@ -118,7 +118,10 @@ view HairBehind(person: Person) {
 
 view HairInFront(person: Person) {
   match person {
-    :maggie => <path fill="#a5482a" d="M-42 14Q-46-44 0-45T39-6Q22-18 14-30Q-4-16-26-16Q-26 4-42 14Z"/>
+    :maggie => <path
+      fill="#a5482a"
+      d="M-42 14Q-46-44 0-45T39-6Q22-18 14-30Q-4-16-26-16Q-26 4-42 14Z"
+    />
     :dennis => {
       <path fill="#5b3a26" d="M-37-2Q-44-44-2-44Q10-56 30-44Q40-34 35-16Q14-32-22-24Q-28-12-30-2Z"/>
       <path fill="#5b3a26" d="M-8 20Q-2 10 7 14Q16 10 22 20Q14 21 7 18Q0 21-8 20Z"/>
@@ -141,7 +144,10 @@ view HairInFront(person: Person) {
     }
     :boss => <path fill="#221c22" d="M-42 26V-14Q-38-46 0-46T40-20H-28V26Z"/>
     :inspector => {
-      <path fill="#6b5a44" d="M-32-28L-26-60Q0-50 26-60L32-28Q52-26 56-18Q0-26-52-18Q-48-26-32-28Z"/>
+      <path
+        fill="#6b5a44"
+        d="M-32-28L-26-60Q0-50 26-60L32-28Q52-26 56-18Q0-26-52-18Q-48-26-32-28Z"
+      />
       <path fill="#2b211e" d="M-30-38h60l2 9h-64Z"/>
     }
   }

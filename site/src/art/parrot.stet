@@ -17,14 +17,24 @@ pub view Parrot(pose: Pose) {
 
 view Wing() {
   <path fill="#2468b8" d="M-8-100C-42-102-56-50-48 24C-14-2 18-62-8-100Z"/>
-  <path fill="#2f9a62" d="M-8-100C-36-102-50-70-50-22q8 6 12-5q9 5 13-7q10 2 13-9C4-62 4-86-8-100Z"/>
-  <path fill="#ffc93c" d="M-8-100C-34-102-46-78-49-42q8 7 13-3q9 6 14-4q10 4 17-7C2-72 2-88-8-100Z"/>
+  <path
+    fill="#2f9a62"
+    d="M-8-100C-36-102-50-70-50-22q8 6 12-5q9 5 13-7q10 2 13-9C4-62 4-86-8-100Z"
+  />
+  <path
+    fill="#ffc93c"
+    d="M-8-100C-34-102-46-78-49-42q8 7 13-3q9 6 14-4q10 4 17-7C2-72 2-88-8-100Z"
+  />
   <path fill="#c22d26" d="M-8-101C-30-103-42-88-46-66q8 8 14-1q8 7 15-2q9 5 16-4C1-84-1-93-8-101Z"/>
 }
 
 view Head() {
   <g class="head">
-    <path class="crest" fill="#e23d30" d="M-12-148q-14-8-14-20q12 3 18 12q-5-13 0-23q10 9 11 21q2-9 9-13q3 10-1 20Z"/>
+    <path
+      class="crest"
+      fill="#e23d30"
+      d="M-12-148q-14-8-14-20q12 3 18 12q-5-13 0-23q10 9 11 21q2-9 9-13q3 10-1 20Z"
+    />
     <circle fill="#e23d30" cx="5" cy="-124" r="33"/>
     <ellipse fill="#fff6e6" cx="20" cy="-124" rx="17" ry="19"/>
     <path class="cheek" d="M10-116q8 4 16 1M14-110q5 2 10 0"/>
@@ -35,7 +45,11 @@ view Head() {
     </g>
     <path class="eyelid" d="M9.5-129a8.5 8.5 0 0 1 17 0Z"/>
     <path class="jaw" fill="#3a2f2c" d="M31-120L53-114C51-101 39-96 29-103Z"/>
-    <path fill="#f6dfb2" stroke="#c9a66b" d="M32-141C54-148 70-128 61-97C56-110 47-117 32-117Q36-129 32-141Z"/>
+    <path
+      fill="#f6dfb2"
+      stroke="#c9a66b"
+      d="M32-141C54-148 70-128 61-97C56-110 47-117 32-117Q36-129 32-141Z"
+    />
   </g>
 }
 

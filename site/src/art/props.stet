@@ -24,11 +24,25 @@ view Receiver(transform: Str) {
 }
 
 view BurningToast() {
-  <path class="flame" fill="#f2782b" d="M66 276q-8-28 10-46q2 14 9 17q-2-24 14-38q0 22 14 30q3-8 2-14q18 26 7 51Z"/>
-  <path class="flame" fill="#ffd23c" d="M76 276q-4-18 6-28q3 9 9 10q0-14 8-22q2 16 11 22q5 8 2 18Z"/>
+  <path
+    class="flame"
+    fill="#f2782b"
+    d="M66 276q-8-28 10-46q2 14 9 17q-2-24 14-38q0 22 14 30q3-8 2-14q18 26 7 51Z"
+  />
+  <path
+    class="flame"
+    fill="#ffd23c"
+    d="M76 276q-4-18 6-28q3 9 9 10q0-14 8-22q2 16 11 22q5 8 2 18Z"
+  />
   <path fill="#2b211e" d="M74 277v-14q-4-10 8-10h26q12 0 8 10v14Z"/>
   for puff in 0..5 {
-    <circle class="smoke" cx={80 + puff % 3 * 16} cy="226" r="20" style.animation-delay="{-700 * puff}ms"/>
+    <circle
+      class="smoke"
+      cx={80 + puff % 3 * 16}
+      cy="226"
+      r="20"
+      style.animation-delay="{-700 * puff}ms"
+    />
   }
 }
 
@@ -51,13 +65,20 @@ view DinnerTable() {
   <path class="gingham" d="M190 492H770M190 512H770"/>
   <ellipse fill="#dde6e6" cx="310" cy="462" rx="46" ry="10"/>
   <ellipse fill="#dde6e6" cx="650" cy="462" rx="46" ry="10"/>
-  <path fill="#6b4423" d="M510 432q8-24 26-14q12-14 26 0q18-8 22 14ZM290 462q18-22 40 0ZM630 462q18-22 40 0Z"/>
+  <path
+    fill="#6b4423"
+    d="M510 432q8-24 26-14q12-14 26 0q18-8 22 14ZM290 462q18-22 40 0ZM630 462q18-22 40 0Z"
+  />
   <path fill="#e58f2a" d="M496 430h102v8h-8v18q0 12-12 12h-62q-12 0-12-12v-18h-8Z"/>
   <path class="steam" d="M530 408q-8-10 0-20t0-20M562 408q-8-10 0-20t0-20"/>
 }
 
 view Television() {
-  <path stroke="#3a2f2c" stroke-width="5" d="M50 480l-10 34M170 480l10 34M110 372L76 330M110 372l40-36"/>
+  <path
+    stroke="#3a2f2c"
+    stroke-width="5"
+    d="M50 480l-10 34M170 480l10 34M110 372L76 330M110 372l40-36"
+  />
   <rect fill="#7a4a2b" x="20" y="370" width="180" height="116" rx="14"/>
   <rect fill="#4fa35a" x="32" y="382" width="128" height="92" rx="16"/>
   <path class="pitch" d="M96 382v92M96 410a18 18 0 1 0 1 0ZM32 408h18v40H32M160 408h-18v40h18"/>

@@ -46,8 +46,14 @@ view GardenWindow() {
   <path class="hedge" d="M384 322V282q20-26 44-6q22-24 48 0q26-28 54-2q24-20 46 4V322Z"/>
   <path class="frame" d="M384 322V170a96 96 0 0 1 192 0V322ZM384 170H576M480 74V170"/>
   <rect fill="#fcf6e8" x="368" y="320" width="224" height="10" rx="3"/>
-  <path fill="#d9774b" d="M352 62h62q-4 130-42 190q14 40 12 84h-32ZM608 62h-62q4 130 42 190q-14 40-12 84h32Z"/>
-  <path class="folds" d="M372 66q0 110-12 184M392 66q-4 110-26 184M588 66q0 110 12 184M568 66q4 110 26 184"/>
+  <path
+    fill="#d9774b"
+    d="M352 62h62q-4 130-42 190q14 40 12 84h-32ZM608 62h-62q4 130 42 190q-14 40-12 84h32Z"
+  />
+  <path
+    class="folds"
+    d="M372 66q0 110-12 184M392 66q-4 110-26 184M588 66q0 110 12 184M568 66q4 110 26 184"
+  />
   <rect fill="#7a4a2b" x="340" y="56" width="280" height="8" rx="4"/>
 }
 
@@ -77,7 +83,10 @@ view FrontDoor(is_open: Bool) {
   } else {
     <rect fill="#2f69a8" x="800" y="162" width="124" height="280"/>
     <path class="sky" d="M824 230a38 38 0 0 1 76 0Z"/>
-    <path fill="#27598f" d="M818 250h38v66h-38ZM868 250h38v66h-38ZM818 356h38v66h-38ZM868 356h38v66h-38Z"/>
+    <path
+      fill="#27598f"
+      d="M818 250h38v66h-38ZM868 250h38v66h-38ZM818 356h38v66h-38ZM868 356h38v66h-38Z"
+    />
     <rect fill="#e8b84a" x="840" y="330" width="44" height="11" rx="2"/>
     <circle fill="#e8b84a" cx="810" cy="316" r="6"/>
   }

@@ -1,0 +1,41 @@
+// The speech bubbles and the caption over the picture. They repeat the end of the transcript, which
+// is what a screen reader hears.
+import ./house
+import ./narration
+import ./people
+import ./quotes { Quote }
+
+pub view Bubbles() {
+  live positions = List.filled_by(house.exchange.size, i => house.exchange_start + i)
+  live caption = @positions.filter_map(at => narration.direction(house.now, at)).last()
+
+  <div class="bubbles" aria-hidden="true" key={house.now.scene}>
+    <div class="speaker">
+      for i, line in house.exchange key house.exchange_start + i {
+        if line is :typed(text) { <p class="bubble">{text}</p> }
+      }
+    </div>
+    <div class="gerald">
+      for i, line in house.exchange key house.exchange_start + i {
+        if line is :remark(it) {
+          <p class="bubble" class.wordy={house.now.memory.text(it.phrase).size > 50}>
+            <Quote id={it.phrase}/>
+          </p>
+        }
+      }
+    </div>
+    <div class="audience">
+      for i, line in house.exchange key house.exchange_start + i {
+        match line {
+          :cue(text) => <p class="bubble">{text}</p>
+          :retort(it) => <p class="bubble retort">
+            <span class="verdict reaction-{it.reaction().name}">{it.reaction().label}</span>
+            {people.retort(it.opening.audience, it.reaction())}
+          </p>
+          else => {}
+        }
+      }
+    </div>
+    if @caption is some(direction) { <p class="caption" key={direction}>{direction}</p> }
+  </div>
+}
