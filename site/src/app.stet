@@ -1,4 +1,5 @@
 import ./controls { NextScenes, SayForm }
+import ./hall { Hall }
 import ./house
 import ./stage { Stage }
 import ./transcript { Transcript }
@@ -12,7 +13,7 @@ view Page() {
 
 view House() {
   <div class="house">
-    <Stage/>
+    if house.now.scene.is_empty() { <Hall/> } else { <Stage/> }
     <div class="desk">
       if not house.now.scene.is_empty() { <SayForm key={house.now.scene}/> }
       <NextScenes/>

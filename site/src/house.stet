@@ -30,6 +30,8 @@ pub fn go(next: Scene) {
   play_out(@now.lines.size - 1)
 }
 
+pub fn eavesdrop() { @saved.change(it => it.eavesdrop()) }
+
 action play_out(count: Int) {
   restart if running
 

@@ -22,3 +22,25 @@ pub view Quote(id: Int) {
     }
   </span>
 }
+
+// The sentences that the phrase was cut from, with the words that he used marked.
+pub view Sources(id: Int) {
+  <ol class="sources">
+    for i, clip in house.now.memory.clips(id) key i {
+      heard = house.now.memory.heard[clip.heard]
+      said = heard.sentence.words
+
+      // Each later clip starts just after the word that it shares with the one before.
+      from = if i > 0 { clip.from - 1 } else { clip.from }
+      <li>
+        <q>
+          if from > 0 { "{words.spell(said[..from])} " }
+          <b class="strand-{i % 3}">{words.spell(said[from..clip.to])}</b>
+          if clip.to < said.size { " {words.spell(said[clip.to..])}" }
+          if heard.sentence.is_exclaimed { "!" }
+        </q>
+        <small>"{heard.scene.speaker.title} · {heard.scene.title} · Day {heard.day}"</small>
+      </li>
+    }
+  </ol>
+}

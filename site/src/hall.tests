@@ -1,0 +1,60 @@
+import test_tabs { BrowserTab, css, open_tab, wait }
+import ./playing { choose, leave_for_work, say }
+
+with test_tabs
+
+fn mutters(tab: BrowserTab) -> List<Text> { tab.texts(css(".mutter .quote")) }
+
+test "his rehearsal is heard only at the door, and ends with the sources of a splice" {
+  tab = open_tab("/")
+  say(tab, "Please FEED THE CAT today")
+  choose(tab, ["Answer the phone"])
+  say(tab, "Cat burglar!")
+  leave_for_work(tab)
+  expect mutters(tab).is_empty()
+
+  tab.click("Listen at the door")
+  wait(1s)
+  expect mutters(tab) == ["FEED THE CAT"] and tab.is_visible("Shh. There’s more coming…")
+  wait(20s)
+  expect mutters(tab) == ["FEED THE CAT", "Cat burglar", "FEED THE CAT burglar"]
+  expect tab.texts(css(".murmur .joint")) == ["CAT"]
+  expect tab.texts(css(".sources q")) == ["Please FEED THE CAT today", "Cat burglar!"]
+  expect tab.texts(css(".sources b")) == ["FEED THE CAT", "Cat burglar"]
+  expect tab.texts(css(".sources small"))
+    == ["Dennis · Burning the toast · Day 1", "Maggie · On the phone · Day 1"]
+  expect tab.is_visible("That’s the last of it, for now.")
+}
+
+test "a parrot who has picked up nothing is silent" {
+  tab = open_tab("/")
+  leave_for_work(tab)
+  choose(tab, ["Listen at the door"])
+  expect tab.is_visible("Not a peep. He has nothing to practice yet.")
+}
+
+test "he stops muttering when someone walks in, and at night there's a door to listen at again" {
+  tab = open_tab("/")
+  say(tab, "Oh bother! Good grief! Big feet!")
+  leave_for_work(tab)
+  tab.click("Listen at the door")
+  wait(1s)
+  expect mutters(tab).size == 1
+  choose(tab, ["Turn in for the night"])
+  expect mutters(tab).is_empty()
+  choose(tab, ["Switch off the lamp"])
+  expect mutters(tab).is_empty()
+  choose(tab, ["Listen at the door"])
+  expect mutters(tab).sorted() == ["Big feet", "Good grief", "Oh bother"]
+}
+
+test "a reload at the door loses no mutter, and repeats none" {
+  tab = open_tab("/")
+  say(tab, "Oh bother! Good grief!")
+  leave_for_work(tab)
+  tab.click("Listen at the door")
+  wait(1s)
+  tab.reload()
+  choose(tab, ["Listen at the door"])
+  expect mutters(tab) == ["Oh bother", "Good grief"]
+}
