@@ -41,8 +41,7 @@ type Step = go_over(Int) | invent | fill_in
 
 // He tries a splice after every second fragment, so that a listener doesn't wait long for one.
 fn plan(known: Memory) -> List<Step> {
-  fresh = known.ids().filter(id => not known.is_rehearsed(id))
-  newest = fresh[max(fresh.size - fragments_per_session, 0)..]
+  newest = newest_fragments(known)
   var steps = List<Step>()
   for at, id in newest {
     steps.push(:go_over(id))
@@ -65,14 +64,20 @@ fn choose(edit known: Memory, step: Step, session: [Int], edit rng: Rng) -> Int?
   }
 }
 
+fn newest_fragments(known: Memory) -> List<Int> {
+  fresh = known.ids().filter(id => not known.is_rehearsed(id))
+  fresh[max(fresh.size - fragments_per_session, 0)..]
+}
+
 fn old_phrases(known: Memory, session: [Int]) -> List<Int> {
   known.ids().filter(id => known.is_rehearsed(id) and not session.has(id))
 }
 
 fn choose_joint(known: Memory, session: [Int], edit rng: Rng) -> Joint? {
   others = old_phrases(known, session)
-  joints = joints_among(known, session + rng.sample(others, min(old_phrases_in_mind, others.size)))
-  var weights = joints.map(joint => promise(known, joint, session))
+  recent = session + newest_fragments(known)
+  joints = joints_among(known, recent + rng.sample(others, min(old_phrases_in_mind, others.size)))
+  var weights = joints.map(joint => promise(known, joint, recent) * variety(known, joint, session))
   while rng.weighted(weights) is some(at) {
     if is_original(known, joined(known, joints[at])) { return joints[at] }
     weights[at] = 0.0
@@ -104,7 +109,7 @@ fn joined(known: Memory, joint: Joint) -> List<Word> {
 }
 
 // How likely he is to try a joint. Any shared word will do, but some make better sentences.
-fn promise(known: Memory, joint: Joint, session: [Int]) -> F64 {
+fn promise(known: Memory, joint: Joint, recent: [Int]) -> F64 {
   (head, tail) = (known.words(joint.head), known.words(joint.tail))
   (opening, ending) = (head[..joint.head_at], tail[joint.tail_at + 1..])
   if opening.is_empty() or ending.is_empty() { return 0.0 }
@@ -112,15 +117,26 @@ fn promise(known: Memory, joint: Joint, session: [Int]) -> F64 {
 
   (subjects, objects) = (meaning.gist(opening), meaning.gist(ending))
   var weight = 1.0
-  if joint.tail_at > 0 { weight *= 12.0 }  // Otherwise two whole sentences run together.
+  if joint.tail_at > 0 { weight *= 30.0 }  // Otherwise two whole sentences run together.
   if ["is", "are", "was", "has"].has(head[joint.head_at].key) { weight *= 2.0 }
   if not subjects.is_empty() and not objects.is_empty() { weight *= 3.0 }
   if subjects.any(stem => objects.has(stem)) { weight /= 20.0 }
   for parent in [joint.head, joint.tail] {
-    if known.is_spliced(parent) { weight /= 8.0 } else if session.has(parent) { weight *= 3.0 }
+    if known.is_spliced(parent) { weight /= 8.0 } else if recent.has(parent) { weight *= 3.0 }
   }
 
   weight
+}
+
+// He'd rather not start or end two of one session's splices in the same way.
+fn variety(known: Memory, joint: Joint, session: [Int]) -> F64 {
+  (head, tail) = (known.phrases[joint.head].places, known.phrases[joint.tail].places)
+  is_worn = session.any(id => {
+    places = known.phrases[id].places
+    known.is_spliced(id) and (places.first() == head.first() or places.last() == tail.last())
+  })
+
+  if is_worn { 0.1 } else { 1.0 }
 }
 
 fn is_original(known: Memory, splice: [Word]) -> Bool {

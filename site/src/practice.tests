@@ -42,3 +42,8 @@ test "he never invents the same phrase twice" (seed: Int) {
   texts = known.ids().map(id => known.text(id).lower_ascii())
   expect texts.size > 8 and Set.of(texts).size == texts.size
 }
+
+test "his first splice can use a fragment that he hasn't yet gone over" (seed: Int) {
+  var known = knowing("Bob is tall. Good morning. Sue is small.")
+  expect ["Bob is small", "Sue is tall"].has(mutters(edit known, seed)[2])
+}
