@@ -46,7 +46,7 @@ h1 em { color: var(--butter) }
 
 .house {
   display: grid;
-  grid-template: "stage script" auto "desk script" 1fr / minmax(0, 1fr) minmax(18rem, 29%);
+  grid-template: "stage script" auto "controls script" 1fr / minmax(0, 1fr) minmax(18rem, 29%);
   gap: 0.75rem 1rem;
 }
 
@@ -54,17 +54,6 @@ h1 em { color: var(--butter) }
 .house > section {
   grid-area: script;
   contain: size;
-}
-
-.desk {
-  display: grid;
-  grid-area: desk;
-  align-content: start;
-  gap: 0.75rem;
-  padding: 1rem;
-  border-radius: var(--radius);
-  background: var(--paper);
-  box-shadow: var(--lift);
 }
 
 .verdict {
@@ -95,7 +84,7 @@ h1 em { color: var(--butter) }
 
 @media (max-width: 56rem) {
   .page { padding-inline: 0.5rem }
-  .house { grid-template: "stage" auto "desk" auto "script" 22rem / minmax(0, 1fr) }
+  .house { grid-template: "stage" auto "controls" auto "script" 22rem / minmax(0, 1fr) }
 }
 
 @media (prefers-reduced-motion: reduce) {

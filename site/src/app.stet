@@ -1,4 +1,4 @@
-import ./controls { NextScenes, SayForm }
+import ./controls { Controls }
 import ./hall { Hall }
 import ./house
 import ./stage { Stage }
@@ -14,10 +14,7 @@ view Page() {
 view House() {
   <div class="house">
     if house.now.scene.is_empty() { <Hall/> } else { <Stage/> }
-    <div class="desk">
-      if not house.now.scene.is_empty() { <SayForm key={house.now.scene}/> }
-      <NextScenes/>
-    </div>
+    <Controls/>
     <Transcript/>
   </div>
 }

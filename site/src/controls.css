@@ -1,5 +1,16 @@
+.controls {
+  display: grid;
+  grid-area: controls;
+  align-content: start;
+  gap: 0.55rem;
+  padding: 0.85rem 1rem;
+  border-radius: var(--radius);
+  background: var(--paper);
+  box-shadow: var(--lift);
+}
+
 form,
-nav {
+.choices {
   display: flex;
   flex-flow: row wrap;
   align-items: center;
@@ -27,4 +38,41 @@ form button { height: 2.75rem }
   flex-basis: 100%;
   margin: 0;
   color: var(--scarlet);
+}
+
+.hint {
+  display: flex;
+  gap: 0.45rem;
+  margin: 0;
+  color: var(--leaf);
+  font-size: 0.9rem;
+}
+
+.hint :global(svg) { flex: none; margin-top: 0.15em }
+
+nav {
+  padding-top: 0.65rem;
+  border-top: 1px solid var(--rule);
+}
+
+.choices i { color: var(--faded); font-family: var(--font-heading) }
+
+button:not(.primary) { border: 1px solid var(--rule); background: white }
+button:not(.primary):hover { border-color: var(--scarlet) }
+
+.doorstep {
+  display: flex;
+  flex-wrap: wrap;
+  gap: 0.4rem;
+  margin-top: 0.55rem;
+}
+
+.doorstep:empty { display: none }
+
+@media (max-width: 40rem) {
+  input,
+  h2 { flex-basis: 100% }
+
+  form button { flex: 1 }
+  .doorstep { display: grid; grid-template-columns: 1fr 1fr }
 }

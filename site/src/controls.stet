@@ -1,9 +1,20 @@
 // What the player can do: say a line, or move on to another scene.
 import icons { Icon }
+import ./hints
 import ./house
 import ./scenes
+import ./visitors { VisitInProgress, VisitorButton }
 
-pub view SayForm() {
+pub view Controls() {
+  <div class="controls">
+    if not house.now.scene.is_empty() { <SayForm key={house.now.scene}/> }
+    if house.now.scene.visitor() is some(visitor) { <VisitInProgress visitor={visitor}/> }
+    <p class="hint"><Icon name={icons.feather}/>{hints.hint(house.now)}</p>
+    <NextScenes/>
+  </div>
+}
+
+view SayForm() {
   var draft = ""
   var has_no_words = false
 
@@ -41,11 +52,23 @@ pub view SayForm() {
   </form>
 }
 
-pub view NextScenes() {
+view NextScenes() {
+  live choices = house.now.next_scenes()
+
   <nav aria-label="What happens next">
-    <h2>"What next?"</h2>
-    for scene in house.now.next_scenes() {
-      <button on.click={house.go(scene)}>{scenes.invitation(scene)}</button>
-    }
+    <div class="choices">
+      <h2>"What next?"</h2>
+      for scene in @choices {
+        if scene.visitor() is none {
+          <button on.click={house.go(scene)}>{scenes.invitation(scene)}</button>
+        }
+      }
+      if @choices.any(scene => scene.visitor() is not none) { <i>"or answer the door to…"</i> }
+    </div>
+    <div class="doorstep">
+      for scene in @choices {
+        if scene.visitor() is some(visitor) { <VisitorButton scene={scene} visitor={visitor}/> }
+      }
+    </div>
   </nav>
 }

@@ -156,6 +156,10 @@ pub fn Game.say(edit self, line: Str) -> Bool {
   true
 }
 
+pub fn Game.has_use_for_gentle_words(self) -> Bool {
+  @progress.gentle_words < gentle_words_per_visit
+}
+
 pub fn Game.can_offer_cracker(self) -> Bool {
   @stranger() is not none and not @progress.has_had_cracker
 }
@@ -172,7 +176,7 @@ fn Game.weigh_up_stranger(edit self, tone: Tone) {
   if tone == :shouted {
     @trust.note(stranger, :fright)
     @lines.push(:aside(:frightened))
-  } else if tone == :calm and @progress.gentle_words < gentle_words_per_visit {
+  } else if tone == :calm and @has_use_for_gentle_words() {
     @progress.gentle_words += 1
     @warm_to_stranger(:warmed)
   } else {

@@ -30,6 +30,11 @@ pub fn go(next: Scene) {
   play_out(@now.lines.size - 1)
 }
 
+pub fn offer_cracker() {
+  @saved.change(it => it.offer_cracker())
+  play_out(0)
+}
+
 pub fn eavesdrop() { @saved.change(it => it.eavesdrop()) }
 
 action play_out(count: Int) {

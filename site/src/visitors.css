@@ -1,0 +1,47 @@
+.visitor {
+  display: flex;
+  align-items: center;
+  gap: 0.4rem;
+  padding: 0.35rem 0.4rem 0.35rem 0.3rem;
+  border: 1px solid var(--rule);
+  border-radius: var(--radius);
+  background: white;
+  text-align: start;
+}
+
+.visitor:hover { border-color: var(--scarlet) }
+
+.face {
+  flex: none;
+  width: 2.2rem;
+  overflow: hidden;
+  border-radius: 7px;
+  background: #f0d9a4;
+}
+
+.about { display: grid; gap: 1px; font-size: 0.78rem; line-height: 1.15; white-space: nowrap }
+.about small { margin-bottom: 2px; color: var(--faded); font-size: 0.72rem }
+
+.meter { display: inline-flex; gap: 0.2em }
+
+.meter span {
+  width: 0.7em;
+  height: 0.7em;
+  border: 1.5px solid #a8987c;
+  border-radius: 50%;
+  transition: background-color 0.4s;
+}
+
+.meter .earned { border-color: #b36b00; background: #e9a13b }
+.full .earned { border-color: var(--leaf); background: var(--leaf) }
+
+.visit {
+  display: flex;
+  flex-wrap: wrap;
+  align-items: center;
+  gap: 0.5rem;
+  min-height: 1.75rem;
+}
+
+.visit > b { min-width: 6.5rem; font: 700 1.1rem var(--font-heading) }
+.visit .meter { margin-right: 0.5rem; font-size: 1.3rem }

@@ -1,0 +1,49 @@
+// The people who may come to the door, and how far each has got with the parrot.
+import icons { Icon }
+import ./art/figures { Portrait }
+import ./house
+import ./people { Person }
+import ./scenes { Scene }
+
+pub view VisitorButton(scene: Scene, visitor: Person) {
+  <button class="plain visitor" aria-label={scenes.invitation(scene)} on.click={house.go(scene)}>
+    <span class="face"><Portrait person={visitor}/></span>
+    <span class="about">
+      <b>{visitor.title}</b>
+      <small>{visitor.role}</small>
+      <TrustMeter person={visitor}/>
+    </span>
+  </button>
+}
+
+pub view VisitInProgress(visitor: Person) {
+  <div class="visit">
+    <b>"His trust"</b>
+    <TrustMeter person={visitor}/>
+    if house.now.stranger() is none {
+      "He’ll talk in front of {visitor.title}."
+    } else {
+      <button
+        class="small"
+        disabled={not house.now.can_offer_cracker()}
+        on.click={house.offer_cracker()}
+      >
+        <Icon name={icons.cookie}/>
+        "Have {visitor.title} offer a cracker"
+      </button>
+    }
+  </div>
+}
+
+view TrustMeter(person: Person) {
+  live points = house.now.trust.points(person)
+
+  <span
+    class="meter"
+    class.full={house.now.trust.trusts(person)}
+    role="img"
+    aria-label="Trust: {@points} of {person.wariness}"
+  >
+    for pip in 0..person.wariness { <span class.earned={pip < @points}></span> }
+  </span>
+}

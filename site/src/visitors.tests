@@ -1,0 +1,44 @@
+import test_tabs { BrowserTab, css, open_tab }
+import ./playing { choose, leave_for_work, say, script }
+
+with test_tabs
+
+fn pips(tab: BrowserTab) -> (Int, Int) {
+  (tab.count(css(".visit .earned")), tab.count(css(".visit .meter span")))
+}
+
+test "he says nothing to the vicar until a cracker and two calm lines have won him over" {
+  tab = open_tab("/")
+  say(tab, "Damn the sermon!")
+  leave_for_work(tab)
+  choose(tab, ["Let Rev. Bell in"])
+  expect pips(tab) == (0, 3)
+  say(tab, "What a sermon.")
+  expect pips(tab) == (1, 3)
+  say(tab, "WHAT A SERMON")
+  expect pips(tab) == (0, 3)
+  expect script(tab).has("Shouting! Gerald backs away from Rev. Bell.")
+  choose(tab, ["Have Rev. Bell offer a cracker"])
+  expect pips(tab) == (1, 3) and tab.is_disabled("Have Rev. Bell offer a cracker")
+  say(tab, "A fine sermon.")
+  say(tab, "A very fine sermon.")
+  expect pips(tab) == (2, 3) and tab.count(css(".remark")) == 0
+
+  choose(tab, ["Turn in for the night", "Switch off the lamp", "Lose the keys"])
+  leave_for_work(tab)
+  expect tab.attribute(css("[aria-label='Let Rev. Bell in'] .meter"), "aria-label")
+    == "Trust: 2 of 3"
+  choose(tab, ["Let Rev. Bell in", "Have Rev. Bell offer a cracker"])
+  expect tab.has_text(css(".visit"), "He’ll talk in front of Rev. Bell.")
+  say(tab, "About your sermon.")
+  expect tab.count(css(".remark")) == 1
+}
+
+test "each visitor comes once an evening" {
+  tab = open_tab("/")
+  expect tab.count(css(".visitor")) == 0
+  leave_for_work(tab)
+  expect tab.count(css(".visitor")) == 6
+  choose(tab, ["Let Gran in", "Let Mr. Grimsby in"])
+  expect tab.texts(css(".visitor b")) == ["Mrs. Pry", "Rev. Bell", "Ms. Sharp", "Inspector Finch"]
+}
