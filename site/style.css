@@ -44,6 +44,23 @@ h1 {
 
 h1 em { color: var(--butter) }
 
+[role="tablist"] { gap: 0.25rem; border: 0; box-shadow: none }
+
+[role="tab"] {
+  height: 2.25rem;
+  margin: 0;
+  padding: 0 0.9rem;
+  border: 0;
+  border-radius: 2rem;
+  box-shadow: none;
+  color: var(--paper);
+  font-size: 0.95rem;
+}
+
+[role="tab"]:hover { background: #ffffff1f }
+[role="tab"][aria-selected="true"] { background: var(--paper); color: var(--ink) }
+[role="tabpanel"] { margin: 0; padding: 0 }
+
 .house {
   display: grid;
   grid-template: "stage script" auto "controls script" 1fr / minmax(0, 1fr) minmax(18rem, 29%);

@@ -1,13 +1,48 @@
+// The page's frame: its title, and a tab for each of its parts.
+import widgets/tabs
+import widgets/toasts
 import ./controls { Controls }
 import ./hall { Hall }
 import ./house
+import ./scrapbook { Scrapbook }
 import ./stage { Stage }
 import ./transcript { Transcript }
 
+type Part = house | scrapbook
+
+var part = Part.house
+
+fn title(of: Part) -> Text {
+  match of {
+    :house => "The house"
+    :scrapbook if house.clipped.is_empty() => "Scrapbook"
+    :scrapbook => "Scrapbook ({house.clipped.size})"
+  }
+}
+
 view Page() {
   <div class="page light">
-    <header><h1>"The Parrot " <em>"Denies Everything"</em></h1></header>
-    <main><House/></main>
+    <header>
+      <h1>"The Parrot " <em>"Denies Everything"</em></h1>
+      <tabs.Tabs
+        id="parts"
+        aria-label="Parts"
+        items={Part.all}
+        selected={@part}
+        on.select={@part = value}
+      >
+        view label(it) { {title(it)} }
+      </tabs.Tabs>
+    </header>
+    <main>
+      <tabs.Panel id="parts">
+        match @part {
+          :house => <House/>
+          :scrapbook => <Scrapbook/>
+        }
+      </tabs.Panel>
+    </main>
+    <toasts.ToastList/>
   </div>
 }
 

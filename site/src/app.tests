@@ -54,8 +54,10 @@ test "he splices two lines, and brings the result out at dinner after a pause" {
   wait(1s)
   expect script(tab).last() == "Dennis Well? How is my casserole?"
   wait(5s)
-  expect script(tab)[3..]
-    == ["Gerald The casserole is disgusting", "Dennis That’s it! It’s him or me!"]
+  expect script(tab)[3..] == [
+    "Gerald The casserole is disgusting",
+    "Dennis That’s it! It’s him or me! Saved in the scrapbook.",
+  ]
   expect tab.texts(css("[role=log] .joint")) == ["is"]
 }
 

@@ -14,7 +14,7 @@ import ./trust { Trust }
 import ./words { Tone }
 
 // His standard for a remark drops by one at each opening that he lets pass.
-const first_standard = 5
+const first_standard = 6
 const standard_after_a_remark = 8
 
 const gentle_words_per_visit = 2

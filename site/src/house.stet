@@ -1,7 +1,9 @@
 // The saved game, and the pace at which its lines are shown.
 import storage
+import ./clippings
 import ./game { Game }
 import ./lines { Line }
+import ./reactions { Performance }
 import ./scenes { Scene }
 
 live saved = storage.slot("parrot", Game(), on.outside_change: play_out(0))
@@ -15,6 +17,12 @@ pub live shown: List<Line> = @now.lines[..max(@now.lines.size - @held_back, 0)]
 // The lines since the player last spoke, which are the ones that the picture shows.
 pub live exchange_start = @shown.find_last_where(line => line is :typed(_)) else 0
 pub live exchange: List<Line> = @shown[@exchange_start..]
+
+// A remark isn't counted until the audience has been seen to react, so as not to spoil it.
+pub live performed: List<Performance> =
+  @now.performances.filter(it => { not @now.lines[@shown.size..].has(:retort(it)) })
+
+pub live clipped = clippings.best(@performed)
 
 pub fn say(line: Str) -> Bool {
   before = @now.lines.size

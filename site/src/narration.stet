@@ -4,6 +4,7 @@ import ./game { Game }
 import ./lines { Aside }
 import ./memory { Memory }
 import ./people { Person }
+import ./reactions { Performance }
 
 const denials = [
   "examines his foot",
@@ -51,4 +52,26 @@ fn describe_uptake(uptake: Uptake, known: Memory) -> Text {
       "Gerald tilts his head. Once more should do it."
     :not_yet(_) => "Gerald half listens. It hasn’t stuck yet."
   }
+}
+
+pub fn explain(performance: Performance) -> Text {
+  audience = performance.opening.audience.title
+  match performance.motive {
+    :echo => "He chose it to pick up on what had just been said."
+    :situation => "He chose it because he had heard it at just such a moment."
+    :audience => "He chose it with {audience} in mind."
+    :past_success => "He chose it because those words had worked on {audience} before."
+    :pride => "He chose it because he had made it up himself."
+    :boredom => "He chose it because he had been quiet for long enough."
+  }
+}
+
+// The exchange as plain text, to send to a friend.
+pub fn retell(performance: Performance, known: Memory) -> Text {
+  opening = performance.opening
+  """
+    {opening.speaker.title}: {opening.line}
+    The parrot: {known.text(performance.phrase)}
+    {opening.audience.title}: {people.retort(opening.audience, performance.reaction())}
+    """
 }

@@ -55,3 +55,5 @@ p {
 }
 
 .mutter { font-size: 1.15rem }
+
+.clipped { display: block; color: var(--leaf); font-style: italic }

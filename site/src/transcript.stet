@@ -33,6 +33,7 @@ view ScriptLine(line: Line, at: Int) {
     :retort(it) => <p class="speech">
       <b>{@audience.title}</b>
       " {people.retort(@audience, it.reaction())}"
+      if house.clipped.has(it) { <small class="clipped">" Saved in the scrapbook."</small> }
     </p>
     :mutter(id) => <p class="speech mutter"><b>"Gerald"</b>" "<Quote id={id}/></p>
   }
