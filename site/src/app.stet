@@ -4,11 +4,12 @@ import widgets/toasts
 import ./controls { Controls }
 import ./hall { Hall }
 import ./house
+import ./phrasebook { Phrasebook }
 import ./scrapbook { Scrapbook }
 import ./stage { Stage }
 import ./transcript { Transcript }
 
-type Part = house | scrapbook
+type Part = house | scrapbook | phrasebook
 
 var part = Part.house
 
@@ -17,6 +18,7 @@ fn title(of: Part) -> Text {
     :house => "The house"
     :scrapbook if house.clipped.is_empty() => "Scrapbook"
     :scrapbook => "Scrapbook ({house.clipped.size})"
+    :phrasebook => "Phrasebook"
   }
 }
 
@@ -39,6 +41,7 @@ view Page() {
         match @part {
           :house => <House/>
           :scrapbook => <Scrapbook/>
+          :phrasebook => <Phrasebook/>
         }
       </tabs.Panel>
     </main>

@@ -3,6 +3,7 @@ import ./house
 import ./lines { Line }
 import ./narration
 import ./people
+import ./phrasebook { LatestPhrases }
 import ./quotes { Quote }
 import ./scenes
 
@@ -13,6 +14,7 @@ pub view Transcript() {
       <p class="direction">{scenes.setting(house.now.scene)}</p>
       for i, line in house.shown key i { <ScriptLine line={line} at={i}/> }
     </div>
+    <LatestPhrases/>
   </section>
 }
 

@@ -1,0 +1,55 @@
+// The list of his phrases, in full and as a reminder beside the room.
+import extra/data_table { DataTable }
+import ./house
+import ./quotes { Quote }
+import ./repertoire
+
+const reminders = 4
+
+live entries = repertoire.entries(house.now.memory, house.now.overheard, house.performed)
+live secrets = house.now.memory.phrases.size - @entries.size
+
+pub view Phrasebook() {
+  live columns = [
+    data_table.column("phrase", "Phrase"),
+    data_table.column("origin", "How he got it", filter: true),
+    data_table.column("rehearsed", "Rehearsed", numeric: true),
+    data_table.column("performed", "Performed", numeric: true),
+  ]
+  live table = data_table.table(@entries, entry => "{entry.id}", @columns)
+
+  <section class="phrasebook">
+    <h2>"What Gerald knows"</h2>
+    <p>
+      "Every word here was typed in his hearing, and every two neighboring words were once heard together."
+      if @secrets > 0 {
+        <b class="secrets">" He’s keeping {@secrets.with_noun("splice", "splices")} to himself."</b>
+      }
+    </p>
+    <DataTable table={@table} label="Phrases" empty="He hasn’t picked up anything yet.">
+      view cell(entry, field) {
+        if field == "phrase" {
+          <span class="phrase"><Quote id={entry.id}/></span>
+        } else {
+          "{@table.cell_text(entry, field)}"
+        }
+      }
+    </DataTable>
+  </section>
+}
+
+pub view LatestPhrases() {
+  if not @entries.is_empty() {
+    <aside aria-label="His latest phrases">
+      <h3>"His latest phrases"</h3>
+      <ul>
+        for entry in @entries[..min(reminders, @entries.size)] {
+          <li>
+            <span class="phrase"><Quote id={entry.id}/></span>
+            if entry.rehearsed == 0 { <small>" needs practice"</small> }
+          </li>
+        }
+      </ul>
+    </aside>
+  }
+}

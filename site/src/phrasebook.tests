@@ -1,0 +1,44 @@
+import test_tabs { BrowserTab, css, open_tab, wait }
+import ./playing { choose, leave_for_work, say }
+
+with test_tabs
+
+fn column(tab: BrowserTab, number: Int) -> List<Text> {
+  tab.texts(css("tbody tr > :nth-child({number})"))
+}
+
+test "the phrasebook starts empty" {
+  tab = open_tab("/")
+  expect tab.count(css("aside")) == 0
+  tab.click("Phrasebook")
+  expect tab.is_visible("He hasn’t picked up anything yet.")
+}
+
+test "it counts rehearsals and performances, and keeps a splice secret until it's performed" {
+  tab = open_tab("/")
+  say(tab, "The casserole is ready! Bob is tall!")
+  leave_for_work(tab)
+  tab.click("Phrasebook")
+  expect column(tab, 1) == ["Bob is tall", "The casserole is ready"]
+  expect tab.texts(css(".secrets")) == ["He’s keeping 2 splices to himself."]
+
+  choose(tab, ["The house", "Sit down to dinner"])
+  say(tab, "Hush!")
+  expect tab.texts(css("aside li"))[..2] == ["Hush needs practice", "The casserole is tall"]
+  tab.click("Phrasebook")
+  expect column(tab, 1)
+    == ["Hush", "The casserole is tall", "Bob is tall", "The casserole is ready"]
+  expect column(tab, 2) == ["Picked up", "Spliced", "Picked up", "Picked up"]
+  expect column(tab, 3) == ["0", "1", "1", "1"]
+  expect column(tab, 4) == ["0", "1", "0", "0"]
+  expect tab.texts(css(".secrets")) == ["He’s keeping 1 splice to himself."]
+}
+
+test "listening gives a splice away, but only while the player is at the door" {
+  tab = open_tab("/")
+  say(tab, "The casserole is ready! Bob is tall!")
+  leave_for_work(tab)
+  choose(tab, ["Listen at the door", "Phrasebook"])
+  wait(30s)
+  expect column(tab, 2) == ["Spliced", "Picked up", "Picked up"]
+}

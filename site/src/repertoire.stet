@@ -1,0 +1,28 @@
+// What the player knows of the parrot's phrases.
+import fields
+import ./memory { Memory }
+import ./reactions { Performance }
+
+pub data Entry { key id: Int, phrase: Text, origin: Text, rehearsed: Int, performed: Int }
+
+pub Entry is fields.Fields
+
+// Newest first. A splice is his secret until it has been overheard or performed.
+pub fn entries(known: Memory, overheard: Set<Int>, performances: [Performance]) -> List<Entry> {
+  var times_performed = List.filled(known.phrases.size, 0), found = List<Entry>()
+  for it in performances { times_performed[it.phrase] += 1 }
+
+  for id, performed in reverse times_performed {
+    is_spliced = known.is_spliced(id)
+    if is_spliced and performed == 0 and not overheard.has(id) { continue }
+    found.push(Entry {
+      id,
+      phrase: known.text(id),
+      origin: if is_spliced { "Spliced" } else { "Picked up" },
+      rehearsed: known.phrases[id].rehearsals,
+      performed,
+    })
+  }
+
+  found
+}
