@@ -61,6 +61,11 @@ h1 em { color: var(--butter) }
 [role="tab"][aria-selected="true"] { background: var(--paper); color: var(--ink) }
 [role="tabpanel"] { margin: 0; padding: 0 }
 
+.settings { display: flex; gap: 0.25rem }
+.settings button { border: 0; background: none; box-shadow: none; color: #b9cfc9 }
+.settings button:hover { background: #ffffff1f }
+.settings [aria-pressed="true"] { color: var(--butter) }
+
 .house {
   display: grid;
   grid-template: "stage script" auto "controls script" 1fr / minmax(0, 1fr) minmax(18rem, 29%);

@@ -1,4 +1,5 @@
 // The page's frame: its title, and a tab for each of its parts.
+import icons { Icon }
 import widgets/tabs
 import widgets/toasts
 import ./controls { Controls }
@@ -8,6 +9,9 @@ import ./phrasebook { Phrasebook }
 import ./scrapbook { Scrapbook }
 import ./stage { Stage }
 import ./transcript { Transcript }
+import ./voice { BrowserSpeaker, Speaker }
+
+with Speaker = BrowserSpeaker {}
 
 type Part = house | scrapbook | phrasebook
 
@@ -35,6 +39,7 @@ view Page() {
       >
         view label(it) { {title(it)} }
       </tabs.Tabs>
+      <Settings/>
     </header>
     <main>
       <tabs.Panel id="parts">
@@ -46,6 +51,15 @@ view Page() {
       </tabs.Panel>
     </main>
     <toasts.ToastList/>
+  </div>
+}
+
+view Settings() {
+  <div class="settings">
+    <button aria-pressed={voice.is_on} on.click={voice.toggle()}>
+      <Icon name={if voice.is_on { icons.volume_2 } else { icons.volume_x }}/>
+      <span>"Voice"</span>
+    </button>
   </div>
 }
 

@@ -5,6 +5,7 @@ import ./game { Game }
 import ./lines { Line }
 import ./reactions { Performance }
 import ./scenes { Scene }
+import ./voice
 
 live saved = storage.slot("parrot", Game(), on.outside_change: play_out(0))
 
@@ -43,7 +44,10 @@ pub fn offer_cracker() {
   play_out(0)
 }
 
-pub fn eavesdrop() { @saved.change(it => it.eavesdrop()) }
+pub fn eavesdrop() {
+  @saved.change(it => it.eavesdrop())
+  if @now.lines.last() is some(:mutter(id)) { voice.mutter(@now.memory.text(id)) }
+}
 
 action play_out(count: Int) {
   restart if running
@@ -53,6 +57,7 @@ action play_out(count: Int) {
     next = @now.lines.get(@now.lines.size - @held_back) else break
     await sleep(pause_before(next))
     @held_back -= 1
+    if next is :remark(it) { voice.perform(@now.memory.text(it.phrase)) }
   }
 }
 

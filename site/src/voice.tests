@@ -1,0 +1,29 @@
+import test_tabs { open_tab }
+import ./playing { choose, leave_for_work, say }
+
+data Recorder { spoken: List<Text> = [] }
+
+Recorder is Speaker {
+  fn speak(edit self, words: Str, volume: F64) { @spoken.push("{words} at {volume.to_fixed(1)}") }
+  fn hush(edit self) { @spoken.push("hush") }
+}
+
+test "with the voice on, he mutters softly and performs loudly"
+    with test_tabs, Speaker = Recorder {} {
+  tab = open_tab("/")
+  say(tab, "Lovely casserole! Fossil gravy money!")
+  leave_for_work(tab)
+  choose(tab, ["Voice", "Listen at the door", "Sit down to dinner", "Voice"])
+  say(tab, "Is that fossil worth money?")
+  expect tab.is_visible("Scrapbook (2)")
+  expect Speaker.spoken
+    == ["Lovely casserole at 0.4", "Fossil gravy money at 0.4", "Lovely casserole at 1.0", "hush"]
+}
+
+test "the voice does no harm in a browser that has no voices" with test_tabs {
+  tab = open_tab("/")
+  say(tab, "Lovely casserole!")
+  leave_for_work(tab)
+  choose(tab, ["Voice", "Listen at the door", "Sit down to dinner", "Voice"])
+  expect tab.is_visible("Scrapbook (1)")
+}
