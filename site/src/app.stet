@@ -1,5 +1,6 @@
 // The page's frame: its title, and a tab for each of its parts.
 import icons { Icon }
+import widgets/dialog
 import widgets/tabs
 import widgets/toasts
 import ./controls { Controls }
@@ -12,6 +13,9 @@ import ./transcript { Transcript }
 import ./voice { BrowserSpeaker, Speaker }
 
 with Speaker = BrowserSpeaker {}
+
+// Nothing erases what he has learned without asking first.
+claim before house.start_over() { dialog.confirm returned true }
 
 type Part = house | scrapbook | phrasebook
 
@@ -50,8 +54,24 @@ view Page() {
         }
       </tabs.Panel>
     </main>
+    <dialog.ConfirmDialog/>
     <toasts.ToastList/>
   </div>
+}
+
+action ask_to_start_over() {
+  skip if running
+
+  detail = "Gerald will forget every word, and the scrapbook will be emptied."
+  if await dialog.confirm(
+    "Start over?",
+    detail: detail,
+    accept: "Forget it all",
+    is_destructive: true,
+  ) {
+    house.start_over()
+    @part = :house
+  }
 }
 
 view Settings() {
@@ -59,6 +79,10 @@ view Settings() {
     <button aria-pressed={voice.is_on} on.click={voice.toggle()}>
       <Icon name={if voice.is_on { icons.volume_2 } else { icons.volume_x }}/>
       <span>"Voice"</span>
+    </button>
+    <button on.click={ask_to_start_over()}>
+      <Icon name={icons.rotate_ccw}/>
+      <span>"Start over"</span>
     </button>
   </div>
 }

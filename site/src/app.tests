@@ -89,3 +89,15 @@ test "the game survives a reload in mid-joke, and two tabs play the same one" {
   choose(second, ["Answer the phone"])
   expect script(first) == script(second)
 }
+
+test "starting over asks first, and then he forgets everything" {
+  tab = open_tab("/")
+  say(tab, "Lovely casserole!")
+  leave_for_work(tab)
+  choose(tab, ["Sit down to dinner", "Scrapbook (1)", "Start over"])
+  tab.press("escape")
+  expect tab.count(css("article")) == 1
+  choose(tab, ["Start over", "Forget it all"])
+  tab.reload()
+  expect script(tab).size == 2 and tab.is_visible("Scrapbook") and tab.count(css("aside")) == 0
+}

@@ -49,6 +49,11 @@ pub fn eavesdrop() {
   if @now.lines.last() is some(:mutter(id)) { voice.mutter(@now.memory.text(id)) }
 }
 
+pub fn start_over() {
+  @saved.set(Game())
+  play_out(0)
+}
+
 action play_out(count: Int) {
   restart if running
 
