@@ -32,7 +32,7 @@ fn title(of: Part) -> Text {
 
 view Page() {
   <div class="page light">
-    <header>
+    <header id="top">
       <h1>"The Parrot " <em>"Denies Everything"</em></h1>
       <tabs.Tabs
         id="parts"
@@ -46,6 +46,11 @@ view Page() {
       <Settings/>
     </header>
     <main>
+      if house.is_unreadable {
+        <p class="alert warning" role="alert">
+          "The saved game couldn’t be read, so this is a new one."
+        </p>
+      }
       <tabs.Panel id="parts">
         match @part {
           :house => <House/>

@@ -101,3 +101,58 @@ test "starting over asks first, and then he forgets everything" {
   tab.reload()
   expect script(tab).size == 2 and tab.is_visible("Scrapbook") and tab.count(css("aside")) == 0
 }
+
+test "a half-typed line is still there after a look at the phrasebook" {
+  tab = open_tab("/")
+  tab.type(css("#line"), "I was just")
+  choose(tab, ["Phrasebook", "The house"])
+  expect tab.value(css("#line")) == "I was just"
+}
+
+test "a double click starts one scene, and the focus goes to the line" {
+  tab = open_tab("/")
+  tab.click("Answer the phone")
+  expect tab.is_focused(css("#line"))
+  tab.click("Lose the keys")
+  wait(1s)
+  expect tab.texts(css(".transcript h2")) == ["Day 1 On the phone"]
+}
+
+test "a saved game in which he performed without rehearsing is refused" {
+  tab = open_tab("/")
+  say(tab, "Lovely casserole!")
+  leave_for_work(tab)
+  choose(tab, ["Sit down to dinner"])
+  saved = tab.stored(:local, "parrot") else ""
+  tab.store(:local, "parrot", saved.replace(`"rehearsals":1`, `"rehearsals":0`))
+  tab.reload()
+  expect tab.is_visible("The saved game couldn’t be read, so this is a new one.")
+  say(tab, "Hello!")
+  expect script(tab).size == 5 and tab.count(css(".alert")) == 0
+}
+
+test "the game goes on when nothing more can be saved" {
+  tab = open_tab("/")
+  tab.set_storage_full(true)
+  say(tab, "Hello!")
+  say(tab, "Goodbye!")
+  expect script(tab).size == 8
+}
+
+test "every part fits a phone, even with one enormous word" {
+  tab = open_tab("/")
+  tab.resize(360, 740)
+  say(tab, "Casserole {"W".repeat(108)}!")
+  expect not tab.overflows_horizontally(css("html"))
+  leave_for_work(tab)
+  for step in ["Listen at the door", "Sit down to dinner", "Scrapbook (1)", "Phrasebook"] {
+    choose(tab, [step])
+    expect not tab.overflows_horizontally(css("html"))
+  }
+}
+
+test "random play never breaks the page" {
+  tab = open_tab("/")
+  say(tab, "The rent is late! My boss is a toad!")
+  tab.run_random_steps(80)
+}

@@ -2,8 +2,17 @@
 import icons { Icon }
 import ./hints
 import ./house
-import ./scenes
+import ./scenes { Scene }
 import ./visitors { VisitInProgress, VisitorButton }
+
+// It's kept outside the form, so that it outlasts a look at the phrasebook.
+var draft = ""
+
+task drop_draft {
+  restart on house.now.scene
+
+  @draft = ""
+}
 
 pub view Controls() {
   <div class="controls">
@@ -15,7 +24,6 @@ pub view Controls() {
 }
 
 view SayForm() {
-  var draft = ""
   var has_no_words = false
 
   fn submit() {
@@ -52,6 +60,19 @@ view SayForm() {
   </form>
 }
 
+// The buttons shift along when one is used, so the second half of a double click would land on
+// another scene.
+action begin(scene: Scene) {
+  skip if running
+
+  house.go(scene)
+  Window.scroll_into_view("top")
+
+  // On a phone, the keyboard would come up and hide the room.
+  if not scene.is_empty() and not Window.matches_media("(pointer: coarse)") { Window.focus("line") }
+  await sleep(400ms)
+}
+
 view NextScenes() {
   live choices = house.now.next_scenes()
 
@@ -60,14 +81,16 @@ view NextScenes() {
       <h2>"What next?"</h2>
       for scene in @choices {
         if scene.visitor() is none {
-          <button on.click={house.go(scene)}>{scenes.invitation(scene)}</button>
+          <button on.click={begin(scene)}>{scenes.invitation(scene)}</button>
         }
       }
       if @choices.any(scene => scene.visitor() is not none) { <i>"or answer the door to…"</i> }
     </div>
     <div class="doorstep">
       for scene in @choices {
-        if scene.visitor() is some(visitor) { <VisitorButton scene={scene} visitor={visitor}/> }
+        if scene.visitor() is some(visitor) {
+          <VisitorButton scene={scene} visitor={visitor} on.choose={begin(scene)}/>
+        }
       }
     </div>
   </nav>

@@ -10,6 +10,7 @@ import ./voice
 live saved = storage.slot("parrot", Game(), on.outside_change: play_out(0))
 
 pub live now = @saved.value
+pub live is_unreadable = @saved.is_unreadable
 
 // A move is played and saved all at once, but a joke needs timing, so its last lines are held back.
 var held_back = 0

@@ -5,8 +5,8 @@ import ./house
 import ./people { Person }
 import ./scenes { Scene }
 
-pub view VisitorButton(scene: Scene, visitor: Person) {
-  <button class="plain visitor" aria-label={scenes.invitation(scene)} on.click={house.go(scene)}>
+pub view VisitorButton(scene: Scene, visitor: Person, on.choose) {
+  <button class="plain visitor" aria-label={scenes.invitation(scene)} on.click={on.choose()}>
     <span class="face"><Portrait person={visitor}/></span>
     <span class="about">
       <b>{visitor.title}</b>
