@@ -1,4 +1,6 @@
+import json
 import test_tabs { css, open_tab, wait }
+import ./helpers { played_for }
 import ./playing { choose, leave_for_work, say, script }
 
 with test_tabs
@@ -155,4 +157,17 @@ test "random play never breaks the page" {
   tab = open_tab("/")
   say(tab, "The rent is late! My boss is a toad!")
   tab.run_random_steps(80)
+}
+
+test "a month of busy days can be loaded and played on" {
+  set_time_limit(120s)
+  tab = open_tab("/")
+  tab.store(:local, "parrot", json.encode(played_for(30)))
+  say(tab, "The rent is a walrus!")
+  expect script(tab).has("Gerald picks up “The rent is a walrus”.")
+  leave_for_work(tab)
+  choose(tab, ["Listen at the door"])
+  expect tab.count(css(".mutter")) > 0
+  choose(tab, ["Scrapbook (12)"])
+  expect tab.count(css("article")) == 12
 }

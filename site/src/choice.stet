@@ -70,7 +70,7 @@ fn is_ready(known: Memory, id: Int, opening: Opening, past: [Performance]) -> Bo
 
 fn appeal(known: Memory, id: Int, room: Room, past: [Performance]) -> Int {
   told_today = past.count(it => it.phrase == id and it.opening.day == room.opening.day)
-  staleness = 4 * reactions.times_told(past, id, room.opening.audience) + 2 * told_today
+  staleness = 4 * reactions.times_told(past, id, room.opening.audience) + 3 * told_today
   urges(known, id, room).sum(urge => urge.strength) - staleness
 }
 

@@ -42,3 +42,16 @@ pub fn left_alone_with(lines: [Str]) -> Game {
   go_through(edit game, [:leaving, :out_at_work])
   game
 }
+
+// Plays every scene of every day, and says each line that the page suggests.
+pub fn played_for(days: Int) -> Game {
+  var game = Game(), seed = 0
+  while game.day <= days {
+    game.offer_cracker()
+    while game.beat() is some(beat) { _ = game.say(beat.idea) }
+    seed += 1
+    game.go(game.next_scenes()[0], seed)
+  }
+
+  game
+}
