@@ -109,6 +109,15 @@ h1 em { color: var(--butter) }
   .house { grid-template: "stage" auto "controls" auto "script" 22rem / minmax(0, 1fr) }
 }
 
+@media (max-width: 40rem) {
+  .page > header { column-gap: 0 }
+  h1 { font-size: min(1.45rem, 5.6vw) }
+  [role="tablist"] { order: 1; width: 100% }
+  [role="tab"] { padding-inline: 0.75rem }
+  .settings { gap: 0 }
+  .settings span { position: absolute; width: 1px; overflow: hidden; clip-path: inset(50%) }
+}
+
 @media (prefers-reduced-motion: reduce) {
   *,
   *::before,

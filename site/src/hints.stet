@@ -10,7 +10,7 @@ pub fn hint(game: Game) -> Text {
   known = game.memory
   if game.stranger() is not none { return stranger_hint(game, audience) }
   if known.phrases.is_empty() {
-    return "Gerald picks up what he hears again and again, or once with feeling. Try a “!” or CAPITALS."
+    return "Type a reply. Gerald the parrot picks up what he hears again and again, or once with feeling: try a “!” or CAPITALS."
   }
 
   if known.ids().any(id => known.is_rehearsed(id)) {

@@ -14,7 +14,8 @@ p { margin: 0.25rem 0 1rem; font: 1.05rem/1.3 var(--font-heading) }
   white-space: normal;
 }
 
-aside {
+aside,
+.how-to-play {
   padding: 0.7rem 1.25rem 0.8rem;
   border-radius: 0 0 var(--radius) var(--radius);
   background: #f3e8cf;
@@ -29,6 +30,9 @@ h3 {
 }
 
 ul { margin: 0; padding: 0; list-style: none }
-li { display: flex; align-items: baseline; justify-content: space-between; gap: 0.5rem; margin: 0.15rem 0 0 }
+ul li { display: flex; align-items: baseline; justify-content: space-between; gap: 0.5rem; margin: 0.15rem 0 0 }
 li .phrase { overflow: hidden; font-size: 1rem; text-overflow: ellipsis; white-space: nowrap }
 li small { flex: none; color: var(--faded); font-size: 0.72rem }
+
+ol { margin: 0; padding-left: 1.2rem; font: 1rem/1.25 var(--font-heading) }
+ol li { margin: 0.35rem 0 0 }

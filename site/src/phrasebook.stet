@@ -39,7 +39,9 @@ pub view Phrasebook() {
 }
 
 pub view LatestPhrases() {
-  if not @entries.is_empty() {
+  if @entries.is_empty() {
+    <HowToPlay/>
+  } else {
     <aside aria-label="His latest phrases">
       <h3>"His latest phrases"</h3>
       <ul>
@@ -52,4 +54,16 @@ pub view LatestPhrases() {
       </ul>
     </aside>
   }
+}
+
+view HowToPlay() {
+  <div class="how-to-play">
+    <h3>"How to keep a parrot"</h3>
+    <ol>
+      <li><b>"Talk."</b>" He collects what you type."</li>
+      <li><b>"Leave."</b>" He practices, and splices phrases where they share a word."</li>
+      <li><b>"Come home."</b>" He waits for the worst moment to say them."</li>
+      <li><b>"Have people round."</b>" Can he drive all eight to uproar?"</li>
+    </ol>
+  </div>
 }

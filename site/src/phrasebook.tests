@@ -9,7 +9,7 @@ fn column(tab: BrowserTab, number: Int) -> List<Text> {
 
 test "the phrasebook starts empty" {
   tab = open_tab("/")
-  expect tab.count(css("aside")) == 0
+  expect tab.count(css("aside")) == 0 and tab.is_visible("How to keep a parrot")
   tab.click("Phrasebook")
   expect tab.is_visible("He hasn’t picked up anything yet.")
 }

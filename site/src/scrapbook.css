@@ -26,8 +26,8 @@ header p { font-style: italic }
 
 .gallery {
   display: grid;
-  grid-template-columns: repeat(auto-fit, minmax(7.5rem, 1fr));
-  gap: 1rem;
+  grid-template-columns: repeat(auto-fit, minmax(min(7.5rem, 28%), 1fr));
+  gap: 1rem min(1rem, 2vw);
   margin: 0 0 2rem;
   padding: 0;
   list-style: none;

@@ -10,7 +10,3 @@ svg {
   border-radius: var(--radius);
   box-shadow: var(--lift);
 }
-
-@container (width < 38rem) {
-  svg { aspect-ratio: 3 / 2 }
-}

@@ -27,12 +27,7 @@ fn reaction_in(line: Line) -> Reaction? {
 
 pub view Stage() {
   <div class="stage">
-    <svg
-      viewBox="0 0 960 520"
-      preserveAspectRatio="xMidYMax slice"
-      role="img"
-      aria-label="Gerald on his perch"
-    >
+    <svg viewBox="0 0 960 520" role="img" aria-label="Gerald on his perch">
       <Room scene={house.now.scene}/>
       <g transform="translate(480 336)">
         <Perch/>
