@@ -5,14 +5,10 @@ import ./meaning
 import ./memory { Joint, Memory }
 import ./words { Word }
 
-const fragments_per_session = 8
-const splices_per_session = 4
+const splices_per_session = 5
 const shortest_session = 3
 const longest_splice = 12
-
-// Trying every pair would get slower each day, so he only has this many old phrases in mind at
-// once.
-const old_phrases_in_mind = 16
+const phrases_in_mind = 16
 
 // Returns the phrases that he muttered, in order.
 pub fn practice(edit known: Memory, edit rng: Rng) -> List<Int> {
@@ -41,14 +37,14 @@ type Step = go_over(Int) | invent | fill_in
 
 // He tries a splice after every second fragment, so that a listener doesn't wait long for one.
 fn plan(known: Memory) -> List<Step> {
-  newest = newest_fragments(known)
+  fresh = unrehearsed(known)
   var steps = List<Step>()
-  for at, id in newest {
+  for at, id in fresh {
     steps.push(:go_over(id))
-    if at % 2 == 1 { steps.push(:invent) }
+    if at % 2 == 1 and at / 2 < splices_per_session { steps.push(:invent) }
   }
 
-  for _ in newest.size / 2..splices_per_session { steps.push(:invent) }
+  for _ in fresh.size / 2..splices_per_session { steps.push(:invent) }
   for _ in 0..shortest_session { steps.push(:fill_in) }
   steps
 }
@@ -64,19 +60,15 @@ fn choose(edit known: Memory, step: Step, session: [Int], edit rng: Rng) -> Int?
   }
 }
 
-fn newest_fragments(known: Memory) -> List<Int> {
-  fresh = known.ids().filter(id => not known.is_rehearsed(id))
-  fresh[max(fresh.size - fragments_per_session, 0)..]
-}
+fn unrehearsed(known: Memory) -> List<Int> { known.ids().filter(id => not known.is_rehearsed(id)) }
 
 fn old_phrases(known: Memory, session: [Int]) -> List<Int> {
   known.ids().filter(id => known.is_rehearsed(id) and not session.has(id))
 }
 
 fn choose_joint(known: Memory, session: [Int], edit rng: Rng) -> Joint? {
-  others = old_phrases(known, session)
-  recent = session + newest_fragments(known)
-  joints = joints_among(known, recent + rng.sample(others, min(old_phrases_in_mind, others.size)))
+  recent = bring_to_mind(session + unrehearsed(known), edit rng)
+  joints = joints_among(known, recent + bring_to_mind(old_phrases(known, session), edit rng))
   var weights = joints.map(joint => promise(known, joint, recent) * variety(known, joint, session))
   while rng.weighted(weights) is some(at) {
     if is_original(known, joined(known, joints[at])) { return joints[at] }
@@ -84,6 +76,11 @@ fn choose_joint(known: Memory, session: [Int], edit rng: Rng) -> Joint? {
   }
 
   none
+}
+
+// Trying every pair would get slower each day, so he only thinks of a few phrases at a time.
+fn bring_to_mind(ids: [Int], edit rng: Rng) -> List<Int> {
+  rng.sample(ids, min(phrases_in_mind, ids.size))
 }
 
 // Every place where two of these phrases share a word.

@@ -30,10 +30,11 @@ test "with nothing to practice he's silent" {
   expect mutters(edit known, 1).is_empty()
 }
 
-test "the newest eight fragments come first, and the rest wait for the next session" {
-  var known = knowing("b. c. d. e. f. g. h. j. k. l.")
-  expect mutters(edit known, 1) == ["d", "e", "f", "g", "h", "j", "k", "l"]
-  expect mutters(edit known, 1)[..2] == ["b", "c"]
+test "however much he has picked up, he goes over all of it, and tries five splices" {
+  var known = knowing(List.filled_by(30, n => "Cat{n} is dog{n}.").join(" "))
+  expect mutters(edit known, 1).size == 35
+  expect known.ids().all(id => known.is_rehearsed(id))
+  expect known.ids().count(id => known.is_spliced(id)) == 5
 }
 
 test "he never invents the same phrase twice" (seed: Int) {
