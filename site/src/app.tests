@@ -61,6 +61,7 @@ test "he splices two lines, and brings the result out at dinner after a pause" {
     "Dennis That’s it! It’s him or me! Saved in the scrapbook.",
   ]
   expect tab.texts(css("[role=log] .joint")) == ["is"]
+  expect tab.texts(css("[role=log] .strand-1")) == ["disgusting"]
 }
 
 test "lines that are typed in a hurry are all shown, in order" {

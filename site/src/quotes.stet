@@ -1,26 +1,26 @@
 // Shows a phrase of the parrot's, and where he got it.
 import ./house
+import ./memory { Clip }
 import ./words
 
 // Each stretch that came from a different sentence has its own color, and the joints are marked.
 pub view Quote(id: Int) {
-  live clips = house.now.memory.clips(id)
+  // For each word, which of the phrase's clips it's in.
+  live strands = strands_of(house.now.memory.clips(id))
 
   <span class="quote">
-    for i, clip in @clips key i {
-      said = house.now.memory.heard[clip.heard].sentence.words[clip.from..clip.to]
-      is_joined = i + 1 < @clips.size
-      own = if is_joined { said[..said.size - 1] } else { said }
-      if not own.is_empty() {
-        if i > 0 { " " }
-        <span class="strand-{i % 3}">{words.spell(own)}</span>
-      }
-      if is_joined {
-        if i > 0 or not own.is_empty() { " " }
-        <span class="joint">{said[said.size - 1].spelling}</span>
-      }
+    for at, word in house.now.memory.words(id) key at {
+      is_joint = @strands.get(at + 1) is some(next) and next != @strands[at]
+      if at > 0 { " " }
+      <span class="strand-{@strands[at] % 3}" class.joint={is_joint}>{word.spelling}</span>
     }
   </span>
+}
+
+fn strands_of(clips: [Clip]) -> List<Int> {
+  var strands = List<Int>()
+  for strand, clip in clips { strands.grow_by(clip.to - clip.from, strand) }
+  strands
 }
 
 // The sentences that the phrase was cut from, with the words that he used marked.
