@@ -57,3 +57,11 @@ test "he doesn't use a phrase twice in one scene, however apt" {
   expect pick(known, opening, past: [told(0, :landlord, 9, day: 3)]) == "nothing"
   expect pick(known, opening, past: [told(0, :landlord, 9, day: 2)]) != "nothing"
 }
+
+test "he tires of a phrase that this person has heard, or that he has used today" {
+  known = rehearsed(knowing("Purple hat. Big ears."))
+  opening = after("Hello.", :gran, day: 2)
+  expect pick(known, opening, past: [told(1, :vicar, 1, day: 1)]) == "Big ears (boredom)"
+  expect pick(known, opening, past: [told(1, :gran, 1, day: 1)]) == "Purple hat (boredom)"
+  expect pick(known, opening, past: [told(1, :vicar, 1, day: 2)]) == "Purple hat (boredom)"
+}

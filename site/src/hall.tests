@@ -16,9 +16,10 @@ test "his rehearsal is heard only at the door, and ends with the sources of a sp
   tab.click("Listen at the door")
   wait(1s)
   expect mutters(tab) == ["FEED THE CAT"] and tab.is_visible("Shh. There’s more coming…")
+  expect tab.is_visible("He got that from")
   wait(20s)
   expect mutters(tab) == ["FEED THE CAT", "Cat burglar", "FEED THE CAT burglar"]
-  expect tab.texts(css(".murmur .joint")) == ["CAT"]
+  expect tab.texts(css(".murmur .joint")) == ["CAT"] and tab.is_visible("He has joined")
   expect tab.texts(css(".sources q")) == ["Please FEED THE CAT today", "Cat burglar!"]
   expect tab.texts(css(".sources b")) == ["FEED THE CAT", "Cat burglar"]
   expect tab.texts(css(".sources small"))

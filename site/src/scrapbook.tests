@@ -31,6 +31,10 @@ test "a later, better remark goes ahead of an earlier one, with its setup and it
   // Gran's has two echoes, a sore spot and a question, for 8. Dennis's has one echo fewer, for 6.
   expect tab.texts(css("article h3")) == ["Ancient fossil money", "Lovely casserole"]
   expect tab.texts(css("article .verdict")) == ["Uproar", "Gasp"]
+  expect tab.texts(css(".aftermath p")) == [
+    "Uproar Gran: “Fetch my solicitor! The bird gets everything!”",
+    "Gasp Dennis: “Maggie! Did you teach him that?”",
+  ]
   expect tab.texts(css(".dateline")) == ["Day 1 · Gran comes to tea", "Day 1 · At dinner"]
   expect tab.texts(css(".setup"))
     == ["Maggie: “Is that fossil worth money?”", "Dennis: “Well? How is my casserole?”"]

@@ -48,3 +48,16 @@ test "the bubbles show who said what in the latest exchange" {
   expect tab.texts(css(".gerald .bubble")) == ["The casserole is disgusting"]
   expect tab.texts(css(".retort .verdict")) == ["Uproar"]
 }
+
+test "when he interrupts Maggie, it's her visitor who is drawn reacting" {
+  tab = open_tab("/")
+  expect tab.texts(css("form label")) == ["Dennis says"]
+  say(tab, "Ancient fossil money!")
+  leave_for_work(tab)
+  choose(tab, ["Let Gran in", "Have Gran offer a cracker"])
+  expect tab.texts(css("form label")) == ["Maggie says"]
+  say(tab, "Is that fossil worth money?")
+  expect tab.attribute(css(".shaken"), "data-person") == "gran"
+  expect tab.attribute(css(".figure:not(.shaken)"), "data-person") == "maggie"
+  expect tab.has_text(css(".retort"), "Fetch my solicitor!")
+}

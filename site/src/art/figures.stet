@@ -22,7 +22,12 @@ table clothes(person: Person) -> Literal {
 }
 
 pub view Figure(person: Person, reaction: Reaction? = none, has_phone: Bool = false) {
-  <g class="figure" class.shaken={reaction == :uproar} class.laughing={reaction == :laugh}>
+  <g
+    class="figure"
+    data-person={person.name}
+    class.shaken={reaction == :uproar}
+    class.laughing={reaction == :laugh}
+  >
     <ellipse fill="#00000022" cy="262" rx="52" ry="8"/>
     <path class="legs" d="M-17 160v94M17 160v94"/>
     <path fill="#2b211e" d="M-29 264v-14h24q14 4 14 14ZM6 264v-14h24q14 4 14 14Z"/>
