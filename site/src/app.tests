@@ -140,6 +140,7 @@ test "the game goes on when nothing more can be saved" {
   say(tab, "Hello!")
   say(tab, "Goodbye!")
   expect script(tab).size == 8
+  expect tab.has_text(css("body"), "Your changes couldn't be saved on this device.")
 }
 
 test "every part fits a phone, even with one enormous word" {
