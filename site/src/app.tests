@@ -134,6 +134,21 @@ test "a saved game in which he performed without rehearsing is refused" {
   expect script(tab).size == 5 and tab.count(css(".alert")) == 0
 }
 
+// The version that saved this split words in other places, and took "TV" for shouting.
+const earlier_save: [u8] = embed "samples/earlier_save.json"
+
+test "a game that an earlier version saved has each phrase just as he learned it" {
+  tab = open_tab("/")
+  tab.store(:local, "parrot", earlier_save.utf8_lossy())
+  tab.reload()
+  say(tab, "Hello!")
+  tab.click("Phrasebook")
+  expect tab.texts(css("tbody tr > :first-child")) == [
+    "Hello", "Fish the toast", "Oh sh t the chips", "TV", "Fish the chips", "Oh sh t the toast",
+    "m",
+  ]
+}
+
 test "the game goes on when nothing more can be saved" {
   tab = open_tab("/")
   tab.set_storage_full(true)
