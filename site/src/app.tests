@@ -31,10 +31,11 @@ test "when the page says that once more should do it, it does" {
 }
 
 test "a line with no words is refused, and kept to be mended" {
+  line = each("?!", "&", "***")
   tab = open_tab("/")
-  say(tab, "?!")
+  say(tab, line)
   expect tab.is_visible("Type a word or two first.") and script(tab).size == 2
-  expect tab.value(css("#line")) == "?!"
+  expect tab.value(css("#line")) == line
   tab.type(css("#line"), "What?!")
   expect not tab.is_visible("Type a word or two first.")
 }

@@ -46,3 +46,23 @@ test "fillers and scraps of what he knows aren't picked up" {
 test "a long outburst is picked up in pieces" {
   expect learned(["b c d e f g h j k l m n o p!"]) == ["b c d e f g h j k l m n", "o p"]
 }
+
+test "times, money and starred oaths are picked up as they were typed" {
+  phrase = each(
+    "I'll be home at 6 p.m.",
+    "Fish & chips",
+    "It's 100% your fault",
+    "The rent is £500",
+    "It's 3 a.m. and I'm starving",
+    "F*** the vicar",
+    "He snores 24/7",
+    "I owe M&S $20",
+  )
+  expect learned(["{phrase}!"], scene: :toast) == [phrase]
+}
+
+test "the punctuation between words isn't picked up" {
+  expect learned(["Well...maybe not!"], scene: :toast) == ["maybe not"]
+  expect learned(["no,no,no!"], scene: :toast) == ["no no no"]
+  expect learned(["Oh sh*t, the toast!"], scene: :toast) == ["Oh sh*t the toast"]
+}

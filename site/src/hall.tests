@@ -27,6 +27,17 @@ test "his rehearsal is heard only at the door, and ends with the sources of a sp
   expect tab.is_visible("That’s the last of it, for now.")
 }
 
+test "he splices at an & as at any other word" {
+  tab = open_tab("/")
+  say(tab, "Fish & chips!")
+  say(tab, "Gin & tonic!")
+  leave_for_work(tab)
+  tab.click("Listen at the door")
+  wait(30s)
+  expect mutters(tab).sorted() == ["Fish & chips", "Fish & tonic", "Gin & chips", "Gin & tonic"]
+  expect tab.is_visible("That’s the last of it, for now.")
+}
+
 test "a parrot who has picked up nothing is silent" {
   tab = open_tab("/")
   leave_for_work(tab)
