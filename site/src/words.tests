@@ -51,3 +51,70 @@ test "every word is a piece of the line, and they come in the order they were ty
     }
   }
 }
+
+// Lines are built from these, so the words and sentences in each are known without splitting it.
+type Pick = Int where 0 <= it < 60
+type Stem = plain(Pick) | initials(Pick)
+type Typed = ampersand | title(Pick) | word(Pick, Stem, List<(Pick, Stem)>, Pick)
+type Gap = pause(Pick) | stop(Pick) | exclamation(Pick)
+
+fn one_of(choices: [Str], pick: Pick) -> Text { choices[pick % choices.size] }
+
+fn Stem.spelling(self) -> Text {
+  match self {
+    :plain(pick) => one_of(["toast", "500", "sh", "7", "RENT", "café", "да", "हिंदी"], pick)
+    :initials(pick) => one_of(["p.m.", "U.S.A.", "т.е."], pick)
+  }
+}
+
+fn Typed.spelling(self) -> Text {
+  signs = ["", "", "", "£", "$", "€", "₹", "%", "&", "#", "@", "*", "***", "@#$"]
+  match self {
+    :ampersand => "&"
+    :title(pick) => one_of(["Mr", "REV", "*Dr", "@Mrs", "Mr&Mrs", "Mr/Ms", "Rev.Dr"], pick)
+    :word(opening, first, rest, closing) => {
+      var spelling = one_of(signs, opening) + first.spelling()
+      for (pick, stem) in rest {
+        // A full stop or a slash only joins where there's a letter or digit before it.
+        links = [".", "/", "*", "**", "&", "@", "$", "'", "’", "-", "%-", "-£", "***'"]
+        spelling.add(one_of(links[if spelling.ends_with(".") { 2 } else { 0 }..], pick))
+        spelling.add(stem.spelling())
+      }
+
+      spelling + one_of(signs, closing)
+    }
+  }
+}
+
+fn Gap.spelling(self) -> Text {
+  match self {
+    :pause(pick) => one_of([" ", ", ", " - ", "—", "/ ", " /", "//", " * ", " £ % ", "' '"], pick)
+    :stop(pick) => one_of([". ", " .", "...", "?", "; ", "…", " ***. "], pick)
+    :exclamation(pick) => one_of(["!", "?! ", " @#$%! "], pick)
+  }
+}
+
+test "a line is split into just the words and sentences that it was made of" (
+  parts: List<(Typed, Gap)>,
+) {
+  var line = "", expected = List<(List<Text>, Bool)>(), pending = List<Text>()
+  for (typed, gap) in parts {
+    line.add(typed.spelling())
+    pending.push(typed.spelling())
+    if typed is :title(_) {
+      line.add(". ")
+      continue
+    }
+
+    line.add(gap.spelling())
+    if gap is not :pause(_) {
+      expected.push((replace(edit pending, []), gap is :exclamation(_)))
+    }
+  }
+
+  if not pending.is_empty() { expected.push((pending, false)) }
+  if parts.all(part => part.0 is :ampersand) { expected.clear() }
+
+  found = sentences(line).map(it => (it.words.map(word => word.spelling), it.is_exclaimed))
+  expect found == expected
+}
