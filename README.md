@@ -50,6 +50,22 @@ These are only tested:
 - All that the page shows and does, including that it hands the rules the line that you typed. The
   voice is tested against a fake, and nobody has listened to it.
 
+## What counts as a word
+
+Every word that he learns is a whole word as it was typed, and every neighboring pair stood together
+in a sentence, with no word between them.
+
+- Currency signs, `%`, `&`, `#`, `@` and asterisks are part of the word that they touch.
+- An `&` that stands alone is a word, and other signs that stand alone are dropped. A line with no
+  letter or digit is refused.
+- A single full stop or slash with a letter or digit directly on each side is part of the word, as
+  in `example.com` and `24/7`. So is an apostrophe or a hyphen inside a word, and a comma or a colon
+  between digits. Any other mark, such as `_`, `+` or `°`, separates words.
+- Two or more single letters joined by full stops, as in `p.m.` and `U.S.A.`, keep their last stop,
+  and it never ends the sentence. So `Home at 6 p.m. Don't wait.` is one sentence.
+- A saved game keeps its words just as he learned them, even if these rules would split them
+  differently.
+
 ## Where the brief was silent
 
 - The other characters' lines aren't typed, so he never learns them. A suggested line counts as

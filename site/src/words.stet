@@ -47,18 +47,35 @@ pub fn contains(whole: [Word], part: [Word]) -> Bool {
   any to in part.size..=whole.size { are_same(whole[to - part.size..to], part) }
 }
 
-// Gives each word with the spaces and punctuation that follow it.
+// Gives each word with the spaces and punctuation that follow it. Signs that stand alone count as
+// punctuation, except for an "&" in a line that has other words.
 fn split_words(line: Str) -> List<(Text, Text)> {
+  if not has_letter_or_digit(line) { return [] }
+
+  var found = List<(Text, Text)>()
+  for (run, gap) in split_runs(line) {
+    if run == "&" or has_letter_or_digit(run) {
+      found.push((run, gap))
+    } else if not found.is_empty() {
+      found[found.size - 1].1.add(run + gap)
+    }
+  }
+
+  found
+}
+
+// Gives each run of characters that belong together, with the gap that follows it.
+fn split_runs(line: Str) -> List<(Text, Text)> {
   var chars = List<Char>(), found = List<(Text, Text)>()
   for c in unicode.nfc(line).chars { chars.push(c) }
 
   for at, c in chars {
-    is_in_word = is_word_part(c) or joins_neighbors(chars, at)
-    if is_in_word and (found.last()?.1 else " ") != "" { found.push(("", "")) }
+    is_in_run = can_end_word(chars, at) or joins_neighbors(chars, at)
+    if is_in_run and (found.last()?.1 else " ") != "" { found.push(("", "")) }
     if found.is_empty() { continue }
 
     edit last = found[found.size - 1]
-    if is_in_word { last.0.push_char(c) } else { last.1.push_char(c) }
+    if is_in_run { last.0.push_char(c) } else { last.1.push_char(c) }
   }
 
   found
@@ -69,20 +86,48 @@ fn is_word_part(c: Char) -> Bool {
   unicode.is_word_char(c) and not unicode.is_default_ignorable(c)
 }
 
-// Some punctuation belongs to the word that it's in, as in "don't", "half-baked" and "3.50".
+fn has_letter_or_digit(text: Str) -> Bool {
+  text.chars.any(c => is_word_part(c) and unicode.mark_category(c) is none)
+}
+
+// These belong to the word that they touch, as in "£500", "M&S" and "F***".
+fn is_sign(c: Char) -> Bool {
+  c is '%' | '&' | '#' | '@' | '*' or unicode.category(c) == :currency_symbol
+}
+
+fn can_end_word(chars: [Char], at: Int) -> Bool {
+  is_word_part(chars[at]) or is_sign(chars[at]) or ends_with_initials(chars[..at + 1])
+}
+
+// Initials are two or more single letters that each have a full stop, as in "U.S.A." and "6p.m.".
+fn ends_with_initials(chars: [Char]) -> Bool {
+  [.., first, '.', second, '.'] = chars else return false
+  is_in_longer_word =
+    chars.get(chars.size - 5) is some(before) and is_word_part(before) and not before.is_digit()
+  unicode.is_letter(first) and unicode.is_letter(second) and not is_in_longer_word
+}
+
+// Some punctuation belongs to the word that it's in, as in "don't", "f***-up", "24/7" and "9:30".
 fn joins_neighbors(chars: [Char], at: Int) -> Bool {
   if at < 1 or at >= chars.size - 1 { return false }
   (before, after) = (chars[at - 1], chars[at + 1])
   match chars[at] {
-    '\'' | '’' | '-' => is_word_part(before) and is_word_part(after)
-    '.' | ',' | ':' => before.is_digit() and after.is_digit()
+    '\'' | '’' | '-' => can_end_word(chars, at - 1) and (is_word_part(after) or is_sign(after))
+    '.' | '/' => is_word_part(before) and is_word_part(after)
+    ',' | ':' => before.is_digit() and after.is_digit()
     else => false
   }
 }
 
 fn ends_sentence(spelling: Str, gap: Str) -> Bool {
-  if gap.trim() == "." and titles.has(spelling.lower_ascii()) { return false }
+  if gap.trim() == "." and is_title(spelling) { return false }
   [".", "!", "?", ";", "…", "。", "！", "？"].any(mark => gap.contains(mark))
+}
+
+// "*Mr" and "Mr&Mrs" are titles too, but "M&Ms" isn't.
+fn is_title(spelling: Str) -> Bool {
+  (_, bare) = unicode.split_prefix_where(spelling, is_sign)
+  unicode.split_where(bare, c => c is '&' | '/' | '.').all(part => titles.has(part.lower_ascii()))
 }
 
 fn sentence(spellings: [Text], is_exclaimed: Bool = false) -> Sentence {

@@ -9,8 +9,33 @@ fn shouted(line: Str) -> Text {
 test "a line is split into sentences, without its punctuation" {
   expect keys("Well, hello. Who's there?!  Nobody") == ["well hello", "who's there", "nobody"]
   expect keys("wait...what—no") == ["wait", "what no"]
-  expect keys("Mr. Grimsby wants £3.50 by 9:30.") == ["mr grimsby wants 3.50 by 9:30"]
+  expect keys("Mr. Grimsby wants £3.50 by 9:30.") == ["mr grimsby wants £3.50 by 9:30"]
   expect keys("'A half-baked plan' - Gran") == ["a half-baked plan gran"]
+}
+
+test "an & that stands alone is a word, and other signs that do are dropped" {
+  expect keys("& fish & chips @ 5 % *** off &") == ["& fish & chips 5 off &"]
+  expect keys("Oh ****! This && that") == ["oh", "this that"]
+}
+
+test "an apostrophe or a hyphen doesn't break a word at a sign or at initials" {
+  expect keys("For ****'s sake, the U.S.A.'s f***-up") == ["for ****'s sake the u.s.a.'s f***-up"]
+}
+
+test "a full stop or a slash joins only if it has a letter or digit on each side" {
+  expect keys("example.com and/or 24/7. Yes") == ["example.com and/or 24/7", "yes"]
+  expect keys("a..b c//d e/ f £5/£6 7%.g") == ["a", "b c d e f £5 £6 7%", "g"]
+}
+
+test "initials keep their last stop, and it doesn't end the sentence" {
+  expect keys("Home at 6 p.m. Don't wait.") == ["home at 6 p.m. don't wait"]
+  expect keys("At 6p.m. or 7 p.m.? At 8 p.m... Fine") == ["at 6p.m. or 7 p.m.", "at 8 p.m.", "fine"]
+  expect keys("Plan B. A Ph.D. Rule 1.2. Fine") == ["plan b", "a ph.d", "rule 1.2", "fine"]
+}
+
+test "a word that only ends like a title can end a sentence" {
+  expect keys("Mr. & Mrs. Pry ate my M&Ms. Chr*st. Dr**. Oh")
+    == ["mr & mrs pry ate my m&ms", "chr*st", "dr**", "oh"]
 }
 
 test "a word has one key, however it's typed" {
@@ -21,6 +46,7 @@ test "a word has one key, however it's typed" {
 
 test "a line may have no words" {
   expect sentences(each("", "   ", "?!…", "🦜", "❤️", "' - '")).is_empty()
+  expect sentences(each("&", "& &!", "***", "£ % # @", "*-*", "#️⃣")).is_empty()
 }
 
 test "only the sentence with the exclamation mark is exclaimed" {
