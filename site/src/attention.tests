@@ -43,6 +43,11 @@ test "fillers and scraps of what he knows aren't picked up" {
   expect learned(["I love you too!", "I love you!"]) == ["I love you too", "I love you"]
 }
 
+test "an & sticks inside a fragment, but not alone or as a loose end" {
+  expect learned(["I want FISH & CHIPS & peas"]) == ["FISH & CHIPS"]
+  expect learned(["Fish & chips", "Gin & tonic", "Salt & pepper"]).is_empty()
+}
+
 test "a long outburst is picked up in pieces" {
   expect learned(["b c d e f g h j k l m n o p!"]) == ["b c d e f g h j k l m n", "o p"]
 }

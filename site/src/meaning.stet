@@ -49,7 +49,7 @@ table vocabulary(topic: Topic) -> Str {
 
 // A phrase that stopped on one of these would be left hanging.
 const leading_on = Set.of(keys_in("""
-  a an and as at because but by for from i i'd i'll i'm i've if into it's my of or our than the
+  & a an and as at because but by for from i i'd i'll i'm i've if into it's my of or our than the
   their to very with you're your
   """))
 

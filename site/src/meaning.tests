@@ -4,6 +4,7 @@ test "the gist leaves out fillers, plurals and repeats" {
   expect gist(words.all_in("The landlord's rats are in the RAT trap"))
     == ["landlord", "rat", "trap"]
   expect gist(words.all_in("the boss has gas")) == ["boss", "gas"]
+  expect gist(words.all_in("Fish & chips")) == ["fish", "chip"]
   expect gist(words.all_in("It is what it is")).is_empty()
 }
 

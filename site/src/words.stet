@@ -30,10 +30,11 @@ pub fn sentences(line: Str) -> List<Sentence> {
 
 pub fn all_in(line: Str) -> List<Word> { sentences(line).flat_map(it => it.words) }
 
-// A line is shouted if most of its words are, so that one "OK" or "TV" doesn't make it so.
+// A line is shouted if most of its words are, so that one "BBC" doesn't make it so. An "&" isn't
+// counted, since it looks the same in any tone.
 pub fn tone(line: [Sentence]) -> Tone {
-  shouted = line.sum(it => it.words.count(word => word.is_shouted))
-  if shouted * 2 > line.sum(it => it.words.size) { return :shouted }
+  counted = line.flat_map(it => it.words.filter(word => word.key != "&"))
+  if counted.count(word => word.is_shouted) * 2 > counted.size { return :shouted }
   if line.any(it => it.is_exclaimed) { :excited } else { :calm }
 }
 

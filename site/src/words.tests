@@ -65,6 +65,11 @@ test "a line's tone" {
   expect tone(sentences("GET OUT now")) == :shouted
 }
 
+test "an & doesn't tip a line's tone either way" {
+  expect tone(sentences("Gin & IPA")) == :calm
+  expect tone(sentences("GET OUT NOW, Mum & Dad")) == :shouted
+}
+
 test "every word is a piece of the line, and they come in the order they were typed" (line: Text) {
   normal = unicode.nfc(line)
   var rest: Str = normal
