@@ -30,6 +30,11 @@ test "only the shouted part of a calm line sticks" {
   expect learned(["That is RIDICULOUS"]) == ["RIDICULOUS"]
 }
 
+test "TV sticks at once only as part of a shout" {
+  expect learned(["The TV is broken"], scene: :toast) == []
+  expect learned(["THE TV IS BROKEN"], scene: :toast) == ["THE TV IS BROKEN"]
+}
+
 test "only the repeated part of three lines sticks, without a loose end" {
   lines = ["Please feed the cat", "Did you feed the dog", "I always feed the fish"]
   expect learned(lines) == ["feed"]

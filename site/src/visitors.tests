@@ -34,6 +34,17 @@ test "he says nothing to the vicar until a cracker and two calm lines have won h
   expect tab.count(css(".remark")) == 1
 }
 
+test "a calm OK wins trust, and a NO loses it" {
+  tab = open_tab("/")
+  leave_for_work(tab)
+  choose(tab, ["Let Rev. Bell in"])
+  say(tab, "Do come in.")
+  say(tab, "OK.")
+  expect pips(tab) == (2, 3) and not script(tab).any(line => line.contains("picks up"))
+  say(tab, "NO")
+  expect pips(tab) == (1, 3) and script(tab).has("Gerald picks up “NO”.")
+}
+
 test "each visitor comes once an evening" {
   tab = open_tab("/")
   expect tab.count(css(".visitor")) == 0
