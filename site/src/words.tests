@@ -149,3 +149,26 @@ test "a line is split into just the words and sentences that it was made of" (
   found = sentences(line).map(it => (it.words.map(word => word.spelling), it.is_exclaimed))
   expect found == expected
 }
+
+// A neutral word looks the same whether or not it's shouted.
+type Volume = quiet | neutral | loud
+
+table examples(volume: Volume) -> Str {
+  :quiet   => "the broken Ok tv TVs TV's p.m. sh*t"
+  :neutral => "I A 42 £5 F*** OK TV O.K. T.V. O.K T.V *OK* #TV OK-OK TV/OK OK.TV OK.I O.K.T.V."
+  :loud    => "NO BROKEN WOK OKAY KO I'M SH*T *STOP* TV-MAD OK.GO"
+}
+
+test "a word is shouted just if it's loud, or is neutral and beside a loud one" (
+  parts: List<(Volume, Pick)>,
+) {
+  line = sentences(parts.map(((it, pick)) => one_of(examples(it).words().list(), pick)).join(" "))
+  volumes = parts.map(part => part.0)
+  if not volumes.has(:loud) { expect tone(line) == :calm }
+
+  for at, volume in volumes {
+    is_beside_loud = volumes.get(at - 1) == :loud or volumes.get(at + 1) == :loud
+    expect line[0].words[at].is_shouted
+      == (volume == :loud or (volume == :neutral and is_beside_loud))
+  }
+}
