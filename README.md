@@ -42,7 +42,8 @@ it has a phrase that he couldn't have heard, or a remark that's unrehearsed or m
 
 These are only tested:
 
-- How a line is split into sentences and words.
+- How a line is split into sentences and words, and which of them are shouted. The proofs above
+  start from the words that this finds.
 - Which fragments stick, and which splices he tries.
 - How a phrase's appeal is worked out from the last line, the scene, the audience and past reactions,
   and how its timing is judged.
@@ -65,6 +66,15 @@ in a sentence, with no word between them.
   and it never ends the sentence. So `Home at 6 p.m. Don't wait.` is one sentence.
 - A saved game keeps its words just as he learned them, even if these rules would split them
   differently.
+
+## What counts as shouting
+
+- A word with two or more capitals and no small letter is shouted in its own right. A line is
+  shouted if most of its words are, not counting an `&`.
+- `I`, `A`, numbers, `OK` and `TV` are shouted only beside such a word. That goes for `O.K.` and
+  `T.V.` too. So they never make a calm line count as shouted.
+- Other initials, such as `BBC`, `U.S.A.` and `M&S`, still count as shouting, and so does an `OK` or
+  a `TV` beside them.
 
 ## Where the brief was silent
 

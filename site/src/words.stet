@@ -141,7 +141,8 @@ fn sentence(spellings: [Text], is_exclaimed: Bool = false) -> Sentence {
   Sentence { words, is_exclaimed }
 }
 
-// "I", "A" and "42" look the same when they're shouted, so they take after the words beside them.
+// "I", "A", "OK", "TV" and "42" look the same when they're shouted, so they take after the words
+// beside them.
 fn is_shouted(spellings: [Text], at: Int) -> Bool {
   nearby = spellings[max(at - 1, 0)..min(at + 2, spellings.size)]
   has_no_lower_case(spellings[at]) and nearby.any(spelling => is_in_capitals(spelling))
@@ -150,5 +151,14 @@ fn is_shouted(spellings: [Text], at: Int) -> Bool {
 fn has_no_lower_case(spelling: Str) -> Bool { not spelling.chars.any(unicode.is_lower) }
 
 fn is_in_capitals(spelling: Str) -> Bool {
-  has_no_lower_case(spelling) and spelling.chars.filter(unicode.is_upper).size >= 2
+  has_no_lower_case(spelling) and count_loud_capitals(spelling) >= 2
+}
+
+// The capitals of "OK" and "TV" don't count, even in "O.K.", "*TV*" or "OK-OK".
+fn count_loud_capitals(spelling: Str) -> Int {
+  plain = spelling.replace("O.K", "OK").replace("T.V", "TV")
+  unicode
+    .split_where(plain, c => not is_word_part(c))
+    .filter(part => part != "OK" and part != "TV")
+    .sum(part => part.chars.filter(unicode.is_upper).size)
 }
