@@ -22,6 +22,11 @@ test "an apostrophe or a hyphen doesn't break a word at a sign or at initials" {
   expect keys("For ****'s sake, the U.S.A.'s f***-up") == ["for ****'s sake the u.s.a.'s f***-up"]
 }
 
+test "a soft hyphen or an invisible joiner doesn't break a word" {
+  word = each("bro\u{ad}ken", "می\u{200c}خواهم", "क्\u{200d}ष")
+  expect keys(word) == [word]
+}
+
 test "a full stop or a slash joins only if it has a letter or digit on each side" {
   expect keys("example.com and/or 24/7. Yes") == ["example.com and/or 24/7", "yes"]
   expect keys("a..b c//d e/ f £5/£6 7%.g") == ["a", "b c d e f £5 £6 7%", "g"]
