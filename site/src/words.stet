@@ -116,6 +116,9 @@ fn joins_neighbors(chars: [Char], at: Int) -> Bool {
     '\'' | '’' | '-' => can_end_word(chars, at - 1) and (is_word_part(after) or is_sign(after))
     '.' | '/' => is_word_part(before) and is_word_part(after)
     ',' | ':' => before.is_digit() and after.is_digit()
+
+    // A soft hyphen, and the invisible joiners that Persian and Indic words are spelled with.
+    '\u{ad}' | '\u{200c}' | '\u{200d}' => is_word_part(before) and is_word_part(after)
     else => false
   }
 }
