@@ -49,7 +49,7 @@ table vocabulary(topic: Topic) -> Str {
 
 // A phrase that stopped on one of these would be left hanging.
 const leading_on = Set.of(keys_in("""
-  & a an and as at because but by for from i i'd i'll i'm i've if into it's my of or our than the
+  a an and as at because but by for from i i'd i'll i'm i've if into it's my of or our than the
   their to very with you're your
   """))
 
@@ -73,15 +73,17 @@ pub fn stem(key: Str) -> Text {
   owner.strip_suffix("s") else owner
 }
 
-pub fn leads_on(word: Word) -> Bool { leading_on.has(word.key) }
+pub fn leads_on(word: Word) -> Bool { word.key == "&" or leading_on.has(word.key_without_signs()) }
 
-pub fn is_filler(word: Word) -> Bool { leads_on(word) or other_fillers.has(word.key) }
+pub fn is_filler(word: Word) -> Bool {
+  leads_on(word) or other_fillers.has(word.key_without_signs())
+}
 
 // The stems of the words that carry the meaning, with no repeats.
 pub fn gist(words: [Word]) -> List<Text> {
   var stems = List<Text>()
   for word in words {
-    found = stem(word.key)
+    found = stem(word.key_without_signs())
     if not is_filler(word) and not stems.has(found) { stems.push(found) }
   }
 

@@ -8,6 +8,10 @@ test "the gist leaves out fillers, plurals and repeats" {
   expect gist(words.all_in("It is what it is")).is_empty()
 }
 
+test "the signs around a word don't change what it's about" {
+  expect gist(words.all_in("@Gran *is* the #rent, *rats* £500")) == ["gran", "rent", "rat", "500"]
+}
+
 test "every word of a topic is recognized when it's typed" {
   topic = each(Topic.all)
   for key in keys_in(vocabulary(topic)) {

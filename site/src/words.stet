@@ -40,6 +40,8 @@ pub fn tone(line: [Sentence]) -> Tone {
 
 pub fn spell(words: [Word]) -> Text { words.map(word => word.spelling).join(" ") }
 
+pub fn Word.key_without_signs(self) -> Str { unicode.trim_where(@key, is_sign) }
+
 pub fn are_same(a: [Word], b: [Word]) -> Bool {
   a.size == b.size and every i in 0..a.size { a[i].key == b[i].key }
 }
