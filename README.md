@@ -56,7 +56,8 @@ These are only tested:
 Every word that he learns is a whole word as it was typed, and every neighboring pair stood together
 in a sentence, with no word between them.
 
-- Currency signs, `%`, `&`, `#`, `@` and asterisks are part of the word that they touch.
+- Currency signs, `%`, `&`, `#`, `@` and asterisks are part of the word that they touch. So he won't
+  splice `*rent*` with `rent`, though both touch the same sore spot.
 - An `&` that stands alone is a word, and other signs that stand alone are dropped. A line with no
   letter or digit is refused.
 - A single full stop or slash with a letter or digit directly on each side is part of the word, as

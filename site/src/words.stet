@@ -40,7 +40,11 @@ pub fn tone(line: [Sentence]) -> Tone {
 
 pub fn spell(words: [Word]) -> Text { words.map(word => word.spelling).join(" ") }
 
-pub fn Word.key_without_signs(self) -> Str { unicode.trim_where(@key, is_sign) }
+pub fn Word.key_without_signs(self) -> Str {
+  // He weighs every word that he knows at each opening, so an ordinary one has to be quick.
+  if @key.size > 0 and @key[0] is 'a'..='z' and @key[@key.size - 1] is 'a'..='z' { return @key }
+  unicode.trim_where(@key, is_sign)
+}
 
 pub fn are_same(a: [Word], b: [Word]) -> Bool {
   a.size == b.size and every i in 0..a.size { a[i].key == b[i].key }
