@@ -166,8 +166,7 @@ fn is_in_capitals(spelling: Str) -> Bool {
 // The capitals of "OK" and "TV" don't count, even in "O.K.", "*TV*" or "OK-OK".
 fn count_loud_capitals(spelling: Str) -> Int {
   plain = spelling.replace("O.K", "OK").replace("T.V", "TV")
-  unicode
-    .split_where(plain, c => not is_word_part(c))
-    .filter(part => part != "OK" and part != "TV")
-    .sum(part => part.chars.filter(unicode.is_upper).size)
+  parts = unicode.split_where(plain, c => not is_word_part(c))
+  rest = parts.filter(part => part != "OK" and part != "TV").join("")
+  rest.chars.filter(unicode.is_upper).size
 }
