@@ -150,6 +150,16 @@ test "a game that an earlier version saved has each phrase just as he learned it
   ]
 }
 
+test "a saved game whose remark was moved to a stranger is refused, and he isn't shown in uproar" {
+  tab = open_tab("/")
+  forged = earlier_save.utf8_lossy().replace(`"audience":"dennis"`, `"audience":"inspector"`)
+  tab.store(:local, "parrot", forged)
+  tab.reload()
+  expect tab.is_visible("The saved game couldn’t be read, so this is a new one.")
+  tab.click("Scrapbook")
+  expect tab.texts(css(".tally")) == ["0 of 8 driven to uproar"]
+}
+
 test "the game goes on when nothing more can be saved" {
   tab = open_tab("/")
   tab.set_storage_full(true)

@@ -44,9 +44,10 @@ pub type Game {
   pub readonly trust: Trust = Trust(),
   pub readonly performances: List<Performance> = [],
 }
-  claim every it in @performances { may_perform(@memory, @trust, it.opening.scene, it.phrase) }
+  claim every it in @performances { may_perform(@memory, @trust, it) }
   claim every line in @lines { is_in_character(line, @memory, @trust, @scene) }
   claim every id in @unheard { is_in_character(:mutter(id), @memory, @trust, @scene) }
+  claim every id in @overheard { @memory.is_rehearsed(id) }
 
   // He hears only what's typed, and rehearses only when he has the room to himself.
   claim every method except [say] { @memory.heard == old @memory.heard }
@@ -57,14 +58,20 @@ pub type Game {
 Progress is Json
 pub Game is Json
 
-// He has rehearsed the phrase, and he trusts whoever is listening.
-fn may_perform(known: Memory, trusted: Trust, scene: Scene, id: Int) -> Bool {
-  known.is_rehearsed(id) and scene.audience is some(person) and trusted.trusts(person)
+// He has rehearsed the phrase. The people that the remark names are those of its scene, and he
+// trusts them.
+fn may_perform(known: Memory, trusted: Trust, remark: Performance) -> Bool {
+  opening = remark.opening
+  known.is_rehearsed(remark.phrase)
+    and opening.scene.audience == opening.audience
+    and (opening.speaker == opening.audience or opening.speaker == opening.scene.speaker)
+    and trusted.trusts(opening.audience)
+    and trusted.trusts(opening.speaker)
 }
 
 fn is_in_character(line: Line, known: Memory, trusted: Trust, scene: Scene) -> Bool {
   match line {
-    :remark(it) => may_perform(known, trusted, scene, it.phrase)
+    :remark(it) | :retort(it) => it.opening.scene == scene and may_perform(known, trusted, it)
     :mutter(id) => scene.is_empty() and known.is_rehearsed(id)
     :uptake(:picked_up(ids)) => ids.all(id => known.has(id))
     else => true
@@ -199,6 +206,8 @@ fn Game.give_cue(edit self) {
 
 // Gives him his chance after a line, and returns whether he took it.
 fn Game.pipe_up(edit self, speaker: Person, line: Str) -> Bool {
+  proved require speaker == @scene.speaker or @scene.audience == speaker
+
   audience = @scene.audience else return false
   if not @trust.trusts(audience) { return false }
 

@@ -20,3 +20,38 @@ test "an honest save keeps its awkward spellings, and each visitor's trust" {
     == ["DON’T visit İSTANBUL", "ΟΔΟΣ STRAẞE CAFÉ Ⅷ", "\u{301} ǅ bro ken 9:30", "m", "owe"]
   expect game.trust.trusts(:gran) and game.trust.points(:boss) == 1
 }
+
+// Gives the sample save once for each place that has `honest`, with just that one changed.
+fn forgeries(honest: Str, forged: Str) -> List<Text> {
+  parts = earlier_save.utf8_lossy().split_text(honest).list().map(part => Text(part))
+  List.filled_by(parts.size - 1, at => {
+    parts[..at + 1].join(honest) + forged + parts[at + 1..].join(honest)
+  })
+}
+
+// The sample has its one remark three times: as a line, in the retort to it, and for the scrapbook.
+test "a save is refused if any copy of a remark has a stranger in the room" {
+  (honest, forged) = each(
+    (`"audience":"dennis"`, `"audience":"inspector"`),
+    (`"speaker":"maggie"`, `"speaker":"inspector"`),
+    (`"opening":{"scene":"dinner"`, `"opening":{"scene":"inspector"`),
+    (
+      `"dinner","day":1,"audience":"dennis","speaker":"maggie"`,
+      `"inspector","day":1,"audience":"inspector","speaker":"dennis"`,
+    ),
+  )
+  expect forgeries(honest, forged).map(saved => load(saved) is none) == [true, true, true]
+}
+
+test "a save is refused if any copy of a remark is of a phrase that he doesn't have" {
+  expect forgeries(`"phrase":5`, `"phrase":6`).map(saved => load(saved) is none)
+    == [true, true, true]
+}
+
+test "a save is refused if the scene that it shows a remark in has been given to a stranger" {
+  expect load(forgeries(`"scene":"dinner"`, `"scene":"inspector"`)[0]) is none
+}
+
+test "a save is refused if a phrase was overheard that he never rehearsed" {
+  expect forgeries(`"rehearsals":1`, `"rehearsals":0`).count(saved => load(saved) is none) == 6
+}
