@@ -48,6 +48,7 @@ pub type Game {
   claim every line in @lines { is_in_character(line, @memory, @trust, @scene) }
   claim every id in @unheard { is_in_character(:mutter(id), @memory, @trust, @scene) }
   claim every id in @overheard { @memory.is_rehearsed(id) }
+  claim every it in @memory.heard { not it.scene.is_empty() }
 
   // He hears only what's typed, and rehearses only when he has the room to himself.
   claim every method except [say] { @memory.heard == old @memory.heard }

@@ -56,9 +56,15 @@ spec fn was_heard(heard: [Heard], word: Word) -> Bool {
 spec fn were_heard_together(heard: [Heard], first: Word, second: Word) -> Bool {
   any it in heard {
     any at in 1..it.sentence.words.size {
-      it.sentence.words[at - 1].key == first.key and it.sentence.words[at].key == second.key
+      are_spelled_alike(it.sentence.words[at - 1], first)
+        and are_spelled_alike(it.sentence.words[at], second)
     }
   }
+}
+
+// This goes by the spellings that the player sees, and not by the keys that the code compares.
+spec fn are_spelled_alike(a: Word, b: Word) -> Bool {
+  words.folded(a.spelling) == words.folded(b.spelling)
 }
 
 pub fn Memory.new() -> Memory { Memory {} }

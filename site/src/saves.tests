@@ -55,3 +55,21 @@ test "a save is refused if the scene that it shows a remark in has been given to
 test "a save is refused if a phrase was overheard that he never rehearsed" {
   expect forgeries(`"rehearsals":1`, `"rehearsals":0`).count(saved => load(saved) is none) == 6
 }
+
+test "a save is refused if a word isn't spelled like its key" {
+  (honest, forged) = each(
+    (`"spelling":"the"`, `"spelling":"XYZZY"`),
+    (`"spelling":"toast"`, `"spelling":"toasts"`),
+    (`"key":"toast"`, `"key":"Toast"`),
+  )
+  expect forgeries(honest, forged).map(saved => load(saved) is none) == [true, true]
+}
+
+test "a save's word may have other capitals than its key" {
+  expect forgeries(`"spelling":"the"`, `"spelling":"THE"`).map(saved => load(saved) is not none)
+    == [true, true]
+}
+
+test "a save is refused if he heard a sentence with nobody there to say it" {
+  expect forgeries(`"scene":"toast"`, `"scene":"asleep"`).count(saved => load(saved) is none) == 5
+}

@@ -3,16 +3,34 @@ import json { Json }
 import unicode
 
 // Two words are the same word if they have the same key, however each was capitalized.
-pub data Word { spelling: Text, key: Text, is_shouted: Bool = false }
+pub type Word {
+  pub readonly spelling: Text,
+  pub readonly key: Text,
+  pub readonly is_shouted: Bool = false,
+}
+  // A save is checked by the first as it loads. The second says what that means, for the proofs.
+  claim @key == key_of(@spelling)
+  claim @key == folded(@spelling)
+
 pub data Sentence { words: List<Word>, is_exclaimed: Bool = false }
 
-Word is Json
+pub Word is Json
 Sentence is Json
 
 pub type Tone = calm | excited | shouted
 
 // A full stop after one of these doesn't end the sentence.
 const titles = ["mr", "mrs", "ms", "dr", "rev", "st"]
+
+// A spelling, apart from its capitals and the style of its apostrophes.
+pub spec fn folded(spelling: [u8]) -> [u8] { unicode.lowered(spelling).replace("’", "'") }
+
+// Saves hold keys too, so a change here needs an upgrade of the saved ones.
+fn key_of(spelling: Str) -> Text {
+  claim result == folded(spelling)
+
+  unicode.lower(spelling).replace("’", "'")
+}
 
 pub fn sentences(line: Str) -> List<Sentence> {
   var found = List<Sentence>(), spellings = List<Text>()
@@ -143,8 +161,7 @@ fn is_title(spelling: Str) -> Bool {
 fn sentence(spellings: [Text], is_exclaimed: Bool = false) -> Sentence {
   var words = List<Word>()
   for at, spelling in spellings {
-    key = unicode.lower(spelling).replace("’", "'")
-    words.push(Word { spelling, key, is_shouted: is_shouted(spellings, at) })
+    words.push(Word { spelling, key: key_of(spelling), is_shouted: is_shouted(spellings, at) })
   }
 
   Sentence { words, is_exclaimed }
