@@ -56,6 +56,23 @@ pub type Game {
     @scene.is_empty() or @memory.has_only_learned_since(old @memory)
   }
 
+  // No move shifts anyone's trust by more than a point, or that of anyone who isn't in the room.
+  claim every method {
+    every person: Person {
+      gain = @trust.points(person) - (old self).trust.points(person)
+      if old @scene.audience == person { -1 <= gain <= 1 } else { gain == 0 }
+    }
+  }
+
+  // Once it's won, it's never lost.
+  claim every method {
+    every person: Person {
+      if (old self).trust.trusts(person) { @trust.trusts(person) }
+    }
+  }
+
+  claim every pub method except [say, offer_cracker] { identical(@trust, old @trust) }
+
 Progress is Json
 pub Game is Json
 
@@ -80,6 +97,14 @@ fn is_in_character(line: Line, known: Memory, trusted: Trust, scene: Scene) -> B
 }
 
 pub fn Game.new() -> Game {
+  claim every person: Person {
+    result.trust.points(person) == 0
+      and result.trust.trusts(person) == (person is :maggie | :dennis)
+  }
+
+  claim result.memory.heard.is_empty() and result.memory.phrases.is_empty()
+  claim result.performances.is_empty()
+
   var game = Game {}
   game.give_cue()
   game
@@ -145,6 +170,17 @@ pub fn Game.say(edit self, line: Str) -> Bool {
         .map(sentence => Heard { sentence, scene: old @scene, day: old @day })
   }
 
+  // Shouting costs a stranger a point, and each of a visit's first two calm lines earns one.
+  claim if result and old @stranger() is some(person) {
+    tone = words.tone(words.sentences(line))
+    is_gentle = tone == :calm and old @progress.gentle_words < 2
+    gain = if is_gentle { 1 } else if tone == :shouted { -1 } else { 0 }
+    @trust.points(person) == max((old self).trust.points(person) + gain, 0)
+      and @progress.gentle_words == old @progress.gentle_words + max(gain, 0)
+  }
+
+  claim @progress.has_had_cracker == old @progress.has_had_cracker
+
   sentences = words.sentences(line)
   if @scene.is_empty() or sentences.is_empty() { return false }
 
@@ -173,6 +209,14 @@ pub fn Game.can_offer_cracker(self) -> Bool {
 }
 
 pub fn Game.offer_cracker(edit self) {
+  // A stranger's first cracker of the visit earns a point, and any other does nothing.
+  claim if old @stranger() is some(person) and not old @progress.has_had_cracker {
+    @trust.points(person) == (old self).trust.points(person) + 1
+      and @progress == Progress { ..old @progress, has_had_cracker: true }
+  } else {
+    identical(self, old self)
+  }
+
   if not @can_offer_cracker() { return }
   @progress.has_had_cracker = true
   @warm_to_stranger(:fed)

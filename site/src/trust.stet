@@ -11,6 +11,7 @@ pub Trust is Json
 
 pub fn Trust.new() -> Trust {
   claim every person: Person { result.trusts(person) == not person.is_visitor() }
+  claim every person: Person { result.points(person) == 0 }
 
   Trust {}
 }
@@ -27,6 +28,9 @@ pub fn Trust.note(edit self, person: Person, gesture: Gesture) {
   }
 
   claim if old @trusts(person) { @trusts(person) }
+  claim if not old @trusts(person) {
+    @points(person) == max(old @points(person) + (if gesture == :kindness { 1 } else { -1 }), 0)
+  }
 
   if @trusts(person) { return }
   @earned[person] = match gesture {
