@@ -56,6 +56,13 @@ pub type Game {
     @scene.is_empty() or @memory.has_only_learned_since(old @memory)
   }
 
+  // He rehearses only as a scene begins, and what he rehearsed can't be reworded afterward.
+  claim every method except [go] { @memory.has_only_learned_since(old @memory) }
+  claim every method { @memory.has_kept(old @memory) }
+
+  // Until the scene ends, a mutter waits for the player to listen.
+  claim every method except [go, eavesdrop] { @unheard == old @unheard }
+
   // No move shifts anyone's trust by more than a point, or that of anyone who isn't in the room.
   claim every method {
     every person: Person {
@@ -127,6 +134,20 @@ pub fn Game.next_scenes(self) -> List<Scene> {
 
 // Does nothing if that scene can't come next. The seed decides what he tries in an empty room.
 pub fn Game.go(edit self, next: Scene, seed: Int) {
+  claim if old @next_scenes().has(next) { @scene == next } else { identical(self, old self) }
+
+  // Each phrase that newly counts as rehearsed can be overheard at the door.
+  claim every id in 0..@memory.phrases.size {
+    if @memory.is_rehearsed(id) { (old self).memory.is_rehearsed(id) or @unheard.has(id) }
+  }
+
+  // There's one mutter to overhear for each rehearsal, and no other.
+  claim if old @next_scenes().has(next) {
+    every id in 0..@memory.phrases.size {
+      @memory.times_rehearsed(id) == (old self).memory.times_rehearsed(id) + @unheard.count_of(id)
+    }
+  }
+
   if not @next_scenes().has(next) { return }
 
   was_alone = @scene.is_empty()
@@ -154,6 +175,14 @@ pub fn Game.go(edit self, next: Scene, seed: Int) {
 
 // The player listens at the door for one more mutter.
 pub fn Game.eavesdrop(edit self) {
+  claim if (old @unheard).first() is some(next) {
+    @lines == old @lines + [:mutter(next)]
+      and @unheard == (old @unheard)[1..]
+      and @overheard.has(next)
+  } else {
+    identical(self, old self)
+  }
+
   id = @unheard.first() else return
   _ = @unheard.remove(0)
   @overheard.add(id)

@@ -20,6 +20,8 @@ pub type Memory { pub readonly heard: List<Heard> = [], pub readonly phrases: Li
     is_traceable(@heard, phrase.places) and phrase.rehearsals >= 0
   }
 
+  claim every method { @has_kept(old self) }
+
 Heard is Json
 Place is Json
 Phrase is Json
@@ -73,7 +75,11 @@ pub fn Memory.ids(self) -> List<Int> { List.filled_by(@phrases.size, id => id) }
 
 pub fn Memory.has(self, id: Int) -> Bool { 0 <= id < @phrases.size }
 
-pub fn Memory.is_rehearsed(self, id: Int) -> Bool { @has(id) and @phrases[id].rehearsals > 0 }
+pub fn Memory.is_rehearsed(self, id: Int) -> Bool {
+  claim result == (@times_rehearsed(id) > 0)
+
+  @has(id) and @phrases[id].rehearsals > 0
+}
 
 // Whatever he mutters or performs is put into words here.
 pub fn Memory.words(self, id: Int) -> List<Word> {
@@ -132,6 +138,20 @@ spec fn Memory.has_added(self, before: Memory, id: Int) -> Bool {
     and every i in 0..id { @phrases[i] == before.phrases[i] }
 }
 
+// He has forgotten nothing, and each phrase that he had before still has the words that it had.
+pub spec fn Memory.has_kept(self, before: Memory) -> Bool {
+  before.heard.is_prefix_of(@heard)
+    and @phrases.size >= before.phrases.size
+    and every id, phrase in before.phrases {
+      @phrases[id].places == phrase.places and @phrases[id].rehearsals >= phrase.rehearsals
+    }
+}
+
+// A phrase that he doesn't have yet has had no rehearsals.
+pub spec fn Memory.times_rehearsed(self, id: Int) -> Int {
+  if 0 <= id < @phrases.size { @phrases[id].rehearsals } else { 0 }
+}
+
 // He has every phrase that he had before, and has done no rehearsing.
 pub spec fn Memory.has_only_learned_since(self, before: Memory) -> Bool {
   @phrases.size >= before.phrases.size and every id, phrase in @phrases {
@@ -142,6 +162,7 @@ pub spec fn Memory.has_only_learned_since(self, before: Memory) -> Bool {
 pub fn Memory.rehearse(edit self, id: Int) {
   require @has(id)
   claim @heard == old @heard and @phrases.size == old @phrases.size and @is_rehearsed(id)
+  claim @times_rehearsed(id) == (old self).times_rehearsed(id) + 1
   claim every other in 0..@phrases.size { other == id or @phrases[other] == old @phrases[other] }
 
   @phrases[id].rehearsals += 1

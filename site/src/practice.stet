@@ -23,6 +23,11 @@ pub fn practice(edit known: Memory, edit rng: Rng) -> List<Int> {
     if known.is_rehearsed(id) { (old known).is_rehearsed(id) or result.has(id) }
   }
 
+  claim known.has_kept(old known)
+  claim every id in 0..known.phrases.size {
+    known.times_rehearsed(id) == (old known).times_rehearsed(id) + result.count_of(id)
+  }
+
   var session = List<Int>()
   for step in plan(known) {
     id = choose(edit known, step, session, edit rng) else continue
