@@ -11,12 +11,12 @@ pub fn choose(known: Memory, opening: Opening, past: [Performance], standard: In
     known.is_rehearsed(chosen.phrase) and chosen.opening == opening
   }
 
-  room = Room {
-    opening,
-    line: words.all_in(opening.line),
-    tastes: tastes(known, opening.audience, past),
+  claim is_best_choice(result, known, opening, past, standard)
+  claim if result is some(chosen) {
+    chosen.timing == reactions.timing(known, chosen.phrase, opening, past)
   }
 
+  room = read_room(known, opening, past)
   appeals: List<Int?> = List.filled_by(known.phrases.size, id => {
     if is_ready(known, id, opening, past) { some(appeal(known, id, room, past)) } else { none }
   })
@@ -26,8 +26,48 @@ pub fn choose(known: Memory, opening: Opening, past: [Performance], standard: In
   Performance { phrase: id, opening, motive, timing: reactions.timing(known, id, opening, past) }
 }
 
+// Of the phrases that he could use, it's the one with the highest appeal, and the newest if several
+// tie. It's none only if they're all below his standard.
+pub spec fn is_best_choice(
+  choice: Performance?,
+  known: Memory,
+  opening: Opening,
+  past: [Performance],
+  standard: Int,
+) -> Bool {
+  opaque
+  room = read_room(known, opening, past)
+  match choice {
+    some(chosen) => chosen.opening == opening
+      and could_use(known, chosen.phrase, opening, past)
+      and appeal(known, chosen.phrase, room, past) >= standard
+      and every id in 0..known.phrases.size {
+        if could_use(known, id, opening, past) {
+          (appeal(known, id, room, past), id)
+            <= (appeal(known, chosen.phrase, room, past), chosen.phrase)
+        }
+      }
+    none => every id in 0..known.phrases.size {
+      if could_use(known, id, opening, past) { appeal(known, id, room, past) < standard }
+    }
+  }
+}
+
+// This is kept apart from `is_ready`, so that a slip there can't change the claim too.
+spec fn could_use(known: Memory, id: Int, opening: Opening, past: [Performance]) -> Bool {
+  known.times_rehearsed(id) > 0 and every it in past {
+    if it.phrase == id {
+      it.opening.day != opening.day or it.opening.scene != opening.scene
+    }
+  }
+}
+
 // What he makes of an opening, worked out once for all of his phrases.
 data Room { opening: Opening, line: List<Word>, tastes: Map<Text, Int> }
+
+fn read_room(known: Memory, opening: Opening, past: [Performance]) -> Room {
+  Room { opening, line: words.all_in(opening.line), tastes: tastes(known, opening.audience, past) }
+}
 
 // Each phrase has an appeal, or none if he can't use it now. A tie goes to the newer phrase.
 fn favorite(appeals: [Int?], standard: Int) -> Int? {
@@ -52,8 +92,8 @@ spec fn is_favorite(chosen: Int?, appeals: [Int?], standard: Int) -> Bool {
     some(id) => 0 <= id < appeals.size
       and appeals[id] is some(top)
       and top >= standard
-      and every other in appeals {
-        if other is some(score) { score <= top }
+      and every at, other in appeals {
+        if other is some(score) { (score, at) <= (top, id) }
       }
     none => every other in appeals {
       if other is some(score) { score < standard }

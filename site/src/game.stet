@@ -60,6 +60,13 @@ pub type Game {
   claim every method except [go] { @memory.has_only_learned_since(old @memory) }
   claim every method { @memory.has_kept(old @memory) }
 
+  // A move adds at most one remark, here and now, of a phrase that he had already rehearsed.
+  claim every method {
+    @performances == old @performances or @has_performed_since(old self)
+  }
+
+  claim every pub method except [say, go] { @performances == old @performances }
+
   // Until the scene ends, a mutter waits for the player to listen.
   claim every method except [go, eavesdrop] { @unheard == old @unheard }
 
@@ -101,6 +108,63 @@ fn is_in_character(line: Line, known: Memory, trusted: Trust, scene: Scene) -> B
     :uptake(:picked_up(ids)) => ids.all(id => known.has(id))
     else => true
   }
+}
+
+// Shouting costs a stranger a point, and each of a visit's first two calm lines earns one.
+spec fn Game.has_weighed_up(self, before: Game, tone: Tone) -> Bool {
+  person = before.stranger() else return identical(@trust, before.trust)
+  is_gentle = tone == :calm and before.progress.gentle_words < 2
+  gain = if is_gentle { 1 } else if tone == :shouted { -1 } else { 0 }
+  @trust.points(person) == max(before.trust.points(person) + gain, 0)
+    and @progress.gentle_words == before.progress.gentle_words + max(gain, 0)
+}
+
+spec fn Game.has_performed_since(self, before: Game) -> Bool {
+  @performances.last() is some(remark)
+    and @performances == before.performances + [remark]
+    and before.memory.is_rehearsed(remark.phrase)
+    and remark.opening.scene == @scene
+    and remark.opening.day == @day
+    and @lines.has(:remark(remark))
+}
+
+// Whatever he has said after this person's line was the best choice, even if that was nothing.
+spec fn Game.chose_well(
+  self,
+  speaker: Person,
+  line: Str,
+  past: [Performance],
+  standard: Int,
+) -> Bool {
+  audience = @scene.audience else return true
+  opening = Opening { scene: @scene, day: @day, audience, speaker, line }
+  remark = if @has_answered(speaker, past) { @performances.last() } else { none }
+  if @trust.trusts(audience) {
+    choice.is_best_choice(remark, @memory, opening, past, standard)
+  } else {
+    remark is none
+  }
+}
+
+spec fn Game.chose_well_at_cue(self, past: [Performance], standard: Int) -> Bool {
+  if @scene.audience is some(audience) and @beat() is some(beat) {
+    @chose_well(audience, beat.cue, past, standard)
+  } else {
+    @performances == past
+  }
+}
+
+spec fn Game.has_answered(self, speaker: Person, past: [Performance]) -> Bool {
+  @performances.size > past.size and @performances[past.size].opening.speaker == speaker
+}
+
+spec fn Game.has_only_spoken_since(self, before: Game) -> Bool {
+  identical(self, Game {
+    ..before,
+    lines: @lines,
+    performances: @performances,
+    progress: Progress { ..before.progress, standard: @progress.standard },
+  })
 }
 
 pub fn Game.new() -> Game {
@@ -147,6 +211,8 @@ pub fn Game.go(edit self, next: Scene, seed: Int) {
       @memory.times_rehearsed(id) == (old self).memory.times_rehearsed(id) + @unheard.count_of(id)
     }
   }
+
+  claim if old @next_scenes().has(next) { @chose_well_at_cue(old @performances, first_standard) }
 
   if not @next_scenes().has(next) { return }
 
@@ -199,16 +265,15 @@ pub fn Game.say(edit self, line: Str) -> Bool {
         .map(sentence => Heard { sentence, scene: old @scene, day: old @day })
   }
 
-  // Shouting costs a stranger a point, and each of a visit's first two calm lines earns one.
-  claim if result and old @stranger() is some(person) {
-    tone = words.tone(words.sentences(line))
-    is_gentle = tone == :calm and old @progress.gentle_words < 2
-    gain = if is_gentle { 1 } else if tone == :shouted { -1 } else { 0 }
-    @trust.points(person) == max((old self).trust.points(person) + gain, 0)
-      and @progress.gentle_words == old @progress.gentle_words + max(gain, 0)
-  }
-
+  claim if result { @has_weighed_up(old self, words.tone(words.sentences(line))) }
   claim @progress.has_had_cracker == old @progress.has_had_cracker
+
+  // He has a chance to speak after the line and, if he lets that pass, another after the cue.
+  claim if result {
+    (past, standard) = (old @performances, old @progress.standard)
+    @chose_well(@scene.speaker, line, past, standard)
+      and (@has_answered(@scene.speaker, past) or @chose_well_at_cue(past, max(standard - 1, 0)))
+  }
 
   sentences = words.sentences(line)
   if @scene.is_empty() or sentences.is_empty() { return false }
@@ -253,6 +318,10 @@ pub fn Game.offer_cracker(edit self) {
 
 // He judges a stranger by how the household talks to them.
 fn Game.weigh_up_stranger(edit self, tone: Tone) {
+  claim @has_weighed_up(old self, tone)
+  claim @progress == Progress { ..old @progress, gentle_words: @progress.gentle_words }
+  claim @performances == old @performances and identical(@memory, old @memory)
+
   stranger = @stranger() else return
   if tone == :shouted {
     @trust.note(stranger, :fright)
@@ -272,6 +341,9 @@ fn Game.warm_to_stranger(edit self, aside: Aside) {
 }
 
 fn Game.give_cue(edit self) {
+  claim @chose_well_at_cue(old @performances, old @progress.standard)
+  claim @has_only_spoken_since(old self)
+
   audience = @scene.audience else return
   beat = @beat() else return
   @lines.push(:cue(beat.cue))
@@ -281,6 +353,9 @@ fn Game.give_cue(edit self) {
 // Gives him his chance after a line, and returns whether he took it.
 fn Game.pipe_up(edit self, speaker: Person, line: Str) -> Bool {
   proved require speaker == @scene.speaker or @scene.audience == speaker
+  claim @chose_well(speaker, line, old @performances, old @progress.standard)
+  claim result == @has_answered(speaker, old @performances)
+  claim @has_only_spoken_since(old self)
 
   audience = @scene.audience else return false
   if not @trust.trusts(audience) { return false }
