@@ -2,6 +2,8 @@
 import json { Json }
 import unicode
 
+part words_spec
+
 // Two words are the same word if they have the same key, however each was capitalized.
 pub type Word {
   pub readonly spelling: Text,
@@ -19,6 +21,9 @@ Sentence is Json
 
 pub type Tone = calm | excited | shouted
 
+// A word as it was typed, and the gap of spaces and punctuation that follows it.
+type Piece = (Text, Text)
+
 // A full stop after one of these doesn't end the sentence.
 const titles = ["mr", "mrs", "ms", "dr", "rev", "st"]
 
@@ -33,16 +38,39 @@ fn key_of(spelling: Str) -> Text {
 }
 
 pub fn sentences(line: Str) -> List<Sentence> {
+  claim is_reading_of(result, unicode.nfc_spec(line))
+  claim result.is_empty() == is_wordless(unicode.nfc_spec(line))
+
   var found = List<Sentence>(), spellings = List<Text>()
-  for (spelling, gap) in split_words(line) {
+  spec var groups: List<List<Piece>> = []
+  spec var pending: List<Piece> = []
+  pieces = split_words(unicode.nfc(line))
+  for at, (spelling, gap) in pieces {
+    invariant groups.flat_map(group => group) + pending == pieces[..at]
+    invariant are_made_from(found, groups)
+      and every group in groups { is_stop(group[group.size - 1]) }
+    invariant spellings == pending.map(piece => piece.0)
+      and every piece in pending { not is_stop(piece) }
+
     spellings.push(spelling)
+    spec pending = pending + [(spelling, gap)]
     if ends_sentence(spelling, gap) {
       found.push(sentence(spellings, is_exclaimed: gap.contains("!") or gap.contains("！")))
       spellings.clear()
+      spec groups = groups + [pending]
+      spec pending = []
     }
   }
 
-  if not spellings.is_empty() { found.push(sentence(spellings)) }
+  if not spellings.is_empty() {
+    found.push(sentence(spellings))
+    spec groups = groups + [pending]
+  }
+
+  spec cut = Cut { groups }
+  prove cut.groups.flat_map(group => group) == pieces
+  prove is_cut_from(cut.groups.flat_map(group => group), unicode.nfc_spec(line))
+    and are_made_from(found, cut.groups)
   found
 }
 
@@ -74,15 +102,28 @@ pub fn contains(whole: [Word], part: [Word]) -> Bool {
 
 // Gives each word with the spaces and punctuation that follow it. Signs that stand alone count as
 // punctuation, except for an "&" in a line that has other words.
-fn split_words(line: Str) -> List<(Text, Text)> {
+fn split_words(line: Str) -> List<Piece> {
+  claim is_cut_from(result, line)
+  claim result.is_empty() == is_wordless(line)
+
   if not has_letter_or_digit(line) { return [] }
 
-  var found = List<(Text, Text)>()
-  for (run, gap) in split_runs(line) {
+  var found = List<Piece>()
+  runs = split_runs(line)
+  spec var lead = line.bytes[..line.size - joined(runs).size]
+  for at, (run, gap) in runs {
+    invariant line == lead + joined(found) + joined(runs[at..]) and is_wordless(lead)
+    invariant are_pieces(found)
+      and if at < runs.size {
+        every piece in found { piece.1 != "" }
+      }
+
     if run == "&" or has_letter_or_digit(run) {
       found.push((run, gap))
     } else if not found.is_empty() {
       found[found.size - 1].1.add(run + gap)
+    } else {
+      spec lead = lead + run.bytes + gap.bytes
     }
   }
 
@@ -90,14 +131,30 @@ fn split_words(line: Str) -> List<(Text, Text)> {
 }
 
 // Gives each run of characters that belong together, with the gap that follows it.
-fn split_runs(line: Str) -> List<(Text, Text)> {
-  var chars = List<Char>(), found = List<(Text, Text)>()
-  for c in unicode.nfc(line).chars { chars.push(c) }
+fn split_runs(line: Str) -> List<Piece> {
+  claim is_cut_from(result, line)
 
+  var chars = List<Char>(), found = List<Piece>()
+  for c in line.chars {
+    invariant encoded(chars) + _rest == line
+
+    chars.push(c)
+  }
+
+  spec var lead: List<u8> = []
   for at, c in chars {
+    invariant encoded(chars[..at]) == lead + joined(found) and is_wordless(lead)
+    invariant are_pieces(found)
+
     is_in_run = can_end_word(chars, at) or joins_neighbors(chars, at)
+    proof one_char(c)
+    prove encoded(chars[..at + 1]) == encoded(chars[..at]) + "{c}".bytes
+    prove if is_in_run { not "{c}".bytes.has(' ') } else { is_wordless("{c}") }
     if is_in_run and (found.last()?.1 else " ") != "" { found.push(("", "")) }
-    if found.is_empty() { continue }
+    if found.is_empty() {
+      spec lead = lead + "{c}".bytes
+      continue
+    }
 
     edit last = found[found.size - 1]
     if is_in_run { last.0.push_char(c) } else { last.1.push_char(c) }
@@ -112,6 +169,9 @@ fn is_word_part(c: Char) -> Bool {
 }
 
 fn has_letter_or_digit(text: Str) -> Bool {
+  claim result == not is_wordless(text)
+
+  proof chars_are_its_codes(text)
   text.chars.any(c => is_word_part(c) and unicode.mark_category(c) is none)
 }
 
@@ -121,6 +181,8 @@ fn is_sign(c: Char) -> Bool {
 }
 
 fn can_end_word(chars: [Char], at: Int) -> Bool {
+  claim if result { chars[at] != ' ' } else { not is_letter_or_digit(chars[at]) }
+
   is_word_part(chars[at]) or is_sign(chars[at]) or ends_with_initials(chars[..at + 1])
 }
 
@@ -148,6 +210,8 @@ fn joins_neighbors(chars: [Char], at: Int) -> Bool {
 }
 
 fn ends_sentence(spelling: Str, gap: Str) -> Bool {
+  claim result == is_stop((spelling, gap))
+
   if gap.trim() == "." and is_title(spelling) { return false }
   [".", "!", "?", ";", "…", "。", "！", "？"].any(mark => gap.contains(mark))
 }
@@ -159,6 +223,8 @@ fn is_title(spelling: Str) -> Bool {
 }
 
 fn sentence(spellings: [Text], is_exclaimed: Bool = false) -> Sentence {
+  claim result.words.map(word => word.spelling) == spellings
+
   var words = List<Word>()
   for at, spelling in spellings {
     words.push(Word { spelling, key: key_of(spelling), is_shouted: is_shouted(spellings, at) })
