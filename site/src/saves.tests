@@ -1,6 +1,7 @@
 // Which saved games load, and which are refused.
 import json
 import ./game { Game }
+import ./helpers { go_through, left_alone_with }
 
 // The first version wrote both of these, and it split words in other places than this one does.
 const earlier_save: [u8] = embed "samples/earlier_save.json"
@@ -65,6 +66,11 @@ test "a save is refused if a word isn't spelled like its key" {
   expect forgeries(honest, forged).map(saved => load(saved) is none) == [true, true]
 }
 
+test "a save is refused if a word is blank, or is really two" {
+  forged = each(`"spelling":"","key":""`, `"spelling":"the old","key":"the old"`)
+  expect load(earlier_save.utf8_lossy().replace(`"spelling":"the","key":"the"`, forged)) is none
+}
+
 test "a save's word may have other capitals than its key" {
   expect forgeries(`"spelling":"the"`, `"spelling":"THE"`).map(saved => load(saved) is not none)
     == [true, true]
@@ -72,4 +78,13 @@ test "a save's word may have other capitals than its key" {
 
 test "a save is refused if he heard a sentence with nobody there to say it" {
   expect forgeries(`"scene":"toast"`, `"scene":"asleep"`).count(saved => load(saved) is none) == 5
+}
+
+test "whatever is typed, the game that's saved loads again" (line: Text) {
+  var game = left_alone_with([line, "{line}!"])
+  game.eavesdrop()
+  expect load(json.encode(game)) == game
+  go_through(edit game, [:dinner])
+  _ = game.say(line)
+  expect load(json.encode(game)) == game
 }

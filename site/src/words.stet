@@ -14,6 +14,9 @@ pub type Word {
   claim @key == key_of(@spelling)
   claim @key == folded(@spelling)
 
+  // A blank word, or one with a space in it, could hide which words are neighbors.
+  claim @spelling != "" and not @spelling.bytes.has(' ')
+
 pub data Sentence { words: List<Word>, is_exclaimed: Bool = false }
 
 pub Word is Json
@@ -223,6 +226,7 @@ fn is_title(spelling: Str) -> Bool {
 }
 
 fn sentence(spellings: [Text], is_exclaimed: Bool = false) -> Sentence {
+  proved require every spelling in spellings { spelling != "" and not spelling.bytes.has(' ') }
   claim result.words.map(word => word.spelling) == spellings
 
   var words = List<Word>()
