@@ -85,13 +85,22 @@ pub fn Memory.is_rehearsed(self, id: Int) -> Bool {
 pub fn Memory.words(self, id: Int) -> List<Word> {
   require @has(id)
   claim result.size == @phrases[id].places.size and result.size > 0
+  claim every i, place in @phrases[id].places {
+    result[i] == @heard[place.heard].sentence.words[place.at]
+  }
+
   claim every word in result { was_heard(@heard, word) }
   claim every i in 1..result.size { were_heard_together(@heard, result[i - 1], result[i]) }
 
   @phrases[id].places.map(place => word_at(@heard, place))
 }
 
-pub fn Memory.text(self, id: Int) -> Text { words.spell(@words(id)) }
+pub fn Memory.text(self, id: Int) -> Text {
+  require @has(id)
+  claim result == @words(id).map(word => word.spelling).join(" ")
+
+  words.spell(@words(id))
+}
 
 pub fn Memory.hear(edit self, take heard: Heard) {
   claim @heard == old @heard + [heard] and @phrases == old @phrases
@@ -103,6 +112,7 @@ pub fn Memory.hear(edit self, take heard: Heard) {
 pub fn Memory.pick_up(edit self, heard: Int, from: Int, to: Int) -> Int {
   require 0 <= heard < @heard.size and 0 <= from < to <= @heard[heard].sentence.words.size
   claim @has_added(old self, result)
+  claim @phrases[result].places == places_in(Clip { heard, from, to })
 
   @phrases.push(Phrase { places: List.filled_by(to - from, i => Place { heard, at: from + i }) })
   @phrases.size - 1
@@ -122,6 +132,9 @@ pub fn Memory.is_joint(self, joint: Joint) -> Bool {
 pub fn Memory.splice(edit self, joint: Joint) -> Int {
   require @is_joint(joint)
   claim @has_added(old self, result)
+  claim @phrases[result].places
+    == @phrases[joint.head].places[..=joint.head_at]
+      + @phrases[joint.tail].places[joint.tail_at + 1..]
 
   (head, tail) = (@phrases[joint.head].places, @phrases[joint.tail].places)
   places = head[..joint.head_at + 1] + tail[joint.tail_at + 1..]
@@ -171,9 +184,20 @@ pub fn Memory.rehearse(edit self, id: Int) {
 // A stretch of a phrase that comes from one sentence, where it's the words `from..to`.
 pub data Clip { heard: Int, from: Int, to: Int }
 
+spec fn places_in(clip: Clip) -> [Place] {
+  range_list(clip.from, clip.to).map(at => Place { heard: clip.heard, at })
+}
+
+// The page shows these as the sentences that a phrase came from.
 pub fn Memory.clips(self, id: Int) -> List<Clip> {
+  claim result.flat_map(places_in) == @phrases[id].places
+  claim every clip in result { clip.from < clip.to }
+
   var clips = List<Clip>()
-  for place in @phrases[id].places {
+  for done, place in @phrases[id].places {
+    invariant clips.flat_map(places_in) == @phrases[id].places[..done]
+    invariant every clip in clips { clip.from < clip.to }
+
     if clips.last() is some(last) and last.heard == place.heard and last.to == place.at {
       clips[clips.size - 1].to += 1
     } else {
