@@ -8,9 +8,10 @@ pub const pages = 12
 pub fn best(performances: [Performance]) -> List<Performance> {
   claim result.size == min(performances.count(landed), pages)
   claim every kept in result { performances.has(kept) and landed(kept) }
+  claim every kept in result { result.count_of(kept) <= performances.count_of(kept) }
   claim every i in 1..result.size { result[i - 1].timing >= result[i].timing }
   claim every other in performances {
-    if landed(other) and not result.has(other) {
+    if landed(other) and result.count_of(other) < performances.count_of(other) {
       every kept in result { kept.timing >= other.timing }
     }
   }
@@ -19,7 +20,11 @@ pub fn best(performances: [Performance]) -> List<Performance> {
   ranked[..min(ranked.size, pages)]
 }
 
-fn landed(performance: Performance) -> Bool { performance.reaction() != :shrug }
+fn landed(performance: Performance) -> Bool {
+  claim result == (performance.timing > 0)
+
+  performance.reaction() != :shrug
+}
 
 pub fn strongest_reaction(performances: [Performance], person: Person) -> Reaction? {
   performances.filter(it => it.opening.audience == person).max_by(it => it.timing)?.reaction()

@@ -16,3 +16,17 @@ test "each person counts once toward the scandal, by their strongest reaction" {
   expect scandalized(all) == 1
   expect strongest_reaction(all, :boss) == :gasp and strongest_reaction(all, :vicar) is none
 }
+
+type Timing = Int where -2 <= it <= 9
+
+test "the scrapbook has what going down the scores would give, each once" (timings: List<Timing>) {
+  all = List.filled_by(timings.size, id => told(id, :gran, timings[id]))
+  var expected = List<Int>()
+  for score in reverse 1..10 {
+    for id, timing in timings {
+      if timing == score and expected.size < 12 { expected.push(id) }
+    }
+  }
+
+  expect best(all).map(it => it.phrase) == expected
+}
