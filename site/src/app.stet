@@ -4,6 +4,7 @@ import widgets/dialog
 import widgets/tabs
 import widgets/toasts
 import ./controls { Controls }
+import ./game { Game }
 import ./hall { Hall }
 import ./house
 import ./phrasebook { Phrasebook }
@@ -14,8 +15,10 @@ import ./voice { BrowserSpeaker, Speaker }
 
 with Speaker = BrowserSpeaker {}
 
-// Nothing erases what he has learned without asking first.
+// Nothing erases what he has learned without asking first. The only other new game is the one that
+// stands in while no save can be read.
 claim before house.start_over() { dialog.confirm returned true }
+claim never uses Game.new except [house.start_over, house.saved]
 
 type Part = house | scrapbook | phrasebook
 
