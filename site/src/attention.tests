@@ -76,3 +76,16 @@ test "the punctuation between words isn't picked up" {
   expect learned(["no,no,no!"], scene: :toast) == ["no no no"]
   expect learned(["Oh sh*t, the toast!"], scene: :toast) == ["Oh sh*t the toast"]
 }
+
+test "the hectic scenes are the toast, the keys, leaving and the match" {
+  expect Scene.all.filter(scene => not learned(["Oh bother", "Oh bother"], scene: scene).is_empty())
+    == [:toast, :keys, :leaving, :television]
+}
+
+test "a line is only as near to sticking as its least familiar pair" {
+  // These are all fillers, so no single word sticks at its third hearing.
+  earlier = each("So it. It is.", "So it. Is here.", "It is. Is here.")
+  var known = Memory()
+  _ = listen(edit known, words.sentences(earlier), :phone, 1)
+  expect listen(edit known, words.sentences("So it is here"), :phone, 1) == :not_yet(1)
+}

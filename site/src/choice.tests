@@ -1,5 +1,6 @@
 import ./helpers { after, knowing, told }
-import ./memory { Joint }
+import ./memory { Heard, Joint }
+import ./scenes { Scene }
 
 fn rehearsed(take known: Memory) -> Memory {
   for id in known.ids() { known.rehearse(id) }
@@ -64,4 +65,43 @@ test "he tires of a phrase that this person has heard, or that he has used today
   expect pick(known, opening, past: [told(1, :vicar, 1, day: 1)]) == "Big ears (boredom)"
   expect pick(known, opening, past: [told(1, :gran, 1, day: 1)]) == "Purple hat (boredom)"
   expect pick(known, opening, past: [told(1, :vicar, 1, day: 2)]) == "Purple hat (boredom)"
+}
+
+fn appeal_of(known: Memory, id: Int, opening: Opening, past: [Performance] = []) -> Int {
+  appeal(known, id, read_room(known, opening, past), past)
+}
+
+test "what the last line and the audience add to a phrase's appeal" {
+  known = knowing("Granny has a purple wig")
+  expect appeal_of(known, 0, after("Hello.", :vicar)) == 0
+  expect appeal_of(known, 0, after("Purple?", :vicar)) == 3
+  expect appeal_of(known, 0, after("A wig, in purple?", :vicar)) == 6
+  expect appeal_of(known, 0, after("Hello.", :gran)) == 3 + 2
+}
+
+test "a splice belongs to the scenes of both of its halves" {
+  var known = knowing("Bob is tall", scene: :keys)
+  known.hear(Heard { sentence: words.sentences("Sue is small")[0], scene: :dinner, day: 1 })
+  tail = known.pick_up(1, 0, 3)
+  id = known.splice(Joint { head: 0, head_at: 1, tail, tail_at: 1 })
+  expect [Scene.keys, :dinner, :phone].map(scene => appeal_of(known, id, after("Hm.", scene)))
+    == [2 + 2, 2 + 2, 2]
+}
+
+test "each past reaction counts by its strength, up to three points either way" {
+  known = knowing("Purple hat. Purple socks.")
+  opening = after("Hello.", :gran)
+
+  // These timings get a shrug, a smirk, a laugh, a gasp and uproar.
+  expect [0, 1, 3, 5, 8].map(timing => appeal_of(known, 1, opening, past: [told(0, :gran, timing)]))
+    == [-1, 0, 1, 2, 3]
+  expect appeal_of(known, 1, opening, past: List.filled(5, told(0, :gran, 8))) == 3
+  expect appeal_of(known, 1, opening, past: List.filled(5, told(0, :gran, 0))) == -3
+}
+
+test "a phrase loses four points each time that this person heard it, and three for a use today" {
+  known = knowing("Purple hat")
+  opening = after("Hello.", :gran, day: 3)
+  expect appeal_of(known, 0, opening, past: [told(0, :gran, 1), told(0, :gran, 1, day: 2)]) == -8
+  expect appeal_of(known, 0, opening, past: [told(0, :vicar, 1, day: 3)]) == -3
 }

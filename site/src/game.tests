@@ -53,6 +53,14 @@ test "he waits for a better moment, but settles for a dull remark in the end" {
   expect remarks(game) == ["Big feet"]
 }
 
+test "when he interrupts, the next cue still comes, and he lets it go by" {
+  var game = left_alone_with(["Purple hat!", "Secret ingredient stew!"])
+  go_through(edit game, [:dinner])
+  say_all(edit game, ["Is my hat purple?"])
+  expect remarks(game) == ["Purple hat"]
+  expect game.lines.last() == :cue("Can you guess the secret ingredient?")
+}
+
 test "the landlord has to come back before he hears about the rent" {
   var game = left_alone_with(["We spent the rent!"])
   go_through(edit game, [:landlord])

@@ -1,4 +1,5 @@
 import ./helpers { knowing }
+import ./memory { Heard }
 
 fn mutters(edit known: Memory, seed: Int) -> List<Text> {
   var rng = random.new(seed)
@@ -47,4 +48,17 @@ test "he never invents the same phrase twice" (seed: Int) {
 test "his first splice can use a fragment that he hasn't yet gone over" (seed: Int) {
   var known = knowing("Bob is tall. Good morning. Sue is small.")
   expect ["Bob is small", "Sue is tall"].has(mutters(edit known, seed)[2])
+}
+
+test "a splice has at most twelve words" (seed: Int) {
+  var fits = knowing("b c d e f g is. is h j k l m.")
+  expect mutters(edit fits, seed)[2..] == ["b c d e f g is h j k l m"]
+  var too_long = knowing("b c d e f g is. is h j k l m n.")
+  expect mutters(edit too_long, seed)[2..].is_empty()
+}
+
+test "he doesn't invent what he has heard somebody say" (seed: Int) {
+  var known = knowing("Bob is tall. Sue is small.")
+  known.hear(Heard { sentence: words.sentences("I think Bob is small")[0], scene: :phone, day: 1 })
+  expect mutters(edit known, seed)[2..] == ["Sue is tall"]
 }

@@ -28,3 +28,7 @@ test "better timing gets a stronger reaction" {
   stars = [-3, 0, 1, 2, 3, 4, 5, 7, 8, 12].map(score => reaction_to(score).stars)
   expect stars == [0, 0, 1, 1, 2, 2, 3, 3, 4, 4]
 }
+
+test "no more than two echoes count" {
+  expect timing(knowing("Big purple hat"), 0, after("My hat is purple and big.", :vicar), []) == 4
+}

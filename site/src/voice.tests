@@ -20,6 +20,15 @@ test "with the voice on, he mutters softly and performs loudly"
     == ["Lovely casserole at 0.4", "Fossil gravy money at 0.4", "Lovely casserole at 1.0", "hush"]
 }
 
+test "the voice performs the phrase that he chose, and not another"
+    with test_tabs, Speaker = Recorder {} {
+  tab = open_tab("/")
+  say(tab, "Big feet! Lovely casserole! Purple hat!")
+  leave_for_work(tab)
+  choose(tab, ["Voice", "Sit down to dinner"])
+  expect Speaker.spoken == ["Lovely casserole at 1.0"]
+}
+
 test "the voice does no harm in a browser that has no voices" with test_tabs {
   tab = open_tab("/")
   say(tab, "Lovely casserole!")
