@@ -26,6 +26,14 @@ pub table Scene | hour: Hour | speaker: Person | audience: Person? | title: Str 
 
 Scene is Json
 
+// The rules only ask whether he trusts the audience, so no other visitor may be in the room.
+claim every scene: Scene {
+  scene.speaker is :maggie | :dennis and scene.audience != scene.speaker
+}
+
+// He's alone just when the household is out or asleep.
+claim every scene: Scene { scene.is_empty() == (scene is :out_at_work | :asleep) }
+
 pub fn Scene.is_empty(self) -> Bool { @audience is none }
 
 pub fn Scene.visitor(self) -> Person? {
