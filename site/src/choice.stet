@@ -75,6 +75,7 @@ fn favorite(appeals: [Int?], standard: Int) -> Int? {
 
   var best: Int? = none, to_match = standard
   for id, found in appeals {
+    // `best` is the favorite of those seen so far.
     invariant is_favorite(best, appeals[..id], standard)
     invariant if best is some(at) { appeals[at] == to_match } else { to_match == standard }
 

@@ -289,6 +289,9 @@ pub fn Game.say(edit self, line: Str) -> Bool {
     if @beat() is some(beat) { @lines.push(:cue(beat.cue)) }
   } else {
     @give_cue()
+
+    // Without this step, the claim about his chances takes a long search.
+    prove @chose_well_at_cue(old @performances, max(old @progress.standard - 1, 0))
   }
 
   true
@@ -355,6 +358,11 @@ fn Game.pipe_up(edit self, speaker: Person, line: Str) -> Bool {
   proved require speaker == @scene.speaker or @scene.audience == speaker
   claim @chose_well(speaker, line, old @performances, old @progress.standard)
   claim result == @has_answered(speaker, old @performances)
+  claim result or @performances == old @performances
+  claim if not result and @scene.audience is some(person) and @trust.trusts(person) {
+    @progress.standard == max(old @progress.standard - 1, 0)
+  }
+
   claim @has_only_spoken_since(old self)
 
   audience = @scene.audience else return false
