@@ -80,6 +80,18 @@ test "a save is refused if he heard a sentence with nobody there to say it" {
   expect forgeries(`"scene":"toast"`, `"scene":"asleep"`).count(saved => load(saved) is none) == 5
 }
 
+test "a save is refused if he mutters with someone in the room" {
+  expect load(forgeries(`{"aside":"alibi"}`, `{"mutter":0}`)[0]) is none
+  expect load(forgeries(`"unheard":[]`, `"unheard":[0]`)[0]) is none
+}
+
+test "a save is refused if it has more trust than a person can earn, or less than none" {
+  saved = awkward_save.utf8_lossy()
+  expect [-1, 0, 5, 6].map(
+    points => load(saved.replace(`["boss",1]`, "[\"boss\",{points}]")) is none
+  ) == [true, false, false, true]
+}
+
 test "whatever is typed, the game that's saved loads again" (line: Text) {
   var game = left_alone_with([line, "{line}!"])
   game.eavesdrop()
