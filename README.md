@@ -27,29 +27,53 @@ aloud, if your device has a voice of its own.
 
 ## The rules that he keeps
 
-These are proved, for every way of playing. A saved game is checked as it loads, and is refused if
-it has a phrase that he couldn't have heard, or a remark that's unrehearsed or made to a stranger.
+These are proved, for every line that could be typed and every move of the game. A move is saying a
+line, changing the scene, offering a cracker or listening at the door.
 
 | Rule | Where |
 |-|-|
+| A line's sentences have its words as they were typed, in order, with no letter or digit left out. Neighboring words had no letter or digit between them, and no end of a sentence. An accent may be joined to its letter. | words.stet, words_spec.stet |
+| He hears the sentences of each line that the household says with him in the room, and no others. | game.stet |
 | Every word of every phrase is in a sentence that he heard, and every neighboring pair was side by side in one. Capitals and the style of an apostrophe may differ. | memory.stet |
-| The only sentences that he hears are those of the lines that the household says with him in the room. | game.stet |
-| He never performs a phrase before rehearsing it, and rehearses only in an empty room. | game.stet |
-| He performs only in front of someone he trusts. He starts out trusting no visitor, trust rises a point at a time, and once it's won it's never lost. | game.stet, trust.stet |
-| Given the appeal of each phrase that he could use, he picks the highest, and passes only if none meets his standard. | choice.stet |
-| The scrapbook has twelve remarks that got more than a shrug, or all of them if there are fewer. They're in order of timing, and none that's left out was better timed. | clippings.stet |
-| "Start over" erases the game only after a yes. This rests on Stet's experimental model of a page. | app.stet |
+| A splice runs up to a shared word as one phrase does, and on from it as the other does. A phrase's sources make up just its words. | memory.stet |
+| He never performs a phrase before rehearsing it, and a phrase's words never change. | game.stet |
+| He rehearses only in an empty room, as the scene begins. Each rehearsal leaves one mutter at the door, which waits there until it's overheard or the scene ends. | game.stet, practice.stet |
+| He performs only in front of people he trusts, and he starts out trusting no visitor. | game.stet, scenes.stet |
+| A move changes only the trust of whoever is listening, and by at most a point. Once it's won it's never lost. A stranger's first cracker and first two calm lines earn a point each, and shouting costs one. | game.stet, trust.stet |
+| With someone he trusts, he has a chance to speak after each line and each cue, except for the cue after a line that he interrupts. Of the rehearsed phrases that he hasn't used in this scene, he picks the one with the highest appeal, and passes only if none meets his standard. | choice.stet, game.stet |
+| The scrapbook has twelve remarks that got more than a shrug, or all of them if there are fewer. They're in order of timing, none is shown more often than it was made, and none that's left out was better timed. | clippings.stet |
+| The page makes a new game only if it has no save that it can read, or by "Start over" after a yes. This rests on Stet's experimental model of a page, and wouldn't stop code that wrote to the browser's storage itself. | app.stet |
+
+The proofs take Stet's libraries on trust, including what Unicode calls a letter, and say nothing of
+a move that panics or runs out of memory. The game's claims cover each of its methods, including one
+that's added later, but not a plain function in game.stet that changes its fields.
 
 These are only tested:
 
-- How a line is split into sentences and words, and which of them are shouted. The proofs above
-  start from the words that this finds.
-- Which fragments stick, and which splices he tries.
+- Which signs and marks belong to a word, which words are titles such as "Mr.", and so whether
+  `24/7` is one word or two. Also which words are shouted, and whether a line is calm.
+- Which fragments stick, which splices he tries, and that he practices at all.
 - How a phrase's appeal is worked out from the last line, the scene, the audience and past reactions,
-  and how its timing is judged.
-- What earns a stranger trust, and the order of a day's scenes.
-- All that the page shows and does, including that it hands the rules the line that you typed. The
-  voice is tested against a fake, and nobody has listened to it.
+  how his standard rises and falls, and how a remark's timing is judged.
+- The order of a day's scenes, and that each visit allows a cracker and two calm lines afresh.
+- All that the page shows and does, including that it makes one move for each thing that you do, and
+  hands the rules the line that you typed. The voice is tested against a fake, and nobody has
+  listened to it.
+
+## Which saves load
+
+A saved game is checked as it loads. The page starts a new game in its place, and says so, if it has:
+
+- a word that's blank, has a space in it, or isn't spelled like the key that he matches it by;
+- a phrase with a word or a pair that's in none of its sentences, or a sentence that was said to an
+  empty room;
+- a remark or a mutter that he hasn't rehearsed, or a mutter with someone in the room;
+- a remark that names a stranger, or anyone who isn't in its scene;
+- more trust than a person can earn, or less than none.
+
+That shows that a save agrees with itself, and not that it was played. Someone who edits one can
+still add a whole sentence, a rehearsal, some trust or a better score. That honest saves from earlier
+versions load is tested, on two that the first version wrote.
 
 ## What counts as a word
 
@@ -95,6 +119,7 @@ It's all in site/src, with each file's tests and styles beside it.
 
 - **The rules** have no vars or views. In the order that a line passes through them, they're words,
   attention, memory, practice, choice, reactions and clippings, and game ties them together.
+  words_spec says what a line's words have to be, and saves.tests tries honest and forged saves.
 - **The writing** is in people, scenes, script, narration and hints.
 - **The state** is in house, which saves the game and paces its lines.
 - **The views** start at app, and the drawings are in art/.
