@@ -1,4 +1,4 @@
-import test_tabs { open_tab }
+import test_tabs { open_tab, wait }
 import ./playing { choose, leave_for_work, say }
 
 data Recorder { spoken: List<Text> = [] }
@@ -35,4 +35,25 @@ test "the voice does no harm in a browser that has no voices" with test_tabs {
   leave_for_work(tab)
   choose(tab, ["Voice", "Listen at the door", "Sit down to dinner", "Voice"])
   expect tab.is_visible("Scrapbook (1)")
+}
+
+// Like a real voice, it goes on after `speak` has returned. This one never gets to the end.
+data Drawler { saying: Text? = none }
+
+Drawler is Speaker {
+  fn speak(edit self, words: Str, volume: F64) { @saying = Text(words) }
+  fn hush(edit self) { @saying = none }
+}
+
+test "the voice breaks off when a stranger walks in on a mutter"
+    with test_tabs, Speaker = Drawler {} {
+  tab = open_tab("/")
+  say(tab, "The body is under the patio!")
+  leave_for_work(tab)
+  choose(tab, ["Voice"])
+  tab.click("Listen at the door")
+  wait(1s)
+  expect Speaker.saying == "The body is under the patio"
+  tab.click("Let Inspector Finch in")
+  expect Speaker.saying is none
 }
