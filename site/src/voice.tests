@@ -1,4 +1,7 @@
-import test_tabs { open_tab, wait }
+import json
+import test_tabs { css, open_tab, wait }
+import ./game { Game }
+import ./helpers { left_alone_with }
 import ./playing { choose, leave_for_work, say }
 
 data Recorder { spoken: List<Text> = [] }
@@ -55,5 +58,29 @@ test "the voice breaks off when a stranger walks in on a mutter"
   wait(1s)
   expect Speaker.saying == "The body is under the patio"
   tab.click("Let Inspector Finch in")
+  expect Speaker.saying is none
+}
+
+type Exit = here | in_another_tab | start_over
+
+test "whatever he's saying, and however its scene ends, the voice ends with it"
+    with test_tabs, Speaker = Drawler {} {
+  (prompt, exit) = (each("Listen at the door", "Sit down to dinner"), each(Exit.all))
+  tab = open_tab("/")
+  tab.store(:local, "parrot", json.encode(left_alone_with(["Lovely casserole!"])))
+  choose(tab, ["Voice", prompt])
+  expect Speaker.saying == "Lovely casserole"
+
+  match exit {
+    :here => tab.click("Let Gran in")
+    :in_another_tab => {
+      var game = json.decode<Game>(tab.stored(:local, "parrot") else panic("it wasn't saved"))
+      game.go(:gran, 1)
+      tab.store(:local, "parrot", json.encode(game))
+    }
+    :start_over => choose(tab, ["Start over", "Forget it all"])
+  }
+
+  expect tab.count(css("[role=log] .quote")) == 0
   expect Speaker.saying is none
 }
