@@ -12,6 +12,16 @@ live saved = storage.slot("parrot", Game(), on.outside_change: play_out(0))
 pub live now = @saved.value
 pub live is_unreadable = @saved.is_unreadable
 
+// This tells one scene from any other, even if another tab has played a whole day in between.
+pub live occasion = (@now.day, @now.scene)
+
+// A phrase takes a while to say, and whoever walks in mustn't hear the end of it.
+task fall_silent {
+  restart on @occasion
+
+  voice.break_off()
+}
+
 // A move is played and saved all at once, but a joke needs timing, so its last lines are held back.
 var held_back = 0
 pub live shown: List<Line> = @now.lines[..max(@now.lines.size - @held_back, 0)]

@@ -32,8 +32,12 @@ pub BrowserSpeaker is Speaker {
 pub var is_on = false
 
 pub fn toggle() {
+  break_off()
   @is_on = not @is_on
-  if not @is_on { Speaker.hush() }
+}
+
+pub fn break_off() {
+  if @is_on { Speaker.hush() }
 }
 
 pub fn perform(words: Str) {

@@ -19,8 +19,13 @@ test "with the voice on, he mutters softly and performs loudly"
   choose(tab, ["Voice", "Listen at the door", "Sit down to dinner", "Voice"])
   say(tab, "Is that fossil worth money?")
   expect tab.is_visible("Scrapbook (2)")
-  expect Speaker.spoken
-    == ["Lovely casserole at 0.4", "Fossil gravy money at 0.4", "Lovely casserole at 1.0", "hush"]
+  expect Speaker.spoken == [
+    "Lovely casserole at 0.4",
+    "Fossil gravy money at 0.4",
+    "hush",
+    "Lovely casserole at 1.0",
+    "hush",
+  ]
 }
 
 test "the voice performs the phrase that he chose, and not another"
@@ -29,7 +34,7 @@ test "the voice performs the phrase that he chose, and not another"
   say(tab, "Big feet! Lovely casserole! Purple hat!")
   leave_for_work(tab)
   choose(tab, ["Voice", "Sit down to dinner"])
-  expect Speaker.spoken == ["Lovely casserole at 1.0"]
+  expect Speaker.spoken == ["hush", "Lovely casserole at 1.0"]
 }
 
 test "the voice does no harm in a browser that has no voices" with test_tabs {
