@@ -89,3 +89,24 @@ test "whatever he's saying, and however its scene ends, the voice ends with it"
   expect tab.count(css("[role=log] .quote")) == 0
   expect Speaker.saying is none
 }
+
+// Chromium starts to look for its voices when it's first asked about them, and has none until then.
+data SlowStarter { has_been_asked: Bool = false, spoken: List<Text> = [] }
+
+SlowStarter is Speaker {
+  fn speak(edit self, words: Str, volume: F64) {
+    if @has_been_asked { @spoken.push(words) }
+    @has_been_asked = true
+  }
+
+  fn hush(edit self) {}
+}
+
+test "the first thing that he says with the voice on is heard"
+    with test_tabs, Speaker = SlowStarter {} {
+  tab = open_tab("/")
+  say(tab, "Oh bother! Good grief!")
+  leave_for_work(tab)
+  choose(tab, ["Voice", "Listen at the door"])
+  expect Speaker.spoken == ["Oh bother", "Good grief"]
+}
