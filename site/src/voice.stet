@@ -2,6 +2,7 @@
 import browser
 
 pub port Speaker {
+  warm_up()
   speak(words: Str, volume: F64)
   hush()
 }
@@ -9,6 +10,11 @@ pub port Speaker {
 pub data BrowserSpeaker {}
 
 pub BrowserSpeaker is Speaker {
+  // A browser only starts to look for its voices when it's asked, so its first answer may be none.
+  fn warm_up(self) {
+    if window.supports("speechSynthesis") { _ = window.speech_synthesis.get_voices() }
+  }
+
   fn speak(self, words: Str, volume: F64) {
     if not window.supports("speechSynthesis") { return }
 
@@ -32,8 +38,8 @@ pub BrowserSpeaker is Speaker {
 pub var is_on = false
 
 pub fn toggle() {
-  break_off()
   @is_on = not @is_on
+  if @is_on { Speaker.warm_up() } else { Speaker.hush() }
 }
 
 pub fn break_off() {

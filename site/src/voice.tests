@@ -7,6 +7,7 @@ import ./playing { choose, leave_for_work, say }
 data Recorder { spoken: List<Text> = [] }
 
 Recorder is Speaker {
+  fn warm_up(edit self) {}
   fn speak(edit self, words: Str, volume: F64) { @spoken.push("{words} at {volume.to_fixed(1)}") }
   fn hush(edit self) { @spoken.push("hush") }
 }
@@ -49,6 +50,7 @@ test "the voice does no harm in a browser that has no voices" with test_tabs {
 data Drawler { saying: Text? = none }
 
 Drawler is Speaker {
+  fn warm_up(edit self) {}
   fn speak(edit self, words: Str, volume: F64) { @saying = Text(words) }
   fn hush(edit self) { @saying = none }
 }
@@ -94,6 +96,8 @@ test "whatever he's saying, and however its scene ends, the voice ends with it"
 data SlowStarter { has_been_asked: Bool = false, spoken: List<Text> = [] }
 
 SlowStarter is Speaker {
+  fn warm_up(edit self) { @has_been_asked = true }
+
   fn speak(edit self, words: Str, volume: F64) {
     if @has_been_asked { @spoken.push(words) }
     @has_been_asked = true
