@@ -5,6 +5,10 @@ import ./house
 import ./scenes { Scene }
 import ./visitors { VisitInProgress, VisitorButton }
 
+// This many characters fit a speech bubble. The field has no `maxlength`, since that would cut a
+// longer line off in mid-word, and he would learn the stump.
+const longest_line = 120
+
 // It's kept outside the form, so that it outlasts a look at the phrasebook.
 var draft = ""
 
@@ -24,17 +28,25 @@ pub view Controls() {
 }
 
 view SayForm() {
-  var has_no_words = false
+  var refusal: Text? = none
 
   fn submit() {
-    @has_no_words = not house.say(@draft.trim())
-    if not @has_no_words { @draft = "" }
+    length = @draft.trim().char_count()
+    if length > longest_line {
+      @refusal = "A line can have {longest_line} characters, and that has {length}."
+    } else if house.say(@draft.trim()) {
+      @refusal = none
+      @draft = ""
+    } else {
+      @refusal = "Type a word or two first."
+    }
+
     Window.focus("line")
   }
 
   fn borrow(idea: Str) {
     @draft = idea
-    @has_no_words = false
+    @refusal = none
     Window.focus("line")
   }
 
@@ -44,10 +56,9 @@ view SayForm() {
       id="line"
       autocomplete="off"
       enterkeyhint="send"
-      maxlength="120"
       placeholder="Anything at all. He’s only a bird."
       value={edit @draft}
-      on.input={@has_no_words = false}
+      on.input={@refusal = none}
     />
     <button class="primary">"Say it"</button>
     if house.now.beat() is some(beat) {
@@ -56,7 +67,7 @@ view SayForm() {
         "Give me a line"
       </button>
     }
-    if @has_no_words { <p role="alert">"Type a word or two first."</p> }
+    if @refusal is some(refusal) { <p role="alert">{refusal}</p> }
   </form>
 }
 
