@@ -27,6 +27,11 @@ test "a soft hyphen or an invisible joiner doesn't break a word" {
   expect keys(word) == [word]
 }
 
+test "another keyboard's apostrophe, hyphen or digits, or an unseen mark, doesn't break a word" {
+  word = each("don´t", "don`t", "don\u{2018}t", "e\u{2011}mail", "٣:٣٠", "bro\u{2060}ken")
+  expect keys(word) == [word]
+}
+
 test "a full stop or a slash joins only if it has a letter or digit on each side" {
   expect keys("example.com and/or 24/7. Yes") == ["example.com and/or 24/7", "yes"]
   expect keys("a..b c//d e/ f £5/£6 7%.g") == ["a", "b c d e f £5 £6 7%", "g"]
