@@ -160,6 +160,64 @@ test "a line is split into just the words and sentences that it was made of" (
   expect found == expected
 }
 
+fn chars_with(property: Str) -> List<Char> {
+  ranges = unicode.property_ranges(property) else panic("Unicode has no such property")
+  var found = List<Char>()
+  for range in ranges.chunks(2) {
+    for code in range[0]..=range[1] { found.push(Char.of(code) else continue) }
+  }
+
+  found
+}
+
+fn spellings_in(line: Str) -> List<Text> { all_in(line).map(word => word.spelling) }
+
+fn line_of(parts: [(Typed, Gap)]) -> Text {
+  parts.map(((typed, gap)) => typed.spelling() + gap.spelling()).join("")
+}
+
+// The rest of Unicode's invisible characters stand for a space.
+const invisibles = chars_with("Default_Ignorable_Code_Point")
+  .filter(c => c != '\u{200b}' and not unicode.is_letter(c))
+
+const hyphens = chars_with("Hyphen").filter(c => unicode.category(c) == :dash_punctuation)
+
+test "no invisible character breaks a word, but one that stands for a space does" {
+  for c in invisibles { expect spellings_in("bro{c}{c}ken") == ["bro{c}{c}ken"] }
+  for c in "\u{200b}\u{3164}".chars { expect spellings_in("bro{c}ken") == ["bro", "ken"] }
+}
+
+test "a line has the same words, wherever something invisible is put in it" (
+  parts: List<(Typed, Gap)>,
+  places: List<u8>,
+  pick: Pick,
+) {
+  (line, unseen) = (line_of(parts), "{invisibles[pick]}")
+  var marked = "", at = 0
+  for c in line.chars {
+    marked.add("{unseen.repeat(places.count(place => place % 32 == at % 32))}{c}")
+    at += 1
+  }
+
+  expect spellings_in(marked).map(word => word.replace(unseen, "")) == spellings_in(line)
+}
+
+test "a line has the same words, whatever the style of its hyphens and apostrophes" (
+  parts: List<(Typed, Gap)>,
+  hyphen_pick: Pick,
+  apostrophe_pick: Pick,
+) {
+  hyphen = "{hyphens[hyphen_pick % hyphens.size]}"
+  apostrophe = one_of(["´", "`", "\u{2018}", "\u{2032}", "\u{5f3}", "\u{ff07}"], apostrophe_pick)
+  line = line_of(parts)
+  expect spellings_in(line.replace("-", hyphen).replace("'", apostrophe))
+    == spellings_in(line).map(word => word.replace("-", hyphen).replace("'", apostrophe))
+}
+
+test "a comma or a colon joins the digits of any script" {
+  for c in chars_with("Nd") { expect spellings_in("{c}:{c},{c}") == ["{c}:{c},{c}"] }
+}
+
 // A neutral word looks the same whether or not it's shouted.
 type Volume = quiet | neutral | loud
 
