@@ -85,8 +85,11 @@ in a sentence, with no word between them.
 - An `&` that stands alone is a word, and other signs that stand alone are dropped. A line with no
   letter or digit is refused.
 - A single full stop or slash with a letter or digit directly on each side is part of the word, as
-  in `example.com` and `24/7`. So is an apostrophe, a hyphen or an invisible joiner inside a word,
-  and a comma or a colon between digits. Any other mark, such as `_`, `+` or `°`, separates words.
+  in `example.com` and `24/7`. So is an apostrophe or a hyphen of any style inside a word, and a
+  comma or a colon between digits. Any other mark, such as `_`, `+` or `°`, separates words.
+- An invisible character never breaks a word, unless it stands for a space.
+- `don't` and `don’t` are one word to him. With another style of apostrophe, as in `don´t`, it's a
+  different word, and won't splice with them.
 - Two or more single letters joined by full stops, as in `p.m.` and `U.S.A.`, keep their last stop,
   and it never ends the sentence. So `Home at 6 p.m. Don't wait.` is one sentence.
 - A saved game keeps its words just as he learned them, even if these rules would split them

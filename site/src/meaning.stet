@@ -1,4 +1,5 @@
 // The little that anyone in the game understands about English.
+import unicode
 import ./words { Word }
 
 pub table Topic | label: Str {
@@ -68,7 +69,9 @@ fn keys_in(text: Str) -> List<Text> { text.words().list().map(key => Text(key)) 
 
 // "Rent", "rents" and "rent's" are all about the same thing.
 pub fn stem(key: Str) -> Text {
-  owner = key.strip_suffix("'s") else key
+  if not key.ends_with("s") { return key }
+  (name, apostrophe) = unicode.split_suffix_where(key[..key.size - 1], words.is_apostrophe)
+  owner = if apostrophe.is_empty() { key } else { name }
   if owner.size <= 3 or owner.ends_with("ss") { return owner }
   owner.strip_suffix("s") else owner
 }

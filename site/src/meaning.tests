@@ -8,6 +8,10 @@ test "the gist leaves out fillers, plurals and repeats" {
   expect gist(words.all_in("It is what it is")).is_empty()
 }
 
+test "a possessive is about its owner, whatever its apostrophe" {
+  expect gist(words.all_in("Gran's Gran’s Gran´s Gran`s boss´s")) == ["gran", "boss"]
+}
+
 test "the signs around a word don't change what it's about" {
   expect gist(words.all_in("@Gran *is* the #rent, *rats* £500")) == ["gran", "rent", "rat", "500"]
 }

@@ -144,12 +144,13 @@ fn split_runs(line: Str) -> List<Piece> {
     chars.push(c)
   }
 
+  are_in_runs = mark_runs(chars)
   spec var lead: List<u8> = []
   for at, c in chars {
     invariant encoded(chars[..at]) == lead + joined(found) and is_wordless(lead)
     invariant are_pieces(found)
 
-    is_in_run = can_end_word(chars, at) or joins_neighbors(chars, at)
+    is_in_run = are_in_runs[at]
     proof one_char(c)
     prove encoded(chars[..at + 1]) == encoded(chars[..at]) + "{c}".bytes
     prove if is_in_run { not "{c}".bytes.has(' ') } else { is_wordless("{c}") }
@@ -164,6 +165,46 @@ fn split_runs(line: Str) -> List<Piece> {
   }
 
   found
+}
+
+// Says of each character whether it's in a run. That goes by what can be seen, so an invisible one
+// is in a run just if those on both sides of it are.
+fn mark_runs(chars: [Char]) -> List<Bool> {
+  claim result.size == chars.size
+  claim every at, c in chars {
+    if result[at] { c != ' ' } else { not is_letter_or_digit(c) }
+  }
+
+  visible = chars.filter(is_visible)
+  var marks = List<Bool>(), seen = 0
+  for at, c in chars {
+    invariant marks.size == at
+      and visible == chars[..at].filter(is_visible) + chars[at..].filter(is_visible)
+    invariant seen == chars[..at].filter(is_visible).size
+    invariant every i, mark in marks {
+      if mark { chars[i] != ' ' } else { not is_letter_or_digit(chars[i]) }
+    }
+
+    if is_visible(c) {
+      prove visible[seen] == c
+      marks.push(belongs_in_run(visible, seen))
+      seen += 1
+    } else {
+      is_inside = 0 < seen < visible.size
+      marks.push(is_inside and belongs_in_run(visible, seen - 1) and belongs_in_run(visible, seen))
+    }
+  }
+
+  marks
+}
+
+// A zero-width space and the blank letters of Korean can't be seen either, but stand for a space.
+fn is_visible(c: Char) -> Bool {
+  not unicode.is_default_ignorable(c) or c == '\u{200b}' or unicode.is_letter(c)
+}
+
+fn belongs_in_run(chars: [Char], at: Int) -> Bool {
+  can_end_word(chars, at) or joins_neighbors(chars, at)
 }
 
 // An emoji can carry an invisible mark, which would otherwise count as a word.
@@ -202,14 +243,21 @@ fn joins_neighbors(chars: [Char], at: Int) -> Bool {
   if at < 1 or at >= chars.size - 1 { return false }
   (before, after) = (chars[at - 1], chars[at + 1])
   match chars[at] {
-    '\'' | '’' | '-' => can_end_word(chars, at - 1) and (is_word_part(after) or is_sign(after))
+    c if is_apostrophe(c) or is_hyphen(c) =>
+      can_end_word(chars, at - 1) and (is_word_part(after) or is_sign(after))
     '.' | '/' => is_word_part(before) and is_word_part(after)
-    ',' | ':' => before.is_digit() and after.is_digit()
-
-    // A soft hyphen, and the invisible joiners that Persian and Indic words are spelled with.
-    '\u{ad}' | '\u{200c}' | '\u{200d}' => is_word_part(before) and is_word_part(after)
+    ',' | ':' => unicode.is_digit(before) and unicode.is_digit(after)
     else => false
   }
+}
+
+// People type whichever of these their keyboard makes easiest.
+pub fn is_apostrophe(c: Char) -> Bool {
+  c is '\'' | '’' | '´' | '`' | '\u{5f3}' | '\u{2018}' | '\u{2032}' | '\u{ff07}'
+}
+
+fn is_hyphen(c: Char) -> Bool {
+  c is '-' | '\u{58a}' | '\u{1806}' | '\u{2010}' | '\u{2011}' | '\u{2e17}' | '\u{fe63}' | '\u{ff0d}'
 }
 
 fn ends_sentence(spelling: Str, gap: Str) -> Bool {
