@@ -48,6 +48,12 @@ test "a word that only ends like a title can end a sentence" {
     == ["mr & mrs pry ate my m&ms", "chr*st", "dr**", "oh"]
 }
 
+test "a sentence ends at the full stop or the question mark of another script, and at a ‼" {
+  expect keys("मैं घर हूँ। तुम कहाँ हो") == ["मैं घर हूँ", "तुम कहाँ हो"]
+  expect keys("أين أنت؟ تعال هنا") == ["أين أنت", "تعال هنا"]
+  expect sentences("Get out‼ Now").map(it => it.is_exclaimed) == [true, false]
+}
+
 test "a word has one key, however it's typed" {
   expect keys("DON’T") == keys("don't")
   expect keys("CAFE\u{301}") == ["café"]
