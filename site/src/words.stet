@@ -27,6 +27,10 @@ pub type Tone = calm | excited | shouted
 // A word as it was typed, and the gap of spaces and punctuation that follows it.
 type Piece = (Text, Text)
 
+// The first and last code of each range of marks that end a sentence, as "." and "؟" do.
+const terminal_ranges =
+  unicode.property_ranges("Sentence_Terminal") else panic("Unicode has no such property")
+
 // A full stop after one of these doesn't end the sentence.
 const titles = ["mr", "mrs", "ms", "dr", "rev", "st"]
 

@@ -224,6 +224,13 @@ test "a comma or a colon joins the digits of any script" {
   for c in chars_with("Nd") { expect spellings_in("{c}:{c},{c}") == ["{c}:{c},{c}"] }
 }
 
+test "each of Unicode's ends of a sentence ends one, and exclaims if it's a kind of !" {
+  for c in chars_with("Sentence_Terminal") {
+    expect sentences("Oh{c} no").map(it => it.is_exclaimed)
+      == ["!！﹗︕‼⁈⁉".chars.any(it => it == c), false]
+  }
+}
+
 // A neutral word looks the same whether or not it's shouted.
 type Volume = quiet | neutral | loud
 

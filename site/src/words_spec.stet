@@ -46,8 +46,15 @@ spec fn are_made_from(found: [Sentence], groups: [List<Piece>]) -> Bool {
 
 spec fn is_stop(piece: Piece) -> Bool {
   (word, gap) = piece
-  has_mark = any mark in [".", "!", "?", ";", "…", "。", "！", "？"] { gap.contains(mark) }
+  has_mark = any c in gap.chars { c == ';' or c == '…' or is_sentence_terminal(c) }
   has_mark and not (gap.trim() == "." and is_title(word))
+}
+
+// Unicode says which marks end a sentence, in every script.
+spec fn is_sentence_terminal(c: Char) -> Bool {
+  any i in 0..terminal_ranges.size / 2 {
+    terminal_ranges[2 * i] <= Int(u32(c)) <= terminal_ranges[2 * i + 1]
+  }
 }
 
 spec fn is_wordless(text: [u8]) -> Bool {
