@@ -90,6 +90,8 @@ in a sentence, with no word between them.
 - An invisible character never breaks a word, unless it stands for a space.
 - `don't` and `don’t` are one word to him. With another style of apostrophe, as in `don´t`, it's a
   different word, and won't splice with them.
+- A sentence ends at a `;`, a `…` or any mark that Unicode says ends one, such as `?`, `।` or `‼`.
+  The stop after a title, such as `Mr.` or `St.`, doesn't end it.
 - Two or more single letters joined by full stops, as in `p.m.` and `U.S.A.`, keep their last stop,
   and it never ends the sentence. So `Home at 6 p.m. Don't wait.` is one sentence.
 - A saved game keeps its words just as he learned them, even if these rules would split them

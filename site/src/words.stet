@@ -62,7 +62,7 @@ pub fn sentences(line: Str) -> List<Sentence> {
     spellings.push(spelling)
     spec pending = pending + [(spelling, gap)]
     if ends_sentence(spelling, gap) {
-      found.push(sentence(spellings, is_exclaimed: gap.contains("!") or gap.contains("！")))
+      found.push(sentence(spellings, is_exclaimed: has_exclamation_mark(gap)))
       spellings.clear()
       spec groups = groups + [pending]
       spec pending = []
@@ -268,8 +268,24 @@ fn ends_sentence(spelling: Str, gap: Str) -> Bool {
   claim result == is_stop((spelling, gap))
 
   if gap.trim() == "." and is_title(spelling) { return false }
-  [".", "!", "?", ";", "…", "。", "！", "？"].any(mark => gap.contains(mark))
+  proof chars_are_its_codes(gap)
+  gap.chars.any(is_stop_mark)
 }
+
+fn is_stop_mark(c: Char) -> Bool {
+  claim result == is_stop_code(Int(u32(c)))
+
+  if c is ';' | '…' { return true }
+  code = Int(u32(c))
+  for i in 0..terminal_ranges.size / 2 {
+    if terminal_ranges[2 * i] <= code <= terminal_ranges[2 * i + 1] { return true }
+  }
+
+  false
+}
+
+// This finds one in "！" and "‼" too.
+fn has_exclamation_mark(gap: Str) -> Bool { unicode.nfkc(gap).contains("!") }
 
 // "*Mr" and "Mr&Mrs" are titles too, but "M&Ms" isn't.
 fn is_title(spelling: Str) -> Bool {

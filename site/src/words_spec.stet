@@ -46,14 +46,15 @@ spec fn are_made_from(found: [Sentence], groups: [List<Piece>]) -> Bool {
 
 spec fn is_stop(piece: Piece) -> Bool {
   (word, gap) = piece
-  has_mark = any c in gap.chars { c == ';' or c == '…' or is_sentence_terminal(c) }
+  has_mark = any code in utf8_chars(gap) { is_stop_code(code) }
   has_mark and not (gap.trim() == "." and is_title(word))
 }
 
-// Unicode says which marks end a sentence, in every script.
-spec fn is_sentence_terminal(c: Char) -> Bool {
-  any i in 0..terminal_ranges.size / 2 {
-    terminal_ranges[2 * i] <= Int(u32(c)) <= terminal_ranges[2 * i + 1]
+// Unicode says which marks end a sentence, in every script. A semicolon and an ellipsis do too.
+spec fn is_stop_code(code: Int) -> Bool {
+  opaque
+  Char.of(code) is some(';' | '…') or any i in 0..terminal_ranges.size / 2 {
+    terminal_ranges[2 * i] <= code <= terminal_ranges[2 * i + 1]
   }
 }
 
