@@ -30,6 +30,15 @@ test "when the page says that once more should do it, it does" {
   ]
 }
 
+test "he isn't said to have heard a line before, when it's one that he made up himself" {
+  tab = open_tab("/")
+  say(tab, "Bob is tall! Sue is small!")
+  leave_for_work(tab)
+  choose(tab, ["Let Inspector Finch in"])
+  say(tab, "Bob is small!")
+  expect script(tab).filter(line => line.contains("heard that before")).is_empty()
+}
+
 test "a line with no words is refused, and kept to be mended" {
   line = each("?!", "&", "***")
   tab = open_tab("/")

@@ -57,6 +57,11 @@ test "a long outburst is picked up in pieces" {
   expect learned(["b c d e f g h j k l m n o p!"]) == ["b c d e f g h j k l m n", "o p"]
 }
 
+test "a long outburst sticks even if it's all fillers" {
+  expect learned(["No no no no no no no no no no no no no!"])
+    == ["No no no no no no no no no no no no"]
+}
+
 test "times, money and starred oaths are picked up as they were typed" {
   phrase = each(
     "I'll be home at 6 p.m.",
