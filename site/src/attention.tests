@@ -94,3 +94,25 @@ test "a line is only as near to sticking as its least familiar pair" {
   _ = listen(edit known, words.sentences(earlier), :phone, 1)
   expect listen(edit known, words.sentences("So it is here"), :phone, 1) == :not_yet(1)
 }
+
+type Pick = Int where 0 <= it < 6
+
+test "whatever is exclaimed sticks at once, and is familiar only if he already had it" (
+  lines: List<(Pick, List<Pick>, Pick)>,
+) {
+  vocabulary = ["no", "the", "it", "is", "and", "toast"]
+  var known = Memory()
+  for (first, rest, repeats) in lines {
+    opening = ([first] + rest).map(at => "{vocabulary[at]} ").join("")
+    line = words.sentences("{opening.repeat(repeats + 1)}!")
+    said = line[0].words
+
+    // He has all of a short sentence, and the start of a long one, up to any loose end.
+    var kept = min(said.size, 12)
+    while said.size > 12 and kept > 1 and ["the", "and"].has(said[kept - 1].key) { kept -= 1 }
+    had_it = known.ids().any(id => words.contains(known.words(id), said[..kept]))
+
+    if listen(edit known, line, :phone, 1) == :familiar { expect had_it }
+    expect known.ids().any(id => words.contains(known.words(id), said[..kept]))
+  }
+}
