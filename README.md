@@ -111,6 +111,7 @@ in a sentence, with no word between them.
 - The other characters' lines aren't typed, so he never learns them. A suggested line counts as
   typed once you say it.
 - A line can have 120 characters. A longer one is refused, and stays in the field to be shortened.
+- A phrase has at most twelve words, so a longer outburst is picked up in pieces.
 - A pair of words can span a comma, but not the end of a sentence.
 - Whoever is on the phone isn't in the room, and so doesn't count as a stranger.
 - He never speaks his denials, since nobody typed them. They're stage directions.

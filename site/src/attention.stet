@@ -57,8 +57,10 @@ fn firm_runs(heard: [Heard], said: [Word]) -> List<(Int, Int)> {
     goes_on = to < said.size and to - from < longest_fragment
     if goes_on and grip(heard, said[to - 1..to + 1]) >= firm_grip { continue }
 
+    // Fillers alone will do if they're the whole sentence, or as much of it as a fragment can hold.
     end = without_loose_end(said, from, to)
-    has_substance = end - from == said.size or not said[from..end].all(meaning.is_filler)
+    is_full = to - from == min(said.size, longest_fragment)
+    has_substance = is_full or not said[from..end].all(meaning.is_filler)
     is_firm = end - from > 1 or grip(heard, said[from..end]) >= firm_grip
     if has_substance and is_firm { runs.push((from, end)) }
     from = to
