@@ -1,4 +1,6 @@
+import json
 import test_tabs { BrowserTab, css, open_tab, wait }
+import ./helpers { go_through, left_alone_with }
 import ./playing { choose, leave_for_work, say }
 
 with test_tabs
@@ -69,4 +71,18 @@ test "a reload at the door loses no mutter, and repeats none" {
   tab.reload()
   choose(tab, ["Listen at the door"])
   expect mutters(tab) == ["Oh bother", "Good grief"]
+}
+
+// A tab that was frozen, or that Back returns to, gets all of another tab's moves at once.
+test "a tab that was left at the door can listen again once another has played on to the night" {
+  var game = left_alone_with(["Oh bother!"])
+  tab = open_tab("/")
+  tab.store(:local, "parrot", json.encode(game))
+  choose(tab, ["Listen at the door"])
+  go_through(edit game, [:lights_out, :asleep])
+  tab.store(:local, "parrot", json.encode(game))
+  wait(20s)
+  expect tab.count(css(".listen")) == 1 and mutters(tab).is_empty()
+  choose(tab, ["Listen at the door"])
+  expect mutters(tab) == ["Oh bother"]
 }
