@@ -2,6 +2,7 @@ import json
 import test_tabs { BrowserTab, css, open_tab, wait }
 import ./helpers { go_through, left_alone_with }
 import ./playing { choose, leave_for_work, say }
+import ./scenes { Scene }
 
 with test_tabs
 
@@ -85,4 +86,26 @@ test "a tab that was left at the door can listen again once another has played o
   expect tab.count(css(".listen")) == 1 and mutters(tab).is_empty()
   choose(tab, ["Listen at the door"])
   expect mutters(tab) == ["Oh bother"]
+}
+
+const routes: List<List<Scene>> = [
+  [],
+  [:lights_out, :asleep],
+  [:lights_out, :asleep, :toast, :leaving, :out_at_work],
+]
+
+test "whichever rehearsal a tab catches up with, and whenever, all of it can be overheard" {
+  (route, time_at_door) = (each(routes), each(1s, 20s))
+  tab = open_tab("/")
+  tab.store(:local, "parrot", json.encode(left_alone_with(["Oh bother! Good grief!"])))
+  tab.click("Listen at the door")
+  wait(time_at_door)
+
+  // The other tab has started over, so it may even be the same scene of the same day.
+  var game = left_alone_with(["Big feet! Purple hat!"])
+  go_through(edit game, route)
+  tab.store(:local, "parrot", json.encode(game))
+  wait(20s)
+  if not route.is_empty() { choose(tab, ["Listen at the door"]) }
+  expect mutters(tab) == game.unheard.map(id => game.memory.text(id))
 }
