@@ -97,7 +97,7 @@ view Settings() {
 
 view House() {
   <div class="house">
-    if house.now.scene.is_empty() { <Hall/> } else { <Stage/> }
+    if house.now.scene.is_empty() { <Hall key={house.occasion}/> } else { <Stage/> }
     <Controls/>
     <Transcript/>
   </div>

@@ -13,10 +13,10 @@ pub view Hall() {
   live is_over = house.now.unheard.is_empty()
 
   task listen {
-    run while @is_listening
+    run while @is_listening and not @is_over
 
     await sleep(600ms)
-    while not @is_over {
+    loop {
       house.eavesdrop()
 
       // A splice takes longer to read, since it comes with its sources.
