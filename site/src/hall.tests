@@ -1,5 +1,6 @@
 import json
 import test_tabs { BrowserTab, css, open_tab, wait }
+import ./game { Game }
 import ./helpers { go_through, left_alone_with }
 import ./playing { choose, leave_for_work, say }
 import ./scenes { Scene }
@@ -108,4 +109,26 @@ test "whichever rehearsal a tab catches up with, and whenever, all of it can be 
   wait(20s)
   if not route.is_empty() { choose(tab, ["Listen at the door"]) }
   expect mutters(tab) == game.unheard.map(id => game.memory.text(id))
+}
+
+// He has just muttered a splice of splices, whose words come from this many long sentences.
+fn muttering_from(sources: Int) -> Game {
+  lines: List<Text> = List.filled_by(11, n => "{"w".repeat(100)}{n} LINK{n} LINK{n + 1}")
+  var game = left_alone_with(lines.map(line => line[..]))
+  loop {
+    while game.unheard.first() is some(id) {
+      game.eavesdrop()
+      if game.memory.clips(id).size == sources { return game }
+    }
+
+    game.go(game.next_scenes().last() else panic("the day is stuck"), game.day)
+  }
+}
+
+test "the sources of a splice of splices don't cover the buttons" {
+  tab = open_tab("/")
+  tab.store(:local, "parrot", json.encode(muttering_from(7)))
+  tab.click("Listen at the door")
+  expect tab.count(css(".sources li")) == 7
+  expect not tab.bounding_box(css(".evidence")).overlaps(tab.bounding_box(css(".controls")))
 }
