@@ -132,3 +132,25 @@ test "the sources of a splice of splices don't cover the buttons" {
   expect tab.count(css(".sources li")) == 7
   expect not tab.bounding_box(css(".evidence")).overlaps(tab.bounding_box(css(".controls")))
 }
+
+fn muttering_enormous_words() -> Game {
+  var game = left_alone_with(["{"W".repeat(116)} is!", "is {"M".repeat(116)}!"])
+  while not game.unheard.is_empty() { game.eavesdrop() }
+  game
+}
+
+test "all that's overheard stays inside the hall, however long it is and whatever the screen" {
+  set_time_limit(120s)
+  game = each(muttering_from(1), muttering_from(4), muttering_from(7), muttering_enormous_words())
+  tab = open_tab("/")
+  tab.store(:local, "parrot", json.encode(game))
+  tab.click("Listen at the door")
+  for width in [360, 700, 1000, 1600] {
+    tab.resize(width, 800)
+    hall = tab.bounding_box(css(".hall"))
+    for part in tab.bounding_boxes(css(".overheard > *")) {
+      expect hall.y <= part.y and part.y + part.height <= hall.y + hall.height + 0.5
+      expect hall.x <= part.x and part.x + part.width <= hall.x + hall.width + 0.5
+    }
+  }
+}
