@@ -40,6 +40,8 @@ svg {
   top: 22%;
   left: 65%;
   max-width: 32%;
+  max-height: 64%;
+  overflow: clip;
   padding: 0.6em 0.9em;
   border: 2px dashed var(--faded);
   border-radius: 1em 1em 1em 0.15em;
@@ -54,6 +56,8 @@ svg {
   top: 50%;
   left: 2.5%;
   width: 27%;
+  max-height: 94%;
+  overflow-y: auto;
   translate: 0 -50%;
   animation: fade-in 0.6s;
 }
@@ -76,6 +80,6 @@ h3 {
 @container (width < 38rem) {
   svg { aspect-ratio: 3 / 2 }
   .overheard { display: grid; align-content: start; gap: 0.6rem; min-height: 16rem; padding-top: 0.6rem; font-size: 1rem }
-  .overheard > * { position: static; width: auto; max-width: none; translate: none }
+  .overheard > * { position: static; width: auto; max-width: none; max-height: none; translate: none }
   .progress { text-align: center }
 }

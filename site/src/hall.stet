@@ -71,7 +71,7 @@ view Overheard(latest: Int?, is_over: Bool) {
   <div class="overheard">
     if latest is some(id) {
       <p class="murmur" key={id} aria-hidden="true"><Quote id={id}/>"…"</p>
-      <div class="evidence" key={id}>
+      <div class="evidence" key={id} role="group" aria-label="Where he got it" tabindex="0">
         <h3>
           if house.now.memory.is_spliced(id) { "He has joined" } else { "He got that from" }
         </h3>
