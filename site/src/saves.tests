@@ -71,6 +71,18 @@ test "a save is refused if a word is blank, or is really two" {
   expect load(earlier_save.utf8_lossy().replace(`"spelling":"the","key":"the"`, forged)) is none
 }
 
+// Gives the sample save with each "the" respelled, in its key too.
+fn with_word(spelling: Str) -> Text {
+  quoted = json.encode(Text(spelling))
+  earlier_save.utf8_lossy()
+    .replace(`"spelling":"the","key":"the"`, "\"spelling\":{quoted},\"key\":{quoted}")
+}
+
+test "a save is refused if a word is a tab, or is two with a no-break space between them" {
+  expect load(with_word("old")) is not none
+  expect load(with_word(each("\t", "the\u{a0}old"))) is none
+}
+
 test "a save's word may have other capitals than its key" {
   expect forgeries(`"spelling":"the"`, `"spelling":"THE"`).map(saved => load(saved) is not none)
     == [true, true]
