@@ -1,5 +1,6 @@
 // Which saved games load, and which are refused.
 import json
+import unicode
 import ./game { Game }
 import ./helpers { go_through, left_alone_with }
 
@@ -81,6 +82,15 @@ fn with_word(spelling: Str) -> Text {
 test "a save is refused if a word is a tab, or is two with a no-break space between them" {
   expect load(with_word("old")) is not none
   expect load(with_word(each("\t", "the\u{a0}old"))) is none
+}
+
+test "a saved word has no space of any kind, and has more to it than what's invisible" {
+  for code in 0..0x10000 {
+    c = Char.of(code) else continue
+    is_space = c.is_space() or c is '\u{200b}' | '\u{115f}' | '\u{1160}' | '\u{3164}' | '\u{ffa0}'
+    if is_space { expect load(with_word("the{c}old")) is none }
+    if is_space or unicode.is_default_ignorable(c) { expect load(with_word("{c}")) is none }
+  }
 }
 
 test "a save's word may have other capitals than its key" {
