@@ -64,7 +64,7 @@ These are only tested:
 
 A saved game is checked as it loads. The page starts a new game in its place, and says so, if it has:
 
-- a word that's blank, has a space in it, or isn't spelled like the key that he matches it by;
+- a word that's blank, has any kind of space in it, or isn't spelled like the key that he matches it by;
 - a phrase with a word or a pair that's in none of its sentences, or a sentence that was said to an
   empty room;
 - a remark or a mutter that he hasn't rehearsed, or a mutter with someone in the room;

@@ -14,8 +14,10 @@ pub type Word {
   claim @key == key_of(@spelling)
   claim @key == folded(@spelling)
 
-  // A blank word, or one with a space in it, could hide which words are neighbors.
+  // A blank word, or one with a space in it, could hide which words are neighbors. The second
+  // covers every kind of space, and holds because `sentence` checks each word that it makes.
   claim @spelling != "" and not @spelling.bytes.has(' ')
+  claim looks_like_one_word(@spelling)
 
 pub data Sentence { words: List<Word>, is_exclaimed: Bool = false }
 
@@ -33,6 +35,10 @@ const terminal_ranges =
 
 // A full stop after one of these doesn't end the sentence.
 const titles = ["mr", "mrs", "ms", "dr", "rev", "st"]
+
+fn looks_like_one_word(spelling: Str) -> Bool {
+  spelling.chars.any(is_visible) and not spelling.chars.any(stands_for_space)
+}
 
 // A spelling, apart from its capitals and the style of its apostrophes.
 pub spec fn folded(spelling: [u8]) -> [u8] { unicode.lowered(spelling).replace("’", "'") }
@@ -202,9 +208,12 @@ fn mark_runs(chars: [Char]) -> List<Bool> {
   marks
 }
 
-// A zero-width space and the blank letters of Korean can't be seen either, but stand for a space.
-fn is_visible(c: Char) -> Bool {
-  not unicode.is_default_ignorable(c) or c == '\u{200b}' or unicode.is_letter(c)
+// Any space counts as visible, since it parts two words.
+fn is_visible(c: Char) -> Bool { not unicode.is_default_ignorable(c) or stands_for_space(c) }
+
+// Besides the usual spaces, there's one of zero width, and there are the blank letters of Korean.
+fn stands_for_space(c: Char) -> Bool {
+  c.is_space() or c == '\u{200b}' or (unicode.is_default_ignorable(c) and unicode.is_letter(c))
 }
 
 fn belongs_in_run(chars: [Char], at: Int) -> Bool {
@@ -295,6 +304,7 @@ fn is_title(spelling: Str) -> Bool {
 
 fn sentence(spellings: [Text], is_exclaimed: Bool = false) -> Sentence {
   proved require every spelling in spellings { spelling != "" and not spelling.bytes.has(' ') }
+  require spellings.all(spelling => looks_like_one_word(spelling))
   claim result.words.map(word => word.spelling) == spellings
 
   var words = List<Word>()
