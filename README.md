@@ -42,7 +42,7 @@ line, changing the scene, offering a cracker or listening at the door.
 | A move changes only the trust of whoever is listening, and by at most a point. Once it's won it's never lost. A stranger's first cracker and first two calm lines earn a point each, and shouting costs one. | game.stet, trust.stet |
 | With someone he trusts, he has a chance to speak after each line and each cue, except for the cue after a line that he interrupts. Of the rehearsed phrases that he hasn't used in this scene, he picks the one with the highest appeal, and passes only if none meets his standard. | choice.stet, game.stet |
 | The scrapbook has twelve remarks that got more than a shrug, or all of them if there are fewer. They're in order of timing, none is shown more often than it was made, and none that's left out was better timed. | clippings.stet |
-| The page makes a new game only if it has no save that it can read, or by "Start over" after a yes. This rests on Stet's experimental model of a page, and wouldn't stop code that wrote to the browser's storage itself. | app.stet |
+| The page makes a new game only if it has no save that it can read, or by "Start over" after a yes. Only that and a move write to the browser's storage. This rests on Stet's experimental model of a page. | app.stet |
 
 The proofs take Stet's libraries on trust, including what Unicode calls a letter, and say nothing of
 a move that panics or runs out of memory. The game's claims cover each of its methods, including one

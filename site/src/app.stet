@@ -16,9 +16,10 @@ import ./voice { BrowserSpeaker, Speaker }
 with Speaker = BrowserSpeaker {}
 
 // Nothing erases what he has learned without asking first. The only other new game is the one that
-// stands in while no save can be read.
+// stands in while no save can be read, and nothing goes around these to the storage.
 claim before house.start_over() { dialog.confirm returned true }
 claim never uses Game.new except [house.start_over, house.saved]
+claim never uses Storage.set except [house.saved, house.play, house.start_over]
 
 type Part = house | scrapbook | phrasebook
 

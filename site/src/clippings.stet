@@ -6,7 +6,8 @@ pub const pages = 12
 
 // The best-timed remarks that got more than a shrug, best first. A tie goes to the earlier one.
 pub fn best(performances: [Performance]) -> List<Performance> {
-  claim result.size == min(performances.count(landed), pages)
+  // The number is written out, so that a slip in `pages` can't change the claim too.
+  claim result.size == min(performances.count(landed), 12)
   claim every kept in result { performances.has(kept) and landed(kept) }
   claim every kept in result { result.count_of(kept) <= performances.count_of(kept) }
   claim every i in 1..result.size { result[i - 1].timing >= result[i].timing }

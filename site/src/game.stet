@@ -185,6 +185,10 @@ pub fn Game.beat(self) -> Beat? { script.beat_at(@scene, @day, @progress.turn) }
 
 // The visitor, for as long as he doesn't trust them.
 pub fn Game.stranger(self) -> Person? {
+  claim every person: Person {
+    (result == person) == (@scene.audience == person and @trust.points(person) < person.wariness)
+  }
+
   person = try @scene.audience
   if @trust.trusts(person) { none } else { person }
 }

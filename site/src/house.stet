@@ -36,27 +36,30 @@ pub live performed: List<Performance> =
 
 pub live clipped = clippings.best(@performed)
 
+// Every move is saved through this, so that a claim can rule out any other write to the storage.
+fn play<R: Owned>(move: pure fn(edit Game) -> R) -> R { @saved.change(move) }
+
 pub fn say(line: Str) -> Bool {
   before = @now.lines.size
   typed = Text(line)
-  if not @saved.change(it => it.say(typed)) { return false }
+  if not play(it => it.say(typed)) { return false }
   play_out(@now.lines.size - before - 1)
   true
 }
 
 pub fn go(next: Scene) {
   seed = Random.below(1_000_000_000)
-  @saved.change(it => it.go(next, seed))
+  play(it => it.go(next, seed))
   play_out(@now.lines.size - 1)
 }
 
 pub fn offer_cracker() {
-  @saved.change(it => it.offer_cracker())
+  play(it => it.offer_cracker())
   play_out(0)
 }
 
 pub fn eavesdrop() {
-  @saved.change(it => it.eavesdrop())
+  play(it => it.eavesdrop())
   if @now.lines.last() is some(:mutter(id)) { voice.mutter(@now.memory.text(id)) }
 }
 
