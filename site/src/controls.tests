@@ -6,7 +6,10 @@ with test_tabs
 test "he doesn't learn half of the word at which a long line runs out of room" {
   tab = open_tab("/")
   say(tab, "{"Yes dear. ".repeat(11)}FETCH MY ASSISTANT")
-  expect script(tab).filter(line => line.contains("FETCH MY A”")).is_empty()
+  expect script(tab).size == 2
+  expect tab.is_visible("A line can have 120 characters, and that has 128.")
+  tab.type(css("#line"), "FETCH MY ASSISTANT")
+  expect tab.count(css("form [role=alert]")) == 0
 }
 
 test "a line of any length is heard whole, or else is refused and kept whole to be mended" {
