@@ -9,6 +9,24 @@ It's written in Stet, whose pages are experimental. It has only been tried in Ch
     stet run --watch    # serves it at http://127.0.0.1:8080, and needs Node 22.15 or later
     stet prove --thorough && stet test --thorough --scripts
 
+## Questions for the owner
+
+The brief doesn't settle these, so each is as it was built.
+
+- **Should more marks stay inside a word?** `Oh sh!t!` teaches him `Oh sh` and `t`, `30°C` becomes
+  `30 C`, and `-5` becomes `5`. Keeping a `!` between letters would make `No!No!` one word too.
+- **Should an emoji part two words?** It's dropped, so `I ❤ Gran!` teaches him `I Gran`. It could
+  count as a word.
+- **Should `St.` or `Dr.` end a sentence before a capital?** `I live on Baker St. Go away!` is one
+  phrase. Ending it there would break up `St. Paul`.
+- **Should two shouted words frighten him?** `SHUT UP you fool` is only half shouted, so it counts as
+  calm and earns trust. A lower bar would also catch `the BBC and ITV`.
+- **Should a half-typed line be kept?** A reload, a change of scene and "Give me a line" each drop it.
+- **Should a long mutter get more time?** The next one comes after 2.2 seconds, or 4 for a splice, and
+  cuts the voice short. Waiting for it would make a rehearsal longer.
+- **Should a game be exportable, or he forget?** The browser's storage fills at about 10,000 lines,
+  and what's played after that is lost when the tab closes.
+
 ## How to play
 
 1. **Talk.** A calm line sticks the third time, or the second in a hectic scene. A "!" or CAPITALS
@@ -44,9 +62,11 @@ line, changing the scene, offering a cracker or listening at the door.
 | The scrapbook has twelve remarks that got more than a shrug, or all of them if there are fewer. They're in order of timing, none is shown more often than it was made, and none that's left out was better timed. | clippings.stet |
 | The page makes a new game only if it has no save that it can read, or by "Start over" after a yes. Only that and a move write to the browser's storage. This rests on Stet's experimental model of a page. | app.stet |
 
-The proofs take Stet's libraries on trust, including what Unicode calls a letter, and say nothing of
-a move that panics or runs out of memory. The game's claims cover each of its methods, including one
-that's added later, but not a plain function in game.stet that changes its fields.
+The proofs take Stet's libraries on trust, including what Unicode calls a letter or the end of a
+sentence, and say nothing of a move that panics or runs out of memory. The game's claims cover each
+of its methods, including one that's added later, but not a plain function in game.stet that changes
+its fields. That a word has no ordinary space in it is proved. That it has no other kind, such as a
+tab, is checked as each word is made.
 
 These are only tested:
 
@@ -55,10 +75,11 @@ These are only tested:
 - Which fragments stick, which splices he tries, and that he practices at all.
 - How a phrase's appeal is worked out from the last line, the scene, the audience and past reactions,
   how his standard rises and falls, and how a remark's timing is judged.
-- The order of a day's scenes, and that each visit allows a cracker and two calm lines afresh.
+- The order of a day's scenes and of their cues, how many points each visitor needs, and that each
+  visit allows a cracker and two calm lines afresh.
 - All that the page shows and does, including that it makes one move for each thing that you do, and
-  hands the rules the line that you typed. The voice is tested against a fake, and nobody has
-  listened to it.
+  hands the rules the line that you typed. The voice, which breaks off when a scene ends, is tested
+  against fakes, and nobody has listened to it.
 
 ## Which saves load
 
@@ -72,8 +93,12 @@ A saved game is checked as it loads. The page starts a new game in its place, an
 - more trust than a person can earn, or less than none.
 
 That shows that a save agrees with itself, and not that it was played. Someone who edits one can
-still add a whole sentence, a rehearsal, some trust or a better score. That honest saves from earlier
-versions load is tested, on two that the first version wrote.
+still add a whole sentence, a rehearsal, some trust or a better score, or a number so large that the
+page breaks until they start over. That honest saves from earlier versions load is tested, on two
+that the first version wrote.
+
+A refused save is kept in the browser under "parrot.unread", even after "Start over". If there's no
+room for that copy, the refused save stays where it is, and the page says that it can't save.
 
 ## What counts as a word
 
