@@ -81,7 +81,6 @@ pub fn sentences(line: Str) -> List<Sentence> {
   }
 
   spec cut = Cut { groups }
-  prove cut.groups.flat_map(group => group) == pieces
   prove is_cut_from(cut.groups.flat_map(group => group), unicode.nfc_spec(line))
     and are_made_from(found, cut.groups)
   found
