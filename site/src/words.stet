@@ -173,6 +173,9 @@ fn split_runs(line: Str) -> List<Piece> {
     if is_in_run { last.0.push_char(c) } else { last.1.push_char(c) }
   }
 
+  // Without these steps, the claim takes a long search.
+  prove line == lead + joined(found)
+  prove line.bytes[..lead.size] == lead and line.bytes[lead.size..] == joined(found)
   found
 }
 
