@@ -159,6 +159,18 @@ test "a game that an earlier version saved has each phrase just as he learned it
   ]
 }
 
+// The version that saved this broke a word at a "!", a "_" or a "°", and dropped a minus sign.
+const half_words_save: [u8] = embed "samples/half_words_save.json"
+
+test "a game that was saved with half words loads with no warning, and still has them" {
+  tab = open_tab("/")
+  tab.store(:local, "parrot", half_words_save.utf8_lossy())
+  tab.reload()
+  expect tab.count(css(".alert")) == 0
+  tab.click("Phrasebook")
+  expect tab.texts(css("tbody tr > :first-child")) == ["It is 5 or 30 C bob smith", "t", "Oh sh"]
+}
+
 test "a saved game whose remark was moved to a stranger is refused, and he isn't shown in uproar" {
   tab = open_tab("/")
   forged = earlier_save.utf8_lossy().replace(`"audience":"dennis"`, `"audience":"inspector"`)
