@@ -40,7 +40,7 @@ test "he isn't said to have heard a line before, when it's one that he made up h
 }
 
 test "a line with no words is refused, and kept to be mended" {
-  line = each("?!", "&", "***")
+  line = each("?!", "&", "***", "+ _ °")
   tab = open_tab("/")
   say(tab, line)
   expect tab.is_visible("Type a word or two first.") and script(tab).size == 2

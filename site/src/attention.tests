@@ -76,8 +76,26 @@ test "times, money and starred oaths are picked up as they were typed" {
   expect learned(["{phrase}!"], scene: :toast) == [phrase]
 }
 
+test "a ! inside a word is part of it, and one between words still ends a sentence" {
+  expect learned(["Oh sh!t!"], scene: :toast) == ["Oh sh!t"]
+  expect learned(["No!No!"], scene: :toast) == ["No!No"]
+  expect learned(["Help! Fire!"], scene: :toast) == ["Help", "Fire"]
+}
+
+test "a ! inside a word doesn't exclaim it, so it sticks the third time" {
+  expect words.tone(words.sentences("Oh sh!t")) == :calm
+  expect learned(["Oh sh!t", "Oh sh!t"]).is_empty()
+  expect learned(["Oh sh!t", "Oh sh!t", "Oh sh!t"]) == ["Oh sh!t"]
+}
+
+test "temperatures, sums and user names are picked up as they were typed" {
+  phrase = each("It is -5 or 30°C", "bob_smith says 2+2 is 5")
+  expect learned(["{phrase}!"], scene: :toast) == [phrase]
+}
+
 test "the punctuation between words isn't picked up" {
   expect learned(["Well...maybe not!"], scene: :toast) == ["maybe not"]
+  expect learned(["Dennis - the toast!"], scene: :toast) == ["Dennis the toast"]
   expect learned(["no,no,no!"], scene: :toast) == ["no no no"]
   expect learned(["Oh sh*t, the toast!"], scene: :toast) == ["Oh sh*t the toast"]
 }
