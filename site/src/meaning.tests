@@ -14,6 +14,7 @@ test "a possessive is about its owner, whatever its apostrophe" {
 
 test "the signs around a word don't change what it's about" {
   expect gist(words.all_in("@Gran *is* the #rent, *rats* £500")) == ["gran", "rent", "rat", "500"]
+  expect gist(words.all_in("_the_ _rent_ +gin 30°")) == ["rent", "gin", "30"]
 }
 
 test "every word of a topic is recognized when it's typed" {

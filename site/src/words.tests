@@ -102,7 +102,7 @@ test "every word is a piece of the line, and they come in the order they were ty
 // Lines are built from these, so the words and sentences in each are known without splitting it.
 type Pick = Int where 0 <= it < 60
 type Stem = plain(Pick) | initials(Pick)
-type Typed = ampersand | title(Pick) | word(Pick, Stem, List<(Pick, Stem)>, Pick)
+type Typed = ampersand | title(Pick) | negative(Pick) | word(Pick, Stem, List<(Pick, Stem)>, Pick)
 type Gap = pause(Pick) | stop(Pick) | exclamation(Pick)
 
 fn one_of(choices: [Str], pick: Pick) -> Text { choices[pick % choices.size] }
@@ -115,16 +115,20 @@ fn Stem.spelling(self) -> Text {
 }
 
 fn Typed.spelling(self) -> Text {
-  signs = ["", "", "", "£", "$", "€", "₹", "%", "&", "#", "@", "*", "***", "@#$"]
+  signs = ["", "", "", "£", "$", "€", "₹", "%", "&", "#", "@", "*", "***", "@#$", "_", "+", "°"]
   match self {
     :ampersand => "&"
-    :title(pick) => one_of(["Mr", "REV", "*Dr", "@Mrs", "Mr&Mrs", "Mr/Ms", "Rev.Dr"], pick)
+    :title(pick) =>
+      one_of(["Mr", "REV", "*Dr", "@Mrs", "Mr&Mrs", "Mr+Mrs", "Mr/Ms", "Rev.Dr"], pick)
+    :negative(pick) => one_of(["-5", "−5", "-3.5°C", "-٣", "-1-2", "-2nd"], pick)
     :word(opening, first, rest, closing) => {
       var spelling = one_of(signs, opening) + first.spelling()
       for (pick, stem) in rest {
-        // A full stop or a slash only joins where there's a letter or digit before it.
-        links = [".", "/", "*", "**", "&", "@", "$", "'", "’", "-", "%-", "-£", "***'"]
-        spelling.add(one_of(links[if spelling.ends_with(".") { 2 } else { 0 }..], pick))
+        // A full stop, a slash or a "!" only joins where there's a letter or digit before it.
+        links = [
+          ".", "/", "!", "*", "**", "&", "@", "$", "_", "+", "°", "'", "’", "-", "%-", "-£", "***'",
+        ]
+        spelling.add(one_of(links[if spelling.ends_with(".") { 3 } else { 0 }..], pick))
         spelling.add(stem.spelling())
       }
 
@@ -135,10 +139,20 @@ fn Typed.spelling(self) -> Text {
 
 fn Gap.spelling(self) -> Text {
   match self {
-    :pause(pick) => one_of([" ", ", ", " - ", "—", "/ ", " /", "//", " * ", " £ % ", "' '"], pick)
+    :pause(pick) =>
+      one_of([" ", ", ", " - ", "—", "/ ", " /", "//", " * ", " £ % ", " + _ ° ", "' '"], pick)
     :stop(pick) => one_of([". ", " .", "...", "?", "; ", "…", " ***. "], pick)
-    :exclamation(pick) => one_of(["!", "?! ", " @#$%! "], pick)
+    :exclamation(pick) => one_of(["!", "!!", " !", "?! ", " @#$%! "], pick)
   }
+}
+
+// A minus sign needs a space before it, and so does a word that a single "!" would join to the
+// last.
+fn needs_space(line: Str, typed: Typed) -> Bool {
+  if typed is :negative(_) { return line != "" and not line.ends_with(" ") }
+  before = line.strip_suffix("!") else return false
+  unicode.split_suffix_where(before, unicode.is_word_char).1 != ""
+    and unicode.split_prefix_where(typed.spelling(), unicode.is_word_char).0 != ""
 }
 
 test "a line is split into just the words and sentences that it was made of" (
@@ -146,6 +160,7 @@ test "a line is split into just the words and sentences that it was made of" (
 ) {
   var line = "", expected = List<(List<Text>, Bool)>(), pending = List<Text>()
   for (typed, gap) in parts {
+    if needs_space(line, typed) { line.add(" ") }
     line.add(typed.spelling())
     pending.push(typed.spelling())
     if typed is :title(_) {
@@ -218,6 +233,35 @@ test "a line has the same words, whatever the style of its hyphens and apostroph
   line = line_of(parts)
   expect spellings_in(line.replace("-", hyphen).replace("'", apostrophe))
     == spellings_in(line).map(word => word.replace("-", hyphen).replace("'", apostrophe))
+}
+
+// These lists are from the README. A mark that's in none of them only ever separates words.
+test "each mark on the keyboard is kept just where it's part of a word" {
+  (signs, in_words, in_numbers) = ("$£€%&#@*_+°", ".!/'`-", ",:")
+  ascii = chars_with("ASCII").filter(c => '!' <= c <= '~' and not unicode.is_word_char(c))
+  for c in ascii + ['£', '€', '°', '−', '–', '！'] {
+    is_sign = signs.contains("{c}")
+    joins_letters = is_sign or in_words.contains("{c}")
+    joins_digits = joins_letters or in_numbers.contains("{c}")
+    begins_number = is_sign or c is '-' | '−'
+
+    expect spellings_in("ab{c}cd") == if joins_letters { ["ab{c}cd"] } else { ["ab", "cd"] }
+    expect spellings_in("12{c}34") == if joins_digits { ["12{c}34"] } else { ["12", "34"] }
+    expect spellings_in("12{c}{c}34") == if is_sign { ["12{c}{c}34"] } else { ["12", "34"] }
+    expect spellings_in("{c}ab 12{c}") == if is_sign { ["{c}ab", "12{c}"] } else { ["ab", "12"] }
+    expect spellings_in("{c}1 {c}2") == if begins_number { ["{c}1", "{c}2"] } else { ["1", "2"] }
+    expect spellings_in("1 {c} 2") == if c == '&' { ["1", "&", "2"] } else { ["1", "2"] }
+  }
+}
+
+test "any hyphen or minus sign begins a number after any space, and after nothing else" {
+  for c in hyphens + ['−'] {
+    for space in " \t\u{a0}\u{200b}\u{3000}".chars {
+      expect spellings_in("at{space}{c}5") == ["at", "{c}5"]
+    }
+
+    expect spellings_in("({c}1) no,{c}2 {c}{c}3 {c}£4") == ["1", "no", "2", "3", "£4"]
+  }
 }
 
 test "a comma or a colon joins the digits of any script" {
