@@ -13,8 +13,6 @@ It's written in Stet, whose pages are experimental. It has only been tried in Ch
 
 The brief doesn't settle these, so each is as it was built.
 
-- **Should more marks stay inside a word?** `Oh sh!t!` teaches him `Oh sh` and `t`, `30°C` becomes
-  `30 C`, and `-5` becomes `5`. Keeping a `!` between letters would make `No!No!` one word too.
 - **Should an emoji part two words?** It's dropped, so `I ❤ Gran!` teaches him `I Gran`. It could
   count as a word.
 - **Should `St.` or `Dr.` end a sentence before a capital?** `I live on Baker St. Go away!` is one
@@ -105,13 +103,16 @@ room for that copy, the refused save stays where it is, and the page says that i
 Every word that he learns is a whole word as it was typed, and every neighboring pair stood together
 in a sentence, with no word between them.
 
-- Currency signs, `%`, `&`, `#`, `@` and asterisks are part of the word that they touch. So he won't
-  splice `*rent*` with `rent`, though both touch the same sore spot.
+- Currency signs, `%`, `&`, `#`, `@`, `_`, `+`, `°` and asterisks are part of the word that they
+  touch. So he won't splice `*rent*` with `rent`, though both touch the same sore spot.
 - An `&` that stands alone is a word, and other signs that stand alone are dropped. A line with no
   letter or digit is refused.
-- A single full stop or slash with a letter or digit directly on each side is part of the word, as
-  in `example.com` and `24/7`. So is an apostrophe or a hyphen of any style inside a word, and a
-  comma or a colon between digits. Any other mark, such as `_`, `+` or `°`, separates words.
+- A single full stop, slash or `!` with a letter or digit directly on each side is part of the word,
+  as in `example.com`, `24/7` and `sh!t`. There it neither ends the sentence nor exclaims it. So is
+  an apostrophe or a hyphen of any style inside a word, and a comma or a colon between digits.
+- A hyphen or a minus sign directly before a digit, after a space or at the start of the line, begins
+  the word, as in `-5`.
+- Any other mark, such as `=` or a bracket, separates words.
 - An invisible character never breaks a word, unless it stands for a space.
 - `don't` and `don’t` are one word to him. With another style of apostrophe, as in `don´t`, it's a
   different word, and won't splice with them.
@@ -130,6 +131,10 @@ in a sentence, with no word between them.
   `T.V.` too. So they never make a calm line count as shouted.
 - Other initials, such as `BBC`, `U.S.A.` and `M&S`, still count as shouting, and so does an `OK` or
   a `TV` beside them.
+
+## Limits
+
+- `No!No!` is one word, as `sh!t` is. It takes a space to part them.
 
 ## Where the brief was silent
 

@@ -219,7 +219,7 @@ fn stands_for_space(c: Char) -> Bool {
 }
 
 fn belongs_in_run(chars: [Char], at: Int) -> Bool {
-  can_end_word(chars, at) or joins_neighbors(chars, at)
+  can_end_word(chars, at) or joins_neighbors(chars, at) or begins_number(chars, at)
 }
 
 // An emoji can carry an invisible mark, which would otherwise count as a word.
@@ -234,9 +234,9 @@ fn has_letter_or_digit(text: Str) -> Bool {
   text.chars.any(c => is_word_part(c) and unicode.mark_category(c) is none)
 }
 
-// These belong to the word that they touch, as in "£500", "M&S" and "F***".
+// These belong to the word that they touch, as in "£500", "M&S", "F***" and "30°C".
 fn is_sign(c: Char) -> Bool {
-  c is '%' | '&' | '#' | '@' | '*' or unicode.category(c) == :currency_symbol
+  c is '%' | '&' | '#' | '@' | '*' | '_' | '+' | '°' or unicode.category(c) == :currency_symbol
 }
 
 fn can_end_word(chars: [Char], at: Int) -> Bool {
@@ -253,17 +253,25 @@ fn ends_with_initials(chars: [Char]) -> Bool {
   unicode.is_letter(first) and unicode.is_letter(second) and not is_in_longer_word
 }
 
-// Some punctuation belongs to the word that it's in, as in "don't", "f***-up", "24/7" and "9:30".
+// Some punctuation belongs to the word that it's in, as in "don't", "sh!t", "24/7" and "9:30".
 fn joins_neighbors(chars: [Char], at: Int) -> Bool {
   if at < 1 or at >= chars.size - 1 { return false }
   (before, after) = (chars[at - 1], chars[at + 1])
   match chars[at] {
     c if is_apostrophe(c) or is_hyphen(c) =>
       can_end_word(chars, at - 1) and (is_word_part(after) or is_sign(after))
-    '.' | '/' => is_word_part(before) and is_word_part(after)
+    '.' | '/' | '!' => is_word_part(before) and is_word_part(after)
     ',' | ':' => unicode.is_digit(before) and unicode.is_digit(after)
     else => false
   }
+}
+
+// The minus of "at -5" belongs to its number, but a dash as in "well,-5" or "5 - 2" doesn't.
+fn begins_number(chars: [Char], at: Int) -> Bool {
+  (is_hyphen(chars[at]) or chars[at] == '−')
+    and (at == 0 or stands_for_space(chars[at - 1]))
+    and chars.get(at + 1) is some(after)
+    and unicode.is_digit(after)
 }
 
 // People type whichever of these their keyboard makes easiest.
@@ -301,7 +309,9 @@ fn has_exclamation_mark(gap: Str) -> Bool { unicode.nfkc(gap).contains("!") }
 // "*Mr" and "Mr&Mrs" are titles too, but "M&Ms" isn't.
 fn is_title(spelling: Str) -> Bool {
   (_, bare) = unicode.split_prefix_where(spelling, is_sign)
-  unicode.split_where(bare, c => c is '&' | '/' | '.').all(part => titles.has(part.lower_ascii()))
+  unicode
+    .split_where(bare, c => c is '&' | '+' | '/' | '.')
+    .all(part => titles.has(part.lower_ascii()))
 }
 
 fn sentence(spellings: [Text], is_exclaimed: Bool = false) -> Sentence {
