@@ -45,6 +45,34 @@ test "a calm OK wins trust, and a NO loses it" {
   expect pips(tab) == (1, 3) and script(tab).has("Gerald picks up “NO”.")
 }
 
+// Says each line in turn, and gives the visitor's trust after each.
+fn trust_after(tab: BrowserTab, lines: [Str]) -> List<Int> {
+  var points = List<Int>()
+  for line in lines {
+    say(tab, line)
+    points.push(pips(tab).0)
+  }
+
+  points
+}
+
+test "two shouted words in a row frighten him, but initials beside a TV or a number don't" {
+  tab = open_tab("/")
+  leave_for_work(tab)
+  choose(tab, ["Let Inspector Finch in", "Have Inspector Finch offer a cracker"])
+  expect pips(tab) == (1, 7)
+  lines = ["GET OUT of my house", "Watch BBC TV", "At 6 PM", "GET A LIFE you silly old fool"]
+  expect trust_after(tab, lines) == [0, 1, 2, 1]
+  expect script(tab).has("Gerald picks up “GET OUT”.")
+}
+
+test "initials that are apart are calm, and one shouted word after an I isn't" {
+  tab = open_tab("/")
+  leave_for_work(tab)
+  choose(tab, ["Let Rev. Bell in"])
+  expect trust_after(tab, ["the BBC and ITV", "OK", "I DO"]) == [1, 2, 1]
+}
+
 test "each visitor comes once an evening" {
   tab = open_tab("/")
   expect tab.count(css(".visitor")) == 0
