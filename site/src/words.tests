@@ -297,3 +297,50 @@ test "a word is shouted just if it's loud, or is neutral and beside a loud one" 
       == (volume == :loud or (volume == :neutral and is_beside_loud))
   }
 }
+
+// How a word counts toward the tone of its line.
+type Weight = left_out | spoken | shouted
+
+table words_of(weight: Weight) -> Str {
+  :left_out => "I A 6 £5 -5 2+2 9:30 30° ٣ Ⅷ & OK TV O.K. T.V. *I* _OK_ #TV TV/OK"
+  :spoken   => "the a i Ok tv TVs I'm B F*** A1 30°C 5th sh!t p.m. हिंदी"
+  :shouted  => "NO PM BBC U.S.A. A.I. M&S 6PM I'M SH!T OKAY *STOP* TV-MAD ДА"
+}
+
+fn word_of(weight: Weight, pick: Pick) -> Text { one_of(words_of(weight).words().list(), pick) }
+
+fn is_shout(line: Str) -> Bool { tone(sentences(line)) == :shouted }
+
+test "each word is left out of a line's tone, or else counts as spoken or as shouted" {
+  weight = each(Weight.all)
+  for word in words_of(weight).words() {
+    expect is_shout(word) == (weight == :shouted)
+    expect is_shout("GET {word} OUT you silly old fool") == (weight != :spoken)
+  }
+}
+
+test "a line is shouted just if most of the words that count are, or two in a row" (
+  parts: List<(Weight, Pick, Gap)>,
+) {
+  var line = "", pattern = ""
+  for (weight, pick, gap) in parts {
+    line.add("{word_of(weight, pick)}{gap.spelling()} ")
+    if weight == :shouted { pattern.add("S") }
+    if weight == :spoken { pattern.add("s") }
+  }
+
+  is_mostly_shouted = pattern.bytes.count(c => c == 'S') * 2 > pattern.size
+  expect is_shout(line) == (is_mostly_shouted or pattern.contains("SS"))
+}
+
+test "an I, an A, a number, an OK or a TV never changes whether a line is shouted" (
+  parts: List<(Weight, Pick, Gap)>,
+) {
+  said = parts.map(((weight, pick, gap)) => word_of(weight, pick) + gap.spelling())
+  for at in 0..=said.size {
+    for added in ["I", "A", "42", "OK", "TV"] {
+      expect is_shout("{said[..at].join(" ")} {added} {said[at..].join(" ")}")
+        == is_shout(said.join(" "))
+    }
+  }
+}
