@@ -17,8 +17,6 @@ The brief doesn't settle these, so each is as it was built.
   count as a word.
 - **Should `St.` or `Dr.` end a sentence before a capital?** `I live on Baker St. Go away!` is one
   phrase. Ending it there would break up `St. Paul`.
-- **Should two shouted words frighten him?** `SHUT UP you fool` is only half shouted, so it counts as
-  calm and earns trust. A lower bar would also catch `the BBC and ITV`.
 - **Should a half-typed line be kept?** A reload, a change of scene and "Give me a line" each drop it.
 - **Should a long mutter get more time?** The next one comes after 2.2 seconds, or 4 for a splice, and
   cuts the voice short. Waiting for it would make a rehearsal longer.
@@ -125,12 +123,16 @@ in a sentence, with no word between them.
 
 ## What counts as shouting
 
-- A word with two or more capitals and no small letter is shouted in its own right. A line is
-  shouted if most of its words are, not counting an `&`.
-- `I`, `A`, numbers, `OK` and `TV` are shouted only beside such a word. That goes for `O.K.` and
-  `T.V.` too. So they never make a calm line count as shouted.
-- Other initials, such as `BBC`, `U.S.A.` and `M&S`, still count as shouting, and so does an `OK` or
-  a `TV` beside them.
+- A word with two or more capitals and no small letter is shouted in its own right. `OK` and `TV`
+  aren't, and nor are `O.K.` and `T.V.`. Other initials, such as `BBC`, `U.S.A.` and `M&S`, are.
+- To judge a line, leave out `I`, `A`, numbers, `OK`, `TV` and `&`. It's shouted if most of the
+  remaining words are shouted in their own right, or if any two in a row are, even with the end of a
+  sentence between them. So adding or removing one of those never changes whether a line is shouted.
+- A number is a word with no letter in it, such as `£5`, `-5` or `9:30`. `30°C`, `B`, `F***`, `a` and
+  `ok` aren't left out, and count as words that aren't shouted. So `F*** OFF` isn't a shouted line.
+- Which fragments stick goes by each word, and not by the line. There a word with no small letter,
+  such as `I`, `TV` or `6`, is also shouted if it's beside one that's shouted in its own right. So
+  `At 6 PM` is calm, but he picks up `6 PM` at once.
 
 ## Limits
 

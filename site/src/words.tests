@@ -335,12 +335,11 @@ test "a line is shouted just if most of the words that count are, or two in a ro
 
 test "an I, an A, a number, an OK or a TV never changes whether a line is shouted" (
   parts: List<(Weight, Pick, Gap)>,
+  place: Pick,
+  added_pick: Pick,
 ) {
   said = parts.map(((weight, pick, gap)) => word_of(weight, pick) + gap.spelling())
-  for at in 0..=said.size {
-    for added in ["I", "A", "42", "OK", "TV"] {
-      expect is_shout("{said[..at].join(" ")} {added} {said[at..].join(" ")}")
-        == is_shout(said.join(" "))
-    }
-  }
+  (at, added) = (place % (said.size + 1), one_of(["I", "A", "42", "OK", "TV"], added_pick))
+  expect is_shout("{said[..at].join(" ")} {added} {said[at..].join(" ")}")
+    == is_shout(said.join(" "))
 }
