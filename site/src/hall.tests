@@ -42,6 +42,28 @@ test "he splices at an & as at any other word" {
   expect tab.is_visible("That’s the last of it, for now.")
 }
 
+// The next mutter comes after this long, to within a tenth of a second.
+fn expect_next_mutter(tab: BrowserTab, after: Duration) {
+  before = mutters(tab).size
+  wait(after - 100ms)
+  expect mutters(tab).size == before
+  wait(100ms)
+  expect mutters(tab).size == before + 1
+}
+
+test "a mutter of twelve words stays for 4.8 seconds, and one of two for 2.2" {
+  (long, short) = ("If you burn that toast one more time I will leave you", "Hello there")
+  (first, second, time) = each((long, short, 4800ms), (short, long, 2200ms))
+  tab = open_tab("/")
+  say(tab, "{first}!")
+  say(tab, "{second}!")
+  leave_for_work(tab)
+  tab.click("Listen at the door")
+  wait(650ms)
+  expect_next_mutter(tab, time)
+  expect mutters(tab) == [first, second]
+}
+
 test "a parrot who has picked up nothing is silent" {
   tab = open_tab("/")
   leave_for_work(tab)
