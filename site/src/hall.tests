@@ -64,6 +64,48 @@ test "a mutter of twelve words stays for 4.8 seconds, and one of two for 2.2" {
   expect mutters(tab) == [first, second]
 }
 
+// Three of these lines have an "is" in the middle, so he can make short splices and long ones.
+fn line_of_length(size: Int) -> Text {
+  List
+    .filled_by(size, at => {
+      if size is 3 | 11 | 12 and at == size / 2 { "is" } else { "word{size}x{at}" }
+    })
+    .join(" ")
+}
+
+test "every mutter gets 0.4 seconds a word, and at least 2.2 seconds, or 4 for a splice" {
+  lines: List<Text> = List.filled_by(12, at => line_of_length(12 - at))
+  game = left_alone_with(lines.map(line => "{line}!").map(line => line[..]))
+  tab = open_tab("/")
+  tab.store(:local, "parrot", json.encode(game))
+  if each(false, true) { tab.click("Voice") }
+  tab.click("Listen at the door")
+  wait(650ms)
+
+  var splice_sizes = List<Int>()
+  for _ in 1..game.unheard.size {
+    mutter = mutters(tab).last() else panic("he's silent")
+    (size, is_splice) = (mutter.words().list().size, not lines.has(mutter))
+    if is_splice { splice_sizes.push(size) }
+    expect_next_mutter(tab, max(400ms * size, if is_splice { 4s } else { 2200ms }))
+  }
+
+  expect splice_sizes.any(size => size < 10) and splice_sizes.any(size => size > 10)
+}
+
+test "a mutter that's still showing when the player comes back to the door gets its time too" {
+  (size, time) = each((1, 600ms), (12, 4800ms))
+  tab = open_tab("/")
+  tab.store(:local, "parrot", json.encode(left_alone_with(["{line_of_length(size)}!", "Hello!"])))
+  tab.click("Listen at the door")
+  wait(1s)
+  if each(false, true) { tab.reload() } else { choose(tab, ["Phrasebook", "The house"]) }
+  tab.click("Listen at the door")
+  wait(50ms)
+  expect tab.texts(css(".murmur .quote")) == [line_of_length(size)]
+  expect_next_mutter(tab, time)
+}
+
 test "a parrot who has picked up nothing is silent" {
   tab = open_tab("/")
   leave_for_work(tab)
