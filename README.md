@@ -18,8 +18,6 @@ The brief doesn't settle these, so each is as it was built.
 - **Should `St.` or `Dr.` end a sentence before a capital?** `I live on Baker St. Go away!` is one
   phrase. Ending it there would break up `St. Paul`.
 - **Should a half-typed line be kept?** A reload, a change of scene and "Give me a line" each drop it.
-- **Should a long mutter get more time?** The next one comes after 2.2 seconds, or 4 for a splice, and
-  cuts the voice short. Waiting for it would make a rehearsal longer.
 - **Should a game be exportable, or he forget?** The browser's storage fills at about 10,000 lines,
   and what's played after that is lost when the tab closes.
 
@@ -144,6 +142,8 @@ in a sentence, with no word between them.
   typed once you say it.
 - A line can have 120 characters. A longer one is refused, and stays in the field to be shortened.
 - A phrase has at most twelve words, so a longer outburst is picked up in pieces.
+- At the door, a mutter stays for 0.4 seconds a word, with Voice on or off. It gets at least 2.2
+  seconds, or 4 for a splice, or 0.6 if it's still showing when you come back to listen.
 - A pair of words can span a comma, but not the end of a sentence.
 - Whoever is on the phone isn't in the room, and so doesn't count as a stranger.
 - He never speaks his denials, since nobody typed them. They're stage directions.

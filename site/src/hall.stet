@@ -6,22 +6,30 @@ import ./art/room { Room }
 import ./house
 import ./quotes { Quote, Sources }
 
+const time_per_word = 400ms
+
 pub view Hall() {
   var is_listening = false
 
   live latest: Int? = if house.shown.last() is some(:mutter(id)) { id } else { none }
   live is_over = house.now.unheard.is_empty()
 
+  // How long to leave the latest mutter before the next, so that it can be read and heard out.
+  fn pause(at_least: Duration) -> Duration {
+    id = @latest else return at_least
+    max(time_per_word * house.now.memory.words(id).size, at_least)
+  }
+
   task listen {
     run while @is_listening and not @is_over
 
-    await sleep(600ms)
+    await sleep(pause(600ms))
     loop {
       house.eavesdrop()
 
       // A splice takes longer to read, since it comes with its sources.
       is_splice = @latest is some(id) and house.now.memory.is_spliced(id)
-      await sleep(if is_splice { 4s } else { 2200ms })
+      await sleep(pause(if is_splice { 4s } else { 2200ms }))
     }
   }
 
