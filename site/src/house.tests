@@ -1,0 +1,91 @@
+import json
+import test_tabs { BrowserTab, css, open_tab, wait }
+import ./helpers { go_through, left_alone_with }
+import ./playing { choose, leave_for_work }
+import ./scenes
+
+with test_tabs
+
+fn saved_game(tab: BrowserTab) -> Game {
+  json.decode<Game>(tab.stored(:local, "parrot") else panic("it wasn't saved"))
+}
+
+test "listening at the door on day 3 earns the absent inspector nothing" {
+  tab = open_tab("/")
+  playing.say(tab, "Hello there!")
+  for _ in 1..3 {
+    leave_for_work(tab)
+    choose(tab, ["Turn in for the night", "Switch off the lamp", "Burn the toast"])
+  }
+
+  leave_for_work(tab)
+  choose(tab, ["Listen at the door"])
+  expect tab.texts(css(".transcript h2")) == ["Day 3 Nobody home"]
+  expect tab.texts(css(".mutter .quote")) == ["Hello there"]
+  expect tab.attribute(css("[aria-label='Let Inspector Finch in'] .meter"), "aria-label")
+    == "Trust: 0 of 7"
+}
+
+// Each visitor has one point, so a point more or a point less would show.
+fn morning_of(day: Int) -> Game {
+  var game = left_alone_with(["The toast is late!", "My boss is a toad!"])
+  for scene in Scene.all.filter(it => it.visitor() is not none) {
+    go_through(edit game, [scene])
+    game.offer_cracker()
+  }
+
+  go_through(edit game, [:lights_out, :asleep, :toast])
+  while game.day < day {
+    go_through(edit game, [:leaving, :out_at_work, :lights_out, :asleep, :toast])
+  }
+
+  game
+}
+
+// The page has its own seed, so only what it leaves at the door says what he chose to rehearse.
+fn expect_only_rehearsal(before: Game, after: Game) {
+  expect after.trust == before.trust and after.memory.heard == before.memory.heard
+  for id, phrase in after.memory.phrases {
+    earlier = before.memory.phrases.get(id)?.rehearsals else 0
+    expect phrase.rehearsals == earlier + after.unheard.count(it => it == id)
+  }
+}
+
+test "in every scene, each thing that the player does makes that one move and changes nothing else" {
+  set_time_limit(120s)
+  day = each(2, 40)
+  var game = morning_of(day)
+  tab = open_tab("/")
+  tab.store(:local, "parrot", json.encode(game))
+  while game.day == day {
+    if game.stranger() is some(visitor) {
+      choose(tab, ["Have {visitor.title} offer a cracker"])
+      game.offer_cracker()
+      expect saved_game(tab) == game
+    }
+
+    if game.scene.is_empty() {
+      tab.click("Listen at the door")
+      wait(2m)
+      while not game.unheard.is_empty() { game.eavesdrop() }
+    } else {
+      line = if Int(game.scene) % 2 == 0 { "It is {game.scene.name} time" } else { "IT IS LATE" }
+      playing.say(tab, line)
+      _ = game.say(line)
+    }
+
+    expect saved_game(tab) == game
+    next = game.next_scenes()[0]
+    choose(tab, [scenes.invitation(next)])
+    if next.is_empty() {
+      expect_only_rehearsal(game, saved_game(tab))
+      game = saved_game(tab)
+    } else {
+      game.go(next, 0)
+      expect saved_game(tab) == game
+    }
+  }
+
+  choose(tab, ["Start over", "Forget it all"])
+  expect saved_game(tab) == Game()
+}
