@@ -52,14 +52,16 @@ line, changing the scene, offering a cracker or listening at the door.
 | He rehearses only in an empty room, as the scene begins. Each rehearsal leaves one mutter at the door, which waits there until it's overheard or the scene ends. | game.stet, practice.stet |
 | He performs only in front of people he trusts, and he starts out trusting no visitor. | game.stet, scenes.stet |
 | A move changes only the trust of whoever is listening, and by at most a point. Once it's won it's never lost. A stranger's first cracker and first two calm lines earn a point each, and shouting costs one. | game.stet, trust.stet |
+| Whatever code the page runs as a move, it does no more to his trust, to what he has heard or to what he has rehearsed than one line, one cracker or one change of scene may. | house.stet, game.stet |
 | With someone he trusts, he has a chance to speak after each line and each cue, except for the cue after a line that he interrupts. Of the rehearsed phrases that he hasn't used in this scene, he picks the one with the highest appeal, and passes only if none meets his standard. | choice.stet, game.stet |
 | The scrapbook has twelve remarks that got more than a shrug, or all of them if there are fewer. They're in order of timing, none is shown more often than it was made, and none that's left out was better timed. | clippings.stet |
 | The page makes a new game only if it has no save that it can read, or by "Start over" after a yes. Only that and a move write to the browser's storage. This rests on Stet's experimental model of a page. | app.stet |
 
 The proofs take Stet's libraries on trust, including what Unicode calls a letter or the end of a
 sentence, and say nothing of a move that panics or runs out of memory. The game's claims cover each
-of its methods, including one that's added later, but not a plain function in game.stet that changes
-its fields. That a word has no ordinary space in it is proved. That it has no other kind, such as a
+of its methods, including one that's added later. A plain function in game.stet that a move calls
+is held to the rules for trust, hearing and rehearsing, but not to the others, such as which remark
+he picks. That a word has no ordinary space in it is proved. That it has no other kind, such as a
 tab, is checked as each word is made.
 
 These are only tested:
@@ -71,9 +73,10 @@ These are only tested:
   how his standard rises and falls, and how a remark's timing is judged.
 - The order of a day's scenes and of their cues, how many points each visitor needs, and that each
   visit allows a cracker and two calm lines afresh.
-- All that the page shows and does, including that it makes one move for each thing that you do, and
-  hands the rules the line that you typed. The voice, which breaks off when a scene ends, is tested
-  against fakes, and nobody has listened to it.
+- All that the page shows and does, including how long a mutter stays, that it makes just the one
+  move that you asked for, that it hands the rules the line that you typed, and that "Start over"
+  leaves nothing but a new game. The voice, which breaks off when a scene ends, is tested against
+  fakes, and nobody has listened to it.
 
 ## Which saves load
 

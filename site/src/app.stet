@@ -21,6 +21,11 @@ claim before house.start_over() { dialog.confirm returned true }
 claim never uses Game.new except [house.start_over, house.saved]
 claim never uses Storage.set except [house.saved, house.play, house.start_over]
 
+// One move can't bring another with it, such as a line that's said whenever a cracker is offered.
+claim never uses Game.say except [house.say]
+claim never uses Game.go except [house.go]
+claim never uses Game.offer_cracker except [house.offer_cracker]
+
 type Part = house | scrapbook | phrasebook
 
 var part = Part.house

@@ -11,7 +11,7 @@ import ./reactions { Opening, Performance }
 import ./scenes { Scene }
 import ./script { Beat }
 import ./trust { Trust }
-import ./words { Tone }
+import ./words { Sentence, Tone }
 
 // His standard for a remark drops by one at each opening that he lets pass.
 const first_standard = 6
@@ -108,6 +108,41 @@ fn is_in_character(line: Line, known: Memory, trusted: Trust, scene: Scene) -> B
     :uptake(:picked_up(ids)) => ids.all(id => known.has(id))
     else => true
   }
+}
+
+// All that one move may do to his trust, to what he has heard and to what he has rehearsed. Unless
+// it changes the scene or adds a typed line, it can do no more than a cracker does.
+pub spec fn Game.is_one_move_on_from(self, before: Game) -> Bool {
+  if @scene != before.scene {
+    @has_only_rehearsed_since(before)
+  } else if @lines.get(before.lines.size) is some(:typed(line)) {
+    @has_only_heard_since(before, words.sentences(line))
+  } else {
+    is_fed = @progress.has_had_cracker and not before.progress.has_had_cracker
+    identical(@memory, before.memory) and every person: Person {
+      gain = if is_fed and before.stranger() == person { 1 } else { 0 }
+      @trust.points(person) == before.trust.points(person) + gain
+    }
+  }
+}
+
+spec fn Game.has_only_rehearsed_since(self, before: Game) -> Bool {
+  identical(@trust, before.trust)
+    and @memory.heard == before.memory.heard
+    and @memory.has_kept(before.memory)
+    and every id in 0..@memory.phrases.size {
+      @memory.times_rehearsed(id) == before.memory.times_rehearsed(id) + @unheard.count_of(id)
+    }
+}
+
+spec fn Game.has_only_heard_since(self, before: Game, line: [Sentence]) -> Bool {
+  heard = line.map(sentence => Heard { sentence, scene: before.scene, day: before.day })
+  @memory.heard == before.memory.heard + heard
+    and @memory.has_only_learned_since(before.memory)
+    and @has_weighed_up(before, words.tone(line))
+    and every person: Person {
+      before.scene.audience == person or @trust.points(person) == before.trust.points(person)
+    }
 }
 
 // Shouting costs a stranger a point, and each of a visit's first two calm lines earns one.

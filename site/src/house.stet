@@ -37,7 +37,17 @@ pub live performed: List<Performance> =
 pub live clipped = clippings.best(@performed)
 
 // Every move is saved through this, so that a claim can rule out any other write to the storage.
-fn play<R: Owned>(move: pure fn(edit Game) -> R) -> R { @saved.change(move) }
+fn play<R: Owned>(move: pure fn(edit Game) -> R) -> R {
+  @saved.change(it => make_move(edit it, move))
+}
+
+// The game's own claims cover only its methods. This one is proved for each closure that's played,
+// whatever it calls.
+fn make_move<R: Owned>(edit state: Game, move: pure fn(edit Game) -> R) -> R {
+  claim state.is_one_move_on_from(old state)
+
+  move(edit state)
+}
 
 pub fn say(line: Str) -> Bool {
   before = @now.lines.size
