@@ -9,18 +9,6 @@ It's written in Stet, whose pages are experimental. It has only been tried in Ch
     stet run --watch    # serves it at http://127.0.0.1:8080, and needs Node 22.15 or later
     stet prove --thorough && stet test --thorough --scripts
 
-## Questions for the owner
-
-The brief doesn't settle these, so each is as it was built.
-
-- **Should an emoji part two words?** It's dropped, so `I ❤ Gran!` teaches him `I Gran`. It could
-  count as a word.
-- **Should `St.` or `Dr.` end a sentence before a capital?** `I live on Baker St. Go away!` is one
-  phrase. Ending it there would break up `St. Paul`.
-- **Should a half-typed line be kept?** A reload, a change of scene and "Give me a line" each drop it.
-- **Should a game be exportable, or he forget?** The browser's storage fills at about 10,000 lines,
-  and what's played after that is lost when the tab closes.
-
 ## How to play
 
 1. **Talk.** A calm line sticks the third time, or the second in a hectic scene. A "!" or CAPITALS
@@ -92,7 +80,7 @@ A saved game is checked as it loads. The page starts a new game in its place, an
 That shows that a save agrees with itself, and not that it was played. Someone who edits one can
 still add a whole sentence, a rehearsal, some trust or a better score, or a number so large that the
 page breaks until they start over. That honest saves from earlier versions load is tested, on two
-that the first version wrote.
+that the first version wrote and one from before `sh!t` was a word.
 
 A refused save is kept in the browser under "parrot.unread", even after "Start over". If there's no
 room for that copy, the refused save stays where it is, and the page says that it can't save.
@@ -107,8 +95,9 @@ in a sentence, with no word between them.
 - An `&` that stands alone is a word, and other signs that stand alone are dropped. A line with no
   letter or digit is refused.
 - A single full stop, slash or `!` with a letter or digit directly on each side is part of the word,
-  as in `example.com`, `24/7` and `sh!t`. There it neither ends the sentence nor exclaims it. So is
-  an apostrophe or a hyphen of any style inside a word, and a comma or a colon between digits.
+  as in `example.com`, `24/7` and `sh!t`, and neither ends the sentence nor exclaims it. An
+  apostrophe or a hyphen of any style inside a word is part of it too, and so is a comma or a colon
+  between digits.
 - A hyphen or a minus sign directly before a digit, after a space or at the start of the line, begins
   the word, as in `-5`.
 - Any other mark, such as `=` or a bracket, separates words.
@@ -137,7 +126,15 @@ in a sentence, with no word between them.
 
 ## Limits
 
-- `No!No!` is one word, as `sh!t` is. It takes a space to part them.
+- `No!No!` is one word, as `sh!t` is. It takes a space or a second `!` to part them.
+- An emoji isn't spoken, so he doesn't hear it. `I ❤ Gran!` teaches him `I Gran`.
+- The stop after `St.` or `Dr.` never ends a sentence, and `Mr.Grimsby` is one word. So
+  `I live on Baker St. Go away!` is one phrase. That's for a stop on its own: with another mark
+  beside it, as in `Baker St., London`, the sentence does end.
+- A half-typed line isn't kept, and there's no export. A reload, a change of scene and "Give me a
+  line" each drop the line. The browser's storage fills at about 10,000 lines, and what's played
+  after that is lost when the tab closes.
+- A save need only agree with itself, as "Which saves load" says.
 
 ## Where the brief was silent
 

@@ -48,6 +48,12 @@ test "a word that only ends like a title can end a sentence" {
     == ["mr & mrs pry ate my m&ms", "chr*st", "dr**", "oh"]
 }
 
+test "an emoji isn't heard, and the stop after a title ends a sentence only beside another mark" {
+  expect keys("I ❤ Gran!") == ["i gran"]
+  expect keys("Baker St. Go to Dr. Who and Mr.Grimsby") == ["baker st go to dr who and mr.grimsby"]
+  expect keys("Baker St., London") == ["baker st", "london"]
+}
+
 test "a sentence ends at the full stop or the question mark of another script, and at a ‼" {
   expect keys("मैं घर हूँ। तुम कहाँ हो") == ["मैं घर हूँ", "तुम कहाँ हो"]
   expect keys("أين أنت؟ تعال هنا") == ["أين أنت", "تعال هنا"]
