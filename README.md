@@ -117,7 +117,7 @@ in a sentence, with no word between them.
   aren't, and nor are `O.K.` and `T.V.`. Other initials, such as `BBC`, `U.S.A.` and `M&S`, are.
 - To judge a line, leave out `I`, `A`, numbers, `OK`, `TV` and `&`. It's shouted if most of the
   remaining words are shouted in their own right, or if any two in a row are, even with the end of a
-  sentence between them. So adding or removing one of those never changes whether a line is shouted.
+  sentence between them. Adding or removing a left-out word never changes whether it's shouted.
 - A number is a word with no letter in it, such as `£5`, `-5` or `9:30`. `30°C`, `B`, `F***`, `a` and
   `ok` aren't left out, and count as words that aren't shouted. So `F*** OFF` isn't a shouted line.
 - Which fragments stick goes by each word, and not by the line. There a word with no small letter,
@@ -126,7 +126,7 @@ in a sentence, with no word between them.
 
 ## Limits
 
-- `No!No!` is one word, as `sh!t` is. It takes a space or a second `!` to part them.
+- `No!No!` is one word, as `sh!t` is. With a space, `No! No!` is two sentences.
 - An emoji isn't spoken, so he doesn't hear it. `I ❤ Gran!` teaches him `I Gran`.
 - The stop after `St.` or `Dr.` never ends a sentence, and `Mr.Grimsby` is one word. So
   `I live on Baker St. Go away!` is one phrase. That's for a stop on its own: with another mark
