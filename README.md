@@ -17,13 +17,42 @@ It's written in Stet, whose pages are experimental. It has only been tried in Ch
    splices. He does that at night too, and whether or not you listen.
 3. **Come home.** He speaks up when he has something apt. Set him up with a word from one of his
    phrases, or teach him something about a person's sore spot.
-4. **Have people round.** On each visit, a stranger can earn a point of trust with a cracker, and two
+4. **Answer him back.** Praise a remark to hear more of it, or scold him so that this person never
+   hears it again. To hush him until the right moment, cover him with the tea towel.
+5. **Have people round.** On each visit, a stranger can earn a point of trust with a cracker, and two
    with calm talk. Shouting costs a point, until he trusts them. After that he always will.
-5. **Fill the scrapbook.** It keeps his twelve best-timed remarks, with the sentences that each came
+6. **Fill the scrapbook.** It keeps his twelve best-timed remarks, with the sentences that each came
    from. Drive all eight people to uproar, and he makes the front page.
 
 The game is saved in your browser, and nothing that you type leaves it. "Voice" reads his words
 aloud, if your device has a voice of its own.
+
+## Answers, uproars and the tea towel
+
+Once a remark's retort has shown, you can answer it once, until your next line or the scene's end.
+An answer is a stage direction, so he hears no words in it, and it gives him no chance to speak.
+
+| Answer | What he learns | After an uproar, the audience |
+|-|-|-|
+| Praise him | The phrase is a favorite, which adds 3 to its appeal with anyone and nothing to its timing. | storms out |
+| Scold him | The phrase is no longer a favorite, and is banned for good with this audience. He may still mutter it, splice it and say it to others. Praise never lifts a ban. | stays |
+| Deny everything | Nothing. It's offered only after an uproar. | stays for the first denial that they hear in the whole game, and storms out at any other |
+
+- He keeps the three phrases most recently praised. One that has dropped out doesn't come back when
+  another is scolded. Left alone, he goes over his favorites first, least recent first, with one
+  mutter each. They make no difference to which splices he tries.
+- An uproar stops the scene: no cue follows, and no line can be said until it's answered. If the
+  audience stays, any cue that was held back then comes, and he lets it go by.
+- Moving on without answering an uproar makes the audience storm out too, even if you go before it
+  has shown. The next scene begins by saying so.
+- Once they've stormed out, nothing more can be said in that scene. He isn't alone, so he doesn't
+  rehearse. A visitor can't be let in the next day, but Maggie and Dennis are back for the next scene.
+- With anyone in the room, you can cover or uncover him, even in an uproar or after one. Neither is
+  an answer or a chance to speak. The towel stays on from scene to scene, until he's left alone.
+- Covered, he hears and learns as usual, but lets every chance pass, so his standard falls. A
+  stranger earns no trust, and uses up neither the cracker nor the calm lines. Shouting still costs
+  a point.
+- The phrasebook shows his favorites and bans, and a clipping tells how its remark was answered.
 
 ## The rules that he keeps
 
