@@ -171,6 +171,24 @@ test "a game that was saved with half words loads with no warning, and still has
   expect tab.texts(css("tbody tr > :first-child")) == ["It is 5 or 30 C bob smith", "t", "Oh sh"]
 }
 
+// The version that saved this had no answers, so its scene went on after the vicar's uproar.
+const uproar_save: [u8] = embed "samples/uproar_save.json"
+
+test "a game that was saved just after an uproar, before there were answers, plays on" {
+  tab = open_tab("/")
+  tab.store(:local, "parrot", uproar_save.utf8_lossy())
+  tab.reload()
+  expect tab.count(css(".alert")) == 0
+  say(tab, "Not a penny.")
+  expect script(tab).has("Dennis Not a penny.")
+  tab.click("Scrapbook (1)")
+  expect tab.texts(css("article h3")) == ["The vicar is drunk"]
+  choose(tab, ["The house", "Turn in for the night", "Switch off the lamp", "Burn the toast"])
+  leave_for_work(tab)
+  choose(tab, ["Let Rev. Bell in"])
+  expect tab.texts(css(".transcript h2")) == ["Day 2 The vicar calls"]
+}
+
 test "a saved game whose remark was moved to a stranger is refused, and he isn't shown in uproar" {
   tab = open_tab("/")
   forged = earlier_save.utf8_lossy().replace(`"audience":"dennis"`, `"audience":"inspector"`)
