@@ -6,7 +6,10 @@ import ./people
 import ./quotes { Quote }
 
 pub view Bubbles() {
-  live positions = List.filled_by(house.exchange.size, i => house.exchange_start + i)
+  // Once he speaks, the directions before his remark no longer describe the picture.
+  live remark_at = house.exchange.find_last_where(line => line is :remark(_)) else 0
+  live first = house.exchange_start + @remark_at
+  live positions = List.filled_by(house.shown.size - @first, i => @first + i)
   live caption = @positions.filter_map(at => narration.direction(house.now, at)).last()
 
   <div class="bubbles" aria-hidden="true" key={house.now.scene}>

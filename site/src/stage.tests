@@ -61,3 +61,18 @@ test "when he interrupts Maggie, it's her visitor who is drawn reacting" {
   expect tab.attribute(css(".figure:not(.shaken)"), "data-person") == "maggie"
   expect tab.has_text(css(".retort"), "Fetch my solicitor!")
 }
+
+test "the caption goes once he speaks" {
+  tab = open_tab("/")
+  say(tab, "Dennis burnt the toast!")
+  leave_for_work(tab)
+  choose(tab, ["Sit down to dinner"])
+  tab.type(css("#line"), "Who burnt the toast then?")
+  tab.click("Say it")
+  wait(1s)
+  expect tab.texts(css(".caption")) == ["Gerald half listens. It hasn’t stuck yet."]
+  wait(1s)
+  expect tab.count(css(".gerald .bubble")) == 1 and tab.count(css(".caption")) == 0
+  wait(5s)
+  expect tab.texts(css(".retort .verdict")) == ["Uproar"] and tab.count(css(".caption")) == 0
+}
