@@ -38,6 +38,9 @@
 
 .portrait { display: block }
 
+/* Gran's hair is as pale as a portrait's background. */
+.portrait .silver { fill: #b9b9c6; stroke: #74747f; stroke-width: 1.5; stroke-linejoin: round }
+
 @keyframes shake {
   50% { transform: rotate(-1.5deg) }
 }

@@ -114,7 +114,7 @@ view Face(reaction: Reaction?) {
 view HairBehind(person: Person) {
   match person {
     :maggie => <path fill="#a5482a" d="M-50 40Q-58-48 0-48T48 40Q0 52-50 40Z"/>
-    :gran => <circle fill="#dcdce4" cx="-10" cy="-48" r="17"/>
+    :gran => <circle class="silver" fill="#dcdce4" cx="-10" cy="-48" r="17"/>
     :neighbor => <ellipse fill="#f0c858" cy="-24" rx="45" ry="44"/>
     :boss => <path fill="#221c22" d="M-46 28V-10Q-44-48 0-48T44-10V28Z"/>
     else => {}
@@ -132,7 +132,7 @@ view HairInFront(person: Person) {
       <path fill="#5b3a26" d="M-8 20Q-2 10 7 14Q16 10 22 20Q14 21 7 18Q0 21-8 20Z"/>
     }
     :gran => {
-      <path fill="#dcdce4" d="M-38 2Q-44-44 0-44T37-6Q26-26 6-30Q-20-26-28 2Z"/>
+      <path class="silver" fill="#dcdce4" d="M-38 2Q-44-44 0-44T37-6Q26-26 6-30Q-20-26-28 2Z"/>
       <Spectacles/>
     }
     :neighbor => {
