@@ -3,25 +3,35 @@ import ./meaning
 import ./memory { Memory }
 import ./people { Person }
 import ./reactions { Motive, Opening, Performance }
+import ./training { Training }
 import ./words { Word }
 
 // He picks the phrase that appeals to him most, or holds his tongue if none reaches his standard.
-pub fn choose(known: Memory, opening: Opening, past: [Performance], standard: Int) -> Performance? {
+pub fn choose(
+  known: Memory,
+  taught: Training,
+  opening: Opening,
+  past: [Performance],
+  standard: Int,
+) -> Performance? {
   claim if result is some(chosen) {
-    known.is_rehearsed(chosen.phrase) and chosen.opening == opening
+    known.is_rehearsed(chosen.phrase)
+      and chosen.opening == opening
+      and not taught.forbids(chosen.phrase, opening.audience)
   }
 
-  claim is_best_choice(result, known, opening, past, standard)
+  claim is_best_choice(result, known, taught, opening, past, standard)
   claim if result is some(chosen) {
     chosen.timing == reactions.timing(known, chosen.phrase, opening, past)
   }
 
-  room = read_room(known, opening, past)
+  room = read_room(known, taught, opening, past)
   appeals: List<Int?> = List.filled_by(known.phrases.size, id => {
-    if is_ready(known, id, opening, past) { some(appeal(known, id, room, past)) } else { none }
+    is_allowed = is_ready(known, id, opening, past) and not taught.forbids(id, opening.audience)
+    if is_allowed { some(appeal(known, id, room, past)) } else { none }
   })
 
-  id = try favorite(appeals, standard)
+  id = try winner(appeals, standard)
   motive = strongest(urges(known, id, room))
   Performance { phrase: id, opening, motive, timing: reactions.timing(known, id, opening, past) }
 }
@@ -31,31 +41,39 @@ pub fn choose(known: Memory, opening: Opening, past: [Performance], standard: In
 pub spec fn is_best_choice(
   choice: Performance?,
   known: Memory,
+  taught: Training,
   opening: Opening,
   past: [Performance],
   standard: Int,
 ) -> Bool {
   opaque
-  room = read_room(known, opening, past)
+  room = read_room(known, taught, opening, past)
   match choice {
     some(chosen) => chosen.opening == opening
-      and could_use(known, chosen.phrase, opening, past)
+      and could_use(known, taught, chosen.phrase, opening, past)
       and appeal(known, chosen.phrase, room, past) >= standard
       and every id in 0..known.phrases.size {
-        if could_use(known, id, opening, past) {
+        if could_use(known, taught, id, opening, past) {
           (appeal(known, id, room, past), id)
             <= (appeal(known, chosen.phrase, room, past), chosen.phrase)
         }
       }
     none => every id in 0..known.phrases.size {
-      if could_use(known, id, opening, past) { appeal(known, id, room, past) < standard }
+      if could_use(known, taught, id, opening, past) { appeal(known, id, room, past) < standard }
     }
   }
 }
 
 // This is kept apart from `is_ready`, so that a slip there can't change the claim too.
-spec fn could_use(known: Memory, id: Int, opening: Opening, past: [Performance]) -> Bool {
-  known.times_rehearsed(id) > 0 and every it in past {
+spec fn could_use(
+  known: Memory,
+  taught: Training,
+  id: Int,
+  opening: Opening,
+  past: [Performance],
+) -> Bool {
+  is_banned = taught.bans.has(training.Ban { phrase: id, audience: opening.audience })
+  known.times_rehearsed(id) > 0 and not is_banned and every it in past {
     if it.phrase == id {
       it.opening.day != opening.day or it.opening.scene != opening.scene
     }
@@ -63,20 +81,25 @@ spec fn could_use(known: Memory, id: Int, opening: Opening, past: [Performance])
 }
 
 // What he makes of an opening, worked out once for all of his phrases.
-data Room { opening: Opening, line: List<Word>, tastes: Map<Text, Int> }
+data Room { opening: Opening, line: List<Word>, tastes: Map<Text, Int>, favorites: List<Int> }
 
-fn read_room(known: Memory, opening: Opening, past: [Performance]) -> Room {
-  Room { opening, line: words.all_in(opening.line), tastes: tastes(known, opening.audience, past) }
+fn read_room(known: Memory, taught: Training, opening: Opening, past: [Performance]) -> Room {
+  Room {
+    opening,
+    line: words.all_in(opening.line),
+    tastes: tastes(known, opening.audience, past),
+    favorites: taught.favorites,
+  }
 }
 
 // Each phrase has an appeal, or none if he can't use it now. A tie goes to the newer phrase.
-fn favorite(appeals: [Int?], standard: Int) -> Int? {
-  claim is_favorite(result, appeals, standard)
+fn winner(appeals: [Int?], standard: Int) -> Int? {
+  claim is_winner(result, appeals, standard)
 
   var best: Int? = none, to_match = standard
   for id, found in appeals {
-    // `best` is the favorite of those seen so far.
-    invariant is_favorite(best, appeals[..id], standard)
+    // `best` is the winner of those seen so far.
+    invariant is_winner(best, appeals[..id], standard)
     invariant if best is some(at) { appeals[at] == to_match } else { to_match == standard }
 
     if found is some(score) and score >= to_match {
@@ -88,7 +111,7 @@ fn favorite(appeals: [Int?], standard: Int) -> Int? {
   best
 }
 
-spec fn is_favorite(chosen: Int?, appeals: [Int?], standard: Int) -> Bool {
+spec fn is_winner(chosen: Int?, appeals: [Int?], standard: Int) -> Bool {
   match chosen {
     some(id) => 0 <= id < appeals.size
       and appeals[id] is some(top)
@@ -127,6 +150,7 @@ fn urges(known: Memory, id: Int, room: Room) -> List<Urge> {
     Urge { motive: :past_success, strength: track_record.clamp(-3, 3) },
     Urge { motive: :situation, strength: if belongs_here { 2 } else { 0 } },
     Urge { motive: :pride, strength: if known.is_spliced(id) { 2 } else { 0 } },
+    Urge { motive: :praise, strength: if room.favorites.has(id) { 3 } else { 0 } },
   ]
 }
 

@@ -1,4 +1,4 @@
-import ./helpers { after, knowing, told }
+import ./helpers { after, knowing, praised, told }
 import ./memory { Heard, Joint }
 import ./scenes { Scene }
 
@@ -7,8 +7,14 @@ fn rehearsed(take known: Memory) -> Memory {
   known
 }
 
-fn pick(known: Memory, opening: Opening, past: [Performance] = [], standard: Int = 0) -> Text {
-  chosen = choose(known, opening, past, standard) else return "nothing"
+fn pick(
+  known: Memory,
+  opening: Opening,
+  past: [Performance] = [],
+  standard: Int = 0,
+  taught: Training = Training(),
+) -> Text {
+  chosen = choose(known, taught, opening, past, standard) else return "nothing"
   "{known.text(chosen.phrase)} ({chosen.motive.name})"
 }
 
@@ -68,7 +74,7 @@ test "he tires of a phrase that this person has heard, or that he has used today
 }
 
 fn appeal_of(known: Memory, id: Int, opening: Opening, past: [Performance] = []) -> Int {
-  appeal(known, id, read_room(known, opening, past), past)
+  appeal(known, id, read_room(known, Training(), opening, past), past)
 }
 
 test "what the last line and the audience add to a phrase's appeal" {
@@ -104,4 +110,21 @@ test "a phrase loses four points each time that this person heard it, and three 
   opening = after("Hello.", :gran, day: 3)
   expect appeal_of(known, 0, opening, past: [told(0, :gran, 1), told(0, :gran, 1, day: 2)]) == -8
   expect appeal_of(known, 0, opening, past: [told(0, :vicar, 1, day: 3)]) == -3
+}
+
+test "praise adds 3 to a phrase's appeal with anyone, and nothing to its timing" {
+  (known, taught) = (rehearsed(knowing("Purple hat. Big ears.")), praised([0, 0]))
+  opening = after("Hello.", each(Scene.gran, :dinner))
+  expect pick(known, opening, standard: 3, taught: taught) == "Purple hat (praise)"
+  expect pick(known, opening, standard: 4, taught: taught) == "nothing"
+  expect choose(known, taught, opening, [], 3)?.timing == 0
+}
+
+test "he passes over a phrase that's banned with this audience, even if it's a favorite" {
+  known = rehearsed(knowing("Purple hat. Big ears."))
+  var taught = Training()
+  taught.scold(0, :gran)
+  taught.praise(0)
+  expect pick(known, after("Your hat?", :gran), taught: taught) == "Big ears (boredom)"
+  expect pick(known, after("Your hat?", :vicar), taught: taught) == "Purple hat (echo)"
 }

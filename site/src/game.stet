@@ -10,6 +10,7 @@ import ./practice
 import ./reactions { Opening, Performance }
 import ./scenes { Scene }
 import ./script { Beat }
+import ./training { Training }
 import ./trust { Trust }
 import ./words { Sentence, Tone }
 
@@ -43,11 +44,13 @@ pub type Game {
   pub readonly memory: Memory = Memory(),
   pub readonly trust: Trust = Trust(),
   pub readonly performances: List<Performance> = [],
+  pub readonly training: Training = Training(),
 }
   claim every it in @performances { may_perform(@memory, @trust, it) }
   claim every line in @lines { is_in_character(line, @memory, @trust, @scene) }
   claim every id in @unheard { is_in_character(:mutter(id), @memory, @trust, @scene) }
   claim every id in @overheard { @memory.is_rehearsed(id) }
+  claim every id in @training.favorites { @memory.is_rehearsed(id) }
   claim every it in @memory.heard { not it.scene.is_empty() }
 
   // He hears only what's typed, and rehearses only when he has the room to himself.
@@ -175,7 +178,7 @@ spec fn Game.chose_well(
   opening = Opening { scene: @scene, day: @day, audience, speaker, line }
   remark = if @has_answered(speaker, past) { @performances.last() } else { none }
   if @trust.trusts(audience) {
-    choice.is_best_choice(remark, @memory, opening, past, standard)
+    choice.is_best_choice(remark, @memory, @training, opening, past, standard)
   } else {
     remark is none
   }
@@ -269,7 +272,7 @@ pub fn Game.go(edit self, next: Scene, seed: Int) {
   @scene = next
   if next.is_empty() {
     var rng = random.new(seed)
-    @unheard = practice.practice(edit @memory, edit rng)
+    @unheard = practice.practice(edit @memory, @training.favorites, edit rng)
     return
   }
 
@@ -408,7 +411,7 @@ fn Game.pipe_up(edit self, speaker: Person, line: Str) -> Bool {
   if not @trust.trusts(audience) { return false }
 
   opening = Opening { scene: @scene, day: @day, audience, speaker, line }
-  performance = choice.choose(@memory, opening, @performances, @progress.standard) else {
+  performance = choice.choose(@memory, @training, opening, @performances, @progress.standard) else {
     @progress.standard = max(@progress.standard - 1, 0)
     return false
   }

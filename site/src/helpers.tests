@@ -2,6 +2,7 @@ import ./game { Game }
 import ./memory { Heard, Memory }
 import ./reactions { Opening, Performance }
 import ./scenes { Scene }
+import ./training { Training }
 import ./words
 
 // A memory in which each sentence has been picked up whole.
@@ -22,6 +23,12 @@ pub fn after(line: Str, scene: Scene, day: Int = 9) -> Opening {
 
 pub fn told(phrase: Int, scene: Scene, timing: Int, day: Int = 1) -> Performance {
   Performance { phrase, opening: after("Well?", scene, day: day), motive: :boredom, timing }
+}
+
+pub fn praised(phrases: [Int]) -> Training {
+  var taught = Training()
+  for phrase in phrases { taught.praise(phrase) }
+  taught
 }
 
 pub fn say_all(edit game: Game, lines: [Str]) {

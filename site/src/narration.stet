@@ -63,6 +63,7 @@ pub fn explain(performance: Performance) -> Text {
     :past_success => "He chose it because those words had worked on {audience} before."
     :pride => "He chose it because he had made it up himself."
     :boredom => "He chose it because he had been quiet for long enough."
+    :praise => "He chose it because he had been praised for it."
   }
 }
 

@@ -1,5 +1,5 @@
-// What the parrot does when the room is empty: he goes over his new fragments, and tries joining
-// them to each other and to his old ones.
+// What the parrot does when the room is empty: he goes over his favorites and his new fragments,
+// and tries joining the fragments to each other and to his old ones.
 import random { Rng }
 import ./meaning
 import ./memory { Joint, Memory }
@@ -11,7 +11,9 @@ const longest_splice = 12
 const phrases_in_mind = 16
 
 // Returns the phrases that he muttered, in order.
-pub fn practice(edit known: Memory, edit rng: Rng) -> List<Int> {
+pub fn practice(edit known: Memory, favorites: [Int], edit rng: Rng) -> List<Int> {
+  proved require every id in favorites { known.is_rehearsed(id) }
+  claim favorites.is_prefix_of(result)
   claim known.heard == old known.heard
   claim every id in result { known.is_rehearsed(id) }
   claim every id in 0..old known.phrases.size {
@@ -29,8 +31,13 @@ pub fn practice(edit known: Memory, edit rng: Rng) -> List<Int> {
   }
 
   var session = List<Int>()
+  for id in favorites {
+    known.rehearse(id)
+    session.push(id)
+  }
+
   for step in plan(known) {
-    id = choose(edit known, step, session, edit rng) else continue
+    id = choose(edit known, step, session, favorites.size, edit rng) else continue
     known.rehearse(id)
     session.push(id)
   }
@@ -54,12 +61,13 @@ fn plan(known: Memory) -> List<Step> {
   steps
 }
 
-fn choose(edit known: Memory, step: Step, session: [Int], edit rng: Rng) -> Int? {
+// The session began with this many favorites, which have no bearing on the splices that he tries.
+fn choose(edit known: Memory, step: Step, session: [Int], favorites: Int, edit rng: Rng) -> Int? {
   claim known.heard == old known.heard and known.has_only_learned_since(old known)
 
   match step {
     :go_over(id) => id
-    :invent => known.splice(try choose_joint(known, session, edit rng))
+    :invent => known.splice(try choose_joint(known, session[favorites..], edit rng))
     :fill_in if session.size < shortest_session => rng.choice(old_phrases(known, session))
     :fill_in => none
   }

@@ -1,9 +1,9 @@
 import ./helpers { knowing }
 import ./memory { Heard }
 
-fn mutters(edit known: Memory, seed: Int) -> List<Text> {
+fn mutters(edit known: Memory, seed: Int, favorites: [Int] = []) -> List<Text> {
   var rng = random.new(seed)
-  session = practice(edit known, edit rng)
+  session = practice(edit known, favorites, edit rng)
   session.map(id => known.text(id))
 }
 
@@ -61,4 +61,23 @@ test "he doesn't invent what he has heard somebody say" (seed: Int) {
   var known = knowing("Bob is tall. Sue is small.")
   known.hear(Heard { sentence: words.sentences("I think Bob is small")[0], scene: :phone, day: 1 })
   expect mutters(edit known, seed)[2..] == ["Sue is tall"]
+}
+
+test "he goes over his favorites first, with one mutter each" (seed: Int) {
+  var known = knowing("Good morning. Oh bother. Big feet. Sleep tight.")
+  for id in 0..3 { known.rehearse(id) }
+  expect mutters(edit known, seed, favorites: [2, 0]) == ["Big feet", "Good morning", "Sleep tight"]
+  expect known.phrases.map(it => it.rehearsals) == [2, 1, 2, 1]
+
+  said = mutters(edit known, seed, favorites: [1])
+  expect said[0] == "Oh bother" and said.size == 3 and Set.of(said).size == 3
+}
+
+test "his favorites make no difference to the splices that he tries" (seed: Int) {
+  var plain = knowing("The rent is in the post. My boss is a dragon. I hid the cat in a box.")
+  _ = mutters(edit plain, seed)
+  var fond = copy plain
+  _ = mutters(edit plain, seed)
+  _ = mutters(edit fond, seed, favorites: [2, 4])
+  expect fond.phrases.map(it => it.places) == plain.phrases.map(it => it.places)
 }

@@ -10,7 +10,7 @@ import ./words { Word }
 pub data Opening { scene: Scene, day: Int, audience: Person, speaker: Person, line: Text }
 
 // What counted most with him when he chose a remark.
-pub type Motive = echo | situation | audience | past_success | pride | boredom
+pub type Motive = echo | situation | audience | past_success | pride | boredom | praise
 
 pub data Performance { phrase: Int, opening: Opening, motive: Motive, timing: Int }
 

@@ -10,10 +10,14 @@ const awkward_save: [u8] = embed "samples/awkward_save.json"
 
 fn load(saved: Str) -> Game? { json.try_decode<Game>(saved) }
 
-test "an honest save from an earlier version loads, and is written back unchanged" {
+fn with_new_fields(saved: Str) -> Text {
+  saved[..saved.size - 1] + `,"training":{"favorites":[],"bans":[]}}`
+}
+
+test "an honest save from an earlier version loads, and is written back with only blank new fields" {
   saved = each(earlier_save, awkward_save).utf8_lossy()
   game = load(saved) else panic("it was refused")
-  expect json.encode(game) == saved.trim()
+  expect json.encode(game) == with_new_fields(saved.trim())
 }
 
 test "an honest save keeps its awkward spellings, and each visitor's trust" {
