@@ -24,6 +24,7 @@ claim never uses Storage.set except [house.saved, house.play, house.start_over]
 // One move can't bring another with it, such as a line that's said whenever a cracker is offered.
 claim never uses Game.say except [house.say]
 claim never uses Game.go except [house.go]
+claim never uses Game.answer except [house.answer]
 claim never uses Game.offer_cracker except [house.offer_cracker]
 
 type Part = house | scrapbook | phrasebook

@@ -1,5 +1,7 @@
 // What the player can do: say a line, or move on to another scene.
 import icons { Icon }
+import ./answers { Answer }
+import ./handling { Handling }
 import ./hints
 import ./house
 import ./scenes { Scene }
@@ -21,6 +23,7 @@ task drop_draft {
 pub view Controls() {
   <div class="controls">
     if not house.now.scene.is_empty() { <SayForm key={house.now.scene}/> }
+    if not house.now.scene.is_empty() { <Handling on.answer={give(value)}/> }
     if house.now.scene.visitor() is some(visitor) { <VisitInProgress visitor={visitor}/> }
     <p class="hint"><Icon name={icons.feather}/>{hints.hint(house.now)}</p>
     <NextScenes/>
@@ -76,12 +79,25 @@ view SayForm() {
 action begin(scene: Scene) {
   skip if running
 
+  if give.running { return }
   house.go(scene)
   Window.scroll_into_view("top")
-
-  // On a phone, the keyboard would come up and hide the room.
-  if not scene.is_empty() and not Window.matches_media("(pointer: coarse)") { Window.focus("line") }
+  if not scene.is_empty() { focus_line() }
   await sleep(400ms)
+}
+
+// An answer's buttons go too, and a scene's may take their place.
+action give(answer: Answer) {
+  skip if running
+
+  house.answer(answer)
+  focus_line()
+  await sleep(400ms)
+}
+
+fn focus_line() {
+  // On a phone, the keyboard would come up and hide the room.
+  if not Window.matches_media("(pointer: coarse)") { Window.focus("line") }
 }
 
 view NextScenes() {

@@ -1,6 +1,7 @@
 // The whole game: the days and scenes of the house, and the parrot's part in them.
 import json { Json }
 import random
+import ./answers { Answer }
 import ./attention
 import ./choice
 import ./lines { Aside, Line }
@@ -23,12 +24,16 @@ const gentle_words_per_visit = 2
 type Day = Int where it >= 1
 type Count = Int where it >= 0
 
+// A remark stays unanswered until it's answered, or the household says its next line.
+pub type Phase = talk | unanswered
+
 // What starts afresh with each scene.
 pub data Progress {
   turn: Count = 0,
   standard: Count = first_standard,
   gentle_words: Count = 0,
   has_had_cracker: Bool = false,
+  phase: Phase = :talk,
 }
 
 pub type Game {
@@ -45,6 +50,8 @@ pub type Game {
   pub readonly trust: Trust = Trust(),
   pub readonly performances: List<Performance> = [],
   pub readonly training: Training = Training(),
+  // How each remark was answered, by its position in `performances`.
+  pub readonly answers: Map<Int, Answer> = Map(),
 }
   claim every it in @performances { may_perform(@memory, @trust, it) }
   claim every line in @lines { is_in_character(line, @memory, @trust, @scene) }
@@ -52,6 +59,19 @@ pub type Game {
   claim every id in @overheard { @memory.is_rehearsed(id) }
   claim every id in @training.favorites { @memory.is_rehearsed(id) }
   claim every it in @memory.heard { not it.scene.is_empty() }
+
+  // Each answer is to a remark that he made, and each scolding has left its ban.
+  claim every at, answer in @answers {
+    @performances.get(at) is some(it)
+      and (answer != :scolding or @training.forbids(it.phrase, it.opening.audience))
+  }
+
+  // Only his latest remark can be waiting for an answer, and only in its own scene.
+  claim if @progress.phase == :unanswered {
+    @performances.last() is some(it)
+      and it.opening.scene == @scene
+      and not @answers.has(@performances.size - 1)
+  }
 
   // He hears only what's typed, and rehearses only when he has the room to himself.
   claim every method except [say] { @memory.heard == old @memory.heard }
@@ -90,6 +110,7 @@ pub type Game {
 
   claim every pub method except [say, offer_cracker] { identical(@trust, old @trust) }
 
+Phase is Json
 Progress is Json
 pub Game is Json
 
@@ -176,7 +197,7 @@ spec fn Game.chose_well(
 ) -> Bool {
   audience = @scene.audience else return true
   opening = Opening { scene: @scene, day: @day, audience, speaker, line }
-  remark = if @has_answered(speaker, past) { @performances.last() } else { none }
+  remark = if @has_spoken_after(speaker, past) { @performances.last() } else { none }
   if @trust.trusts(audience) {
     choice.is_best_choice(remark, @memory, @training, opening, past, standard)
   } else {
@@ -192,7 +213,7 @@ spec fn Game.chose_well_at_cue(self, past: [Performance], standard: Int) -> Bool
   }
 }
 
-spec fn Game.has_answered(self, speaker: Person, past: [Performance]) -> Bool {
+spec fn Game.has_spoken_after(self, speaker: Person, past: [Performance]) -> Bool {
   @performances.size > past.size and @performances[past.size].opening.speaker == speaker
 }
 
@@ -201,7 +222,7 @@ spec fn Game.has_only_spoken_since(self, before: Game) -> Bool {
     ..before,
     lines: @lines,
     performances: @performances,
-    progress: Progress { ..before.progress, standard: @progress.standard },
+    progress: Progress { ..before.progress, standard: @progress.standard, phase: @progress.phase },
   })
 }
 
@@ -314,7 +335,8 @@ pub fn Game.say(edit self, line: Str) -> Bool {
   claim if result {
     (past, standard) = (old @performances, old @progress.standard)
     @chose_well(@scene.speaker, line, past, standard)
-      and (@has_answered(@scene.speaker, past) or @chose_well_at_cue(past, max(standard - 1, 0)))
+      and (@has_spoken_after(@scene.speaker, past)
+        or @chose_well_at_cue(past, max(standard - 1, 0)))
   }
 
   sentences = words.sentences(line)
@@ -325,6 +347,7 @@ pub fn Game.say(edit self, line: Str) -> Bool {
   @lines.push(:uptake(uptake))
   @weigh_up_stranger(words.tone(sentences))
   @progress.turn += 1
+  @progress.phase = :talk
 
   // If he interrupts the speaker, he lets the next cue go by.
   if @pipe_up(@scene.speaker, line) {
@@ -337,6 +360,26 @@ pub fn Game.say(edit self, line: Str) -> Bool {
   }
 
   true
+}
+
+// The remark that can still be answered.
+pub fn Game.open_remark(self) -> Performance? {
+  if @progress.phase == :unanswered { @performances.last() } else { none }
+}
+
+pub fn Game.can_answer(self, _: Answer) -> Bool { @open_remark() is not none }
+
+// Does nothing if that answer isn't on offer.
+pub fn Game.answer(edit self, answer: Answer) {
+  remark = @open_remark() else return
+  match answer {
+    :praise => @training.praise(remark.phrase)
+    :scolding => @training.scold(remark.phrase, remark.opening.audience)
+  }
+
+  @answers[@performances.size - 1] = answer
+  @progress.phase = :talk
+  @lines.push(:answer(answer))
 }
 
 pub fn Game.has_use_for_gentle_words(self) -> Bool {
@@ -399,7 +442,7 @@ fn Game.give_cue(edit self) {
 fn Game.pipe_up(edit self, speaker: Person, line: Str) -> Bool {
   proved require speaker == @scene.speaker or @scene.audience == speaker
   claim @chose_well(speaker, line, old @performances, old @progress.standard)
-  claim result == @has_answered(speaker, old @performances)
+  claim result == @has_spoken_after(speaker, old @performances)
   claim result or @performances == old @performances
   claim if not result and @scene.audience is some(person) and @trust.trusts(person) {
     @progress.standard == max(old @progress.standard - 1, 0)
@@ -417,6 +460,7 @@ fn Game.pipe_up(edit self, speaker: Person, line: Str) -> Bool {
   }
 
   @progress.standard = standard_after_a_remark
+  @progress.phase = :unanswered
   @performances.push(performance)
   @lines.push(:remark(performance))
   @lines.push(:retort(performance))

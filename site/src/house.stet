@@ -1,5 +1,6 @@
 // The saved game, and the pace at which its lines are shown.
 import storage
+import ./answers { Answer }
 import ./clippings
 import ./game { Game }
 import ./lines { Line }
@@ -36,6 +37,10 @@ pub live performed: List<Performance> =
 
 pub live clipped = clippings.best(@performed)
 
+// Nor can it be answered until then.
+pub live is_retort_pending = @now.lines[@shown.size..].any(line => line is :retort(_))
+pub live offered_answers = Answer.all.filter(it => not @is_retort_pending and @now.can_answer(it))
+
 // Every move is saved through this, so that a claim can rule out any other write to the storage.
 fn play<R: Owned>(move: pure fn(edit Game) -> R) -> R {
   @saved.change(it => make_move(edit it, move))
@@ -61,6 +66,12 @@ pub fn go(next: Scene) {
   seed = Random.below(1_000_000_000)
   play(it => it.go(next, seed))
   play_out(@now.lines.size - 1)
+}
+
+pub fn answer(given: Answer) {
+  before = @now.lines.size
+  play(it => it.answer(given))
+  play_out(@now.lines.size - before - 1)
 }
 
 pub fn offer_cracker() {

@@ -1,5 +1,6 @@
 // The lines of a scene, in the order that they happen.
 import json { Json }
+import ./answers { Answer }
 import ./attention { Uptake }
 import ./reactions { Performance }
 
@@ -11,6 +12,7 @@ pub type Line =
   | remark(Performance)
   | retort(Performance)
   | mutter(phrase: Int)
+  | answer(Answer)
 
 // Something that the parrot does without a word.
 pub type Aside = alibi | denial | warmed | frightened | fed | won_over

@@ -1,4 +1,5 @@
 // The stage directions. They describe the parrot, and never put words in his mouth.
+import ./answers { Answer }
 import ./attention { Uptake }
 import ./game { Game }
 import ./lines { Aside }
@@ -29,7 +30,16 @@ pub fn direction(game: Game, at: Int) -> Text? {
   match try game.lines.get(at) {
     :uptake(uptake) => describe_uptake(uptake, game.memory)
     :aside(aside) => describe_aside(aside, try game.scene.audience, game.day + at)
+    :answer(answer) =>
+      describe_answer(answer, game.scene.speaker, try game.scene.audience)
     else => none
+  }
+}
+
+fn describe_answer(answer: Answer, speaker: Person, audience: Person) -> Text {
+  match answer {
+    :praise => "{speaker.title} slips Gerald a nut. That one is now a favorite."
+    :scolding => "{speaker.title} wags a finger. Gerald won’t say that to {audience.title} again."
   }
 }
 

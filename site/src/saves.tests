@@ -11,7 +11,8 @@ const awkward_save: [u8] = embed "samples/awkward_save.json"
 fn load(saved: Str) -> Game? { json.try_decode<Game>(saved) }
 
 fn with_new_fields(saved: Str) -> Text {
-  saved[..saved.size - 1] + `,"training":{"favorites":[],"bans":[]}}`
+  saved[..saved.size - 1].replace(`},"lines":`, `,"phase":"talk"},"lines":`)
+    + `,"training":{"favorites":[],"bans":[]},"answers":[]}`
 }
 
 test "an honest save from an earlier version loads, and is written back with only blank new fields" {

@@ -13,7 +13,8 @@ live pose = house.exchange.filter_map(pose_for).last() else Pose.idle
 
 table pose_for(line: Line) -> Pose? {
   :remark(_)                          => some(:performing)
-  :retort(_)                          => some(:smug)
+  :retort(_) or :answer(:praise) => some(:smug)
+  :answer(_) => some(:innocent)
   :aside(:alibi) or :aside(:denial) or :aside(:frightened) => some(:innocent)
   :aside(_) or :uptake(:picked_up(_)) => some(:listening)
   else                                => none
