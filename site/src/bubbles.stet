@@ -35,6 +35,9 @@ pub view Bubbles() {
             <span class="verdict reaction-{it.reaction().name}">{it.reaction().label}</span>
             {people.retort(it.opening.audience, it.reaction())}
           </p>
+          :reply(outcome) => if house.now.scene.audience is some(audience) {
+            <p class="bubble">{people.reply(audience, outcome)}</p>
+          }
           else => {}
         }
       }

@@ -24,7 +24,9 @@ pub view Controls() {
   <div class="controls">
     if not house.now.scene.is_empty() { <SayForm key={house.now.scene}/> }
     if not house.now.scene.is_empty() { <Handling on.answer={give(value)}/> }
-    if house.now.scene.visitor() is some(visitor) { <VisitInProgress visitor={visitor}/> }
+    if house.now.scene.visitor() is some(visitor) and not house.now.has_stormed_out() {
+      <VisitInProgress visitor={visitor}/>
+    }
     <p class="hint"><Icon name={icons.feather}/>{hints.hint(house.now)}</p>
     <NextScenes/>
   </div>
@@ -33,7 +35,18 @@ pub view Controls() {
 view SayForm() {
   var refusal: Text? = none
 
+  live placeholder = if not house.is_stopped {
+    "Anything at all. He’s only a bird."
+  } else if house.now.has_stormed_out() {
+    "There’s nothing more to be said."
+  } else {
+    "Answer him first."
+  }
+
   fn submit() {
+    // A line that's typed in a hurry can run into an uproar that hasn't shown yet. It's kept.
+    if not house.now.can_say_a_line() { return house.catch_up() }
+
     length = @draft.trim().char_count()
     if length > longest_line {
       @refusal = "A line can have {longest_line} characters, and that has {length}."
@@ -59,13 +72,14 @@ view SayForm() {
       id="line"
       autocomplete="off"
       enterkeyhint="send"
-      placeholder="Anything at all. He’s only a bird."
+      placeholder={@placeholder}
+      disabled={house.is_stopped}
       value={edit @draft}
       on.input={@refusal = none}
     />
-    <button class="primary">"Say it"</button>
+    <button class="primary" disabled={house.is_stopped}>"Say it"</button>
     if house.now.beat() is some(beat) {
-      <button type="button" on.click={borrow(beat.idea)}>
+      <button type="button" disabled={house.is_stopped} on.click={borrow(beat.idea)}>
         <Icon name={icons.lightbulb}/>
         "Give me a line"
       </button>

@@ -25,7 +25,7 @@ type Day = Int where it >= 1
 type Count = Int where it >= 0
 
 // A remark stays unanswered until it's answered, or the household says its next line.
-pub type Phase = talk | unanswered
+pub type Phase = talk | unanswered | stormed_out
 
 // What starts afresh with each scene.
 pub data Progress {
@@ -280,6 +280,7 @@ pub fn Game.go(edit self, next: Scene, seed: Int) {
   if not @next_scenes().has(next) { return }
 
   was_alone = @scene.is_empty()
+  outraged = if @is_in_uproar() { @scene.audience } else { none }
   if @scene.hour == :night {
     @day += 1
     @earlier_today = []
@@ -291,6 +292,7 @@ pub fn Game.go(edit self, next: Scene, seed: Int) {
   @unheard = []
   @progress = Progress {}
   @scene = next
+  if outraged is some(person) { @lines.push(:left_in_uproar(person)) }
   if next.is_empty() {
     var rng = random.new(seed)
     @unheard = practice.practice(edit @memory, @training.favorites, edit rng)
@@ -318,9 +320,13 @@ pub fn Game.eavesdrop(edit self) {
   @lines.push(:mutter(id))
 }
 
-// The household says a line. Returns false if it has no words, or nobody's in the room to say it.
+pub fn Game.can_say_a_line(self) -> Bool {
+  not @scene.is_empty() and not @is_in_uproar() and not @has_stormed_out()
+}
+
+// The household says a line. Returns false if it has no words, or no line can be said now.
 pub fn Game.say(edit self, line: Str) -> Bool {
-  claim result == (not old @scene.is_empty() and not words.sentences(line).is_empty())
+  claim result == (old @can_say_a_line() and not words.sentences(line).is_empty())
   claim if not result { identical(self, old self) }
   claim if result {
     @memory.heard
@@ -340,7 +346,7 @@ pub fn Game.say(edit self, line: Str) -> Bool {
   }
 
   sentences = words.sentences(line)
-  if @scene.is_empty() or sentences.is_empty() { return false }
+  if not @can_say_a_line() or sentences.is_empty() { return false }
 
   uptake = attention.listen(edit @memory, sentences, @scene, @day)
   @lines.push(:typed(line))
@@ -349,9 +355,9 @@ pub fn Game.say(edit self, line: Str) -> Bool {
   @progress.turn += 1
   @progress.phase = :talk
 
-  // If he interrupts the speaker, he lets the next cue go by.
+  // If he interrupts the speaker, he lets the next cue go by. An uproar holds it back.
   if @pipe_up(@scene.speaker, line) {
-    if @beat() is some(beat) { @lines.push(:cue(beat.cue)) }
+    if not @is_in_uproar() { @let_cue_go_by() }
   } else {
     @give_cue()
 
@@ -367,19 +373,44 @@ pub fn Game.open_remark(self) -> Performance? {
   if @progress.phase == :unanswered { @performances.last() } else { none }
 }
 
-pub fn Game.can_answer(self, _: Answer) -> Bool { @open_remark() is not none }
+pub fn Game.is_in_uproar(self) -> Bool { @open_remark()?.reaction() == :uproar }
+
+pub fn Game.has_stormed_out(self) -> Bool { @progress.phase == :stormed_out }
+
+pub fn Game.can_answer(self, answer: Answer) -> Bool {
+  if answer == :denial { @is_in_uproar() } else { @open_remark() is not none }
+}
+
+pub fn Game.has_heard_a_denial(self, person: Person) -> Bool {
+  @answers.any((at, it) => it == :denial and @performances[at].opening.audience == person)
+}
 
 // Does nothing if that answer isn't on offer.
 pub fn Game.answer(edit self, answer: Answer) {
   remark = @open_remark() else return
+  if not @can_answer(answer) { return }
+
+  audience = remark.opening.audience
+  outcome = answers.outcome(answer, @has_heard_a_denial(audience))
   match answer {
     :praise => @training.praise(remark.phrase)
-    :scolding => @training.scold(remark.phrase, remark.opening.audience)
+    :scolding => @training.scold(remark.phrase, audience)
+    :denial => {}
   }
 
   @answers[@performances.size - 1] = answer
   @progress.phase = :talk
   @lines.push(:answer(answer))
+  if remark.reaction() != :uproar { return }
+
+  @lines.push(:reply(outcome))
+  if outcome == :storms_out {
+    @progress.phase = :stormed_out
+    @lines.push(:walkout)
+  } else if remark.opening.speaker != audience {
+    // He interrupted the household's line, so its cue is still to come.
+    @let_cue_go_by()
+  }
 }
 
 pub fn Game.has_use_for_gentle_words(self) -> Bool {
@@ -436,6 +467,10 @@ fn Game.give_cue(edit self) {
   beat = @beat() else return
   @lines.push(:cue(beat.cue))
   _ = @pipe_up(audience, beat.cue)
+}
+
+fn Game.let_cue_go_by(edit self) {
+  if @beat() is some(beat) { @lines.push(:cue(beat.cue)) }
 }
 
 // Gives him his chance after a line, and returns whether he took it.

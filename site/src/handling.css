@@ -4,6 +4,7 @@
   flex-wrap: wrap;
   align-items: center;
   gap: 0.5rem;
+  outline: none;
 }
 
 /* The row is always there, so that the buttons below don't shift when he speaks. */

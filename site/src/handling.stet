@@ -3,13 +3,21 @@ import ./answers { Answer }
 import ./house
 
 pub view Handling(on.answer: Answer) {
-  <div class="handling">
+  // This takes the focus from an answer that leaves no line to be typed.
+  <div class="handling" tabindex="-1">
     if not house.offered_answers.is_empty() { <Answers on.answer={on.answer(value)}/> }
   </div>
 }
 
 view Answers(on.answer: Answer) {
-  <div class="answers" role="group" aria-label="Answer him">
+  // An uproar takes the focus from the line. It doesn't go to a button, which a space would press.
+  <div
+    class="answers"
+    role="group"
+    aria-label="Answer him"
+    tabindex="-1"
+    autofocus={house.is_stopped}
+  >
     <b>"Answer him"</b>
     for answer in house.offered_answers {
       <button on.click={on.answer(answer)}>{answer.label}</button>

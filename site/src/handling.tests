@@ -1,12 +1,22 @@
 // The ticket's cases for answers, uproars and the tea towel, played on the page.
 import test_tabs { BrowserTab, css, open_tab, wait }
-import ./playing { choose, leave_for_work, say, script }
+import ./playing { cause_uproar, choose, leave_for_work, say, script, win_over_the_vicar }
 
 with test_tabs
 
 fn offered(tab: BrowserTab) -> List<Text> { tab.texts(css(".answers button")) }
 fn remarks(tab: BrowserTab) -> List<Text> { tab.texts(css(".remark .quote")) }
 fn verdicts(tab: BrowserTab) -> List<Text> { tab.texts(css(".retort .verdict")) }
+
+fn in_picture(tab: BrowserTab) -> Int { tab.count(css(".stage .figure")) }
+
+fn can_say(tab: BrowserTab) -> Bool {
+  expect tab.is_disabled(css("#line")) == tab.is_disabled("Say it")
+  not tab.is_disabled("Say it")
+}
+
+const roof = "Rev. Bell Have you any money for the roof?"
+const next_morning = ["Turn in for the night", "Switch off the lamp", "Burn the toast"]
 
 fn listen(tab: BrowserTab) -> List<Text> {
   tab.click("Listen at the door")
@@ -77,4 +87,133 @@ test "a fourth favorite pushes out the first, and he goes over the rest first" {
 
   leave_for_work(tab)
   expect listen(tab)[..3] == ["Green pears", "Blue plums", "Ripe figs"]
+}
+
+test "an uproar stops the scene until a scolding, whose ban outlasts praise" {
+  tab = open_tab("/")
+  cause_uproar(tab)
+  for _ in 0..2 {
+    expect remarks(tab) == ["The vicar is drunk"] and verdicts(tab) == ["Uproar"]
+    expect not script(tab).has(roof) and not can_say(tab)
+    expect offered(tab) == ["Praise him", "Scold him", "Deny everything"]
+    tab.reload()
+  }
+
+  before = script(tab)
+  choose(tab, ["Scold him"])
+  expect script(tab)
+    == before + [
+      "Dennis wags a finger. Gerald won’t say that to Rev. Bell again.",
+      "Rev. Bell There is joy in heaven over one parrot that repents.",
+      roof,
+    ]
+  expect can_say(tab) and offered(tab).is_empty()
+  expect in_picture(tab) == 2 and tab.count(css(".shaken")) == 0
+  expect tab.texts(css(".bubble"))
+    == ["There is joy in heaven over one parrot that repents.", "Have you any money for the roof?"]
+
+  choose(tab, next_morning)
+  say(tab, "Is our vicar still drunk?")
+  expect remarks(tab) == ["The vicar is drunk"] and verdicts(tab) == ["Gasp"]
+  expect offered(tab) == ["Praise him", "Scold him"]
+  choose(tab, ["Praise him"])
+  leave_for_work(tab)
+  choose(tab, ["Let Rev. Bell in"])
+  say(tab, "Are you drunk, vicar?")
+  expect remarks(tab) == ["Reverend Bell loves gin"]
+}
+
+test "praise for an uproar drives the vicar out, and the phrase comes first that night" {
+  tab = open_tab("/")
+  cause_uproar(tab)
+  choose(tab, ["Praise him"])
+  for _ in 0..2 {
+    expect script(tab).reversed()[..2]
+      == ["Rev. Bell storms out.", "Rev. Bell The bishop shall hear of this! Good evening!"]
+    expect not can_say(tab) and offered(tab).is_empty() and not script(tab).has(roof)
+    expect in_picture(tab) == 1 and tab.attribute(css(".stage .figure"), "data-person") == "dennis"
+    expect tab.count(css(".visit")) == 0
+    tab.reload()
+  }
+
+  choose(tab, ["Turn in for the night"])
+  say(tab, "Sleep tight!")
+  choose(tab, ["Switch off the lamp"])
+  expect listen(tab)[..2] == ["The vicar is drunk", "Sleep tight"]
+  choose(tab, ["Burn the toast"])
+  say(tab, "Good morning.")
+  expect remarks(tab) == ["The vicar is drunk"] and verdicts(tab) == ["Shrug"]
+}
+
+test "the vicar believes one denial, and storms out at the second" {
+  tab = open_tab("/")
+  cause_uproar(tab)
+  choose(tab, ["Deny everything"])
+  expect script(tab).reversed()[..2]
+    == [roof, "Rev. Bell Then I’m hearing voices. How very encouraging."]
+  expect script(tab).reversed()[2].starts_with("Dennis denies everything. Gerald ")
+  say(tab, "Any gin, Reverend?")
+  expect remarks(tab) == ["The vicar is drunk", "Reverend Bell loves gin"]
+  expect verdicts(tab) == ["Uproar"]
+  choose(tab, ["Deny everything"])
+  expect script(tab).last() == "Rev. Bell storms out." and not can_say(tab)
+}
+
+test "moving on from an uproar makes the audience storm out, and the next scene says so" {
+  tab = open_tab("/")
+  cause_uproar(tab)
+  choose(tab, ["Turn in for the night"])
+  expect script(tab)[1]
+    == "Rev. Bell got no answer, and stormed out: “The bishop shall hear of this! Good evening!”"
+  expect can_say(tab) and offered(tab).is_empty()
+}
+
+test "when Dennis storms out, Gerald doesn't rehearse, and Dennis is back for the next scene" {
+  tab = open_tab("/")
+  say(tab, "Dennis burnt the toast!")
+  leave_for_work(tab)
+  choose(tab, ["Sit down to dinner"])
+  say(tab, "Who burnt the toast?")
+  expect verdicts(tab) == ["Uproar"]
+  choose(tab, ["Praise him"])
+  expect script(tab).last() == "Dennis storms out." and in_picture(tab) == 1
+  tab.click("Phrasebook")
+  expect tab.texts(css("tbody tr > :nth-child(3)")) == ["1"]
+
+  choose(tab, ["The house", "Turn in for the night"])
+  expect tab.count(css(".stage [data-person=dennis]")) == 1 and can_say(tab)
+  choose(tab, next_morning[1..])
+  leave_for_work(tab)
+  choose(tab, ["Sit down to dinner"])
+  expect tab.texts(css(".transcript h2")) == ["Day 2 At dinner"]
+}
+
+test "a line that's typed before an uproar has shown isn't said, and is kept for afterward" {
+  tab = open_tab("/")
+  win_over_the_vicar(tab)
+  for line in ["Are you drunk, vicar?", "More tea!"] {
+    expect can_say(tab)
+    tab.type(css("#line"), line)
+    tab.press("enter")
+  }
+
+  expect verdicts(tab) == ["Uproar"] and not can_say(tab) and tab.count(css("[role=alert]")) == 0
+  choose(tab, ["Scold him"])
+  expect tab.value(css("#line")) == "More tea!" and not script(tab).has("Dennis More tea!")
+}
+
+test "an uproar can be answered by keys alone, and not by a stray one" {
+  tab = open_tab("/")
+  cause_uproar(tab)
+  for key in ["space", "enter"] { tab.press(key) }
+  expect offered(tab).size == 3
+  if each(true, false) {
+    for key in ["tab", "tab", "enter"] { tab.press(key) }
+    expect can_say(tab) and tab.is_focused(css("#line"))
+  } else {
+    for key in ["tab", "space"] { tab.press(key) }
+    expect not can_say(tab) and tab.is_focused(css(".handling"))
+  }
+
+  expect offered(tab).is_empty()
 }

@@ -50,12 +50,17 @@ pub fn left_alone_with(lines: [Str]) -> Game {
   game
 }
 
-// Plays every scene of every day, and says each line that the page suggests.
+// Plays every scene of every day, and says each line that the page suggests. Each uproar gets a
+// scolding, so that its scene goes on.
 pub fn played_for(days: Int) -> Game {
   var game = Game(), seed = 0
   while game.day <= days {
     game.offer_cracker()
-    while game.beat() is some(beat) { _ = game.say(beat.idea) }
+    loop {
+      if game.is_in_uproar() { game.answer(:scolding) }
+      _ = game.say((game.beat() else break).idea)
+    }
+
     seed += 1
     game.go(game.next_scenes()[0], seed)
   }

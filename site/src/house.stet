@@ -27,8 +27,11 @@ task fall_silent {
 var held_back = 0
 pub live shown: List<Line> = @now.lines[..max(@now.lines.size - @held_back, 0)]
 
-// The lines since the player last spoke, which are the ones that the picture shows.
-pub live exchange_start = @shown.find_last_where(line => line is :typed(_)) else 0
+// The picture shows the lines since the player last spoke, or since the answer that ended an
+// uproar.
+live typed_at = @shown.find_last_where(line => line is :typed(_)) else 0
+live reply_at = @shown.find_last_where(line => line is :reply(_)) else 0
+pub live exchange_start = max(@typed_at, @reply_at - 1)
 pub live exchange: List<Line> = @shown[@exchange_start..]
 
 // A remark isn't counted until the audience has been seen to react, so as not to spoil it.
@@ -40,6 +43,8 @@ pub live clipped = clippings.best(@performed)
 // Nor can it be answered until then.
 pub live is_retort_pending = @now.lines[@shown.size..].any(line => line is :retort(_))
 pub live offered_answers = Answer.all.filter(it => not @is_retort_pending and @now.can_answer(it))
+
+pub live is_stopped = not @is_retort_pending and not @now.can_say_a_line()
 
 // Every move is saved through this, so that a claim can rule out any other write to the storage.
 fn play<R: Owned>(move: pure fn(edit Game) -> R) -> R {
@@ -89,6 +94,8 @@ pub fn start_over() {
   play_out(0)
 }
 
+pub fn catch_up() { play_out(0) }
+
 action play_out(count: Int) {
   restart if running
 
@@ -102,8 +109,9 @@ action play_out(count: Int) {
 }
 
 table pause_before(line: Line) -> Duration {
-  :remark(_) => 1200ms
-  :retort(_) => 1300ms
-  :cue(_)    => 800ms
-  else       => 400ms
+  :remark(_)            => 1200ms
+  :retort(_)            => 1300ms
+  :reply(_) or :walkout => 1300ms
+  :cue(_)               => 800ms
+  else                  => 400ms
 }

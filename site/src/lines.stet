@@ -2,6 +2,7 @@
 import json { Json }
 import ./answers { Answer }
 import ./attention { Uptake }
+import ./people { Outcome, Person }
 import ./reactions { Performance }
 
 pub type Line =
@@ -13,6 +14,10 @@ pub type Line =
   | retort(Performance)
   | mutter(phrase: Int)
   | answer(Answer)
+  | reply(Outcome)
+  | walkout
+  // The scene before this one was left in the middle of this person's uproar.
+  | left_in_uproar(Person)
 
 // Something that the parrot does without a word.
 pub type Aside = alibi | denial | warmed | frightened | fed | won_over

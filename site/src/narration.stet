@@ -31,15 +31,19 @@ pub fn direction(game: Game, at: Int) -> Text? {
     :uptake(uptake) => describe_uptake(uptake, game.memory)
     :aside(aside) => describe_aside(aside, try game.scene.audience, game.day + at)
     :answer(answer) =>
-      describe_answer(answer, game.scene.speaker, try game.scene.audience)
+      describe_answer(answer, game.scene.speaker, try game.scene.audience, game.day + at)
+    :walkout => "{(try game.scene.audience).title} storms out."
+    :left_in_uproar(person) =>
+      "{person.title} got no answer, and stormed out: “{people.reply(person, :storms_out)}”"
     else => none
   }
 }
 
-fn describe_answer(answer: Answer, speaker: Person, audience: Person) -> Text {
+fn describe_answer(answer: Answer, speaker: Person, audience: Person, variety: Int) -> Text {
   match answer {
     :praise => "{speaker.title} slips Gerald a nut. That one is now a favorite."
     :scolding => "{speaker.title} wags a finger. Gerald won’t say that to {audience.title} again."
+    :denial => "{speaker.title} denies everything. Gerald {denial(variety)}."
   }
 }
 

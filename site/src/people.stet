@@ -23,8 +23,12 @@ pub table Reaction | label: Str | stars: Int {
   uproar           | "Uproar"   | 4
 }
 
+// How an uproar ends.
+pub type Outcome = placated | convinced | storms_out
+
 Person is Json
 Reaction is Json
+Outcome is Json
 
 pub fn Person.is_visitor(self) -> Bool { self is not :maggie | :dennis }
 
@@ -84,4 +88,31 @@ pub table retort(person: Person, reaction: Reaction) -> Str {
   :inspector | :laugh  => "Ha! Wait till the sergeant hears."
   :inspector | :gasp   => "Would the bird swear to that in court?"
   :inspector | :uproar => "Nobody move! Send for the van!"
+}
+
+pub table reply(person: Person, outcome: Outcome) -> Str {
+  :maggie    | :placated   => "Good. And don’t think you’ve got away with it, Dennis."
+  :maggie    | :convinced  => "Hm. I suppose it might have been the radio."
+  :maggie    | :storms_out => "I shall be in the shed. Do NOT bring me tea!"
+  :dennis    | :placated   => "Quite right. He can stay, on probation."
+  :dennis    | :convinced  => "Didn’t he? I must get my ears looked at."
+  :dennis    | :storms_out => "I’m going where I’m appreciated! The garage!"
+  :gran      | :placated   => "That’s better. Nobody scolds enough these days."
+  :gran      | :convinced  => "It’ll be my hearing aid. It picks up taxis."
+  :gran      | :storms_out => "I’m going home, and I’m taking my cup!"
+  :neighbor  | :placated   => "Oh, don’t be hard on him. I’ll only tell Keith."
+  :neighbor  | :convinced  => "Not a word of it true? What a pity."
+  :neighbor  | :storms_out => "Keep your sugar! I have calls to make!"
+  :vicar     | :placated   => "There is joy in heaven over one parrot that repents."
+  :vicar     | :convinced  => "Then I’m hearing voices. How very encouraging."
+  :vicar     | :storms_out => "The bishop shall hear of this! Good evening!"
+  :landlord  | :placated   => "Call that his written warning."
+  :landlord  | :convinced  => "The pipes, was it? I’m not fixing them."
+  :landlord  | :storms_out => "You’ll be getting a letter! In red!"
+  :boss      | :placated   => "Prompt, clear feedback. We’ll say no more."
+  :boss      | :convinced  => "A miscommunication. I’ll strike it from the minutes."
+  :boss      | :storms_out => "This meeting is over! So is your parking space!"
+  :inspector | :placated   => "I’ll let him off with a caution."
+  :inspector | :convinced  => "An unreliable witness. Stand down, lads."
+  :inspector | :storms_out => "I’ll be back with a warrant! And a net!"
 }

@@ -10,3 +10,8 @@ test "only visitors have trust to earn" {
   person = each(Person.all)
   expect person.is_visitor() == (person.wariness > 0)
 }
+
+test "everyone has words of their own for each way that an uproar can end" {
+  replies = Person.all.flat_map(person => Outcome.all.map(it => Text(reply(person, it))))
+  expect Set.of(replies).size == 24
+}

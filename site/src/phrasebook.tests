@@ -22,7 +22,7 @@ test "it counts rehearsals and performances, and keeps a splice secret until it'
   expect column(tab, 1) == ["Bob is tall", "The casserole is ready"]
   expect tab.texts(css(".secrets")) == ["He’s keeping 2 splices to himself."]
 
-  choose(tab, ["The house", "Sit down to dinner"])
+  choose(tab, ["The house", "Sit down to dinner", "Deny everything"])
   say(tab, "Hush!")
   expect tab.texts(css("aside li"))[..2] == ["Hush needs practice", "The casserole is tall"]
   tab.click("Phrasebook")

@@ -18,4 +18,24 @@ pub fn leave_for_work(tab: BrowserTab) {
   choose(tab, ["Leave for work", "Shut the door behind you"])
 }
 
+// He's taught two things about the vicar, and left alone with them.
+pub fn teach_him(tab: BrowserTab) {
+  say(tab, "The vicar is drunk!")
+  say(tab, "Reverend Bell loves gin!")
+  leave_for_work(tab)
+}
+
+pub fn win_over_the_vicar(tab: BrowserTab) {
+  teach_him(tab)
+  choose(tab, ["Let Rev. Bell in"])
+  say(tab, "Do come in.")
+  say(tab, "Have some tea.")
+  choose(tab, ["Have Rev. Bell offer a cracker"])
+}
+
+pub fn cause_uproar(tab: BrowserTab) {
+  win_over_the_vicar(tab)
+  say(tab, "Are you drunk, vicar?")
+}
+
 pub fn script(tab: BrowserTab) -> List<Text> { tab.texts(css("[role=log] p")) }

@@ -13,8 +13,8 @@ live pose = house.exchange.filter_map(pose_for).last() else Pose.idle
 
 table pose_for(line: Line) -> Pose? {
   :remark(_)                          => some(:performing)
-  :retort(_) or :answer(:praise) => some(:smug)
-  :answer(_) => some(:innocent)
+  :retort(_) or :answer(:praise)      => some(:smug)
+  :answer(_)                          => some(:innocent)
   :aside(:alibi) or :aside(:denial) or :aside(:frightened) => some(:innocent)
   :aside(_) or :uptake(:picked_up(_)) => some(:listening)
   else                                => none
@@ -23,7 +23,11 @@ table pose_for(line: Line) -> Pose? {
 live reaction: Reaction? = house.exchange.filter_map(reaction_in).last()
 
 fn reaction_in(line: Line) -> Reaction? {
-  if line is :retort(it) { it.reaction() } else { none }
+  match line {
+    :retort(it) => it.reaction()
+    :reply(:storms_out) => :uproar
+    else => none
+  }
 }
 
 pub view Stage() {
@@ -52,5 +56,9 @@ view Cast(audience: Person) {
       has_phone={house.now.scene == :phone}
     />
   </g>
-  <g transform="translate(676 244) scale(-1 1)"><Figure person={audience} reaction={@reaction}/></g>
+  if not house.shown.has(:walkout) {
+    <g transform="translate(676 244) scale(-1 1)">
+      <Figure person={audience} reaction={@reaction}/>
+    </g>
+  }
 }

@@ -19,7 +19,7 @@ test "Gerald's pose follows what he's up to" {
   expect pose_of(tab).contains("smug")
 }
 
-test "the audience is shaken only once the remark has landed, and recovers at the next line" {
+test "the audience is shaken only once the remark has landed, and recovers once it's answered" {
   tab = open_tab("/")
   expect tab.count(css(".stage .figure")) == 2
   say(tab, "The casserole is ready! The cat is disgusting!")
@@ -30,8 +30,18 @@ test "the audience is shaken only once the remark has landed, and recovers at th
   expect tab.count(css(".shaken")) == 0
   wait(2s)
   expect tab.count(css(".shaken")) == 1
-  say(tab, "Sorry.")
+  choose(tab, ["Scold him"])
   expect tab.count(css(".shaken")) == 0
+}
+
+test "after less than an uproar, everyone recovers at the next line" {
+  tab = open_tab("/")
+  say(tab, "Lovely casserole!")
+  leave_for_work(tab)
+  choose(tab, ["Sit down to dinner"])
+  expect tab.count(css(".stage .flushed")) == 2
+  say(tab, "Sorry.")
+  expect tab.count(css(".stage .flushed")) == 0
 }
 
 test "the bubbles show who said what in the latest exchange" {

@@ -25,7 +25,7 @@ view ScriptLine(line: Line, at: Int) {
   match line {
     :cue(text) => <p class="speech"><b>{@audience.title}</b>" {text}"</p>
     :typed(text) => <p class="speech"><b>{@speaker.title}</b>" {text}"</p>
-    :uptake(_) | :aside(_) | :answer(_) => <p
+    :uptake(_) | :aside(_) | :answer(_) | :walkout | :left_in_uproar(_) => <p
       class="direction"
       class.good-news={line is :uptake(:picked_up(_)) | :aside(:won_over)}
     >
@@ -36,6 +36,10 @@ view ScriptLine(line: Line, at: Int) {
       <b>{@audience.title}</b>
       " {people.retort(@audience, it.reaction())}"
       if house.clipped.has(it) { <small class="clipped">" Saved in the scrapbook."</small> }
+    </p>
+    :reply(outcome) => <p class="speech">
+      <b>{@audience.title}</b>
+      " {people.reply(@audience, outcome)}"
     </p>
     :mutter(id) => <p class="speech mutter"><b>"Gerald"</b>" "<Quote id={id}/></p>
   }
