@@ -115,7 +115,7 @@ fn focus_line() {
 }
 
 view NextScenes() {
-  live choices = house.now.next_scenes()
+  live choices = house.now.due_scenes()
 
   <nav aria-label="What happens next">
     <div class="choices">

@@ -52,6 +52,8 @@ pub type Game {
   pub readonly training: Training = Training(),
   // How each remark was answered, by its position in `performances`.
   pub readonly answers: Map<Int, Answer> = Map(),
+  // The day on which each person last stormed out.
+  pub readonly walkouts: Map<Person, Day> = Map(),
 }
   claim every it in @performances { may_perform(@memory, @trust, it) }
   claim every line in @lines { is_in_character(line, @memory, @trust, @scene) }
@@ -252,7 +254,17 @@ pub fn Game.stranger(self) -> Person? {
   if @trust.trusts(person) { none } else { person }
 }
 
+// A visitor who stormed out stays away the next day.
+pub fn Game.is_boycotted(self, scene: Scene) -> Bool {
+  scene.visitor() is some(person) and @walkouts.get(person) == @day - 1
+}
+
 pub fn Game.next_scenes(self) -> List<Scene> {
+  @due_scenes().filter(next => not @is_boycotted(next))
+}
+
+// The scenes that could come next, if every visitor were willing.
+pub fn Game.due_scenes(self) -> List<Scene> {
   Scene.all.filter(next => {
     is_done = next == @scene or @earlier_today.has(next)
     scenes.can_follow(@scene.hour, next.hour) and (@scene.hour == :night or not is_done)
@@ -281,6 +293,7 @@ pub fn Game.go(edit self, next: Scene, seed: Int) {
 
   was_alone = @scene.is_empty()
   outraged = if @is_in_uproar() { @scene.audience } else { none }
+  if outraged is some(person) { @walkouts[person] = @day }
   if @scene.hour == :night {
     @day += 1
     @earlier_today = []
@@ -406,6 +419,7 @@ pub fn Game.answer(edit self, answer: Answer) {
   @lines.push(:reply(outcome))
   if outcome == :storms_out {
     @progress.phase = :stormed_out
+    @walkouts[audience] = @day
     @lines.push(:walkout)
   } else if remark.opening.speaker != audience {
     // He interrupted the household's line, so its cue is still to come.

@@ -9,7 +9,11 @@
   text-align: start;
 }
 
-.visitor:hover { border-color: var(--scarlet) }
+.visitor:enabled:hover { border-color: var(--scarlet) }
+
+/* Only the face fades, so that the reason can still be read. */
+.visitor:disabled { border-style: dashed; background: none; opacity: 1 }
+.visitor:disabled .face { filter: grayscale(1); opacity: 0.6 }
 
 .face {
   flex: none;
@@ -21,6 +25,7 @@
 
 .about { display: grid; gap: 1px; font-size: 0.78rem; line-height: 1.15; white-space: nowrap }
 .about small { margin-bottom: 2px; color: var(--faded); font-size: 0.72rem }
+.about .excuse { color: var(--scarlet); white-space: normal }
 
 .meter { display: inline-flex; gap: 0.2em }
 

@@ -5,12 +5,22 @@ import ./house
 import ./people { Person }
 import ./scenes { Scene }
 
+const excuse = "Stormed out yesterday"
+
 pub view VisitorButton(scene: Scene, visitor: Person, on.choose) {
-  <button class="plain visitor" aria-label={scenes.invitation(scene)} on.click={on.choose()}>
+  live is_away = house.now.is_boycotted(scene)
+
+  <button
+    class="plain visitor"
+    aria-label={scenes.invitation(scene)}
+    aria-description={if @is_away { some(excuse) } else { none }}
+    disabled={@is_away}
+    on.click={on.choose()}
+  >
     <span class="face"><Portrait person={visitor}/></span>
     <span class="about">
       <b>{visitor.title}</b>
-      <small>{visitor.role}</small>
+      if @is_away { <small class="excuse">{excuse}</small> } else { <small>{visitor.role}</small> }
       <TrustMeter person={visitor}/>
     </span>
   </button>

@@ -1,5 +1,5 @@
 import test_tabs { BrowserTab, css, open_tab }
-import ./playing { choose, leave_for_work, say, script }
+import ./playing { cause_uproar, choose, leave_for_work, say, script }
 
 with test_tabs
 
@@ -80,4 +80,34 @@ test "each visitor comes once an evening" {
   expect tab.count(css(".visitor")) == 6
   choose(tab, ["Let Gran in", "Let Mr. Grimsby in"])
   expect tab.texts(css(".visitor b")) == ["Mrs. Pry", "Rev. Bell", "Ms. Sharp", "Inspector Finch"]
+}
+
+fn on_to_the_next_evening(tab: BrowserTab) {
+  choose(tab, ["Turn in for the night", "Switch off the lamp", "Burn the toast"])
+  leave_for_work(tab)
+}
+
+test "a visitor who stormed out stays away for one day, and the doorstep says why" {
+  tab = open_tab("/")
+  cause_uproar(tab)
+  if each(true, false) { choose(tab, ["Praise him"]) }
+  expect tab.count(css(".excuse")) == 0
+
+  on_to_the_next_evening(tab)
+  tab.reload()
+  expect tab.is_disabled("Let Rev. Bell in")
+  expect tab.texts(css(".visitor:disabled :is(b, small)")) == ["Rev. Bell", "Stormed out yesterday"]
+
+  on_to_the_next_evening(tab)
+  expect tab.count(css(".excuse")) == 0
+  choose(tab, ["Let Rev. Bell in"])
+  expect tab.texts(css(".transcript h2")) == ["Day 3 The vicar calls"] and pips(tab) == (3, 3)
+}
+
+test "a visitor who stayed after an uproar can come the next day" {
+  tab = open_tab("/")
+  cause_uproar(tab)
+  choose(tab, [each("Scold him", "Deny everything")])
+  on_to_the_next_evening(tab)
+  expect not tab.is_disabled("Let Rev. Bell in")
 }
