@@ -25,6 +25,7 @@ claim never uses Storage.set except [house.saved, house.play, house.start_over]
 claim never uses Game.say except [house.say]
 claim never uses Game.go except [house.go]
 claim never uses Game.answer except [house.answer]
+claim never uses Game.set_covered except [house.set_covered]
 claim never uses Game.offer_cracker except [house.offer_cracker]
 
 type Part = house | scrapbook | phrasebook

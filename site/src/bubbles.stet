@@ -12,6 +12,9 @@ pub view Bubbles() {
   live positions = List.filled_by(house.shown.size - @first, i => @first + i)
   live caption = @positions.filter_map(at => narration.direction(house.now, at)).last()
 
+  // The tea towel takes his bubble away, and lifting it doesn't bring it back.
+  live is_hushed = house.exchange[@remark_at..].any(line => line is :towel(_))
+
   <div class="bubbles" aria-hidden="true" key={house.now.scene}>
     <div class="speaker">
       for i, line in house.exchange key house.exchange_start + i {
@@ -20,7 +23,7 @@ pub view Bubbles() {
     </div>
     <div class="gerald">
       for i, line in house.exchange key house.exchange_start + i {
-        if line is :remark(it) {
+        if line is :remark(it) and not @is_hushed {
           <p class="bubble" class.wordy={house.now.memory.text(it.phrase).size > 50}>
             <Quote id={it.phrase}/>
           </p>

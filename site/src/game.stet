@@ -54,6 +54,7 @@ pub type Game {
   pub readonly answers: Map<Int, Answer> = Map(),
   // The day on which each person last stormed out.
   pub readonly walkouts: Map<Person, Day> = Map(),
+  pub readonly is_covered: Bool = false,
 }
   claim every it in @performances { may_perform(@memory, @trust, it) }
   claim every line in @lines { is_in_character(line, @memory, @trust, @scene) }
@@ -61,6 +62,7 @@ pub type Game {
   claim every id in @overheard { @memory.is_rehearsed(id) }
   claim every id in @training.favorites { @memory.is_rehearsed(id) }
   claim every it in @memory.heard { not it.scene.is_empty() }
+  claim not (@is_covered and @scene.is_empty())
 
   // Each answer is to a remark that he made, and each scolding has left its ban.
   claim every at, answer in @answers {
@@ -171,10 +173,11 @@ spec fn Game.has_only_heard_since(self, before: Game, line: [Sentence]) -> Bool 
     }
 }
 
-// Shouting costs a stranger a point, and each of a visit's first two calm lines earns one.
+// Shouting costs a stranger a point. Each of the first two calm lines that he hears uncovered in a
+// visit earns one.
 spec fn Game.has_weighed_up(self, before: Game, tone: Tone) -> Bool {
   person = before.stranger() else return identical(@trust, before.trust)
-  is_gentle = tone == :calm and before.progress.gentle_words < 2
+  is_gentle = tone == :calm and not before.is_covered and before.progress.gentle_words < 2
   gain = if is_gentle { 1 } else if tone == :shouted { -1 } else { 0 }
   @trust.points(person) == max(before.trust.points(person) + gain, 0)
     and @progress.gentle_words == before.progress.gentle_words + max(gain, 0)
@@ -200,7 +203,7 @@ spec fn Game.chose_well(
   audience = @scene.audience else return true
   opening = Opening { scene: @scene, day: @day, audience, speaker, line }
   remark = if @has_spoken_after(speaker, past) { @performances.last() } else { none }
-  if @trust.trusts(audience) {
+  if @trust.trusts(audience) and not @is_covered {
     choice.is_best_choice(remark, @memory, @training, opening, past, standard)
   } else {
     remark is none
@@ -307,6 +310,8 @@ pub fn Game.go(edit self, next: Scene, seed: Int) {
   @scene = next
   if outraged is some(person) { @lines.push(:left_in_uproar(person)) }
   if next.is_empty() {
+    if @is_covered { @lines.push(:towel(:shaken_off)) }
+    @is_covered = false
     var rng = random.new(seed)
     @unheard = practice.practice(edit @memory, @training.favorites, edit rng)
     return
@@ -314,7 +319,7 @@ pub fn Game.go(edit self, next: Scene, seed: Int) {
 
   if was_alone { @lines.push(:aside(:alibi)) }
   @give_cue()
-  if @stranger() is not none { @lines.push(:aside(:denial)) }
+  if @stranger() is not none { @keep_distance() }
 }
 
 // The player listens at the door for one more mutter.
@@ -427,17 +432,25 @@ pub fn Game.answer(edit self, answer: Answer) {
   }
 }
 
+// Puts the tea towel on or takes it off, if there's anyone in the room to do it.
+pub fn Game.set_covered(edit self, is_covered: Bool) {
+  if @scene.is_empty() or @is_covered == is_covered { return }
+  @is_covered = is_covered
+  @lines.push(:towel(if is_covered { :put_on } else { :taken_off }))
+}
+
 pub fn Game.has_use_for_gentle_words(self) -> Bool {
   @progress.gentle_words < gentle_words_per_visit
 }
 
 pub fn Game.can_offer_cracker(self) -> Bool {
-  @stranger() is not none and not @progress.has_had_cracker
+  @stranger() is not none and not @progress.has_had_cracker and not @is_covered
 }
 
 pub fn Game.offer_cracker(edit self) {
-  // A stranger's first cracker of the visit earns a point, and any other does nothing.
-  claim if old @stranger() is some(person) and not old @progress.has_had_cracker {
+  // A stranger's first cracker of the visit earns a point, unless he's covered. Any other does
+  // nothing.
+  claim if old @stranger() is some(person) and not old (@progress.has_had_cracker or @is_covered) {
     @trust.points(person) == (old self).trust.points(person) + 1
       and @progress == Progress { ..old @progress, has_had_cracker: true }
   } else {
@@ -459,12 +472,16 @@ fn Game.weigh_up_stranger(edit self, tone: Tone) {
   if tone == :shouted {
     @trust.note(stranger, :fright)
     @lines.push(:aside(:frightened))
-  } else if tone == :calm and @has_use_for_gentle_words() {
+  } else if tone == :calm and not @is_covered and @has_use_for_gentle_words() {
     @progress.gentle_words += 1
     @warm_to_stranger(:warmed)
   } else {
-    @lines.push(:aside(:denial))
+    @keep_distance()
   }
+}
+
+fn Game.keep_distance(edit self) {
+  @lines.push(:aside(if @is_covered { :muffled } else { :denial }))
 }
 
 fn Game.warm_to_stranger(edit self, aside: Aside) {
@@ -503,7 +520,13 @@ fn Game.pipe_up(edit self, speaker: Person, line: Str) -> Bool {
   if not @trust.trusts(audience) { return false }
 
   opening = Opening { scene: @scene, day: @day, audience, speaker, line }
-  performance = choice.choose(@memory, @training, opening, @performances, @progress.standard) else {
+  chosen = if @is_covered {
+    none
+  } else {
+    choice.choose(@memory, @training, opening, @performances, @progress.standard)
+  }
+
+  performance = chosen else {
     @progress.standard = max(@progress.standard - 1, 0)
     return false
   }

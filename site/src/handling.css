@@ -1,5 +1,6 @@
 .handling,
-.answers {
+.answers,
+.tea-towel {
   display: flex;
   flex-wrap: wrap;
   align-items: center;
@@ -7,8 +8,9 @@
   outline: none;
 }
 
-/* The row is always there, so that the buttons below don't shift when he speaks. */
-.handling { min-height: 2rem }
+/* The answers appear after the towel's button, so that they never take its place under a finger. */
+.handling { justify-content: space-between }
+.tea-towel button { min-width: 7.5rem }
 
 b { min-width: 6.5rem; font: 700 1.1rem var(--font-heading) }
 

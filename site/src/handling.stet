@@ -5,6 +5,12 @@ import ./house
 pub view Handling(on.answer: Answer) {
   // This takes the focus from an answer that leaves no line to be typed.
   <div class="handling" tabindex="-1">
+    <div class="tea-towel">
+      <b>"Tea towel"</b>
+      <button on.click={house.set_covered(not house.now.is_covered)}>
+        if house.now.is_covered { "Uncover him" } else { "Cover him" }
+      </button>
+    </div>
     if not house.offered_answers.is_empty() { <Answers on.answer={on.answer(value)}/> }
   </div>
 }

@@ -1,6 +1,8 @@
 // The ticket's cases for answers, uproars and the tea towel, played on the page.
 import test_tabs { BrowserTab, css, open_tab, wait }
-import ./playing { cause_uproar, choose, leave_for_work, say, script, win_over_the_vicar }
+import ./playing {
+  cause_uproar, choose, leave_for_work, say, script, teach_him, win_over_the_vicar,
+}
 
 with test_tabs
 
@@ -216,4 +218,68 @@ test "an uproar can be answered by keys alone, and not by a stray one" {
   }
 
   expect offered(tab).is_empty()
+}
+
+fn is_drawn_covered(tab: BrowserTab) -> Bool { tab.count(css("svg .towel")) == 1 }
+fn trust(tab: BrowserTab) -> Int { tab.count(css(".visit .earned")) }
+
+test "under the tea towel he learns, but makes no friends and no remarks" {
+  tab = open_tab("/")
+  teach_him(tab)
+  choose(tab, ["Let Rev. Bell in", "Cover him"])
+  say(tab, "Do come in.")
+  expect trust(tab) == 0 and tab.is_disabled("Have Rev. Bell offer a cracker")
+  expect script(tab).has("Under the tea towel, Gerald makes no friends.")
+  choose(tab, ["Uncover him"])
+  say(tab, "Have some tea.")
+  say(tab, "Take a seat.")
+  choose(tab, ["Have Rev. Bell offer a cracker"])
+  expect trust(tab) == 3
+
+  choose(tab, ["Cover him"])
+  expect tab.has_text(css(".visit"), "He’ll talk in front of Rev. Bell, once he’s uncovered.")
+  say(tab, "Are you drunk, vicar?")
+  say(tab, "Mind the step!")
+  expect script(tab).has("Gerald picks up “Mind the step”.")
+  choose(tab, ["Uncover him"])
+  expect remarks(tab).is_empty()
+  say(tab, "Are you drunk, vicar?")
+  expect remarks(tab) == ["The vicar is drunk"] and verdicts(tab) == ["Uproar"]
+}
+
+test "his standard falls under the tea towel, which stays on until he's left alone" {
+  tab = open_tab("/")
+  teach_him(tab)
+  expect not tab.is_visible("Cover him")
+  choose(tab, ["Sit down to dinner", "Cover him"])
+  for line in ["One.", "Two.", "Three."] { say(tab, line) }
+  expect remarks(tab).is_empty() and is_drawn_covered(tab)
+  choose(tab, ["Uncover him"])
+  say(tab, "Four.")
+  expect remarks(tab) == ["Reverend Bell loves gin"] and not is_drawn_covered(tab)
+
+  choose(tab, ["Cover him", "Turn in for the night"])
+  tab.reload()
+  expect is_drawn_covered(tab) and tab.is_visible("Uncover him")
+  choose(tab, ["Switch off the lamp"])
+  expect script(tab)[1..] == ["Gerald shakes off the tea towel."]
+  expect listen(tab).sorted() == ["Reverend Bell loves gin", "The vicar is drunk"]
+  choose(tab, ["Burn the toast"])
+  expect not is_drawn_covered(tab) and tab.is_visible("Cover him")
+}
+
+test "the tea towel is no answer, and he's never seen to speak from under it" {
+  tab = open_tab("/")
+  win_over_the_vicar(tab)
+  tab.type(css("#line"), "Are you drunk, vicar?")
+  tab.press("enter")
+  wait(each(100ms, 6s))
+  for label in ["Cover him", "Uncover him"] {
+    tab.click(label)
+    expect remarks(tab) == ["The vicar is drunk"] and tab.count(css(".gerald .bubble")) == 0
+    expect offered(tab).size == 3 and not can_say(tab)
+  }
+
+  choose(tab, ["Praise him", "Cover him"])
+  expect is_drawn_covered(tab) and in_picture(tab) == 1
 }

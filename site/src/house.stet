@@ -16,9 +16,12 @@ pub live is_unreadable = @saved.is_unreadable
 // This tells one scene from any other, even if another tab has played a whole day in between.
 pub live occasion = (@now.day, @now.scene)
 
-// A phrase takes a while to say, and whoever walks in mustn't hear the end of it.
+live is_silenced = @now.is_covered or @now.has_stormed_out()
+
+// A phrase takes a while to say, and whoever walks in mustn't hear the end of it. Nor may it go on
+// under the tea towel, or after the audience has gone.
 task fall_silent {
-  restart on @occasion
+  restart on @occasion, @is_silenced
 
   voice.break_off()
 }
@@ -77,6 +80,11 @@ pub fn answer(given: Answer) {
   before = @now.lines.size
   play(it => it.answer(given))
   play_out(@now.lines.size - before - 1)
+}
+
+pub fn set_covered(is_covered: Bool) {
+  play(it => it.set_covered(is_covered))
+  play_out(0)
 }
 
 pub fn offer_cracker() {

@@ -18,9 +18,13 @@ pub type Line =
   | walkout
   // The scene before this one was left in the middle of this person's uproar.
   | left_in_uproar(Person)
+  | towel(Towel)
 
 // Something that the parrot does without a word.
-pub type Aside = alibi | denial | warmed | frightened | fed | won_over
+pub type Aside = alibi | denial | warmed | frightened | fed | won_over | muffled
+
+pub type Towel = put_on | taken_off | shaken_off
 
 Line is Json
 Aside is Json
+Towel is Json

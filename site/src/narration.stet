@@ -35,6 +35,9 @@ pub fn direction(game: Game, at: Int) -> Text? {
     :walkout => "{(try game.scene.audience).title} storms out."
     :left_in_uproar(person) =>
       "{person.title} got no answer, and stormed out: “{people.reply(person, :storms_out)}”"
+    :towel(:put_on) => "{game.scene.speaker.title} drapes the tea towel over Gerald."
+    :towel(:taken_off) => "{game.scene.speaker.title} lifts the tea towel. Gerald blinks."
+    :towel(:shaken_off) => "Gerald shakes off the tea towel."
     else => none
   }
 }
@@ -55,6 +58,7 @@ fn describe_aside(aside: Aside, audience: Person, variety: Int) -> Text {
     :frightened => "Shouting! Gerald backs away from {audience.title}."
     :fed => "Gerald takes the cracker from {audience.title}, without comment."
     :won_over => "Gerald has decided that {audience.title} can be trusted. Oh dear."
+    :muffled => "Under the tea towel, Gerald makes no friends."
   }
 }
 

@@ -12,7 +12,7 @@ fn load(saved: Str) -> Game? { json.try_decode<Game>(saved) }
 
 fn with_new_fields(saved: Str) -> Text {
   saved[..saved.size - 1].replace(`},"lines":`, `,"phase":"talk"},"lines":`)
-    + `,"training":{"favorites":[],"bans":[]},"answers":[],"walkouts":[]}`
+    + `,"training":{"favorites":[],"bans":[]},"answers":[],"walkouts":[],"is_covered":false}`
 }
 
 test "an honest save from an earlier version loads, and is written back with only blank new fields" {

@@ -9,7 +9,8 @@ import ./lines { Line }
 import ./people { Person, Reaction }
 
 // He holds the pose of the last thing that he did.
-live pose = house.exchange.filter_map(pose_for).last() else Pose.idle
+live last_pose = house.exchange.filter_map(pose_for).last() else Pose.idle
+live pose = if house.now.is_covered { Pose.covered } else { @last_pose }
 
 table pose_for(line: Line) -> Pose? {
   :remark(_)                          => some(:performing)
@@ -17,6 +18,7 @@ table pose_for(line: Line) -> Pose? {
   :answer(_)                          => some(:innocent)
   :aside(:alibi) or :aside(:denial) or :aside(:frightened) => some(:innocent)
   :aside(_) or :uptake(:picked_up(_)) => some(:listening)
+  :towel(_)                           => some(:idle)
   else                                => none
 }
 
@@ -32,7 +34,13 @@ fn reaction_in(line: Line) -> Reaction? {
 
 pub view Stage() {
   <div class="stage">
-    <svg viewBox="0 0 960 520" role="img" aria-label="Gerald on his perch">
+    <svg
+      viewBox="0 0 960 520"
+      role="img"
+      aria-label={
+        if house.now.is_covered { "Gerald under the tea towel" } else { "Gerald on his perch" }
+      }
+    >
       <Room scene={house.now.scene}/>
       <g transform="translate(480 336)">
         <Perch/>

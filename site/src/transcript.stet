@@ -25,7 +25,7 @@ view ScriptLine(line: Line, at: Int) {
   match line {
     :cue(text) => <p class="speech"><b>{@audience.title}</b>" {text}"</p>
     :typed(text) => <p class="speech"><b>{@speaker.title}</b>" {text}"</p>
-    :uptake(_) | :aside(_) | :answer(_) | :walkout | :left_in_uproar(_) => <p
+    :uptake(_) | :aside(_) | :answer(_) | :walkout | :left_in_uproar(_) | :towel(_) => <p
       class="direction"
       class.good-news={line is :uptake(:picked_up(_)) | :aside(:won_over)}
     >

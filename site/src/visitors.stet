@@ -31,7 +31,8 @@ pub view VisitInProgress(visitor: Person) {
     <b>"His trust"</b>
     <TrustMeter person={visitor}/>
     if house.now.stranger() is none {
-      "He’ll talk in front of {visitor.title}."
+      "He’ll talk in front of {visitor.title}"
+      if house.now.is_covered { ", once he’s uncovered." } else { "." }
     } else {
       <button
         class="small"

@@ -114,3 +114,13 @@ test "the first thing that he says with the voice on is heard"
   choose(tab, ["Voice", "Listen at the door"])
   expect Speaker.spoken == ["Oh bother", "Good grief"]
 }
+
+test "the voice breaks off under the tea towel, and when the audience storms out"
+    with test_tabs, Speaker = Drawler {} {
+  tab = open_tab("/")
+  tab.click("Voice")
+  playing.cause_uproar(tab)
+  expect Speaker.saying == "The vicar is drunk"
+  tab.click(each("Cover him", "Praise him"))
+  expect Speaker.saying is none
+}

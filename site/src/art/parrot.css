@@ -1,6 +1,8 @@
 .breast,
 .cheek,
-.toes {
+.toes,
+.stripes,
+.creases {
   fill: none;
   stroke-linecap: round;
 }
@@ -8,6 +10,10 @@
 .breast { stroke: #f4705a; stroke-width: 2 }
 .cheek { stroke: #e9a79a; stroke-width: 1.2 }
 .toes { stroke: #5d5560; stroke-width: 5 }
+.towel { fill: #fffdf7; stroke: #a8987c; stroke-width: 2; stroke-linejoin: round }
+.stripes { stroke: #2468b8; stroke-width: 7; stroke-linecap: butt }
+.stripes.thin { stroke-width: 2.5 }
+.creases { stroke: #dccdb0; stroke-width: 2.5 }
 
 .head,
 .wing,
@@ -36,6 +42,9 @@
 
 .innocent .head { transform: rotate(-28deg) }
 .innocent .pupil { transform: translate(-3px, -2px) }
+
+.covered .wing,
+.covered .far-wing { display: none }
 
 .smug .eyelid,
 .muttering .eyelid { opacity: 1 }

@@ -1,6 +1,6 @@
 // Gerald. He's drawn facing right, with his feet at the origin.
 
-pub type Pose = idle | listening | innocent | muttering | performing | smug
+pub type Pose = idle | listening | innocent | muttering | performing | smug | covered
 
 pub view Parrot(pose: Pose) {
   <g class="parrot {pose.name}">
@@ -11,8 +11,18 @@ pub view Parrot(pose: Pose) {
     <path class="breast" d="M14-78q6 6 12 0M8-62q6 6 12 0M20-52q5 5 10 0M6-42q6 6 12 0"/>
     <path class="toes" d="M-4-8v12m6-12v12M13-9v13m6-14v13"/>
     <g class="wing"><Wing/></g>
-    <Head/>
+    if pose == :covered { <TeaTowel/> } else { <Head/> }
   </g>
+}
+
+view TeaTowel() {
+  <path
+    class="towel"
+    d="M4-162C-30-162-40-130-48-96Q-60-50-62-10Q-46 0-30-14Q-10-4 8-18Q30-8 44-22Q58-14 70-24Q66-70 64-112Q62-140 38-146Q26-162 4-162Z"
+  />
+  <path class="stripes" d="M-59-28Q-44-18-30-31Q-10-22 8-35Q30-26 44-39Q57-32 67-41"/>
+  <path class="stripes thin" d="M-58-39Q-44-29-30-42Q-10-33 8-46Q30-37 44-50Q56-43 66-52"/>
+  <path class="creases" d="M-14-132Q-28-90-30-54M12-122Q8-90 8-58M48-118Q44-90 44-62"/>
 }
 
 view Wing() {
