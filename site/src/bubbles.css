@@ -46,6 +46,7 @@
 .speaker .bubble::after { right: 1.2em }
 .gerald .bubble::after { left: calc(50% - 0.5em) }
 .audience .bubble::after { left: 1.2em }
+.audience .parting::after { left: 70% }
 
 .gerald .bubble {
   font-size: 1.35em;

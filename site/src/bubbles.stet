@@ -39,7 +39,9 @@ pub view Bubbles() {
             {people.retort(it.opening.audience, it.reaction())}
           </p>
           :reply(outcome) => if house.now.scene.audience is some(audience) {
-            <p class="bubble">{people.reply(audience, outcome)}</p>
+            <p class="bubble" class.parting={house.shown.has(:walkout)}>
+              {people.reply(audience, outcome)}
+            </p>
           }
           else => {}
         }
