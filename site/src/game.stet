@@ -399,6 +399,10 @@ pub fn Game.can_answer(self, answer: Answer) -> Bool {
   if answer == :denial { @is_in_uproar() } else { @open_remark() is not none }
 }
 
+pub fn Game.answer_to(self, remark: Performance) -> Answer? {
+  @answers.get(try @performances.find(remark))
+}
+
 pub fn Game.has_heard_a_denial(self, person: Person) -> Bool {
   @answers.any((at, it) => it == :denial and @performances[at].opening.audience == person)
 }

@@ -20,6 +20,13 @@ fn can_say(tab: BrowserTab) -> Bool {
 const roof = "Rev. Bell Have you any money for the roof?"
 const next_morning = ["Turn in for the night", "Switch off the lamp", "Burn the toast"]
 
+// Each phrase, whether it's a favorite, and with whom it's banned.
+fn phrasebook(tab: BrowserTab) -> List<(Text, Text, Text)> {
+  tab.click("Phrasebook")
+  cells = [1, 5, 6].map(column => tab.texts(css("tbody tr > :nth-child({column})")))
+  List.filled_by(cells[0].size, row => (cells[0][row], cells[1][row], cells[2][row]))
+}
+
 fn listen(tab: BrowserTab) -> List<Text> {
   tab.click("Listen at the door")
   wait(1m)
@@ -87,6 +94,9 @@ test "a fourth favorite pushes out the first, and he goes over the rest first" {
     choose(tab, ["Praise him"])
   }
 
+  expect phrasebook(tab).filter(row => row.1 == "").map(row => row.0) == ["Red apples"]
+  expect tab.texts(css(".favorites q")) == ["Green pears", "Blue plums", "Ripe figs"]
+  tab.click("The house")
   leave_for_work(tab)
   expect listen(tab)[..3] == ["Green pears", "Blue plums", "Ripe figs"]
 }
@@ -123,6 +133,9 @@ test "an uproar stops the scene until a scolding, whose ban outlasts praise" {
   choose(tab, ["Let Rev. Bell in"])
   say(tab, "Are you drunk, vicar?")
   expect remarks(tab) == ["Reverend Bell loves gin"]
+  tab.reload()
+  expect phrasebook(tab)
+    == [("Reverend Bell loves gin", "", ""), ("The vicar is drunk", "★ Favorite", "Rev. Bell")]
 }
 
 test "praise for an uproar drives the vicar out, and the phrase comes first that night" {
@@ -159,6 +172,7 @@ test "the vicar believes one denial, and storms out at the second" {
   expect verdicts(tab) == ["Uproar"]
   choose(tab, ["Deny everything"])
   expect script(tab).last() == "Rev. Bell storms out." and not can_say(tab)
+  expect phrasebook(tab) == [("Reverend Bell loves gin", "", ""), ("The vicar is drunk", "", "")]
 }
 
 test "moving on from an uproar makes the audience storm out, and the next scene says so" {

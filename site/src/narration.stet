@@ -72,6 +72,15 @@ fn describe_uptake(uptake: Uptake, known: Memory) -> Text {
   }
 }
 
+pub fn recall(answer: Answer, remark: Performance) -> Text {
+  speaker = remark.opening.scene.speaker.title
+  match answer {
+    :praise => "{speaker} praised him."
+    :scolding => "{speaker} scolded him."
+    :denial => "{speaker} denied everything."
+  }
+}
+
 pub fn explain(performance: Performance) -> Text {
   audience = performance.opening.audience.title
   match performance.motive {

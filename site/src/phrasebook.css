@@ -36,3 +36,5 @@ li small { flex: none; color: var(--faded); font-size: 0.72rem }
 
 ol { margin: 0; padding-left: 1.2rem; font: 1rem/1.25 var(--font-heading) }
 ol li { margin: 0.35rem 0 0 }
+
+.favorites { overflow-wrap: anywhere }

@@ -6,7 +6,9 @@ import ./repertoire
 
 const reminders = 4
 
-live entries = repertoire.entries(house.now.memory, house.now.overheard, house.performed)
+live entries =
+  repertoire.entries(house.now.memory, house.now.training, house.now.overheard, house.performed)
+
 live secrets = house.now.memory.phrases.size - @entries.size
 
 pub view Phrasebook() {
@@ -15,6 +17,8 @@ pub view Phrasebook() {
     data_table.column("origin", "How he got it", filter: true),
     data_table.column("rehearsed", "Rehearsed", numeric: true),
     data_table.column("performed", "Performed", numeric: true),
+    data_table.column("favorite", "Favorite"),
+    data_table.column("banned_with", "Banned with"),
   ]
   live table = data_table.table(@entries, entry => "{entry.id}", @columns)
 
@@ -26,6 +30,7 @@ pub view Phrasebook() {
         <b class="secrets">" He’s keeping {@secrets.with_noun("splice", "splices")} to himself."</b>
       }
     </p>
+    if not house.now.training.favorites.is_empty() { <Favorites/> }
     <DataTable table={@table} label="Phrases" empty="He hasn’t picked up anything yet.">
       view cell(entry, field) {
         if field == "phrase" {
@@ -36,6 +41,17 @@ pub view Phrasebook() {
       }
     </DataTable>
   </section>
+}
+
+// They could be on any page of the table, and it doesn't show which will be the next to go.
+view Favorites() {
+  <p class="favorites">
+    "His favorites, with the latest last: "
+    for at, id in house.now.training.favorites key id {
+      if at > 0 { ", " }
+      <q><Quote id={id}/></q>
+    }
+  </p>
 }
 
 pub view LatestPhrases() {

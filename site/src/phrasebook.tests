@@ -42,3 +42,20 @@ test "listening gives a splice away, but only while the player is at the door" {
   wait(30s)
   expect column(tab, 2) == ["Spliced", "Picked up", "Picked up"]
 }
+
+test "it lists everyone with whom a phrase is banned" {
+  tab = open_tab("/")
+  say(tab, "Red apples!")
+  leave_for_work(tab)
+  for scene in ["Sit down to dinner", "Watch the match"] {
+    choose(tab, [scene])
+    for _ in 0..2 {
+      if not tab.is_visible("Scold him") { say(tab, "Are the apples red?") }
+    }
+
+    choose(tab, ["Scold him"])
+  }
+
+  tab.click("Phrasebook")
+  expect column(tab, 6).last() == "Maggie, Dennis" and tab.count(css(".favorites")) == 0
+}

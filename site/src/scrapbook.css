@@ -99,6 +99,8 @@ h3 { font: 700 1.6rem/1.15 var(--font-heading) }
 .aftermath { display: flex; align-items: center; gap: 0.7rem }
 .aftermath .photo { flex: none; width: 3.5rem; border-radius: 50% }
 
+.answer { font-weight: 700 }
+
 details { padding: 0; border: 0 }
 summary { padding-block: 0.4rem }
 .motive { margin-top: 0.5rem }

@@ -80,6 +80,9 @@ view Clipping(performance: Performance) {
         " {@opening.audience.title}: “{people.retort(@opening.audience, @reaction)}”"
       </p>
     </div>
+    if house.now.answer_to(performance) is some(answer) {
+      <p class="answer">{narration.recall(answer, performance)}</p>
+    }
     <details>
       <summary>"The evidence"</summary>
       <Sources id={performance.phrase}/>

@@ -2,7 +2,7 @@ import json
 import test_tabs { css, open_tab, wait }
 import ./game { Game }
 import ./helpers { go_through, say_all }
-import ./playing { choose, leave_for_work, say }
+import ./playing { cause_uproar, choose, leave_for_work, say }
 import ./scenes { Scene }
 
 with test_tabs
@@ -96,4 +96,21 @@ test "driving everyone to uproar makes the front page" {
   tab.click(css("[role=tab]:nth-child(2)"))
   expect tab.texts(css(".tally")) == ["8 of 8 driven to uproar"]
   expect tab.count(css(".front-page")) == 1
+}
+
+test "a remark keeps its place whatever the answer, and its own clipping tells that answer" {
+  (label, told) = each(
+    ("Praise him", "Dennis praised him."),
+    ("Scold him", "Dennis scolded him."),
+    ("Deny everything", "Dennis denied everything."),
+  )
+  tab = open_tab("/")
+  cause_uproar(tab)
+  choose(tab, [label, "Sit down to dinner"])
+  say(tab, "Who loves gin?")
+  tab.reload()
+  tab.click("Scrapbook (2)")
+  expect tab.texts(css("article h3")) == ["The vicar is drunk", "Reverend Bell loves gin"]
+  expect tab.texts(css("article:first-child :is(.verdict, .answer)")) == ["Uproar", told]
+  expect tab.count(css("article .answer")) == 1
 }
