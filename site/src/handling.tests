@@ -44,8 +44,9 @@ test "a remark can be answered once its retort has shown, and only once" {
   tab.click("Sit down to dinner")
   wait(2500ms)
   expect remarks(tab) == ["Lovely casserole"] and offered(tab).is_empty()
+  expect tab.has_text(css(".hint"), "Dennis is touchy")
   wait(2s)
-  expect offered(tab) == ["Praise him", "Scold him"]
+  expect offered(tab) == ["Praise him", "Scold him"] and tab.has_text(css(".hint"), "Praise makes")
 
   before = script(tab)
   choose(tab, [label])
@@ -296,4 +297,20 @@ test "the tea towel is no answer, and he's never seen to speak from under it" {
 
   choose(tab, ["Praise him", "Cover him"])
   expect is_drawn_covered(tab) and in_picture(tab) == 1
+}
+
+test "on a phone, each new move is a tap, and nothing runs off the screen" {
+  tab = test_tabs.open_blank_tab()
+  tab.add_touch_screen()
+  tab.resize(360, 740)
+  tab.visit("/")
+  cause_uproar(tab)
+  expect tab.bounding_box("Deny everything").height >= 44.0
+  for label in ["Cover him", "Uncover him", "Praise him", "Phrasebook"] {
+    tab.tap(label)
+    wait(6s)
+    expect not tab.overflows_horizontally(css("html"))
+  }
+
+  expect tab.texts(css(".favorites q")) == ["The vicar is drunk"]
 }
