@@ -85,7 +85,14 @@ test "shouting sets a stranger back, and an exclamation wins nothing" {
 }
 
 type Small = Int where 0 <= it < 8
-type Move = speak(List<Small>, is_excited: Bool) | move_on(Small) | listen | feed
+
+type Move =
+  | speak(List<Small>, is_excited: Bool)
+  | move_on(Small)
+  | listen
+  | feed
+  | answer(Answer)
+  | towel(Bool)
 
 // This keeps its own record of what was typed and muttered, and shares no code with the claims.
 test "however the game is played, he keeps to the rules" (moves: List<Move>, seed: Int) {
@@ -103,6 +110,8 @@ test "however the game is played, he keeps to the rules" (moves: List<Move>, see
       :move_on(at) => game.go(game.next_scenes()[at % game.next_scenes().size], seed)
       :listen => game.eavesdrop()
       :feed => game.offer_cracker()
+      :answer(answer) => game.answer(answer)
+      :towel(is_on) => game.set_covered(is_on)
     }
 
     for text in remarks(game)[performed_before..] {
@@ -121,7 +130,7 @@ test "however the game is played, he keeps to the rules" (moves: List<Move>, see
   expect json.try_decode<Game>(json.encode(game)) == game
 }
 
-type Courtesy = talk | exclaim | shout | feed | move_on(Small)
+type Courtesy = talk | exclaim | shout | feed | move_on(Small) | towel
 
 // The points are counted here from the README alone.
 test "however visitors are treated, each has the trust that they've earned" (
@@ -129,6 +138,7 @@ test "however visitors are treated, each has the trust that they've earned" (
 ) {
   needed = [0, 0, 2, 3, 3, 4, 5, 7]
   var game = left_alone_with([]), points = [0; 8], calm_lines = 0, crackers = 0
+  var is_covered = false
   go_through(edit game, [:vicar])
   for courtesy in courtesies {
     listener = game.scene.audience
@@ -136,8 +146,8 @@ test "however visitors are treated, each has the trust that they've earned" (
     match courtesy {
       :talk => {
         say_all(edit game, ["Do sit down. Have some tea."])
-        calm_lines += 1
-        if calm_lines <= 2 { gain = 1 }
+        if not is_covered { calm_lines += 1 }
+        if not is_covered and calm_lines <= 2 { gain = 1 }
       }
       :exclaim => say_all(edit game, ["Do sit down!"])
       :shout => {
@@ -146,16 +156,21 @@ test "however visitors are treated, each has the trust that they've earned" (
       }
       :feed => {
         game.offer_cracker()
-        crackers += 1
-        if crackers == 1 { gain = 1 }
+        if not is_covered { crackers += 1 }
+        if not is_covered and crackers == 1 { gain = 1 }
       }
       :move_on(at) => {
         game.go(game.next_scenes()[at % game.next_scenes().size], 1)
         calm_lines = 0
         crackers = 0
       }
+      :towel => {
+        is_covered = not is_covered
+        game.set_covered(is_covered)
+      }
     }
 
+    if game.scene.is_empty() { is_covered = false }
     if listener is some(person) and points[Int(person)] < needed[Int(person)] {
       points[Int(person)] = max(points[Int(person)] + gain, 0)
     }

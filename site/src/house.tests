@@ -1,7 +1,7 @@
 import json
 import test_tabs { BrowserTab, css, open_tab, wait }
 import ./helpers { go_through, left_alone_with }
-import ./playing { choose, leave_for_work }
+import ./playing { cause_uproar, choose, leave_for_work }
 import ./scenes
 
 with test_tabs
@@ -72,6 +72,11 @@ test "in every scene, each thing that the player does makes that one move and ch
       line = if Int(game.scene) % 2 == 0 { "It is {game.scene.name} time" } else { "IT IS LATE" }
       playing.say(tab, line)
       _ = game.say(line)
+      for is_on in [true, false] {
+        expect saved_game(tab) == game
+        tab.click(if is_on { "Cover him" } else { "Uncover him" })
+        game.set_covered(is_on)
+      }
     }
 
     expect saved_game(tab) == game
@@ -88,4 +93,17 @@ test "in every scene, each thing that the player does makes that one move and ch
 
   choose(tab, ["Start over", "Forget it all"])
   expect saved_game(tab) == Game()
+}
+
+test "each answer makes that one move, and a second tab can't answer again" {
+  answer = each(Answer.all)
+  (first, second) = (open_tab("/"), open_tab("/"))
+  cause_uproar(first)
+  var game = saved_game(first)
+  expect second.is_disabled("Say it") and second.count(css(".answers button")) == 3
+
+  choose(second, [answer.label])
+  game.answer(answer)
+  expect saved_game(first) == game and first.count(css(".answers button")) == 0
+  expect playing.script(first) == playing.script(second)
 }

@@ -127,3 +127,35 @@ test "whatever is typed, the game that's saved loads again" (line: Text) {
   _ = game.say(line)
   expect load(json.encode(game)) == game
 }
+
+// He has been scolded for one remark and praised for another, and a third is waiting.
+fn trained_save() -> Text {
+  var game = left_alone_with(["Red apples! Green pears! Blue plums!"])
+  go_through(edit game, [:dinner])
+  _ = game.say("Are the apples red?")
+  game.answer(:scolding)
+  go_through(edit game, [:television])
+  _ = game.say("Are the pears green?")
+  game.answer(:praise)
+  go_through(edit game, [:lights_out])
+  _ = game.say("Are the plums blue?")
+  json.encode(game)
+}
+
+test "a save is refused if its favorites, bans and answers don't fit his remarks" {
+  (honest, forged) = each(
+    (`"favorites":[1]`, `"favorites":[9]`),
+    (`"favorites":[1]`, `"favorites":[1,1]`),
+    (`"bans":[{"phrase":0,"audience":"dennis"}]`, `"bans":[]`),
+    (`[1,"praise"]`, `[3,"praise"]`),
+    (`[1,"praise"]`, `[2,"praise"]`),
+  )
+  expect trained_save().contains(honest) and load(trained_save()) is not none
+  expect load(trained_save().replace(honest, forged)) is none
+}
+
+test "a save is refused if he's covered, or has a remark to be answered, in an empty room" {
+  (honest, forged) =
+    each((`"is_covered":false`, `"is_covered":true`), (`"phase":"talk"`, `"phase":"unanswered"`))
+  expect load(json.encode(left_alone_with([])).replace(honest, forged)) is none
+}
