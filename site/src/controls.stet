@@ -27,7 +27,10 @@ pub view Controls() {
     if house.now.scene.visitor() is some(visitor) and not house.now.has_stormed_out() {
       <VisitInProgress visitor={visitor}/>
     }
-    <p class="hint"><Icon name={icons.feather}/>{hints.hint(house.now, is_retort_pending: house.is_retort_pending)}</p>
+    <p class="hint">
+      <Icon name={icons.feather}/>
+      {hints.hint(house.now, is_retort_pending: house.is_retort_pending)}
+    </p>
     <NextScenes/>
   </div>
 }

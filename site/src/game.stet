@@ -114,6 +114,16 @@ pub type Game {
 
   claim every pub method except [say, offer_cracker] { identical(@trust, old @trust) }
 
+  claim every method { @has_obeyed_since(old self) }
+
+  // Only an answer trains him, and only the player or an empty room moves the tea towel.
+  claim every method except [answer] {
+    identical(@training, old @training) and identical(@answers, old @answers)
+  }
+
+  claim every method except [go, set_covered] { @is_covered == old @is_covered }
+  claim every method except [go, answer] { identical(@walkouts, old @walkouts) }
+
 Phase is Json
 Progress is Json
 pub Game is Json
@@ -136,6 +146,35 @@ fn is_in_character(line: Line, known: Memory, trusted: Trust, scene: Scene) -> B
     :uptake(:picked_up(ids)) => ids.all(id => known.has(id))
     else => true
   }
+}
+
+// He has kept quiet wherever he had to, and nothing that keeps him quiet has lapsed by itself.
+pub spec fn Game.has_obeyed_since(self, before: Game) -> Bool {
+  is_same_scene = @scene == before.scene
+  (@performances == before.performances or @was_free_to_perform(before))
+    and (every at, answer in before.answers { @answers.get(at) == answer })
+    and (if is_same_scene and before.progress.phase == :stormed_out {
+      @progress.phase == :stormed_out
+    })
+    and if is_same_scene and before.is_in_uproar() {
+      @is_in_uproar() or @answers.has(before.performances.size - 1)
+    }
+}
+
+// This goes by the scoldings that he was given, and not by the bans that the code looks up.
+spec fn Game.was_free_to_perform(self, before: Game) -> Bool {
+  remark = @performances.last() else return false
+  was_stopped = before.is_in_uproar() or before.progress.phase == :stormed_out
+  @performances == before.performances + [remark]
+    and @progress.phase == :unanswered
+    and not (before.is_covered or @is_covered)
+    and not (was_stopped and @scene == before.scene)
+    and every at, answer in before.answers {
+      scolded = before.performances[at]
+      answer != :scolding
+        or scolded.phrase != remark.phrase
+        or scolded.opening.audience != @scene.audience
+    }
 }
 
 // All that one move may do to his trust, to what he has heard and to what he has rehearsed. Unless
@@ -222,6 +261,23 @@ spec fn Game.has_spoken_after(self, speaker: Person, past: [Performance]) -> Boo
   @performances.size > past.size and @performances[past.size].opening.speaker == speaker
 }
 
+// The audience storms out of an uproar unless he's scolded, or it's the first denial that they
+// hear.
+spec fn Game.has_taken(self, answer: Answer, audience: Person, before: Game) -> Bool {
+  is_first_denial = answer == :denial and every at, earlier in before.answers {
+    earlier != :denial or before.performances[at].opening.audience != audience
+  }
+
+  if before.is_in_uproar() and answer != :scolding and not is_first_denial {
+    @progress.phase == :stormed_out and every person: Person {
+      @walkouts.get(person)
+        == if person == audience { some(@day) } else { before.walkouts.get(person) }
+    }
+  } else {
+    @progress.phase == :talk and identical(@walkouts, before.walkouts)
+  }
+}
+
 spec fn Game.has_only_spoken_since(self, before: Game) -> Bool {
   identical(self, Game {
     ..before,
@@ -263,6 +319,14 @@ pub fn Game.is_boycotted(self, scene: Scene) -> Bool {
 }
 
 pub fn Game.next_scenes(self) -> List<Scene> {
+  claim every next: Scene {
+    is_offended = next.audience is some(person)
+      and person is not :maggie | :dennis
+      and @walkouts.get(person) is some(day)
+      and day + 1 == @day
+    result.has(next) == (@due_scenes().has(next) and not is_offended)
+  }
+
   @due_scenes().filter(next => not @is_boycotted(next))
 }
 
@@ -291,6 +355,18 @@ pub fn Game.go(edit self, next: Scene, seed: Int) {
   }
 
   claim if old @next_scenes().has(next) { @chose_well_at_cue(old @performances, first_standard) }
+
+  // Left alone, he shakes off the tea towel and goes over his favorites first.
+  claim if old @next_scenes().has(next) {
+    @is_covered == (old @is_covered and not next.is_empty())
+      and if next.is_empty() { @training.favorites.is_prefix_of(@unheard) }
+  }
+
+  // Whoever is left in uproar storms out.
+  claim every person: Person {
+    is_left = old (@next_scenes().has(next) and @is_in_uproar() and @scene.audience == person)
+    @walkouts.get(person) == if is_left { some(old @day) } else { (old @walkouts).get(person) }
+  }
 
   if not @next_scenes().has(next) { return }
 
@@ -344,12 +420,17 @@ pub fn Game.can_say_a_line(self) -> Bool {
 
 // The household says a line. Returns false if it has no words, or no line can be said now.
 pub fn Game.say(edit self, line: Str) -> Bool {
-  claim result == (old @can_say_a_line() and not words.sentences(line).is_empty())
+  spec is_stopped = old (@is_in_uproar() or @progress.phase == :stormed_out)
+  claim result == not (old @scene.is_empty() or is_stopped or words.sentences(line).is_empty())
   claim if not result { identical(self, old self) }
   claim if result {
     @memory.heard
       == old @memory.heard + words.sentences(line)
         .map(sentence => Heard { sentence, scene: old @scene, day: old @day })
+  }
+
+  claim if result {
+    @lines.get(old @lines.size) is some(:typed(said)) and said == line
   }
 
   claim if result { @has_weighed_up(old self, words.tone(words.sentences(line))) }
@@ -362,6 +443,10 @@ pub fn Game.say(edit self, line: Str) -> Bool {
       and (@has_spoken_after(@scene.speaker, past)
         or @chose_well_at_cue(past, max(standard - 1, 0)))
   }
+
+  // An earlier remark can no longer be answered, and no cue follows an uproar.
+  claim if result and @performances == old @performances { @progress.phase == :talk }
+  claim if result and @is_in_uproar() { @lines.last() is some(:retort(_)) }
 
   sentences = words.sentences(line)
   if not @can_say_a_line() or sentences.is_empty() { return false }
@@ -391,7 +476,12 @@ pub fn Game.open_remark(self) -> Performance? {
   if @progress.phase == :unanswered { @performances.last() } else { none }
 }
 
-pub fn Game.is_in_uproar(self) -> Bool { @open_remark()?.reaction() == :uproar }
+pub fn Game.is_in_uproar(self) -> Bool {
+  claim result
+    == (@progress.phase == :unanswered and @performances.last() is some(it) and it.timing >= 8)
+
+  @open_remark()?.reaction() == :uproar
+}
 
 pub fn Game.has_stormed_out(self) -> Bool { @progress.phase == :stormed_out }
 
@@ -409,6 +499,18 @@ pub fn Game.has_heard_a_denial(self, person: Person) -> Bool {
 
 // Does nothing if that answer isn't on offer.
 pub fn Game.answer(edit self, answer: Answer) {
+  claim identical(@memory, old @memory) and identical(@trust, old @trust)
+  claim @progress == Progress { ..old @progress, phase: @progress.phase }
+
+  spec is_offered = old (@is_in_uproar() or (@progress.phase == :unanswered and answer != :denial))
+  claim if is_offered and @performances.last() is some(it) {
+    @answers.get(@performances.size - 1) == answer
+      and @training.has_learned(old @training, answer, it.phrase, it.opening.audience)
+      and @has_taken(answer, it.opening.audience, old self)
+  } else {
+    identical(self, old self)
+  }
+
   remark = @open_remark() else return
   if not @can_answer(answer) { return }
 
@@ -438,6 +540,12 @@ pub fn Game.answer(edit self, answer: Answer) {
 
 // Puts the tea towel on or takes it off, if there's anyone in the room to do it.
 pub fn Game.set_covered(edit self, is_covered: Bool) {
+  claim identical(self, Game {
+    ..old self,
+    is_covered: is_covered and not @scene.is_empty(),
+    lines: @lines,
+  })
+
   if @scene.is_empty() or @is_covered == is_covered { return }
   @is_covered = is_covered
   @lines.push(:towel(if is_covered { :put_on } else { :taken_off }))
@@ -495,6 +603,7 @@ fn Game.warm_to_stranger(edit self, aside: Aside) {
 }
 
 fn Game.give_cue(edit self) {
+  proved require @progress.phase == :talk
   claim @chose_well_at_cue(old @performances, old @progress.standard)
   claim @has_only_spoken_since(old self)
 
@@ -510,6 +619,7 @@ fn Game.let_cue_go_by(edit self) {
 
 // Gives him his chance after a line, and returns whether he took it.
 fn Game.pipe_up(edit self, speaker: Person, line: Str) -> Bool {
+  proved require @progress.phase == :talk
   proved require speaker == @scene.speaker or @scene.audience == speaker
   claim @chose_well(speaker, line, old @performances, old @progress.standard)
   claim result == @has_spoken_after(speaker, old @performances)

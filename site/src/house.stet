@@ -58,6 +58,7 @@ fn play<R: Owned>(move: pure fn(edit Game) -> R) -> R {
 // whatever it calls.
 fn make_move<R: Owned>(edit state: Game, move: pure fn(edit Game) -> R) -> R {
   claim state.is_one_move_on_from(old state)
+  claim state.has_obeyed_since(old state)
 
   move(edit state)
 }

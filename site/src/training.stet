@@ -1,5 +1,6 @@
 // What praise and scolding have taught the parrot.
 import json { Json }
+import ./answers { Answer }
 import ./people { Person }
 
 const most_favorites = 3
@@ -27,9 +28,7 @@ pub fn Training.forbids(self, phrase: Int, audience: Person) -> Bool {
 }
 
 pub fn Training.praise(edit self, phrase: Int) {
-  spec others = (old @favorites).filter(it => it != phrase)
-  claim @favorites == others[max(others.size - 2, 0)..] + [phrase]
-  claim identical(@bans, old @bans)
+  claim @has_been_praised(old self, phrase)
 
   var kept = @favorites.filter(it => it != phrase)
   if kept.size == most_favorites { _ = kept.remove(0) }
@@ -38,11 +37,33 @@ pub fn Training.praise(edit self, phrase: Int) {
 }
 
 pub fn Training.scold(edit self, phrase: Int, audience: Person) {
-  claim @favorites == (old @favorites).filter(it => it != phrase)
-  claim every ban: Ban {
-    @bans.has(ban) == ((old @bans).has(ban) or ban == Ban { phrase, audience })
-  }
+  claim @has_been_scolded(old self, Ban { phrase, audience })
 
   @favorites.retain(it => it != phrase)
   @bans.add(Ban { phrase, audience })
+}
+
+pub spec fn Training.has_learned(
+  self,
+  before: Training,
+  answer: Answer,
+  phrase: Int,
+  audience: Person,
+) -> Bool {
+  match answer {
+    :praise => @has_been_praised(before, phrase)
+    :scolding => @has_been_scolded(before, Ban { phrase, audience })
+    :denial => identical(self, before)
+  }
+}
+
+// The phrase is now the latest favorite, after the two latest of the others.
+spec fn Training.has_been_praised(self, before: Training, phrase: Int) -> Bool {
+  others = before.favorites.filter(it => it != phrase)
+  @favorites == others[max(others.size - 2, 0)..] + [phrase] and identical(@bans, before.bans)
+}
+
+spec fn Training.has_been_scolded(self, before: Training, ban: Ban) -> Bool {
+  @favorites == before.favorites.filter(it => it != ban.phrase)
+    and every other: Ban { @bans.has(other) == (before.bans.has(other) or other == ban) }
 }
