@@ -178,7 +178,8 @@ test "a game that was saved just after an uproar, before there were answers, pla
   tab = open_tab("/")
   tab.store(:local, "parrot", uproar_save.utf8_lossy())
   tab.reload()
-  expect tab.count(css(".alert")) == 0
+  expect tab.count(css(".alert")) == 0 and tab.count(css(".answers")) == 0
+  expect tab.is_visible("Cover him")
   say(tab, "Not a penny.")
   expect script(tab).has("Dennis Not a penny.")
   tab.click("Scrapbook (1)")
