@@ -53,11 +53,14 @@ An answer is a stage direction, so he hears no words in it, and it gives him no 
   stranger earns no trust, and uses up neither the cracker nor the calm lines. Shouting still costs
   a point.
 - The phrasebook shows his favorites and bans, and a clipping tells how its remark was answered.
+- The answers and the towel are buttons under the line, which Tab reaches. An uproar moves the focus
+  to just before its answers, so that a key that was meant for the line can't give one.
 
 ## The rules that he keeps
 
 These are proved, for every line that could be typed and every move of the game. A move is saying a
-line, changing the scene, offering a cracker or listening at the door.
+line, changing the scene, offering a cracker, listening at the door, answering a remark, or covering
+or uncovering him.
 
 | Rule | Where |
 |-|-|
@@ -68,32 +71,41 @@ line, changing the scene, offering a cracker or listening at the door.
 | He never performs a phrase before rehearsing it, and a phrase's words never change. | game.stet |
 | He rehearses only in an empty room, as the scene begins. Each rehearsal leaves one mutter at the door, which waits there until it's overheard or the scene ends. | game.stet, practice.stet |
 | He performs only in front of people he trusts, and he starts out trusting no visitor. | game.stet, scenes.stet |
-| A move changes only the trust of whoever is listening, and by at most a point. Once it's won it's never lost. A stranger's first cracker and first two calm lines earn a point each, and shouting costs one. | game.stet, trust.stet |
+| A move changes only the trust of whoever is listening, and by at most a point. Once it's won it's never lost. A stranger's first cracker and first two calm lines earn a point each, not counting any while he's covered, and shouting costs one. | game.stet, trust.stet |
 | Whatever code the page runs as a move, it does no more to his trust, to what he has heard or to what he has rehearsed than one line, one cracker or one change of scene may. | house.stet, game.stet |
-| With someone he trusts, he has a chance to speak after each line and each cue, except for the cue after a line that he interrupts. Of the rehearsed phrases that he hasn't used in this scene, he picks the one with the highest appeal, and passes only if none meets his standard. | choice.stet, game.stet |
+| Uncovered and with someone he trusts, he has a chance to speak after each line and each cue, except for the cue after a line that he interrupts. Of the rehearsed phrases that he hasn't used in this scene, and that aren't banned with this audience, he picks the one with the highest appeal, and passes only if none meets his standard. | choice.stet, game.stet |
+| He never performs a phrase to an audience that he was scolded for saying it to. | game.stet, house.stet |
+| He never performs while covered, while an uproar is unanswered, or after the audience has stormed out of the scene. Only an answer or a change of scene ends an uproar. | game.stet, house.stet |
+| No answer, and no covering or uncovering, changes what he has heard, what he has rehearsed or anyone's trust, or draws a remark from him. | game.stet |
+| Only his latest remark can be answered: once, before the next line, in its own scene, and with a denial only if it caused uproar. Praise and scolding change his favorites and bans as the table above says, and nothing else does. Left alone, he's uncovered, and mutters his favorites first and in order. | game.stet, training.stet |
+| No line can be said in an uproar or after the audience has stormed out. They storm out of an uproar just when he's praised, when it's denied and they've heard a denial before, or when the scene is changed. A visitor who does can't be let in the next day, and isn't kept away on any other. | game.stet |
 | The scrapbook has twelve remarks that got more than a shrug, or all of them if there are fewer. They're in order of timing, none is shown more often than it was made, and none that's left out was better timed. | clippings.stet |
 | The page makes a new game only if it has no save that it can read, or by "Start over" after a yes. Only that and a move write to the browser's storage. This rests on Stet's experimental model of a page. | app.stet |
 
 The proofs take Stet's libraries on trust, including what Unicode calls a letter or the end of a
 sentence, and say nothing of a move that panics or runs out of memory. The game's claims cover each
 of its methods, including one that's added later. A plain function in game.stet that a move calls
-is held to the rules for trust, hearing and rehearsing, but not to the others, such as which remark
-he picks. That a word has no ordinary space in it is proved. That it has no other kind, such as a
-tab, is checked as each word is made.
+is held to the rules for trust, hearing, rehearsing and when he may not perform, but not to the
+others, such as which remark he picks. That a word has no ordinary space in it is proved. That it has
+no other kind, such as a tab, is checked as each word is made.
 
 These are only tested:
 
 - Which signs and marks belong to a word, which words are titles such as "Mr.", and so whether
   `24/7` is one word or two. Also which words are shouted, and whether a line is calm.
-- Which fragments stick, which splices he tries, and that he practices at all.
-- How a phrase's appeal is worked out from the last line, the scene, the audience and past reactions,
-  how his standard rises and falls, and how a remark's timing is judged.
-- The order of a day's scenes and of their cues, how many points each visitor needs, and that each
-  visit allows a cracker and two calm lines afresh.
-- All that the page shows and does, including how long a mutter stays, that it makes just the one
-  move that you asked for, that it hands the rules the line that you typed, and that "Start over"
-  leaves nothing but a new game. The voice, which breaks off when a scene ends, is tested against
-  fakes, and nobody has listened to it.
+- Which fragments stick, which splices he tries, that he practices anything but his favorites, and
+  that each of those gets only one mutter.
+- That he never has two phrases with the same words. A ban is on one phrase, so a longer phrase or a
+  splice that contains it isn't banned.
+- How a phrase's appeal is worked out from the last line, the scene, the audience, past reactions and
+  praise, how his standard rises and falls, and how a remark's timing is judged.
+- The order of a day's scenes and of their cues, including the cue that an uproar holds back, how many
+  points each visitor needs, and that each visit allows a cracker and two calm lines afresh.
+- All that the page shows and does, including how long a mutter stays, that it offers no answer before
+  the retort has shown, that it makes just the one move that you asked for, that it hands the rules
+  the line that you typed, and that "Start over" leaves nothing but a new game. The voice is tested
+  against fakes, and nobody has listened to it. It breaks off when a scene ends, when he's covered and
+  when the audience storms out.
 
 ## Which saves load
 
@@ -104,12 +116,17 @@ A saved game is checked as it loads. The page starts a new game in its place, an
   empty room;
 - a remark or a mutter that he hasn't rehearsed, or a mutter with someone in the room;
 - a remark that names a stranger, or anyone who isn't in its scene;
-- more trust than a person can earn, or less than none.
+- more trust than a person can earn, or less than none;
+- more than three favorites, the same one twice, or one that he hasn't rehearsed;
+- an answer to no remark, a scolding that left no ban, or a remark that waits for an answer though
+  it has had one or is from another scene;
+- the tea towel on him in an empty room.
 
 That shows that a save agrees with itself, and not that it was played. Someone who edits one can
 still add a whole sentence, a rehearsal, some trust or a better score, or a number so large that the
 page breaks until they start over. That honest saves from earlier versions load is tested, on two
-that the first version wrote and one from before `sh!t` was a word.
+that the first version wrote, one from before `sh!t` was a word and one from before there were
+answers. Such a game has no favorites, bans or towel, and no remark to answer.
 
 A refused save is kept in the browser under "parrot.unread", even after "Start over". If there's no
 room for that copy, the refused save stays where it is, and the page says that it can't save.
@@ -175,6 +192,10 @@ in a sentence, with no word between them.
   seconds, or 4 for a splice, or 0.6 if it's still showing when you come back to listen.
 - A pair of words can span a comma, but not the end of a sentence.
 - Whoever is on the phone isn't in the room, and so doesn't count as a stranger.
+- A line that's typed before an uproar has had time to show isn't said. The uproar shows at once, and
+  the line stays in the field.
+- The audience has words for a scolding only after an uproar. An uproar that you walk away from has
+  no answer, so its clipping tells none.
 - He never speaks his denials, since nobody typed them. They're stage directions.
 - Sore spots are short lists of English words. In another language he still learns and splices, as
   long as it has spaces between its words.
@@ -186,8 +207,9 @@ in a sentence, with no word between them.
 It's all in site/src, with each file's tests and styles beside it.
 
 - **The rules** have no vars or views. In the order that a line passes through them, they're words,
-  attention, memory, practice, choice, reactions and clippings, and game ties them together.
-  words_spec says what a line's words have to be, and saves.tests tries honest and forged saves.
+  attention, memory, practice, choice, reactions, answers, training and clippings, and game ties them
+  together. words_spec says what a line's words have to be, saves.tests tries honest and forged
+  saves, and answers.tests compares random play with a plain record of the rules.
 - **The writing** is in people, scenes, script, narration and hints.
 - **The state** is in house, which saves the game and paces its lines.
 - **The views** start at app, and the drawings are in art/.
