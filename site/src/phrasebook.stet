@@ -79,7 +79,6 @@ view HowToPlay() {
       <li><b>"Talk."</b>" He collects what you type."</li>
       <li><b>"Leave."</b>" He practices, and splices phrases where they share a word."</li>
       <li><b>"Come home."</b>" He waits for the worst moment to say them."</li>
-      <li><b>"Answer back."</b>" Praise him, scold him or cover him up."</li>
       <li><b>"Have people round."</b>" Can he drive all eight to uproar?"</li>
     </ol>
   </div>
