@@ -56,6 +56,23 @@ An answer is a stage direction, so he hears no words in it, and it gives him no 
 - The answers and the towel are buttons under the line, which Tab reaches. An uproar moves the focus
   to just before its answers, so that a key that was meant for the line can't give one.
 
+## Forgetting a phrase
+
+Each phrase in the phrasebook has a "Forget it" button, which asks first. It can't be used while he's
+alone, or on the phrase of a remark that can still be answered, and it gives him no chance to speak.
+
+- The phrase leaves the phrasebook, his latest phrases and his favorites. He no longer performs it,
+  mutters it or makes splices from it.
+- He doesn't reinvent it as a splice, or pick up it or any scrap of it from another sentence. A whole
+  sentence isn't a scrap, so he can still learn `I love you!` after forgetting `I love you too`.
+- Nothing else changes. Splices that he has already made from it stay, and he may splice those again.
+  Its clippings stay, with their evidence, and so does what its reactions taught him about each
+  person's taste in words.
+- Say it again as a whole sentence, however calmly, and he picks it up at once and afresh. It's his
+  latest phrase, it needs practice, and it has been rehearsed and performed 0 times. Its earlier
+  tellings no longer make it stale, in appeal or in timing. What was a splice is now "Picked up".
+- A scolding is for good, so a phrase that's taught again is still banned with the same people.
+
 ## The rules that he keeps
 
 These are proved, for every line that could be typed and every move of the game. A move is saying a
@@ -199,8 +216,9 @@ in a sentence, with no word between them.
 - He never speaks his denials, since nobody typed them. They're stage directions.
 - Sore spots are short lists of English words. In another language he still learns and splices, as
   long as it has spaces between its words.
-- He forgets nothing, so the save grows by about a megabyte for every 2,000 lines. When the browser
-  has no more room, the page says so and plays on without saving.
+- The save keeps every sentence that he heard, even if its phrase is forgotten, so it grows by about a
+  megabyte for every 2,000 lines. When the browser has no more room, the page says so and plays on
+  without saving.
 
 ## The code
 
