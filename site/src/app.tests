@@ -190,6 +190,25 @@ test "a game that was saved just after an uproar, before there were answers, pla
   expect tab.texts(css(".transcript h2")) == ["Day 2 The vicar calls"]
 }
 
+// The version that saved this couldn't forget a phrase.
+const trained_save: [u8] = embed "samples/trained_save.json"
+
+test "a game that was saved before he could forget loads with no warning, and has every phrase" {
+  tab = open_tab("/")
+  tab.store(:local, "parrot", trained_save.utf8_lossy())
+  tab.reload()
+  tab.click("Phrasebook")
+  expect tab.count(css(".alert")) == 0
+  expect tab.texts(css("tbody .phrase")) == [
+    "still",
+    "The vicar is asleep",
+    "The cat is drunk",
+    "The cat is asleep",
+    "The vicar is drunk",
+  ]
+  expect tab.texts(css(".favorites q")) == ["The cat is asleep"]
+}
+
 test "a saved game whose remark was moved to a stranger is refused, and he isn't shown in uproar" {
   tab = open_tab("/")
   forged = earlier_save.utf8_lossy().replace(`"audience":"dennis"`, `"audience":"inspector"`)
