@@ -73,11 +73,14 @@ spec fn could_use(
   past: [Performance],
 ) -> Bool {
   is_banned = taught.bans.has(training.Ban { phrase: id, audience: opening.audience })
-  known.times_rehearsed(id) > 0 and not is_banned and every it in past {
-    if it.phrase == id {
-      it.opening.day != opening.day or it.opening.scene != opening.scene
+  known.times_rehearsed(id) > 0
+    and not known.forgotten.has(id)
+    and not is_banned
+    and every it in past {
+      if it.phrase == id {
+        it.opening.day != opening.day or it.opening.scene != opening.scene
+      }
     }
-  }
 }
 
 // What he makes of an opening, worked out once for all of his phrases.
@@ -125,9 +128,9 @@ spec fn is_winner(chosen: Int?, appeals: [Int?], standard: Int) -> Bool {
   }
 }
 
-// He has rehearsed it, and hasn't already used it in this scene.
+// He has rehearsed it and not forgotten it, and hasn't already used it in this scene.
 fn is_ready(known: Memory, id: Int, opening: Opening, past: [Performance]) -> Bool {
-  known.is_rehearsed(id) and not past.any(it => {
+  known.is_rehearsed(id) and known.remembers(id) and not past.any(it => {
     it.phrase == id and it.opening.day == opening.day and it.opening.scene == opening.scene
   })
 }

@@ -128,3 +128,11 @@ test "he passes over a phrase that's banned with this audience, even if it's a f
   expect pick(known, after("Your hat?", :gran), taught: taught) == "Big ears (boredom)"
   expect pick(known, after("Your hat?", :vicar), taught: taught) == "Purple hat (echo)"
 }
+
+test "he passes over a forgotten phrase, but the reactions to it still count for others" {
+  var known = rehearsed(knowing("Purple hat. Purple socks. Big ears."))
+  known.forget(0)
+  expect pick(known, after("Your hat?", :gran)) == "Big ears (boredom)"
+  expect pick(known, after("Hello.", :gran), past: [told(0, :gran, 8)])
+    == "Purple socks (past_success)"
+}

@@ -551,6 +551,17 @@ pub fn Game.set_covered(edit self, is_covered: Bool) {
   @lines.push(:towel(if is_covered { :put_on } else { :taken_off }))
 }
 
+pub fn Game.can_forget(self, id: Int) -> Bool {
+  @memory.remembers(id) and not @scene.is_empty() and @open_remark()?.phrase != id
+}
+
+// Does nothing if that phrase can't be forgotten now.
+pub fn Game.forget(edit self, id: Int) {
+  if not @can_forget(id) { return }
+  @memory.forget(id)
+  @training.forget(id)
+}
+
 pub fn Game.has_use_for_gentle_words(self) -> Bool {
   @progress.gentle_words < gentle_words_per_visit
 }

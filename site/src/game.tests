@@ -84,6 +84,25 @@ test "shouting sets a stranger back, and an exclamation wins nothing" {
   expect game.trust.points(:boss) == 0
 }
 
+test "nothing is forgotten while he's alone, and nor is a remark that can still be answered" {
+  var game = left_alone_with(["Red apples! Green pears!"])
+  alone = copy game
+  game.forget(0)
+  expect game == alone
+
+  go_through(edit game, [:dinner])
+  say_all(edit game, ["Are the apples red?"])
+  waiting = copy game
+  for id in [0, -1, 2] { game.forget(id) }
+  expect game == waiting
+  game.forget(1)
+  expect game.memory.remembered() == [0] and game.can_answer(:praise)
+
+  game.answer(:praise)
+  game.forget(0)
+  expect game.memory.remembered().is_empty() and game.training.favorites.is_empty()
+}
+
 type Small = Int where 0 <= it < 8
 
 type Move =

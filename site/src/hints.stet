@@ -8,18 +8,18 @@ const enough_to_splice = 4
 // It doesn't give away a remark whose retort has yet to show.
 pub fn hint(game: Game, is_retort_pending: Bool = false) -> Text {
   audience = game.scene.audience else return alone_hint(game)
-  known = game.memory
+  phrases = game.memory.remembered()
   if game.has_stormed_out() { return walkout_hint(audience) }
   if game.open_remark() is not none and not is_retort_pending { return answer_hint(game, audience) }
   if game.is_covered { return towel_hint(game) }
   if game.stranger() is not none { return stranger_hint(game, audience) }
-  if known.phrases.is_empty() {
+  if phrases.is_empty() {
     return "Type a reply. Gerald the parrot picks up what he hears again and again, or once with feeling: try a “!” or CAPITALS."
   }
 
-  if known.ids().any(id => known.is_rehearsed(id)) {
+  if phrases.any(id => game.memory.is_rehearsed(id)) {
     "{audience.title} is touchy about {audience.sore_spot.label}. To set Gerald up, use a word from one of his phrases. To make him wait, cover him."
-  } else if known.phrases.size < enough_to_splice {
+  } else if phrases.size < enough_to_splice {
     "Teach him a few more. He can splice any two phrases that share a word, such as “is”."
   } else {
     "He won’t perform a phrase until he has practiced it, and he only practices alone."

@@ -13,6 +13,15 @@ test "the hints lead through a first day" {
   expect hint(game).starts_with("Dennis is touchy about cooking.")
 }
 
+test "the hints don't count on a phrase that he has forgotten" {
+  var game = left_alone_with(["One! Two! Three!"])
+  go_through(edit game, [:dinner])
+  for id in 0..3 { game.forget(id) }
+  expect hint(game).contains("with feeling")
+  say_all(edit game, ["Four!"])
+  expect hint(game).contains("a few more")
+}
+
 test "the hints say what's left to try on a stranger" {
   var game = left_alone_with([])
   go_through(edit game, [:inspector])

@@ -14,12 +14,18 @@ pub data Place { heard: Int, at: Int }
 pub data Phrase { places: List<Place>, rehearsals: Int = 0 }
 
 // Both lists only grow, so a position in either serves as an id.
-pub type Memory { pub readonly heard: List<Heard> = [], pub readonly phrases: List<Phrase> = [] }
+pub type Memory {
+  pub readonly heard: List<Heard> = [],
+  pub readonly phrases: List<Phrase> = [],
+  // A forgotten phrase keeps its place, for its clippings and so that he can't stumble on it again.
+  pub readonly forgotten: Set<Int> = Set(),
+}
   // allow(slow-guard): It looks at each word of each phrase once, so its time is linear.
   claim every phrase in @phrases {
     is_traceable(@heard, phrase.places) and phrase.rehearsals >= 0
   }
 
+  claim every id in @forgotten { 0 <= id < @phrases.size }
   claim every method { @has_kept(old self) }
 
 Heard is Json
@@ -74,6 +80,10 @@ pub fn Memory.new() -> Memory { Memory {} }
 pub fn Memory.ids(self) -> List<Int> { List.filled_by(@phrases.size, id => id) }
 
 pub fn Memory.has(self, id: Int) -> Bool { 0 <= id < @phrases.size }
+
+pub fn Memory.remembers(self, id: Int) -> Bool { @has(id) and not @forgotten.has(id) }
+
+pub fn Memory.remembered(self) -> List<Int> { @ids().filter(id => @remembers(id)) }
 
 pub fn Memory.is_rehearsed(self, id: Int) -> Bool {
   claim result == (@times_rehearsed(id) > 0)
@@ -151,7 +161,7 @@ spec fn Memory.has_added(self, before: Memory, id: Int) -> Bool {
     and every i in 0..id { @phrases[i] == before.phrases[i] }
 }
 
-// He has forgotten nothing, and each phrase that he had before still has the words that it had.
+// Nothing has left the record, and each phrase that he had before still has the words that it had.
 pub spec fn Memory.has_kept(self, before: Memory) -> Bool {
   before.heard.is_prefix_of(@heard)
     and @phrases.size >= before.phrases.size
@@ -179,6 +189,12 @@ pub fn Memory.rehearse(edit self, id: Int) {
   claim every other in 0..@phrases.size { other == id or @phrases[other] == old @phrases[other] }
 
   @phrases[id].rehearsals += 1
+}
+
+pub fn Memory.forget(edit self, id: Int) {
+  require @has(id)
+
+  @forgotten.add(id)
 }
 
 // A stretch of a phrase that comes from one sentence, where it's the words `from..to`.

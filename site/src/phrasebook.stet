@@ -9,7 +9,7 @@ const reminders = 4
 live entries =
   repertoire.entries(house.now.memory, house.now.training, house.now.overheard, house.performed)
 
-live secrets = house.now.memory.phrases.size - @entries.size
+live secrets = house.now.memory.remembered().size - @entries.size
 
 pub view Phrasebook() {
   live columns = [

@@ -73,10 +73,12 @@ fn choose(edit known: Memory, step: Step, session: [Int], favorites: Int, edit r
   }
 }
 
-fn unrehearsed(known: Memory) -> List<Int> { known.ids().filter(id => not known.is_rehearsed(id)) }
+fn unrehearsed(known: Memory) -> List<Int> {
+  known.remembered().filter(id => not known.is_rehearsed(id))
+}
 
 fn old_phrases(known: Memory, session: [Int]) -> List<Int> {
-  known.ids().filter(id => known.is_rehearsed(id) and not session.has(id))
+  known.remembered().filter(id => known.is_rehearsed(id) and not session.has(id))
 }
 
 fn choose_joint(known: Memory, session: [Int], edit rng: Rng) -> Joint? {
@@ -149,6 +151,7 @@ fn variety(known: Memory, joint: Joint, session: [Int]) -> F64 {
   if is_worn { 0.1 } else { 1.0 }
 }
 
+// A phrase that he has forgotten counts too, so that he doesn't reinvent it.
 fn is_original(known: Memory, splice: [Word]) -> Bool {
   not known.heard.any(it => words.contains(it.sentence.words, splice))
     and not known.ids().any(id => words.are_same(known.words(id), splice))

@@ -81,3 +81,26 @@ test "his favorites make no difference to the splices that he tries" (seed: Int)
   _ = mutters(edit fond, seed, favorites: [2, 4])
   expect fond.phrases.map(it => it.places) == plain.phrases.map(it => it.places)
 }
+
+test "he neither goes over a forgotten phrase nor splices it, whether or not it was rehearsed" (
+  seed: Int,
+) {
+  var known = knowing("Bob is tall. Sue is small.")
+  if each(true, false) { known.rehearse(1) }
+  known.forget(1)
+  for _ in 0..2 { expect mutters(edit known, seed) == ["Bob is tall"] }
+}
+
+test "he doesn't reinvent a forgotten splice" (seed: Int) {
+  var known = knowing("Bob is tall. Sue is small.")
+  known.forget(known.splice(Joint { head: 0, head_at: 1, tail: 1, tail_at: 1 }))
+  expect mutters(edit known, seed) == ["Bob is tall", "Sue is small", "Sue is tall"]
+}
+
+test "he goes on splicing what he made from a forgotten phrase" (seed: Int) {
+  var known = knowing("Bob is tall. Sue is small. Ann is late.")
+  _ = known.splice(Joint { head: 0, head_at: 1, tail: 1, tail_at: 1 })
+  for id in [0, 1] { known.forget(id) }
+  expect mutters(edit known, seed).sorted()
+    == ["Ann is late", "Ann is small", "Bob is late", "Bob is small"]
+}

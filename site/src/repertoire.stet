@@ -28,6 +28,7 @@ pub fn entries(
   for it in performances { times_performed[it.phrase] += 1 }
 
   for id, performed in reverse times_performed {
+    if not known.remembers(id) { continue }
     is_spliced = known.is_spliced(id)
     if is_spliced and performed == 0 and not overheard.has(id) { continue }
     found.push(Entry {

@@ -11,7 +11,9 @@ const awkward_save: [u8] = embed "samples/awkward_save.json"
 fn load(saved: Str) -> Game? { json.try_decode<Game>(saved) }
 
 fn with_new_fields(saved: Str) -> Text {
-  saved[..saved.size - 1].replace(`},"lines":`, `,"phase":"talk"},"lines":`)
+  saved[..saved.size - 1]
+      .replace(`},"lines":`, `,"phase":"talk"},"lines":`)
+      .replace(`},"trust":`, `,"forgotten":[]},"trust":`)
     + `,"training":{"favorites":[],"bans":[]},"answers":[],"walkouts":[],"is_covered":false}`
 }
 

@@ -43,6 +43,9 @@ pub fn Training.scold(edit self, phrase: Int, audience: Person) {
   @bans.add(Ban { phrase, audience })
 }
 
+// Its bans stay, since a scolding is for good.
+pub fn Training.forget(edit self, phrase: Int) { @favorites.retain(it => it != phrase) }
+
 pub spec fn Training.has_learned(
   self,
   before: Training,
