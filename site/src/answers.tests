@@ -131,7 +131,7 @@ fn Record.compare(self, game: Game) {
   expect game.performances.map(it => game.answer_to(it)) == @answers
   expect Answer.all.map(it => game.can_answer(it)) == [@is_open, @is_open, @is_uproar]
   for id in game.memory.ids() {
-    expect Person.all.all(it => game.training.forbids(id, it) == @bans.has((id, it)))
+    expect Person.all.all(it => game.training.forbids(game.memory, id, it) == @bans.has((id, it)))
   }
 }
 

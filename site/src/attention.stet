@@ -13,7 +13,7 @@ pub const firm_grip = 3
 const longest_fragment = 12
 
 // What he made of a line. `grip` is how near the whole of it is to sticking.
-pub type Uptake = picked_up(List<Int>) | familiar | not_yet(grip: Int)
+pub type Uptake = picked_up(List<Int>) | familiar | ignored | not_yet(grip: Int)
 
 Uptake is Json
 
@@ -32,7 +32,19 @@ pub fn listen(edit known: Memory, line: [Sentence], scene: Scene, day: Int) -> U
   }
 
   if not picked.is_empty() { return :picked_up(picked) }
-  if weakest < firm_grip { :not_yet(weakest) } else { :familiar }
+  if weakest < firm_grip { return :not_yet(weakest) }
+  if line.any(sentence => has_forgotten_piece(known, sentence.words)) {
+    :ignored
+  } else {
+    :familiar
+  }
+}
+
+// A long sentence is picked up in pieces, so saying it again doesn't bring a forgotten one back.
+fn has_forgotten_piece(known: Memory, said: [Word]) -> Bool {
+  said.size > longest_fragment and firm_runs(known.heard, said).any(((from, to)) => {
+    not known.remembered().any(id => words.contains(known.words(id), said[from..to]))
+  })
 }
 
 fn pick_up_fragments(edit known: Memory, heard: Int) -> List<Int> {
@@ -76,13 +88,13 @@ fn without_loose_end(said: [Word], from: Int, to: Int) -> Int {
   end
 }
 
-// He has no use for a scrap of a phrase that he already has.
+// He has no use for a scrap of a phrase that he has, or has forgotten. A forgotten one comes back
+// only as a whole sentence, and does so at once, since his grip on its pairs never weakens.
 fn is_new(known: Memory, fragment: [Word], is_whole: Bool) -> Bool {
   for id in 0..known.phrases.size {
     phrase = known.words(id)
-    if words.contains(phrase, fragment) and (phrase.size == fragment.size or not is_whole) {
-      return false
-    }
+    if not words.contains(phrase, fragment) { continue }
+    if not is_whole or (phrase.size == fragment.size and known.remembers(id)) { return false }
   }
 
   true

@@ -134,3 +134,40 @@ test "whatever is exclaimed sticks at once, and is familiar only if he already h
     expect known.ids().any(id => words.contains(known.words(id), said[..kept]))
   }
 }
+
+fn forgetting(line: Str) -> Memory {
+  var known = Memory()
+  _ = listen(edit known, words.sentences(line), :phone, 1)
+  known.forget(0)
+  known
+}
+
+test "he picks up neither a forgotten phrase nor a scrap of it from another sentence" {
+  var known = forgetting("The vicar is drunk!")
+  line = each("Is our vicar still DRUNK?", "I hear the vicar is drunk", "The vicar is late")
+  expect listen(edit known, words.sentences(line), :phone, 1) == :not_yet(1)
+  expect known.remembered().is_empty()
+}
+
+test "a forgotten phrase sticks at once as a whole sentence, and is then familiar" {
+  var known = forgetting("That is a TOTAL DISGRACE")
+  line = words.sentences("Total disgrace. Total disgrace.")
+  expect listen(edit known, line, :phone, 1) == :picked_up([1])
+  expect listen(edit known, line, :phone, 1) == :familiar
+  expect known.remembered() == [1] and known.text(1) == "Total disgrace"
+}
+
+test "a whole sentence is a phrase of its own, even if it's shorter or longer than a forgotten one" {
+  var known = forgetting("I love you too!")
+  _ = listen(edit known, words.sentences("I love you! I love you too much!"), :phone, 1)
+  expect known.remembered().map(id => known.text(id)) == ["I love you", "I love you too much"]
+}
+
+test "he isn't said to know a long outburst while a piece of it is forgotten" {
+  outburst = "b c d e f g h j k l m n o p!"
+  var known = forgetting(outburst)
+  expect listen(edit known, words.sentences(outburst), :phone, 1) == :ignored
+  expect listen(edit known, words.sentences("b c d e f g h j k l m n"), :phone, 1)
+    == :picked_up([2])
+  expect listen(edit known, words.sentences(outburst), :phone, 1) == :familiar
+}

@@ -17,7 +17,7 @@ pub fn choose(
   claim if result is some(chosen) {
     known.is_rehearsed(chosen.phrase)
       and chosen.opening == opening
-      and not taught.forbids(chosen.phrase, opening.audience)
+      and not taught.forbids(known, chosen.phrase, opening.audience)
   }
 
   claim is_best_choice(result, known, taught, opening, past, standard)
@@ -27,7 +27,8 @@ pub fn choose(
 
   room = read_room(known, taught, opening, past)
   appeals: List<Int?> = List.filled_by(known.phrases.size, id => {
-    is_allowed = is_ready(known, id, opening, past) and not taught.forbids(id, opening.audience)
+    is_allowed =
+      is_ready(known, id, opening, past) and not taught.forbids(known, id, opening.audience)
     if is_allowed { some(appeal(known, id, room, past)) } else { none }
   })
 
@@ -72,7 +73,10 @@ spec fn could_use(
   opening: Opening,
   past: [Performance],
 ) -> Bool {
-  is_banned = taught.bans.has(training.Ban { phrase: id, audience: opening.audience })
+  is_banned = any ban in taught.bans {
+    ban.audience == opening.audience and known.have_same_words(ban.phrase, id)
+  }
+
   known.times_rehearsed(id) > 0
     and not known.forgotten.has(id)
     and not is_banned

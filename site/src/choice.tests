@@ -136,3 +136,13 @@ test "he passes over a forgotten phrase, but the reactions to it still count for
   expect pick(known, after("Hello.", :gran), past: [told(0, :gran, 8)])
     == "Purple socks (past_success)"
 }
+
+test "a phrase that's taught again is no longer stale, but is still banned" {
+  var known = rehearsed(knowing("Purple hat. PURPLE HAT.")), taught = Training()
+  known.forget(0)
+  taught.scold(0, :vicar)
+  (opening, past) = (after("Your hat?", :gran, day: 1), [told(0, :gran, 1)])
+  expect appeal_of(known, 1, opening, past: past) == 3
+  expect choose(known, taught, opening, past, 3)?.timing == 3
+  expect pick(known, after("Your hat?", :vicar), taught: taught) == "nothing"
+}

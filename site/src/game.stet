@@ -11,7 +11,7 @@ import ./practice
 import ./reactions { Opening, Performance }
 import ./scenes { Scene }
 import ./script { Beat }
-import ./training { Training }
+import ./training { Ban, Training }
 import ./trust { Trust }
 import ./words { Sentence, Tone }
 
@@ -67,7 +67,7 @@ pub type Game {
   // Each answer is to a remark that he made, and each scolding has left its ban.
   claim every at, answer in @answers {
     @performances.get(at) is some(it)
-      and (answer != :scolding or @training.forbids(it.phrase, it.opening.audience))
+      and (answer != :scolding or @training.bans.has(Ban { phrase: it.phrase, audience: it.opening.audience }))
   }
 
   // Only his latest remark can be waiting for an answer, and only in its own scene.
@@ -172,7 +172,7 @@ spec fn Game.was_free_to_perform(self, before: Game) -> Bool {
     and every at, answer in before.answers {
       scolded = before.performances[at]
       answer != :scolding
-        or scolded.phrase != remark.phrase
+        or not @memory.have_same_words(scolded.phrase, remark.phrase)
         or scolded.opening.audience != @scene.audience
     }
 }

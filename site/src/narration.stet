@@ -66,6 +66,7 @@ fn describe_uptake(uptake: Uptake, known: Memory) -> Text {
   match uptake {
     :picked_up(ids) => "Gerald picks up {ids.map(id => "“{known.text(id)}”").join(" and ")}."
     :familiar => "Gerald knows that one already."
+    :ignored => "Gerald was told to forget some of that, and lets it go by."
     :not_yet(grip) if grip + 1 >= attention.firm_grip =>
       "Gerald tilts his head. Once more should do it."
     :not_yet(_) => "Gerald half listens. It hasn’t stuck yet."

@@ -1,8 +1,10 @@
 // Which saved games load, and which are refused.
 import json
 import unicode
+import ./attention
 import ./game { Game }
-import ./helpers { go_through, left_alone_with }
+import ./helpers { go_through, left_alone_with, played_for }
+import ./words
 
 // The first version wrote both of these, and it split words in other places than this one does.
 const earlier_save: [u8] = embed "samples/earlier_save.json"
@@ -28,6 +30,18 @@ test "an honest save keeps its awkward spellings, and each visitor's trust" {
   expect game.memory.ids().map(id => game.memory.text(id))
     == ["DON’T visit İSTANBUL", "ΟΔΟΣ STRAẞE CAFÉ Ⅷ", "\u{301} ǅ bro ken 9:30", "m", "owe"]
   expect game.trust.trusts(:gran) and game.trust.points(:boss) == 1
+}
+
+test "any phrase, spliced or picked up, old or new, is taught again by saying it calmly once" {
+  saved = each(earlier_save.utf8_lossy(), json.encode(played_for(1)))
+  game = load(saved) else panic("it was refused")
+  expect game.memory.phrases.size > 5
+  for id in game.memory.ids() {
+    var known = copy game.memory
+    known.forget(id)
+    expect attention.listen(edit known, words.sentences(known.text(id)), :phone, 2)
+      == :picked_up([game.memory.phrases.size])
+  }
 }
 
 // Gives the sample save once for each place that has `honest`, with just that one changed.

@@ -1,6 +1,7 @@
 // What praise and scolding have taught the parrot.
 import json { Json }
 import ./answers { Answer }
+import ./memory { Memory }
 import ./people { Person }
 
 const most_favorites = 3
@@ -23,8 +24,9 @@ pub Training is Json
 
 pub fn Training.new() -> Training { Training {} }
 
-pub fn Training.forbids(self, phrase: Int, audience: Person) -> Bool {
-  @bans.has(Ban { phrase, audience })
+// A ban goes by the words, so forgetting a phrase and teaching it again doesn't lift it.
+pub fn Training.forbids(self, known: Memory, phrase: Int, audience: Person) -> Bool {
+  @bans.any(ban => ban.audience == audience and known.have_same_words(ban.phrase, phrase))
 }
 
 pub fn Training.praise(edit self, phrase: Int) {
