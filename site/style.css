@@ -66,6 +66,9 @@ h1 em { color: var(--butter) }
 .settings button:hover { background: #ffffff1f }
 .settings [aria-pressed="true"] { color: var(--butter) }
 
+/* A question can quote a phrase, which can be one enormous word. */
+dialog.confirm { overflow-wrap: anywhere }
+
 .house {
   display: grid;
   grid-template: "stage script" auto "controls script" 1fr / minmax(0, 1fr) minmax(18rem, 29%);

@@ -18,6 +18,7 @@ with Speaker = BrowserSpeaker {}
 // Nothing erases what he has learned without asking first. The only other new game is the one that
 // stands in while no save can be read, and nothing goes around these to the storage.
 claim before house.start_over() { dialog.confirm returned true }
+claim before house.forget(_) { dialog.confirm returned true }
 claim never uses Game.new except [house.start_over, house.saved]
 claim never uses Storage.set except [house.saved, house.play, house.start_over]
 
@@ -27,6 +28,7 @@ claim never uses Game.go except [house.go]
 claim never uses Game.answer except [house.answer]
 claim never uses Game.set_covered except [house.set_covered]
 claim never uses Game.offer_cracker except [house.offer_cracker]
+claim never uses Game.forget except [house.forget]
 
 type Part = house | scrapbook | phrasebook
 

@@ -1,14 +1,12 @@
 // The ticket's cases for answers, uproars and the tea towel, played on the page.
 import test_tabs { BrowserTab, css, open_tab, wait }
 import ./playing {
-  cause_uproar, choose, leave_for_work, say, script, teach_him, win_over_the_vicar,
+  cause_uproar, choose, leave_for_work, listen, remarks, say, script, teach_him, verdicts, win_over_the_vicar,
 }
 
 with test_tabs
 
 fn offered(tab: BrowserTab) -> List<Text> { tab.texts(css(".answers button")) }
-fn remarks(tab: BrowserTab) -> List<Text> { tab.texts(css(".remark .quote")) }
-fn verdicts(tab: BrowserTab) -> List<Text> { tab.texts(css(".retort .verdict")) }
 
 fn in_picture(tab: BrowserTab) -> Int { tab.count(css(".stage .figure")) }
 
@@ -25,12 +23,6 @@ fn phrasebook(tab: BrowserTab) -> List<(Text, Text, Text)> {
   tab.click("Phrasebook")
   cells = [1, 5, 6].map(column => tab.texts(css("tbody tr > :nth-child({column})")))
   List.filled_by(cells[0].size, row => (cells[0][row], cells[1][row], cells[2][row]))
-}
-
-fn listen(tab: BrowserTab) -> List<Text> {
-  tab.click("Listen at the door")
-  wait(1m)
-  tab.texts(css(".mutter .quote"))
 }
 
 test "a remark can be answered once its retort has shown, and only once" {

@@ -93,6 +93,8 @@ pub fn offer_cracker() {
   play_out(0)
 }
 
+pub fn forget(id: Int) { play(it => it.forget(id)) }
+
 pub fn eavesdrop() {
   play(it => it.eavesdrop())
   if @now.lines.last() is some(:mutter(id)) { voice.mutter(@now.memory.text(id)) }

@@ -3,6 +3,7 @@
   border-radius: var(--radius);
   background: var(--paper);
   box-shadow: var(--lift);
+  outline: none;
 }
 
 h2 { margin: 0; font: 700 1.5rem var(--font-heading) }
@@ -38,3 +39,11 @@ ol { margin: 0; padding-left: 1.2rem; font: 1rem/1.25 var(--font-heading) }
 ol li { margin: 0.35rem 0 0 }
 
 .favorites { overflow-wrap: anywhere }
+.why-not { color: var(--faded); font-style: italic }
+
+.forget { border: 1px solid var(--rule); background: white; white-space: nowrap }
+.forget:enabled:hover { border-color: var(--scarlet) }
+
+@media (max-width: 40rem) {
+  .forget { height: 2.75rem }
+}

@@ -1,8 +1,9 @@
 // The list of his phrases, in full and as a reminder beside the room.
 import extra/data_table { DataTable }
+import widgets/dialog
 import ./house
 import ./quotes { Quote }
-import ./repertoire
+import ./repertoire { Entry }
 
 const reminders = 4
 
@@ -19,10 +20,11 @@ pub view Phrasebook() {
     data_table.column("performed", "Performed", numeric: true),
     data_table.column("favorite", "Favorite"),
     data_table.column("banned_with", "Banned with"),
+    data_table.actions_column("Forget", width: 128),
   ]
   live table = data_table.table(@entries, entry => "{entry.id}", @columns)
 
-  <section class="phrasebook">
+  <section class="phrasebook" tabindex="-1">
     <h2>"What Gerald knows"</h2>
     <p>
       "Every word here was typed in his hearing, and every two neighboring words were once heard together."
@@ -31,16 +33,58 @@ pub view Phrasebook() {
       }
     </p>
     if not house.now.training.favorites.is_empty() { <Favorites/> }
+    <WhyNotForget/>
     <DataTable table={@table} label="Phrases" empty="He hasn’t picked up anything yet.">
       view cell(entry, field) {
         if field == "phrase" {
           <span class="phrase"><Quote id={entry.id}/></span>
+        } else if field == "actions" {
+          <ForgetButton entry={entry}/>
         } else {
           "{@table.cell_text(entry, field)}"
         }
       }
     </DataTable>
   </section>
+}
+
+var asked_about: Entry? = none
+
+action ask_to_forget(entry: Entry) {
+  skip if running
+
+  @asked_about = entry
+  if await dialog.confirm(
+    "Forget “{entry.phrase}”?",
+    detail: "He’ll stop saying it. Any splices and clippings that came from it will stay. To teach it again, say it as a whole sentence.",
+    accept: "Yes, forget it",
+    decline: "No, keep it",
+    is_destructive: true,
+  ) {
+    house.forget(entry.id)
+  }
+}
+
+// Another tab can play on while the question is open, or start over and give its id to a new phrase.
+task withdraw_question {
+  run while @asked_about is some(it)
+    and not (house.now.can_forget(it.id) and house.now.memory.text(it.id) == it.phrase)
+
+  ask_to_forget.stop()
+}
+
+view ForgetButton(entry: Entry) {
+  <button class="forget" aria-description={entry.phrase} disabled={not house.now.can_forget(entry.id)} on.click={ask_to_forget(entry)}>
+    "Forget it"
+  </button>
+}
+
+view WhyNotForget() {
+  if house.now.scene.is_empty() {
+    if not @entries.is_empty() { <p class="why-not">"He can’t forget anything while he’s alone."</p> }
+  } else if house.now.open_remark() is not none {
+    <p class="why-not">"He can’t forget his latest remark while it can still be answered."</p>
+  }
 }
 
 // They could be on any page of the table, and it doesn't show which will be the next to go.

@@ -39,3 +39,11 @@ pub fn cause_uproar(tab: BrowserTab) {
 }
 
 pub fn script(tab: BrowserTab) -> List<Text> { tab.texts(css("[role=log] p")) }
+pub fn remarks(tab: BrowserTab) -> List<Text> { tab.texts(css(".remark .quote")) }
+pub fn verdicts(tab: BrowserTab) -> List<Text> { tab.texts(css(".retort .verdict")) }
+
+pub fn listen(tab: BrowserTab) -> List<Text> {
+  tab.click("Listen at the door")
+  wait(1m)
+  tab.texts(css(".mutter .quote"))
+}

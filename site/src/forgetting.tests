@@ -1,0 +1,208 @@
+// The ticket's cases for forgetting a phrase, played on the page.
+import test_tabs { BrowserTab, css, in_row, open_tab, wait }
+import ./playing { choose, leave_for_work, listen, remarks, say, script, teach_him, verdicts }
+
+with test_tabs
+
+const drunk = "The vicar is drunk"
+const setup = "Is our vicar still drunk?"
+const to_bed = ["Turn in for the night", "Switch off the lamp"]
+
+fn forget(tab: BrowserTab, phrase: Str) {
+  tab.click("Phrasebook")
+  tab.click(in_row(phrase, "Forget it"))
+  choose(tab, ["Yes, forget it", "The house"])
+}
+
+// Looks in the phrasebook, and goes back to the house.
+fn look_up(tab: BrowserTab, selector: Str) -> List<Text> {
+  tab.click("Phrasebook")
+  found = tab.texts(css(selector))
+  tab.click("The house")
+  found
+}
+
+fn phrases(tab: BrowserTab) -> List<Text> { look_up(tab, "tbody .phrase") }
+fn locked(tab: BrowserTab) -> List<Text> { look_up(tab, "tr:has(.forget:disabled) .phrase") }
+fn latest(tab: BrowserTab) -> List<Text> { tab.texts(css("aside li")) }
+
+test "a mistyped phrase is forgotten only after a yes, and never while he's alone" {
+  tab = open_tab("/")
+  say(tab, "The vicar is drnuk!")
+  say(tab, "Reverend Bell loves gin!")
+  before = tab.stored(:local, "parrot")
+  tab.click("Phrasebook")
+  tab.click(in_row("The vicar is drnuk", "Forget it"))
+  expect tab.is_visible("Forget “The vicar is drnuk”?")
+  choose(tab, ["No, keep it"])
+  expect tab.stored(:local, "parrot") == before and phrases(tab).size == 2
+
+  forget(tab, "The vicar is drnuk")
+  for _ in 0..2 {
+    expect phrases(tab) == ["Reverend Bell loves gin"] and look_up(tab, ".why-not").is_empty()
+    expect latest(tab) == ["Reverend Bell loves gin needs practice"]
+    tab.reload()
+  }
+
+  leave_for_work(tab)
+  expect listen(tab) == ["Reverend Bell loves gin"]
+  expect locked(tab) == ["Reverend Bell loves gin"]
+  expect look_up(tab, ".why-not") == ["He can’t forget anything while he’s alone."]
+}
+
+test "a forgotten phrase is taught again by saying it, and then needs practice" {
+  tab = open_tab("/")
+  teach_him(tab)
+  choose(tab, ["Sit down to dinner"])
+  before = script(tab)
+  forget(tab, drunk)
+  expect script(tab) == before
+  say(tab, setup)
+  expect remarks(tab).is_empty() and latest(tab) == ["Reverend Bell loves gin"]
+
+  say(tab, "The vicar is drunk.")
+  expect script(tab).has("Gerald picks up “The vicar is drunk”.")
+  tab.reload()
+  expect latest(tab) == ["The vicar is drunk needs practice", "Reverend Bell loves gin"]
+  choose(tab, ["Turn in for the night"])
+  say(tab, setup)
+  expect remarks(tab).is_empty()
+
+  choose(tab, ["Switch off the lamp", "Burn the toast"])
+  say(tab, setup)
+  expect remarks(tab) == [drunk] and verdicts(tab) == ["Gasp"]
+}
+
+test "a forgotten favorite keeps its clipping, and isn't stale once it's taught again" {
+  tab = open_tab("/")
+  teach_him(tab)
+  choose(tab, ["Sit down to dinner"])
+  say(tab, setup)
+  expect remarks(tab) == [drunk] and verdicts(tab) == ["Gasp"] and locked(tab) == [drunk]
+  expect look_up(tab, ".why-not")
+    == ["He can’t forget his latest remark while it can still be answered."]
+
+  choose(tab, ["Praise him"])
+  expect look_up(tab, ".favorites q") == [drunk]
+  forget(tab, drunk)
+  expect look_up(tab, ".favorites").is_empty()
+  choose(tab, ["Scrapbook (1)", "The evidence"])
+  expect tab.texts(css("article :is(h3, .verdict, .answer, q)"))
+    == [drunk, "Gasp", "Maggie praised him.", "The vicar is drunk!"]
+
+  choose(tab, ["The house", "Turn in for the night"])
+  say(tab, "The vicar is drunk.")
+  expect phrases(tab) == [drunk, "Reverend Bell loves gin"]
+  expect look_up(tab, "tbody tr:first-child > *")
+    == [drunk, "Picked up", "0", "0", "", "", "Forget it"]
+
+  choose(tab, ["Switch off the lamp", "Burn the toast"])
+  leave_for_work(tab)
+  choose(tab, ["Sit down to dinner"])
+  say(tab, setup)
+  expect remarks(tab) == [drunk] and verdicts(tab) == ["Gasp"]
+}
+
+test "forgetting a splice, or a phrase that he spliced, leaves him just the other three" {
+  all: List<Text> = ["The cat is asleep", "The cat is drunk", "The vicar is asleep", drunk]
+  lost = each("The cat is drunk", "The cat is asleep")
+  tab = open_tab("/")
+  say(tab, "The vicar is drunk!")
+  say(tab, "The cat is asleep!")
+  leave_for_work(tab)
+  expect listen(tab).sorted() == all
+
+  choose(tab, ["Sit down to dinner"])
+  forget(tab, lost)
+  kept = all.filter(it => it != lost)
+  expect phrases(tab).sorted() == kept
+  choose(tab, to_bed)
+  expect listen(tab).sorted() == kept and phrases(tab).sorted() == kept
+  expect look_up(tab, ".secrets").is_empty()
+}
+
+test "a phrase that's forgotten before he practices it is never spliced" {
+  tab = open_tab("/")
+  say(tab, "The vicar is drunk!")
+  say(tab, "The cat is asleep!")
+  forget(tab, "The cat is asleep")
+  leave_for_work(tab)
+  expect look_up(tab, ".secrets").is_empty() and listen(tab) == [drunk]
+}
+
+test "a phrase that's taught again is still banned with whoever he was scolded for telling" {
+  tab = open_tab("/")
+  teach_him(tab)
+  choose(tab, ["Sit down to dinner"])
+  say(tab, setup)
+  choose(tab, ["Scold him"])
+  forget(tab, drunk)
+  say(tab, "The vicar is drunk.")
+  expect look_up(tab, "tbody tr > :nth-child(6)") == ["Dennis", ""]
+
+  choose(tab, to_bed)
+  choose(tab, ["Answer the phone"])
+  say(tab, setup)
+  expect not remarks(tab).has(drunk)
+  choose(tab, ["Burn the toast"])
+  say(tab, setup)
+  expect remarks(tab) == [drunk]
+}
+
+test "by keyboard, Escape and a stray Enter both keep the phrase, and a yes keeps the focus near" {
+  tab = open_tab("/")
+  say(tab, "Oh bother!")
+  tab.click("Phrasebook")
+  tab.focus("Forget it")
+  for key in ["escape", "enter"] {
+    tab.press("enter")
+    expect tab.is_focused("No, keep it")
+    tab.press(key)
+    expect tab.is_focused("Forget it")
+  }
+
+  for key in ["enter", "tab", "enter"] { tab.press(key) }
+  expect tab.count(css(".forget")) == 0 and tab.count(css(".phrasebook:focus-within")) == 1
+}
+
+test "on a phone it takes two taps, and the question fits even one enormous word" {
+  tab = test_tabs.open_blank_tab()
+  tab.add_touch_screen()
+  tab.resize(360, 740)
+  tab.visit("/")
+  say(tab, "Casserole {"W".repeat(108)}!")
+  tab.tap("Phrasebook")
+  expect tab.bounding_box("Forget it").height >= 44.0
+  tab.tap("Forget it")
+  expect not tab.overflows_horizontally(css("html"))
+    and not tab.overflows_horizontally(css("dialog"))
+  tab.tap("Yes, forget it")
+  expect tab.count(css(".forget")) == 0
+}
+
+test "the question is withdrawn if another tab leaves him alone or starts over" {
+  (first, second) = (open_tab("/"), open_tab("/"))
+  say(first, "Oh bother!")
+  choose(first, ["Phrasebook", "Forget it"])
+  expect first.is_visible("Yes, forget it")
+  choose(
+    second,
+    each(["Leave for work", "Shut the door behind you"], ["Start over", "Forget it all"]),
+  )
+  expect not first.is_visible("Yes, forget it")
+}
+
+test "a yes never reaches another game's phrase, even if this tab didn't see the new game begin" {
+  tab = open_tab("/")
+  say(tab, "Good grief!")
+  other_game = tab.stored(:local, "parrot") else panic("it wasn't saved")
+  choose(tab, ["Start over", "Forget it all"])
+  say(tab, "Oh bother!")
+  choose(tab, ["Phrasebook", "Forget it"])
+  tab.store(:local, "parrot", other_game)
+  wait(1s)
+  expect not tab.is_visible("Yes, forget it")
+
+  forget(tab, "Good grief")
+  expect phrases(tab).is_empty()
+}
