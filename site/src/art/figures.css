@@ -41,6 +41,11 @@
 /* Gran's hair is as pale as a portrait's background. */
 .portrait .silver { fill: #b9b9c6; stroke: #74747f; stroke-width: 1.5; stroke-linejoin: round }
 
+/* So is Mrs. Pry's, once the portrait has been made gray. */
+.portrait .blonde { fill: #cf9a2b }
+.portrait ellipse.blonde { stroke: #7d5a14; stroke-width: 1.5 }
+.portrait .curlers { stroke: #1f6f85 }
+
 @keyframes shake {
   50% { transform: rotate(-1.5deg) }
 }

@@ -115,7 +115,7 @@ view HairBehind(person: Person) {
   match person {
     :maggie => <path fill="#a5482a" d="M-50 40Q-58-48 0-48T48 40Q0 52-50 40Z"/>
     :gran => <circle class="silver" fill="#dcdce4" cx="-10" cy="-48" r="17"/>
-    :neighbor => <ellipse fill="#f0c858" cy="-24" rx="45" ry="44"/>
+    :neighbor => <ellipse class="blonde" fill="#f0c858" cy="-24" rx="45" ry="44"/>
     :boss => <path fill="#221c22" d="M-46 28V-10Q-44-48 0-48T44-10V28Z"/>
     else => {}
   }
@@ -136,7 +136,7 @@ view HairInFront(person: Person) {
       <Spectacles/>
     }
     :neighbor => {
-      <path fill="#f0c858" d="M-38 0Q-40-44 0-44T37-8Q4-44-30 0Z"/>
+      <path class="blonde" fill="#f0c858" d="M-38 0Q-40-44 0-44T37-8Q4-44-30 0Z"/>
       <path class="curlers" d="M-32-38l8-10M-6-54h13M24-48l9 9"/>
     }
     :vicar => {
