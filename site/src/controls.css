@@ -2,8 +2,8 @@
   display: grid;
   grid-area: controls;
   align-content: start;
-  gap: 0.55rem;
-  padding: 0.85rem 1rem;
+  gap: 0.4rem;
+  padding: 0.65rem 1rem;
   border-radius: var(--radius);
   background: var(--paper);
   box-shadow: var(--lift);
@@ -46,12 +46,13 @@ form button { height: 2.75rem }
   margin: 0;
   color: var(--leaf);
   font-size: 0.9rem;
+  line-height: 1.3;
 }
 
 .hint :global(svg) { flex: none; margin-top: 0.15em }
 
 nav {
-  padding-top: 0.65rem;
+  padding-top: 0.5rem;
   border-top: 1px solid var(--rule);
 }
 
@@ -64,7 +65,7 @@ button:not(.primary):hover { border-color: var(--scarlet) }
   display: flex;
   flex-wrap: wrap;
   gap: 0.4rem;
-  margin-top: 0.55rem;
+  margin-top: 0.4rem;
 }
 
 .doorstep:empty { display: none }

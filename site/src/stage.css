@@ -10,3 +10,11 @@ svg {
   border-radius: var(--radius);
   box-shadow: var(--lift);
 }
+
+/* A visit has a row more of controls, so in a low window the picture shrinks to fit the doorstep. */
+@media (min-width: 56.01rem) {
+  .with-visitor {
+    justify-self: center;
+    width: min(100%, max(44rem, (100vh - 24.25rem) * 960 / 520));
+  }
+}

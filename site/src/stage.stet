@@ -33,7 +33,7 @@ fn reaction_in(line: Line) -> Reaction? {
 }
 
 pub view Stage() {
-  <div class="stage">
+  <div class="stage" class.with-visitor={house.now.scene.visitor() is not none}>
     <svg
       viewBox="0 0 960 520"
       role="img"

@@ -23,6 +23,11 @@
   background: #f0d9a4;
 }
 
+/* The reason takes a second line before the doorstep takes a second row. */
+@media (min-width: 40.01rem) {
+  .visitor:disabled { flex: 1 1 min-content; max-width: max-content }
+}
+
 .about { display: grid; gap: 1px; font-size: 0.78rem; line-height: 1.15; white-space: nowrap }
 .about small { margin-bottom: 2px; color: var(--faded); font-size: 0.72rem }
 .about .excuse { color: var(--scarlet); white-space: normal }

@@ -1,4 +1,6 @@
+import json
 import test_tabs { BrowserTab, css, open_tab }
+import ./helpers { left_alone_with }
 import ./playing { cause_uproar, choose, leave_for_work, say, script }
 
 with test_tabs
@@ -110,4 +112,32 @@ test "a visitor who stayed after an uproar can come the next day" {
   choose(tab, [each("Scold him", "Deny everything")])
   on_to_the_next_evening(tab)
   expect not tab.is_disabled("Let Rev. Bell in")
+}
+
+fn doorstep_fits(tab: BrowserTab) -> Bool {
+  (top, doorstep) = (tab.bounding_box(css("#top")).y, tab.bounding_box(css(".doorstep")))
+  tab.count(css(".visitor")) >= 5 and doorstep.y + doorstep.height - top <= 800.0
+}
+
+test "in a window of 1280 by 800, the doorstep fits all through a visit, and at dinner" {
+  tab = open_tab("/")
+  tab.resize(1280, 800)
+  always(() => tab.count(css(".visit")) == 0 or doorstep_fits(tab), () => cause_uproar(tab))
+  expect tab.is_visible("Deny everything") and doorstep_fits(tab)
+  choose(tab, ["Sit down to dinner"])
+  expect doorstep_fits(tab)
+}
+
+test "it fits even with a refused line, and with everyone else staying away" {
+  walkouts = `[["gran",1],["neighbor",1],["vicar",1],["landlord",1],["boss",1]]`
+  saved = json.encode(left_alone_with([]))
+    .replace(`"day":1`, `"day":2`)
+    .replace(`"walkouts":[]`, "\"walkouts\":{walkouts}")
+  tab = open_tab("/")
+  tab.resize(1280, 800)
+  tab.store(:local, "parrot", saved)
+  choose(tab, ["Let Inspector Finch in"])
+  say(tab, "?!")
+  expect tab.count(css(".excuse")) == 5 and tab.is_visible("Type a word or two first.")
+  expect doorstep_fits(tab)
 }
