@@ -35,13 +35,16 @@ type Move =
   | towel(Bool)
   | call(Company)
   | sleep
+  | forget(Setup)
+  | teach(Setup)
 
 // Each day makes the next one slower to play, and this many moves is about ten days.
 type Moves = List<Move> where it.size <= 60
 
 data Record {
   favorites: List<Int> = [],
-  bans: List<(Int, Person)> = [],
+  bans: List<(Text, Person)> = [],
+  forgotten: List<Text> = [],
   fooled: List<Person> = [],
   walkouts: List<(Person, Int)> = [],
   answers: List<Answer?> = [],
@@ -55,7 +58,8 @@ data Record {
 fn Record.watch(edit self, game: Game) {
   for remark in game.performances[@answers.size..] {
     expect not (@is_covered or @is_uproar or @is_deserted)
-    expect not @bans.has((remark.phrase, remark.opening.audience))
+    said = game.memory.text(remark.phrase)
+    expect not @bans.has((said, remark.opening.audience)) and not @forgotten.has(said)
     @answers.push(none)
     @is_open = true
     @is_uproar = remark.timing >= 8
@@ -66,8 +70,30 @@ fn Record.watch(edit self, game: Game) {
 fn Record.speak(edit self, edit game: Game, line: Str) {
   is_allowed = not @is_uproar and not @is_deserted and not game.scene.is_empty()
   expect game.say(line) == is_allowed
-  if is_allowed { @is_open = false }
+  if is_allowed {
+    @is_open = false
+    @forgotten.retain(it => "{it}!" != line)
+  }
+
   @watch(game)
+}
+
+fn Record.forget(edit self, edit game: Game, line: Str) {
+  id = game.memory.ids().last_where(it => "{game.memory.text(it)}!" == line)
+    else panic("not taught")
+  text = game.memory.text(id)
+  is_open = @is_open and game.performances.last()?.phrase == id
+  before = copy game
+  game.forget(id)
+  if is_open or game.scene.is_empty() or @forgotten.has(text) {
+    expect game == before
+    return
+  }
+
+  expect game.memory.phrases == before.memory.phrases and game.trust == before.trust
+  expect game.performances == before.performances and game.progress == before.progress
+  @forgotten.push(text)
+  @favorites.retain(it => it != id)
 }
 
 fn Record.answer(edit self, edit game: Game, answer: Answer) {
@@ -86,13 +112,13 @@ fn Record.answer(edit self, edit game: Game, answer: Answer) {
   if answer != :denial { @favorites.retain(it => it != phrase) }
   if answer == :praise { @favorites.push(phrase) }
   if @favorites.size == 4 { _ = @favorites.remove(0) }
-  if answer == :scolding { @bans.push((phrase, person)) }
+  if answer == :scolding { @bans.push((game.memory.text(phrase), person)) }
 
   @is_deserted = @is_uproar and (answer == :praise or (answer == :denial and @fooled.has(person)))
   if @is_deserted { @walkouts.push((person, game.day)) }
   if answer == :denial { @fooled.push(person) }
 
-  is_cue_due = @is_uproar and not @is_deserted and setups.has(remark.opening.line)
+  is_cue_due = @is_uproar and not @is_deserted and (setups + taught).has(remark.opening.line)
   expect game.lines[before.lines.size..].filter(it => it is :cue(_))
     == if is_cue_due and game.beat() is some(beat) { [:cue(beat.cue)] } else { [] }
 
@@ -131,7 +157,8 @@ fn Record.compare(self, game: Game) {
   expect game.performances.map(it => game.answer_to(it)) == @answers
   expect Answer.all.map(it => game.can_answer(it)) == [@is_open, @is_open, @is_uproar]
   for id in game.memory.ids() {
-    expect Person.all.all(it => game.training.forbids(game.memory, id, it) == @bans.has((id, it)))
+    text = game.memory.text(id)
+    expect Person.all.all(it => game.training.forbids(game.memory, id, it) == @bans.has((text, it)))
   }
 }
 
@@ -167,6 +194,8 @@ fn play(moves: [Move]) -> Record {
         expect game.memory == before.memory and game.trust == before.trust
         expect game.progress == before.progress
       }
+      :forget(at) => record.forget(edit game, taught[at])
+      :teach(at) => record.speak(edit game, taught[at])
       :call(at) => record.go(edit game, evening[at])
       :sleep => for scene in [Scene.lights_out, :asleep, :toast, :leaving, :out_at_work] {
         record.go(edit game, scene)
@@ -180,7 +209,7 @@ fn play(moves: [Move]) -> Record {
   record
 }
 
-test "however he's answered and covered, the game agrees with the record" (
+test "however he's answered, covered and made to forget, the game agrees with the record" (
   first: Company,
   moves: Moves,
 ) {

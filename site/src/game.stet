@@ -67,7 +67,8 @@ pub type Game {
   // Each answer is to a remark that he made, and each scolding has left its ban.
   claim every at, answer in @answers {
     @performances.get(at) is some(it)
-      and (answer != :scolding or @training.bans.has(Ban { phrase: it.phrase, audience: it.opening.audience }))
+      and (answer != :scolding
+        or @training.bans.has(Ban { phrase: it.phrase, audience: it.opening.audience }))
   }
 
   // Only his latest remark can be waiting for an answer, and only in its own scene.

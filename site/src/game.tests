@@ -112,6 +112,7 @@ type Move =
   | feed
   | answer(Answer)
   | towel(Bool)
+  | forget(Small)
 
 // This keeps its own record of what was typed and muttered, and shares no code with the claims.
 test "however the game is played, he keeps to the rules" (moves: List<Move>, seed: Int) {
@@ -131,6 +132,7 @@ test "however the game is played, he keeps to the rules" (moves: List<Move>, see
       :feed => game.offer_cracker()
       :answer(answer) => game.answer(answer)
       :towel(is_on) => game.set_covered(is_on)
+      :forget(id) => game.forget(id)
     }
 
     for text in remarks(game)[performed_before..] {
@@ -144,6 +146,55 @@ test "however the game is played, he keeps to the rules" (moves: List<Move>, see
     said = text.words().list()
     expect typed.contains(" {said[0]} ")
     for i in 1..said.size { expect typed.contains(" {said[i - 1]} {said[i]} ") }
+  }
+
+  expect json.try_decode<Game>(json.encode(game)) == game
+}
+
+type Few = Int where 0 <= it < 5
+type Lesson = speak(List<Few>, is_excited: Bool) | forget(Small) | repeat(Small) | sleep
+
+// Each night adds splices, which make the next one slower.
+type Lessons = List<Lesson> where it.size <= 40
+
+fn phrases(game: Game) -> List<Text> { game.memory.remembered().map(id => game.memory.text(id)) }
+
+// This goes by the words alone. There are so few that he keeps running into what he has forgotten.
+test "a forgotten phrase comes back just when it's said as a whole sentence" (
+  lessons: Lessons,
+  seed: Int,
+) {
+  set_time_limit(120s)
+  vocabulary = ["rent", "is", "late", "toast", "gin"]
+  var game = left_alone_with(["rent is late!", "toast is gin!"]), forgotten = List<Text>()
+  go_through(edit game, [:lights_out])
+  for lesson in lessons {
+    if game.is_in_uproar() { game.answer(:scolding) }
+    (had, performed) = (phrases(game), game.performances.size)
+    match lesson {
+      :speak(picks, is_excited) => {
+        line = picks.map(at => vocabulary[at]).join(" ")
+        _ = game.say(if is_excited { "{line}!" } else { line })
+        forgotten.retain(it => it != line)
+      }
+      :forget(at) => if game.memory.remembered().reversed().get(at) is some(id) {
+        game.answer(:praise)
+        game.forget(id)
+        forgotten.push(game.memory.text(id))
+        expect phrases(game) == had.filter(it => it != game.memory.text(id))
+      }
+      :repeat(at) => if at < forgotten.size {
+        line = forgotten.remove(at)
+        expect game.say(line) and phrases(game) == had + [line]
+      }
+      :sleep => for scene in [Scene.asleep, :toast, :leaving, :out_at_work, :lights_out] {
+        game.go(scene, seed)
+        expect not game.unheard.any(id => forgotten.has(game.memory.text(id)))
+      }
+    }
+
+    expect not (remarks(game)[performed..] + phrases(game)).any(it => forgotten.has(it))
+    expect Set.of(phrases(game)).size == phrases(game).size
   }
 
   expect json.try_decode<Game>(json.encode(game)) == game

@@ -1,7 +1,8 @@
 // The ticket's cases for answers, uproars and the tea towel, played on the page.
 import test_tabs { BrowserTab, css, open_tab, wait }
 import ./playing {
-  cause_uproar, choose, leave_for_work, listen, remarks, say, script, teach_him, verdicts, win_over_the_vicar,
+  cause_uproar, choose, leave_for_work, listen, remarks, say, script, teach_him, verdicts,
+  win_over_the_vicar,
 }
 
 with test_tabs

@@ -1,5 +1,5 @@
 import json
-import test_tabs { BrowserTab, css, open_tab, wait }
+import test_tabs { BrowserTab, css, in_row, open_tab, wait }
 import ./helpers { go_through, left_alone_with }
 import ./playing { cause_uproar, choose, leave_for_work }
 import ./scenes
@@ -106,4 +106,15 @@ test "each answer makes that one move, and a second tab can't answer again" {
   game.answer(answer)
   expect saved_game(first) == game and first.count(css(".answers button")) == 0
   expect playing.script(first) == playing.script(second)
+}
+
+test "forgetting makes that one move, and a second tab sees it" {
+  (first, second) = (open_tab("/"), open_tab("/"))
+  cause_uproar(first)
+  var game = saved_game(first)
+  choose(second, ["Phrasebook"])
+  second.click(in_row("Reverend Bell loves gin", "Forget it"))
+  choose(second, ["Yes, forget it"])
+  game.forget(1)
+  expect saved_game(first) == game and first.texts(css("aside li")) == ["The vicar is drunk"]
 }

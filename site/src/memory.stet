@@ -116,8 +116,9 @@ pub fn Memory.text(self, id: Int) -> Text {
 pub fn Memory.have_same_words(self, a: Int, b: Int) -> Bool {
   if not @has(a) or not @has(b) { return false }
   (first, second) = (@phrases[a].places, @phrases[b].places)
-  first.size == second.size
-    and every i in 0..first.size { word_at(@heard, first[i]).key == word_at(@heard, second[i]).key }
+  first.size == second.size and every i in 0..first.size {
+    word_at(@heard, first[i]).key == word_at(@heard, second[i]).key
+  }
 }
 
 pub fn Memory.hear(edit self, take heard: Heard) {

@@ -65,7 +65,8 @@ action ask_to_forget(entry: Entry) {
   }
 }
 
-// Another tab can play on while the question is open, or start over and give its id to a new phrase.
+// Another tab can play on while the question is open, or start over and give its id to a new
+// phrase.
 task withdraw_question {
   run while @asked_about is some(it)
     and not (house.now.can_forget(it.id) and house.now.memory.text(it.id) == it.phrase)
@@ -74,14 +75,21 @@ task withdraw_question {
 }
 
 view ForgetButton(entry: Entry) {
-  <button class="forget" aria-description={entry.phrase} disabled={not house.now.can_forget(entry.id)} on.click={ask_to_forget(entry)}>
+  <button
+    class="forget"
+    aria-description={entry.phrase}
+    disabled={not house.now.can_forget(entry.id)}
+    on.click={ask_to_forget(entry)}
+  >
     "Forget it"
   </button>
 }
 
 view WhyNotForget() {
   if house.now.scene.is_empty() {
-    if not @entries.is_empty() { <p class="why-not">"He can’t forget anything while he’s alone."</p> }
+    if not @entries.is_empty() {
+      <p class="why-not">"He can’t forget anything while he’s alone."</p>
+    }
   } else if house.now.open_remark() is not none {
     <p class="why-not">"He can’t forget his latest remark while it can still be answered."</p>
   }

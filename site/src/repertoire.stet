@@ -38,7 +38,10 @@ pub fn entries(
       rehearsed: known.phrases[id].rehearsals,
       performed,
       favorite: if taught.favorites.has(id) { "★ Favorite" } else { "" },
-      banned_with: Person.all.filter(it => taught.forbids(known, id, it)).map(it => it.title).join(", "),
+      banned_with: Person.all
+        .filter(it => taught.forbids(known, id, it))
+        .map(it => it.title)
+        .join(", "),
     })
   }
 
