@@ -20,6 +20,8 @@ Uptake is Json
 pub fn listen(edit known: Memory, line: [Sentence], scene: Scene, day: Int) -> Uptake {
   claim known.heard == old known.heard + line.map(sentence => Heard { sentence, scene, day })
   claim known.has_only_learned_since(old known)
+  claim identical(known.forgotten, old known.forgotten)
+  claim known.has_only_been_retaught(old known.phrases.size, old known.heard.size)
   claim if result is :picked_up(ids) {
     every id in ids { known.has(id) }
   }
@@ -50,6 +52,8 @@ fn has_forgotten_piece(known: Memory, said: [Word]) -> Bool {
 fn pick_up_fragments(edit known: Memory, heard: Int) -> List<Int> {
   claim known.heard == old known.heard and known.has_only_learned_since(old known)
   claim every id in result { known.has(id) }
+  claim identical(known.forgotten, old known.forgotten)
+  claim known.has_only_been_retaught(old known.phrases.size, heard)
 
   said = copy known.heard[heard].sentence.words
   var picked = List<Int>()
@@ -91,6 +95,10 @@ fn without_loose_end(said: [Word], from: Int, to: Int) -> Int {
 // He has no use for a scrap of a phrase that he has, or has forgotten. A forgotten one comes back
 // only as a whole sentence, and does so at once, since his grip on its pairs never weakens.
 fn is_new(known: Memory, fragment: [Word], is_whole: Bool) -> Bool {
+  claim every id in 0..known.phrases.size {
+    if result and words.are_same(known.words(id), fragment) { is_whole and known.forgotten.has(id) }
+  }
+
   for id in 0..known.phrases.size {
     phrase = known.words(id)
     if not words.contains(phrase, fragment) { continue }

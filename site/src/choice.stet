@@ -16,6 +16,7 @@ pub fn choose(
 ) -> Performance? {
   claim if result is some(chosen) {
     known.is_rehearsed(chosen.phrase)
+      and known.remembers(chosen.phrase)
       and chosen.opening == opening
       and not taught.forbids(known, chosen.phrase, opening.audience)
   }

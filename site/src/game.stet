@@ -60,7 +60,7 @@ pub type Game {
   claim every line in @lines { is_in_character(line, @memory, @trust, @scene) }
   claim every id in @unheard { is_in_character(:mutter(id), @memory, @trust, @scene) }
   claim every id in @overheard { @memory.is_rehearsed(id) }
-  claim every id in @training.favorites { @memory.is_rehearsed(id) }
+  claim every id in @training.favorites { @memory.is_rehearsed(id) and @memory.remembers(id) }
   claim every it in @memory.heard { not it.scene.is_empty() }
   claim not (@is_covered and @scene.is_empty())
 
@@ -75,6 +75,7 @@ pub type Game {
   claim if @progress.phase == :unanswered {
     @performances.last() is some(it)
       and it.opening.scene == @scene
+      and @memory.remembers(it.phrase)
       and not @answers.has(@performances.size - 1)
   }
 
@@ -117,11 +118,13 @@ pub type Game {
 
   claim every method { @has_obeyed_since(old self) }
 
-  // Only an answer trains him, and only the player or an empty room moves the tea towel.
-  claim every method except [answer] {
-    identical(@training, old @training) and identical(@answers, old @answers)
-  }
+  // He forgets nothing unless he's told to.
+  claim every method except [forget] { identical(@memory.forgotten, old @memory.forgotten) }
 
+  // Only an answer trains him, though a favorite can be forgotten. Only the player or an empty room
+  // moves the tea towel.
+  claim every method except [answer, forget] { identical(@training, old @training) }
+  claim every method except [answer] { identical(@answers, old @answers) }
   claim every method except [go, set_covered] { @is_covered == old @is_covered }
   claim every method except [go, answer] { identical(@walkouts, old @walkouts) }
 
@@ -143,7 +146,7 @@ fn may_perform(known: Memory, trusted: Trust, remark: Performance) -> Bool {
 fn is_in_character(line: Line, known: Memory, trusted: Trust, scene: Scene) -> Bool {
   match line {
     :remark(it) | :retort(it) => it.opening.scene == scene and may_perform(known, trusted, it)
-    :mutter(id) => scene.is_empty() and known.is_rehearsed(id)
+    :mutter(id) => scene.is_empty() and known.is_rehearsed(id) and known.remembers(id)
     :uptake(:picked_up(ids)) => ids.all(id => known.has(id))
     else => true
   }
@@ -153,6 +156,8 @@ fn is_in_character(line: Line, known: Memory, trusted: Trust, scene: Scene) -> B
 pub spec fn Game.has_obeyed_since(self, before: Game) -> Bool {
   is_same_scene = @scene == before.scene
   (@performances == before.performances or @was_free_to_perform(before))
+    and (every id in before.memory.forgotten { @memory.forgotten.has(id) })
+    and @memory.has_only_been_retaught(before.memory.phrases.size, before.memory.heard.size)
     and (every at, answer in before.answers { @answers.get(at) == answer })
     and (if is_same_scene and before.progress.phase == :stormed_out {
       @progress.phase == :stormed_out
@@ -168,6 +173,7 @@ spec fn Game.was_free_to_perform(self, before: Game) -> Bool {
   was_stopped = before.is_in_uproar() or before.progress.phase == :stormed_out
   @performances == before.performances + [remark]
     and @progress.phase == :unanswered
+    and not @memory.forgotten.has(remark.phrase)
     and not (before.is_covered or @is_covered)
     and not (was_stopped and @scene == before.scene)
     and every at, answer in before.answers {
@@ -187,10 +193,12 @@ pub spec fn Game.is_one_move_on_from(self, before: Game) -> Bool {
     @has_only_heard_since(before, words.sentences(line))
   } else {
     is_fed = @progress.has_had_cracker and not before.progress.has_had_cracker
-    identical(@memory, before.memory) and every person: Person {
-      gain = if is_fed and before.stranger() == person { 1 } else { 0 }
-      @trust.points(person) == before.trust.points(person) + gain
-    }
+    @memory.heard == before.memory.heard
+      and @memory.phrases == before.memory.phrases
+      and every person: Person {
+        gain = if is_fed and before.stranger() == person { 1 } else { 0 }
+        @trust.points(person) == before.trust.points(person) + gain
+      }
   }
 }
 
@@ -558,6 +566,23 @@ pub fn Game.can_forget(self, id: Int) -> Bool {
 
 // Does nothing if that phrase can't be forgotten now.
 pub fn Game.forget(edit self, id: Int) {
+  spec is_open = old (@progress.phase == :unanswered and @performances.last()?.phrase == id)
+  claim if 0 <= id < @memory.phrases.size and not old @scene.is_empty() and not is_open {
+    @memory.forgotten.has(id) and not @training.favorites.has(id)
+  } else {
+    identical(self, old self)
+  }
+
+  // It changes no other phrase, no ban, no remark or its answer, and nobody's trust.
+  claim identical(self, Game { ..old self, memory: @memory, training: @training })
+  claim @memory.heard == old @memory.heard and @memory.phrases == old @memory.phrases
+  claim identical(@training.bans, old @training.bans)
+  claim @training.favorites.filter(it => it != id)
+    == (old @training.favorites).filter(it => it != id)
+  claim every other: Int {
+    other == id or @memory.forgotten.has(other) == (old @memory.forgotten).has(other)
+  }
+
   if not @can_forget(id) { return }
   @memory.forget(id)
   @training.forget(id)

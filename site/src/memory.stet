@@ -27,6 +27,7 @@ pub type Memory {
 
   claim every id in @forgotten { 0 <= id < @phrases.size }
   claim every method { @has_kept(old self) }
+  claim every method except [forget] { identical(@forgotten, old @forgotten) }
 
 Heard is Json
 Place is Json
@@ -81,7 +82,11 @@ pub fn Memory.ids(self) -> List<Int> { List.filled_by(@phrases.size, id => id) }
 
 pub fn Memory.has(self, id: Int) -> Bool { 0 <= id < @phrases.size }
 
-pub fn Memory.remembers(self, id: Int) -> Bool { @has(id) and not @forgotten.has(id) }
+pub fn Memory.remembers(self, id: Int) -> Bool {
+  claim result == (0 <= id < @phrases.size and not @forgotten.has(id))
+
+  @has(id) and not @forgotten.has(id)
+}
 
 pub fn Memory.remembered(self) -> List<Int> { @ids().filter(id => @remembers(id)) }
 
@@ -114,6 +119,8 @@ pub fn Memory.text(self, id: Int) -> Text {
 
 // A phrase that's forgotten and taught again has a new id, but the same words.
 pub fn Memory.have_same_words(self, a: Int, b: Int) -> Bool {
+  claim result == (@has(a) and @has(b) and words.are_same(@words(a), @words(b)))
+
   if not @has(a) or not @has(b) { return false }
   (first, second) = (@phrases[a].places, @phrases[b].places)
   first.size == second.size and every i in 0..first.size {
@@ -150,6 +157,7 @@ pub fn Memory.is_joint(self, joint: Joint) -> Bool {
 // Makes a phrase that runs up to the shared word as the head does, and on from it as the tail does.
 pub fn Memory.splice(edit self, joint: Joint) -> Int {
   require @is_joint(joint)
+  proved require @remembers(joint.head) and @remembers(joint.tail)
   claim @has_added(old self, result)
   claim @phrases[result].places
     == @phrases[joint.head].places[..=joint.head_at]
@@ -174,9 +182,31 @@ spec fn Memory.has_added(self, before: Memory, id: Int) -> Bool {
 pub spec fn Memory.has_kept(self, before: Memory) -> Bool {
   before.heard.is_prefix_of(@heard)
     and @phrases.size >= before.phrases.size
+    and (every id in before.forgotten { @forgotten.has(id) })
     and every id, phrase in before.phrases {
       @phrases[id].places == phrase.places and @phrases[id].rehearsals >= phrase.rehearsals
     }
+}
+
+// From `first_phrase` on, a phrase has the words of an earlier one only if that's forgotten, and
+// it's the whole of a sentence from `first_heard` on. So he never remembers two with the same
+// words.
+pub spec fn Memory.has_only_been_retaught(self, first_phrase: Int, first_heard: Int) -> Bool {
+  every id in first_phrase..@phrases.size {
+    every earlier in 0..id {
+      if @have_same_words(earlier, id) {
+        @forgotten.has(earlier) and @is_whole_sentence(id, first_heard)
+      }
+    }
+  }
+}
+
+spec fn Memory.is_whole_sentence(self, id: Int, first_heard: Int) -> Bool {
+  places = @phrases[id].places
+  heard = places[0].heard
+  heard >= first_heard
+    and places.size == @heard[heard].sentence.words.size
+    and every at, place in places { place.heard == heard and place.at == at }
 }
 
 // A phrase that he doesn't have yet has had no rehearsals.
@@ -202,6 +232,10 @@ pub fn Memory.rehearse(edit self, id: Int) {
 
 pub fn Memory.forget(edit self, id: Int) {
   require @has(id)
+  claim identical(self, Memory { ..old self, forgotten: @forgotten })
+  claim every other: Int {
+    @forgotten.has(other) == ((old @forgotten).has(other) or other == id)
+  }
 
   @forgotten.add(id)
 }

@@ -12,10 +12,12 @@ const phrases_in_mind = 16
 
 // Returns the phrases that he muttered, in order.
 pub fn practice(edit known: Memory, favorites: [Int], edit rng: Rng) -> List<Int> {
-  proved require every id in favorites { known.is_rehearsed(id) }
+  proved require every id in favorites { known.is_rehearsed(id) and known.remembers(id) }
   claim favorites.is_prefix_of(result)
   claim known.heard == old known.heard
-  claim every id in result { known.is_rehearsed(id) }
+  claim every id in result { known.is_rehearsed(id) and known.remembers(id) }
+  claim identical(known.forgotten, old known.forgotten)
+  claim known.has_only_been_retaught(old known.phrases.size, known.heard.size)
   claim every id in 0..old known.phrases.size {
     known.has(id) and if (old known).is_rehearsed(id) { known.is_rehearsed(id) }
   }
@@ -49,6 +51,10 @@ type Step = go_over(Int) | invent | fill_in
 
 // He tries a splice after every second fragment, so that a listener doesn't wait long for one.
 fn plan(known: Memory) -> List<Step> {
+  claim every step in result {
+    if step is :go_over(id) { known.remembers(id) }
+  }
+
   fresh = unrehearsed(known)
   var steps = List<Step>()
   for at, id in fresh {
@@ -63,7 +69,11 @@ fn plan(known: Memory) -> List<Step> {
 
 // The session began with this many favorites, which have no bearing on the splices that he tries.
 fn choose(edit known: Memory, step: Step, session: [Int], favorites: Int, edit rng: Rng) -> Int? {
+  proved require every id in session { known.remembers(id) }
   claim known.heard == old known.heard and known.has_only_learned_since(old known)
+  claim identical(known.forgotten, old known.forgotten)
+  claim known.has_only_been_retaught(old known.phrases.size, known.heard.size)
+  claim if result is some(id) { step == :go_over(id) or known.remembers(id) }
 
   match step {
     :go_over(id) => id
@@ -82,6 +92,10 @@ fn old_phrases(known: Memory, session: [Int]) -> List<Int> {
 }
 
 fn choose_joint(known: Memory, session: [Int], edit rng: Rng) -> Joint? {
+  proved require every id in session { known.remembers(id) }
+  claim if result is some(joint) { is_original(known, joined(known, joint)) }
+  claim if result is some(joint) { known.remembers(joint.head) and known.remembers(joint.tail) }
+
   recent = bring_to_mind(session + unrehearsed(known), edit rng)
   joints = joints_among(known, recent + bring_to_mind(old_phrases(known, session), edit rng))
   var weights = joints.map(joint => promise(known, joint, recent) * variety(known, joint, session))
@@ -100,9 +114,21 @@ fn bring_to_mind(ids: [Int], edit rng: Rng) -> List<Int> {
 
 // Every place where two of these phrases share a word.
 fn joints_among(known: Memory, ids: [Int]) -> List<Joint> {
+  claim every joint in result { ids.has(joint.head) and ids.has(joint.tail) }
+
   var uses = Map<Text, List<(Int, Int)>>(), joints = List<Joint>()
   for id in ids {
-    for at, word in known.words(id) { uses.get_or_insert(word.key, []).push((id, at)) }
+    invariant every _, spots in uses {
+      every spot in spots { ids.has(spot.0) }
+    }
+
+    for at, word in known.words(id) {
+      invariant every _, spots in uses {
+        every spot in spots { ids.has(spot.0) }
+      }
+
+      uses.get_or_insert(word.key, []).push((id, at))
+    }
   }
 
   for _, spots in uses {

@@ -175,3 +175,15 @@ test "a save is refused if he's covered, or has a remark to be answered, in an e
     each((`"is_covered":false`, `"is_covered":true`), (`"phase":"talk"`, `"phase":"unanswered"`))
   expect load(json.encode(left_alone_with([])).replace(honest, forged)) is none
 }
+
+test "a save is refused if he has forgotten a favorite, a remark to be answered or no phrase at all" {
+  expect [0, 1, 2, 3, -1].map(
+    id => load(trained_save().replace(`"forgotten":[]`, "\"forgotten\":[{id}]")) is none
+  ) == [false, true, true, true, true]
+}
+
+test "a save is refused if he has forgotten a mutter, whether or not it has been overheard" {
+  var game = left_alone_with(["Oh bother!"])
+  if each(true, false) { game.eavesdrop() }
+  expect load(json.encode(game).replace(`"forgotten":[]`, `"forgotten":[0]`)) is none
+}

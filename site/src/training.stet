@@ -46,7 +46,11 @@ pub fn Training.scold(edit self, phrase: Int, audience: Person) {
 }
 
 // Its bans stay, since a scolding is for good.
-pub fn Training.forget(edit self, phrase: Int) { @favorites.retain(it => it != phrase) }
+pub fn Training.forget(edit self, phrase: Int) {
+  claim @favorites == (old @favorites).filter(it => it != phrase) and identical(@bans, old @bans)
+
+  @favorites.retain(it => it != phrase)
+}
 
 pub spec fn Training.has_learned(
   self,

@@ -111,6 +111,9 @@ pub fn are_same(a: [Word], b: [Word]) -> Bool {
 }
 
 pub fn contains(whole: [Word], part: [Word]) -> Bool {
+  claim if are_same(whole, part) { result }
+
+  prove if are_same(whole, part) { are_same(whole[whole.size - part.size..whole.size], part) }
   any to in part.size..=whole.size { are_same(whole[to - part.size..to], part) }
 }
 
