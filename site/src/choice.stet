@@ -75,7 +75,7 @@ spec fn could_use(
   past: [Performance],
 ) -> Bool {
   is_banned = any ban in taught.bans {
-    ban.audience == opening.audience and known.have_same_words(ban.phrase, id)
+    ban.audience == opening.audience and known.is_same_phrase(ban.phrase, id)
   }
 
   known.times_rehearsed(id) > 0

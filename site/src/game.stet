@@ -179,7 +179,7 @@ spec fn Game.was_free_to_perform(self, before: Game) -> Bool {
     and every at, answer in before.answers {
       scolded = before.performances[at]
       answer != :scolding
-        or not @memory.have_same_words(scolded.phrase, remark.phrase)
+        or not @memory.is_same_phrase(scolded.phrase, remark.phrase)
         or scolded.opening.audience != @scene.audience
     }
 }

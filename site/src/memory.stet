@@ -128,6 +128,11 @@ pub fn Memory.have_same_words(self, a: Int, b: Int) -> Bool {
   }
 }
 
+// It's the earlier phrase itself, or that phrase taught again.
+pub spec fn Memory.is_same_phrase(self, earlier: Int, id: Int) -> Bool {
+  earlier == id or (@forgotten.has(earlier) and @have_same_words(earlier, id))
+}
+
 pub fn Memory.hear(edit self, take heard: Heard) {
   claim @heard == old @heard + [heard] and @phrases == old @phrases
 

@@ -26,7 +26,11 @@ pub fn Training.new() -> Training { Training {} }
 
 // A ban goes by the words, so forgetting a phrase and teaching it again doesn't lift it.
 pub fn Training.forbids(self, known: Memory, phrase: Int, audience: Person) -> Bool {
-  @bans.any(ban => ban.audience == audience and known.have_same_words(ban.phrase, phrase))
+  @bans.has(Ban { phrase, audience })
+    or known.forgotten.any(
+      earlier => known.have_same_words(earlier, phrase)
+        and @bans.has(Ban { phrase: earlier, audience })
+    )
 }
 
 pub fn Training.praise(edit self, phrase: Int) {
