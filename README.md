@@ -18,7 +18,8 @@ It's written in Stet, whose pages are experimental. It has only been tried in Ch
 3. **Come home.** He speaks up when he has something apt. Set him up with a word from one of his
    phrases, or teach him something about a person's sore spot.
 4. **Answer him back.** Praise a remark to hear more of it, or scold him so that this person never
-   hears it again. To hush him until the right moment, cover him with the tea towel.
+   hears it again. To hush him until the right moment, cover him with the tea towel. To be rid of a
+   phrase, press "Forget it" in the phrasebook.
 5. **Have people round.** On each visit, a stranger can earn a point of trust with a cracker, and two
    with calm talk. Shouting costs a point, until he trusts them. After that he always will.
 6. **Fill the scrapbook.** It keeps his twelve best-timed remarks, with the sentences that each came
@@ -72,12 +73,14 @@ alone, or on the phrase of a remark that can still be answered, and it gives him
   latest phrase, it needs practice, and it has been rehearsed and performed 0 times. Its earlier
   tellings no longer make it stale, in appeal or in timing. What was a splice is now "Picked up".
 - A scolding is for good, so a phrase that's taught again is still banned with the same people.
+- The transcript goes on showing what has happened in the scene, and the forgetting adds no line to it.
+- If another tab leaves him alone or starts over while the question is open, the question goes.
 
 ## The rules that he keeps
 
 These are proved, for every line that could be typed and every move of the game. A move is saying a
-line, changing the scene, offering a cracker, listening at the door, answering a remark, or covering
-or uncovering him.
+line, changing the scene, offering a cracker, listening at the door, answering a remark, covering or
+uncovering him, or making him forget a phrase.
 
 | Rule | Where |
 |-|-|
@@ -90,14 +93,16 @@ or uncovering him.
 | He performs only in front of people he trusts, and he starts out trusting no visitor. | game.stet, scenes.stet |
 | A move changes only the trust of whoever is listening, and by at most a point. Once it's won it's never lost. A stranger's first cracker and first two calm lines earn a point each, not counting any while he's covered, and shouting costs one. | game.stet, trust.stet |
 | Whatever code the page runs as a move, it does no more to his trust, to what he has heard or to what he has rehearsed than one line, one cracker or one change of scene may. | house.stet, game.stet |
-| Uncovered and with someone he trusts, he has a chance to speak after each line and each cue, except for the cue after a line that he interrupts. Of the rehearsed phrases that he hasn't used in this scene, and that aren't banned with this audience, he picks the one with the highest appeal, and passes only if none meets his standard. | choice.stet, game.stet |
-| He never performs a phrase to an audience that he was scolded for saying it to. | game.stet, house.stet |
+| Uncovered and with someone he trusts, he has a chance to speak after each line and each cue, except for the cue after a line that he interrupts. Of the rehearsed phrases that he hasn't forgotten or used in this scene, and that aren't banned with this audience, he picks the one with the highest appeal, and passes only if none meets his standard. | choice.stet, game.stet |
+| He never performs a phrase to an audience that he was scolded for saying it to, even if it has been forgotten and taught again. | game.stet, house.stet |
 | He never performs while covered, while an uproar is unanswered, or after the audience has stormed out of the scene. Only an answer or a change of scene ends an uproar. | game.stet, house.stet |
 | No answer, and no covering or uncovering, changes what he has heard, what he has rehearsed or anyone's trust, or draws a remark from him. | game.stet |
-| Only his latest remark can be answered: once, before the next line, in its own scene, and with a denial only if it caused uproar. Praise and scolding change his favorites and bans as the table above says, and nothing else does. Left alone, he's uncovered, and mutters his favorites first and in order. | game.stet, training.stet |
+| Only his latest remark can be answered: once, before the next line, in its own scene, and with a denial only if it caused uproar. Praise and scolding change his favorites and bans as the table above says, and nothing else does, except that a forgotten phrase is no longer a favorite. Left alone, he's uncovered, and mutters his favorites first and in order. | game.stet, training.stet |
 | No line can be said in an uproar or after the audience has stormed out. They storm out of an uproar just when he's praised, when it's denied and they've heard a denial before, or when the scene is changed. A visitor who does can't be let in the next day, and isn't kept away on any other. | game.stet |
+| He never mutters, performs or splices from a forgotten phrase. Its words become a phrase again only as the whole of a sentence that he hears afterward, and then it has had no rehearsals. No move gives him a second phrase with the words of one that he remembers. | game.stet, memory.stet |
+| He forgets a phrase just when he's told to, unless he's alone or its remark can still be answered. That changes no other phrase, no ban and nobody's trust. It draws no remark from him, and changes none that he has made, nor its answer, nor the sentences that it came from. | game.stet |
 | The scrapbook has twelve remarks that got more than a shrug, or all of them if there are fewer. They're in order of timing, none is shown more often than it was made, and none that's left out was better timed. | clippings.stet |
-| The page makes a new game only if it has no save that it can read, or by "Start over" after a yes. Only that and a move write to the browser's storage. This rests on Stet's experimental model of a page. | app.stet |
+| The page makes a new game only if it has no save that it can read, or by "Start over" after a yes. Only that and a move write to the browser's storage. It makes him forget a phrase only after a yes. This rests on Stet's experimental model of a page. | app.stet |
 
 The proofs take Stet's libraries on trust, including what Unicode calls a letter or the end of a
 sentence, and say nothing of a move that panics or runs out of memory. The game's claims cover each
@@ -112,8 +117,9 @@ These are only tested:
   `24/7` is one word or two. Also which words are shouted, and whether a line is calm.
 - Which fragments stick, which splices he tries, that he practices anything but his favorites, and
   that each of those gets only one mutter.
-- That he never has two phrases with the same words. A ban is on one phrase, so a longer phrase or a
-  splice that contains it isn't banned.
+- That a forgotten phrase is picked up at once when it's said again, that it's then his latest and no
+  longer stale, and that he picks up no scraps of it. Also that the phrase that's forgotten is the one
+  that the page asked about.
 - How a phrase's appeal is worked out from the last line, the scene, the audience, past reactions and
   praise, how his standard rises and falls, and how a remark's timing is judged.
 - The order of a day's scenes and of their cues, including the cue that an uproar holds back, how many
@@ -137,13 +143,16 @@ A saved game is checked as it loads. The page starts a new game in its place, an
 - more than three favorites, the same one twice, or one that he hasn't rehearsed;
 - an answer to no remark, a scolding that left no ban, or a remark that waits for an answer though
   it has had one or is from another scene;
-- the tea towel on him in an empty room.
+- the tea towel on him in an empty room;
+- a forgotten phrase that he never had, or that's a favorite, a mutter of this scene or a remark that
+  waits for an answer.
 
 That shows that a save agrees with itself, and not that it was played. Someone who edits one can
-still add a whole sentence, a rehearsal, some trust or a better score, or a number so large that the
-page breaks until they start over. That honest saves from earlier versions load is tested, on two
-that the first version wrote, one from before `sh!t` was a word and one from before there were
-answers. Such a game has no favorites, bans or towel, and no remark to answer.
+still add a whole sentence, a second copy of a phrase, a rehearsal, some trust or a better score, or
+a number so large that the page breaks until they start over. That honest saves from earlier
+versions load is tested, on two that the first version wrote, one from before `sh!t` was a word, one
+from before there were answers and one from before he could forget. Such a game has nothing
+forgotten. One from before answers has no favorites, bans or towel, and no remark to answer.
 
 A refused save is kept in the browser under "parrot.unread", even after "Start over". If there's no
 room for that copy, the refused save stays where it is, and the page says that it can't save.
@@ -194,6 +203,10 @@ in a sentence, with no word between them.
 - The stop after `St.` or `Dr.` never ends a sentence, and `Mr.Grimsby` is one word. So
   `I live on Baker St. Go away!` is one phrase. That's for a stop on its own: with another mark
   beside it, as in `Baker St., London`, the sentence does end.
+- A ban is on one phrase, and so is forgetting. A longer phrase or a splice that contains it can still
+  be learned and said.
+- A sentence of more than twelve words is picked up in pieces. To teach him a forgotten piece again,
+  say that piece by itself.
 - A half-typed line isn't kept, and there's no export. A reload, a change of scene and "Give me a
   line" each drop the line. The browser's storage fills at about 10,000 lines, and what's played
   after that is lost when the tab closes.
@@ -227,7 +240,7 @@ It's all in site/src, with each file's tests and styles beside it.
 - **The rules** have no vars or views. In the order that a line passes through them, they're words,
   attention, memory, practice, choice, reactions, answers, training and clippings, and game ties them
   together. words_spec says what a line's words have to be, saves.tests tries honest and forged
-  saves, and answers.tests compares random play with a plain record of the rules.
+  saves, and answers.tests and game.tests compare random play with plain records of the rules.
 - **The writing** is in people, scenes, script, narration and hints.
 - **The state** is in house, which saves the game and paces its lines.
 - **The views** start at app, and the drawings are in art/.
