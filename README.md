@@ -78,57 +78,84 @@ alone, or on the phrase of a remark that can still be answered, and it gives him
 
 ## The rules that he keeps
 
-These are proved, for every line that could be typed and every move of the game. A move is saying a
-line, changing the scene, offering a cracker, listening at the door, answering a remark, covering or
-uncovering him, or making him forget a phrase.
+The rules in these tables are proved, for every line that could be typed and every move of the game.
+A move is saying a line, changing the scene, offering a cracker, listening at the door, answering a
+remark, covering or uncovering him, or making him forget a phrase. What's only tested comes after them.
 
-| Rule | Where |
+| His words | Where |
 |-|-|
-| A line's sentences have its words as they were typed, in order, with no letter or digit left out. Neighboring words had no letter or digit between them, and no end of a sentence. An accent may be joined to its letter. | words.stet, words_spec.stet |
-| He hears the sentences of each line that the household says with him in the room, and no others. | game.stet |
-| Every word of every phrase is in a sentence that he heard, and every neighboring pair was side by side in one. Capitals and the style of an apostrophe may differ. | memory.stet |
-| A splice runs up to a shared word as one phrase does, and on from it as the other does. A phrase's sources make up just its words. | memory.stet |
-| He never performs a phrase before rehearsing it, and a phrase's words never change. | game.stet |
-| He rehearses only in an empty room, as the scene begins. Each rehearsal leaves one mutter at the door, which waits there until it's overheard or the scene ends. | game.stet, practice.stet |
-| He performs only in front of people he trusts, and he starts out trusting no visitor. | game.stet, scenes.stet |
-| A move changes only the trust of whoever is listening, and by at most a point. Once it's won it's never lost. A stranger's first cracker and first two calm lines earn a point each, not counting any while he's covered, and shouting costs one. | game.stet, trust.stet |
-| Whatever code the page runs as a move, it does no more to his trust, to what he has heard or to what he has rehearsed than one line, one cracker or one change of scene may. | house.stet, game.stet |
-| Uncovered and with someone he trusts, he has a chance to speak after each line and each cue, except for the cue after a line that he interrupts. Of the rehearsed phrases that he hasn't forgotten or used in this scene, and that aren't banned with this audience, he picks the one with the highest appeal, and passes only if none meets his standard. | choice.stet, game.stet |
-| He never performs a phrase to an audience that he was scolded for saying it to, even if it has been forgotten and taught again. | game.stet, house.stet |
-| He never performs while covered, while an uproar is unanswered, or after the audience has stormed out of the scene. Only an answer or a change of scene ends an uproar. | game.stet, house.stet |
-| No answer, and no covering or uncovering, changes what he has heard, what he has rehearsed or anyone's trust, or draws a remark from him. | game.stet |
-| Only his latest remark can be answered: once, before the next line, in its own scene, and with a denial only if it caused uproar. Praise and scolding change his favorites and bans as the table above says, and nothing else does, except that a forgotten phrase is no longer a favorite. Left alone, he's uncovered, and mutters his favorites first and in order. | game.stet, training.stet |
-| No line can be said in an uproar or after the audience has stormed out. They storm out of an uproar just when he's praised, when it's denied and they've heard a denial before, or when the scene is changed. A visitor who does can't be let in the next day, and isn't kept away on any other. | game.stet |
-| He never mutters, performs or splices from a forgotten phrase. Its words become a phrase again only as the whole of a sentence that he hears afterward, and then it has had no rehearsals. No move gives him a second phrase with the words of one that he remembers. | game.stet, memory.stet |
-| He forgets a phrase just when he's told to, unless he's alone or its remark can still be answered. That changes no other phrase, no ban and nobody's trust. It draws no remark from him, and changes none that he has made, nor its answer, nor the sentences that it came from. | game.stet |
-| The scrapbook has twelve remarks that got more than a shrug, or all of them if there are fewer. They're in order of timing, none is shown more often than it was made, and none that's left out was better timed. | clippings.stet |
-| The page makes a new game only if it has no save that it can read, or by "Start over" after a yes. Only that and a move write to the browser's storage. It makes him forget a phrase only after a yes. This rests on Stet's experimental model of a page. | app.stet |
+| Splitting a line into words adds nothing, moves nothing and loses no letter or digit, though an accent may be joined to its letter. Neighboring words had no letter, digit or end of a sentence between them. `½`, `²` and the like don't count as digits, and are lost. | words.stet, words_spec.stet |
+| He hears every sentence that the household says with him in the room, and no others. | game.stet |
+| Every word of a phrase is from a sentence that he heard, and every neighboring pair was side by side in one. Capitals and the style of an apostrophe may differ. | memory.stet |
+| A splice follows one phrase up to a word that they share, and the other phrase after it. | memory.stet |
+| A phrase's words never change, and the sources that are given for it hold just those words. He never gains a second copy of a phrase that he remembers. | game.stet, memory.stet |
 
-The proofs take Stet's libraries on trust, including what Unicode calls a letter or the end of a
-sentence, and say nothing of a move that panics or runs out of memory. The game's claims cover each
-of its methods, including one that's added later. A plain function in game.stet that a move calls
-is held to the rules for trust, hearing, rehearsing and when he may not perform, but not to the
-others, such as which remark he picks. That a word has no ordinary space in it is proved. That it has
-no other kind, such as a tab, is checked as each word is made.
+| Rehearsing and performing | Where |
+|-|-|
+| He never performs a phrase before rehearsing it. | game.stet |
+| He rehearses only in an empty room, as the scene begins. He's uncovered then, and goes over his favorites first and in order. | game.stet, practice.stet |
+| Each rehearsal leaves one mutter at the door, which waits until it's overheard or the scene ends. | game.stet |
+| He never performs while covered, while an uproar is unanswered, or after the audience has stormed out. | game.stet, house.stet |
+| Otherwise, with someone he trusts, he has a chance to speak after each line and each cue (the audience's own line). If he speaks after your line, he lets the next cue go by. | game.stet |
+| At each chance he picks the phrase with the highest appeal, and passes only if none meets his standard. He chooses from all that he has rehearsed, except those that are forgotten, banned with this audience or already used in this scene. | choice.stet, game.stet |
+| The scrapbook has his twelve best-timed remarks that got more than a shrug, or all of them if there are fewer. The best comes first, and none is there more often than he made it. | clippings.stet |
+
+| Trust | Where |
+|-|-|
+| He performs only in front of people he trusts, and he starts out trusting no visitor. | game.stet, scenes.stet |
+| A move changes only his trust in whoever is listening, and by at most a point. Once it's won it's never lost. | game.stet, trust.stet |
+| A stranger's first cracker and first two calm lines earn a point each, not counting any while he's covered. Shouting costs a point. | game.stet, trust.stet |
+
+| Answers and uproars | Where |
+|-|-|
+| Only his latest remark can be answered: once, before the next line, and in its own scene. It can be denied only if it caused uproar. | game.stet |
+| Praise makes a phrase a favorite, and a fourth favorite pushes out the one least recently praised. After a scolding it isn't a favorite, and is banned with that audience. Nothing else changes his favorites or bans, except that a forgotten phrase is no longer a favorite. | game.stet, training.stet |
+| He never performs a phrase to someone he was scolded for saying it to, even if it has been forgotten and taught again. | game.stet, house.stet |
+| Answering, covering and uncovering never draw a remark from him, or change what he has heard, what he has rehearsed or whom he trusts. | game.stet |
+| Only an answer or a change of scene ends an uproar. The audience storms out if you praise him, change the scene, or deny it when they've heard a denial before. Otherwise they stay. | game.stet, house.stet |
+| No line can be said in an uproar, or after the audience has stormed out. A visitor who storms out is kept away the next day, and on no other. | game.stet |
+
+| Forgetting and starting over | Where |
+|-|-|
+| He forgets a phrase only when he's told to. He always does then, unless he's alone or its remark can still be answered. | game.stet |
+| Forgetting changes no other phrase, no ban and nobody's trust. It draws no remark from him, and his earlier remarks keep their answers and their sources. | game.stet |
+| He never mutters, performs or splices from a forgotten phrase. It comes back only if he hears it again as a whole sentence, and then it needs rehearsing afresh. | game.stet, memory.stet |
+| The page makes him forget a phrase, or starts over, only after you've said yes to a question. Otherwise it makes a new game only if it has no save that it can read. It saves only after a move or starting over. | app.stet |
+
+A ban or a forgetting covers that exact phrase. He may still say a longer one that contains it, or a
+splice that he made from it earlier.
 
 These are only tested:
 
-- Which signs and marks belong to a word, which words are titles such as "Mr.", and so whether
-  `24/7` is one word or two. Also which words are shouted, and whether a line is calm.
+- That each word is whole. The proofs allow a word to be cut at anything but a letter or a digit, so
+  they don't say that `don't` or `24/7` is one word. Nor do they say which words are titles such as
+  "Mr.", which are shouted, or whether a line is calm.
 - Which fragments stick, which splices he tries, that he practices anything but his favorites, and
   that each of those gets only one mutter.
 - That a forgotten phrase is picked up at once when it's said again, that it's then his latest and no
-  longer stale, and that he picks up no scraps of it. Also that the phrase that's forgotten is the one
-  that the page asked about.
+  longer stale, and that he picks up no scraps of it.
+- That a yes does just what the question asked, such as forgetting that phrase and nothing more.
 - How a phrase's appeal is worked out from the last line, the scene, the audience, past reactions and
   praise, how his standard rises and falls, and how a remark's timing is judged.
-- The order of a day's scenes and of their cues, including the cue that an uproar holds back, how many
-  points each visitor needs, and that each visit allows a cracker and two calm lines afresh.
-- All that the page shows and does, including how long a mutter stays, that it offers no answer before
-  the retort has shown, that it makes just the one move that you asked for, that it hands the rules
-  the line that you typed, and that "Start over" leaves nothing but a new game. The voice is tested
-  against fakes, and nobody has listened to it. It breaks off when a scene ends, when he's covered and
-  when the audience storms out.
+- That each morning is the next day, and the order of a day's scenes and of their cues, including the
+  cue that an uproar holds back.
+- How many points each visitor needs, and that each visit allows a cracker and two calm lines afresh.
+- That your game comes back after a reload, and that "Start over" leaves nothing of the old one saved.
+- All else that the page shows and does. That includes how long a mutter stays, that it offers no
+  answer before the retort has shown, that it makes just the one move that you asked for, and that it
+  hands the rules the line that you typed.
+- The voice, which breaks off when a scene ends, when he's covered and when the audience storms out.
+  It's tested against fakes, and nobody has listened to it.
+
+The proofs take Stet's libraries on trust, including what Unicode calls a letter or the end of a
+sentence. The rule about the page also rests on Stet's experimental model of a page. They say nothing
+of a move that panics or runs out of memory. That a word has no ordinary space in it is proved. That
+it has no other kind, such as a tab, is checked as each word is made.
+
+If you change the code, the game's claims cover each method of `Game`, even a new one. Any other code
+that the page runs as a move is held to less. It can do no more to his trust, hearing and rehearsals
+than one line, one cracker or one change of scene may, and can't make him perform when he may not
+(house.stet). The other rules, such as which remark he picks, aren't proved of it.
 
 ## Which saves load
 
