@@ -70,3 +70,65 @@ These follow README.md, or it's silent on them, but each could catch a player ou
   characters, so at that rate it fills at about 7,000. When it's full the page does say so, but
   there's no export, and the only way to make room is to start over.
 - **A half-typed line survives "Start over" during the toast,** though not during the phone call.
+
+## 2027-01-09, at a900616
+
+A second review of the same code, in Chromium, of what the first one left out. These all worked:
+
+- **Visits and uproars:** a game played to the front page, with crackers, the tea towel, all three
+  answers and visitors who stay away. Its scrapbook had the twelve best remarks, and copied one
+  rightly. At 1280 by 800 the doorstep fit in every visit, even with five visitors away.
+- **Storage:** blocked, cleared during play, a tab that was frozen or reached by Back while another
+  played on, and starting over with another tab open on each part of the page.
+- **Old saves:** all five samples load. I forgot each of their 21 phrases and taught it again. One
+  came back without the stray accent that an early version took for a word.
+- **Doing it twice:** double clicks and taps on the scenes' buttons at seven sizes, and a held Enter.
+- **The rest:** dark mode, a width of 320, HTML in a line, 600 lines in one scene, and phrases that
+  repeat one word. With a stand-in voice, he chose the local one and broke off when he should.
+
+I didn't listen to a real voice, or try another browser.
+
+### Bugs
+
+Both are minor.
+
+**1. A tab that's listening at the door can undo another tab's move, even "Start over".** Teach him
+a few phrases, leave for work, shut the door and open the game in a second tab. Press "Listen at the
+door" in the first. Just as a mutter is due there, press "Sit down to dinner" in the second, or say
+yes to "Start over".
+
+Both tabs should go to dinner, or to a new game. README.md says that "Start over" leaves nothing of
+the old one saved. The second tab did save its move, but the first then saved the old game over it.
+Both were back at "Nobody home" with no warning, and the game that I had erased was still saved.
+
+It's rare, but takes only one player, since the listening tab saves by itself every few seconds. I
+swept the press from 0.5 to 0.65 seconds after "Listen at the door", and lost it in 5 tries of 90:
+once with three phrases taught, and four times with about 600. The two saves were 3 to 14 ms apart.
+
+**2. With high-contrast colors, every trust meter shows no trust.** Turn on forced colors, as a
+Windows contrast theme does. I used Chromium's emulation, both light and dark. In a new game, leave
+for work, shut the door, let Gran in and have her offer a cracker.
+
+Her meter should show one point of two, as it does in ordinary colors. It showed two empty rings.
+So did a full meter, and those on the doorstep, so the player can't see whom he trusts or how near
+anyone is.
+
+### For the owner to decide
+
+README.md is silent on these. I saw them all.
+
+- **A question counts only if `?` is its very last character.** Teach him `The vicar is drunk!`,
+  leave him alone and sit down to dinner. `Is our vicar still drunk?` gets a gasp, and so does that
+  line with `!?`. With `?!`, in quotation marks, with an emoji after it or with `？`, the same remark
+  gets only a laugh, and ranks lower in the scrapbook.
+- **Teaching him a splice that he's keeping secret seems to fail.** Say `The vicar is drunk!` and
+  `The cat is asleep!`, leave him alone without listening, and then say `The cat is drunk!` to a
+  stranger. "Gerald knows that one already", but it isn't in the phrasebook or his latest phrases,
+  so a sentence that you've just typed has no "Forget it".
+- **On a phone held sideways, you miss his remark.** At 844 by 390, with the focus in the line, his
+  bubble was above the top of the window and the transcript below its foot. "Praise him" and
+  "Scold him" appeared for a remark that hadn't been in sight.
+- **A Hebrew or Arabic line with a Latin word in it is shown out of order.** In
+  `אני אוהב את Gran מאוד!`, the words before "Gran" are drawn to its left and the one after it to its
+  right, so from the right it reads last word first. That's so in the transcript, the bubble and his
+  latest phrases.
