@@ -209,6 +209,22 @@ test "a game that was saved before he could forget loads with no warning, and ha
   expect tab.texts(css(".favorites q")) == ["The cat is asleep"]
 }
 
+// The version that saved this dropped the ½ of "1½", and didn't take "?!" for a question.
+const lost_fraction_save: [u8] = embed "samples/lost_fraction_save.json"
+
+test "a game that was saved with a fraction lost keeps its phrases and its reactions" {
+  tab = open_tab("/")
+  tab.store(:local, "parrot", lost_fraction_save.utf8_lossy())
+  tab.reload()
+  expect tab.count(css(".alert")) == 0
+  tab.click("Phrasebook")
+  expect tab.texts(css("tbody .phrase"))
+    == ["Is our vicar still drunk", "The vicar is drunk", "I drank 1 pints"]
+  tab.click("Scrapbook (1)")
+  expect tab.texts(css(".setup")) == ["Maggie: “Is our vicar still drunk?!”"]
+  expect tab.texts(css("article .verdict")) == ["Laugh"]
+}
+
 test "a saved game whose remark was moved to a stranger is refused, and he isn't shown in uproar" {
   tab = open_tab("/")
   forged = earlier_save.utf8_lossy().replace(`"audience":"dennis"`, `"audience":"inspector"`)
