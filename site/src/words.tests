@@ -274,6 +274,61 @@ test "a comma or a colon joins the digits of any script" {
   for c in chars_with("Nd") { expect spellings_in("{c}:{c},{c}") == ["{c}:{c},{c}"] }
 }
 
+test "every letter and number that can be seen is heard, in a word or by itself" {
+  for c in chars_with(each("L", "N")) {
+    if unicode.is_default_ignorable(c) { continue }
+    line = unicode.nfc("{c} x{c}x")
+    expect spell(all_in(line)) == line
+  }
+}
+
+// Each word's spelling, whether it's shouted and whether its sentence is exclaimed.
+fn as_heard(line: Str, digit: Str) -> List<List<(Text, Bool, Bool)>> {
+  sentences(line).map(it => {
+    it.words.map(word => (word.spelling.replace(digit, "7"), word.is_shouted, it.is_exclaimed))
+  })
+}
+
+fn expect_like_a_digit(number: Char, line: Str) {
+  respelled = line.replace("7", "{number}")
+  expect as_heard(respelled, "{number}") == as_heard(line, "7")
+  expect tone(sentences(respelled)) == tone(sentences(line))
+}
+
+test "every number does just what a 7 does, in each rule that mentions a digit" {
+  line = each(
+    "7.7 7/7 7!7 7,7 7:7 7-7 7's a.7 7.a a,7 7,a £7 7°",
+    "-7 at −7 no,-7",
+    "At 7p.m. or 7U.S.A. go 7.7. Go",
+    "77",
+    "B7",
+    "NO7",
+    "OK7 TV7",
+    "GET 7 OUT you silly old fool",
+    "I7 A7 NO",
+  )
+  for number in chars_with("N") { expect_like_a_digit(number, line) }
+}
+
+const numbers = [chars_with("Nd"), chars_with("Nl"), chars_with("No")]
+
+test "any number does just what a 7 does, wherever it is in a line" (
+  parts: List<(Typed, Gap)>,
+  places: List<u8>,
+  pick: u16,
+) {
+  var line = "", at = 0
+  for c in line_of(parts).chars {
+    line.add("{"7".repeat(places.count(place => place % 32 == at % 32))}{c}")
+    at += 1
+  }
+
+  for kind in numbers {
+    number = kind[pick % kind.size]
+    if not line.contains("{number}") { expect_like_a_digit(number, line) }
+  }
+}
+
 test "each of Unicode's ends of a sentence ends one, and exclaims if it's a kind of !" {
   for c in chars_with("Sentence_Terminal") {
     expect sentences("Oh{c} no").map(it => it.is_exclaimed)

@@ -65,8 +65,10 @@ spec fn is_wordless(text: [u8]) -> Bool {
 }
 
 // This asks Unicode, and not `is_word_part`, so that a slip there can't change the claims too.
+// Every kind of number is a digit, even "½" or "²".
 spec fn is_letter_or_digit(c: Char) -> Bool {
-  unicode.is_word_char(c)
+  (unicode.is_word_char(c)
+      or unicode.category(c) is :decimal_number | :letter_number | :other_number)
     and unicode.mark_category(c) is none
     and not unicode.is_default_ignorable(c)
 }
