@@ -84,7 +84,7 @@ remark, covering or uncovering him, or making him forget a phrase. What's only t
 
 | His words | Where |
 |-|-|
-| Splitting a line into words adds nothing, moves nothing and loses no letter or digit, though an accent may be joined to its letter. Neighboring words had no letter, digit or end of a sentence between them. `½`, `²` and the like don't count as digits, and are lost. | words.stet, words_spec.stet |
+| Splitting a line into words adds nothing, moves nothing and loses no letter or digit, though an accent may be joined to its letter. Neighboring words had no letter, digit or end of a sentence between them. Every kind of number, such as `½` or `²`, counts as a digit. | words.stet, words_spec.stet |
 | He hears every sentence that the household says with him in the room, and no others. | game.stet |
 | Every word of a phrase is from a sentence that he heard, and every neighboring pair was side by side in one. Capitals and the style of an apostrophe may differ. | memory.stet |
 | A splice follows one phrase up to a word that they share, and the other phrase after it. | memory.stet |
@@ -189,6 +189,9 @@ room for that copy, the refused save stays where it is, and the page says that i
 Every word that he learns is a whole word as it was typed, and every neighboring pair stood together
 in a sentence, with no word between them.
 
+- Any character that Unicode calls a number (its category N) is a digit, in these rules and in those
+  for shouting. He keeps it as it was typed, so `½` and `1/2` are different words. `Ⅷ` isn't a
+  capital, and `CO₂` is shouted just as `CO2` is.
 - Currency signs, `%`, `&`, `#`, `@`, `_`, `+`, `°` and asterisks are part of the word that they
   touch. So he won't splice `*rent*` with `rent`, though both touch the same sore spot.
 - An `&` that stands alone is a word, and other signs that stand alone are dropped. A line with no
@@ -226,7 +229,8 @@ in a sentence, with no word between them.
 ## Limits
 
 - `No!No!` is one word, as `sh!t` is. With a space, `No! No!` is two sentences.
-- An emoji isn't spoken, so he doesn't hear it. `I ❤ Gran!` teaches him `I Gran`.
+- An emoji isn't spoken, so he doesn't hear it. `I ❤ Gran!` teaches him `I Gran`. Nor does he hear
+  a symbol that only looks like a letter, such as `™` or `Ⓐ`. Korean's blank letters are spaces.
 - The stop after `St.` or `Dr.` never ends a sentence, and `Mr.Grimsby` is one word. So
   `I live on Baker St. Go away!` is one phrase. That's for a stop on its own: with another mark
   beside it, as in `Baker St., London`, the sentence does end.

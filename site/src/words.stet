@@ -229,7 +229,12 @@ fn belongs_in_run(chars: [Char], at: Int) -> Bool {
 
 // An emoji can carry an invisible mark, which would otherwise count as a word.
 fn is_word_part(c: Char) -> Bool {
-  unicode.is_word_char(c) and not unicode.is_default_ignorable(c)
+  (unicode.is_word_char(c) or is_number(c)) and not unicode.is_default_ignorable(c)
+}
+
+// Every kind counts as a digit, so "½", "²" and "Ⅷ" do just what "7" does.
+fn is_number(c: Char) -> Bool {
+  unicode.category(c) is :decimal_number | :letter_number | :other_number
 }
 
 fn has_letter_or_digit(text: Str) -> Bool {
@@ -254,7 +259,7 @@ fn can_end_word(chars: [Char], at: Int) -> Bool {
 fn ends_with_initials(chars: [Char]) -> Bool {
   [.., first, '.', second, '.'] = chars else return false
   is_in_longer_word =
-    chars.get(chars.size - 5) is some(before) and is_word_part(before) and not before.is_digit()
+    chars.get(chars.size - 5) is some(before) and is_word_part(before) and not is_number(before)
   unicode.is_letter(first) and unicode.is_letter(second) and not is_in_longer_word
 }
 
@@ -266,7 +271,7 @@ fn joins_neighbors(chars: [Char], at: Int) -> Bool {
     c if is_apostrophe(c) or is_hyphen(c) =>
       can_end_word(chars, at - 1) and (is_word_part(after) or is_sign(after))
     '.' | '/' | '!' => is_word_part(before) and is_word_part(after)
-    ',' | ':' => unicode.is_digit(before) and unicode.is_digit(after)
+    ',' | ':' => is_number(before) and is_number(after)
     else => false
   }
 }
@@ -276,7 +281,7 @@ fn begins_number(chars: [Char], at: Int) -> Bool {
   (is_hyphen(chars[at]) or chars[at] == '−')
     and (at == 0 or stands_for_space(chars[at - 1]))
     and chars.get(at + 1) is some(after)
-    and unicode.is_digit(after)
+    and is_number(after)
 }
 
 // People type whichever of these their keyboard makes easiest.
@@ -339,11 +344,15 @@ fn is_shouted(spellings: [Text], at: Int) -> Bool {
   has_no_lower_case(spellings[at]) and nearby.any(spelling => is_in_capitals(spelling))
 }
 
-fn has_no_lower_case(spelling: Str) -> Bool { not spelling.chars.any(unicode.is_lower) }
+// Unicode gives "Ⅷ" and "ⅷ" a case, but a digit has none.
+fn is_capital(c: Char) -> Bool { unicode.is_upper(c) and not is_number(c) }
+fn is_small_letter(c: Char) -> Bool { unicode.is_lower(c) and not is_number(c) }
+
+fn has_no_lower_case(spelling: Str) -> Bool { not spelling.chars.any(is_small_letter) }
 
 fn is_in_capitals(spelling: Str) -> Bool {
   has_no_lower_case(spelling)
-    and parts_besides_ok_and_tv(spelling).join("").chars.filter(unicode.is_upper).size >= 2
+    and parts_besides_ok_and_tv(spelling).join("").chars.filter(is_capital).size >= 2
 }
 
 // "I", "A", a number, "OK", "TV" and "&" say nothing of a line's tone, whatever signs they have.
