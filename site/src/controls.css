@@ -77,3 +77,10 @@ button:not(.primary):hover { border-color: var(--scarlet) }
   form button { flex: 1 }
   .doorstep { display: grid; grid-template-columns: 1fr 1fr }
 }
+
+@media (40rem < width <= 64rem) and (height <= 30rem) {
+  .controls { padding-inline: 0.65rem }
+  form { gap: 0.4rem }
+  input { flex-basis: 100%; scroll-margin-top: 2rem }
+  form button { flex: 1 }
+}

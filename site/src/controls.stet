@@ -60,7 +60,9 @@ view SayForm() {
       @refusal = "Type a word or two first."
     }
 
+    // A field that has the focus already may have been scrolled away, and the answers with it.
     Window.focus("line")
+    Window.scroll_into_view("line")
   }
 
   fn borrow(idea: Str) {

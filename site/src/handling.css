@@ -20,7 +20,7 @@ button:hover { border-color: var(--scarlet) }
 .answers { animation: fade-in 0.3s }
 .answers button { background: var(--butter) }
 
-@media (max-width: 40rem) {
+@media (max-width: 40rem), (width <= 64rem) and (height <= 30rem) {
   .answers,
   .answers b { flex-basis: 100% }
 

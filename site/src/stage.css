@@ -18,3 +18,14 @@ svg {
     width: min(100%, max(44rem, (100vh - 24.25rem) * 960 / 520));
   }
 }
+
+/* Held sideways, it fills the window under the header, and stays there as the controls scroll. */
+@media (40rem < width <= 64rem) and (height <= 30rem) {
+  .stage {
+    position: sticky;
+    top: 0.5rem;
+    align-self: start;
+    width: 100%;
+    height: calc(100svh - 3.5rem);
+  }
+}
