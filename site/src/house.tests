@@ -118,3 +118,21 @@ test "forgetting makes that one move, and a second tab sees it" {
   game.forget(1)
   expect saved_game(first) == game and first.texts(css("aside li")) == ["The vicar is drunk"]
 }
+
+// A tab's write can land on top of one that it hasn't seen, so it's only safe if there's none.
+test "between presses, the page never writes the saved game, whatever it's in the middle of" {
+  set_time_limit(120s)
+  tab = open_tab("/")
+  tab.store(:local, "parrot", json.encode(left_alone_with(["Lovely casserole! Big casserole dish!"])))
+  presses = [
+    "Voice", "Listen at the door", "Phrasebook", "The house", "Listen at the door",
+    "Sit down to dinner", "Scold him", "Give me a line", "Say it", "Cover him", "Let Gran in",
+    "Uncover him", "Have Gran offer a cracker", "Turn in for the night", "Switch off the lamp",
+    "Listen at the door", "Start over", "Forget it all",
+  ]
+  for label in presses {
+    tab.click(label)
+    written = tab.stored(:local, "parrot")
+    always(() => tab.stored(:local, "parrot") == written, () => wait(5s))
+  }
+}
