@@ -98,6 +98,7 @@ remark, covering or uncovering him, or making him forget a phrase. What's only t
 | He never performs a phrase before rehearsing it. | game.stet |
 | He rehearses only in an empty room, as the scene begins. He's uncovered then, and goes over his favorites first and in order. | game.stet, practice.stet |
 | Each rehearsal leaves one mutter at the door, which waits until it's overheard or the scene ends. | game.stet |
+| The mutters up to the bookmark at the door count as overheard, once each and in order, and the rest are still to come. A bookmark from another day or scene counts for nothing. | bookmarks.stet |
 | He never performs while covered, while an uproar is unanswered, or after the audience has stormed out. | game.stet, house.stet |
 | Otherwise, with someone he trusts, he has a chance to speak after each line and each cue (the audience's own line). If he speaks after your line, he lets the next cue go by. | game.stet |
 | At each chance he picks the phrase with the highest appeal, and passes only if none meets his standard. He chooses from all that he has rehearsed, except those that are forgotten, banned with this audience or already used in this scene. | choice.stet, game.stet |
@@ -123,7 +124,7 @@ remark, covering or uncovering him, or making him forget a phrase. What's only t
 | He forgets a phrase only when he's told to. He always does then, unless he's alone or its remark can still be answered. | game.stet |
 | Forgetting changes no other phrase, no ban and nobody's trust. It draws no remark from him, and his earlier remarks keep their answers and their sources. | game.stet |
 | He never mutters, performs or splices from a forgotten phrase. It comes back only if he hears it again as a whole sentence, and then it needs rehearsing afresh. | game.stet, memory.stet |
-| The page makes him forget a phrase, or starts over, only after you've said yes to a question. Otherwise it makes a new game only if it has no save that it can read. It saves only after a move or starting over. | app.stet |
+| The page makes him forget a phrase, or starts over, only after you've said yes to a question. Otherwise it makes a new game only if it has no save that it can read. Apart from the bookmark at the door, it saves only after a move or starting over. | app.stet |
 
 A ban or a forgetting covers that exact phrase. He may still say a longer one that contains it, or a
 splice that he made from it earlier.
@@ -144,6 +145,8 @@ These are only tested:
   cue that an uproar holds back.
 - How many points each visitor needs, and that each visit allows a cracker and two calm lines afresh.
 - That your game comes back after a reload, and that "Start over" leaves nothing of the old one saved.
+- That the page never saves the game between presses, and so can't undo a move in another tab by itself.
+- That the bookmark at the door moves on by one mutter at a time, and goes when its scene does.
 - All else that the page shows and does. That includes how long a mutter stays, that it offers no
   answer before the retort has shown, that it makes just the one move that you asked for, and that it
   hands the rules the line that you typed.
@@ -183,6 +186,11 @@ a number so large that the page breaks until they start over. That honest saves 
 versions load is tested, on two that the first version wrote, one from before `sh!t` was a word, one
 from before there were answers and one from before he could forget. Such a game has nothing
 forgotten. One from before answers has no favorites, bans or towel, and no remark to answer.
+
+Listening at the door goes on by itself, so it never saves the game. It keeps a bookmark under
+"parrot.door", with just the day, the scene and how many mutters are still to come. Every tab shows
+the mutters up to it, and the next move in any tab saves them with the game. So nothing that the page
+does by itself undoes a move or a "Start over", and listening needn't pause while you're in another tab.
 
 A refused save is kept in the browser under "parrot.unread", even after "Start over". If there's no
 room for that copy, the refused save stays where it is, and the page says that it can't save.
@@ -244,6 +252,8 @@ in a sentence, with no word between them.
 - A half-typed line isn't kept, and there's no export. A reload, a change of scene and "Give me a
   line" each drop the line. The browser's storage fills at about 10,000 lines, and what's played
   after that is lost when the tab closes.
+- A browser has no lock on its storage. If you press something in each of two tabs within a few
+  milliseconds, one press may undo the other with no warning, even "Start over".
 - A save need only agree with itself, as "Which saves load" says.
 
 ## Where the brief was silent
@@ -273,11 +283,14 @@ It's all in site/src, with each file's tests and styles beside it.
 
 - **The rules** have no vars or views. In the order that a line passes through them, they're words,
   attention, memory, practice, choice, reactions, answers, training and clippings, and game ties them
-  together. words_spec says what a line's words have to be, saves.tests tries honest and forged
+  together. bookmarks says how far the player has listened at the door. words_spec says what a line's words have to be, saves.tests tries honest and forged
   saves, and answers.tests and game.tests compare random play with plain records of the rules.
 - **The writing** is in people, scenes, script, narration and hints.
-- **The state** is in house, which saves the game and paces its lines.
+- **The state** is in house, which saves the game and paces its lines, and in listening, which saves
+  the bookmark.
 - **The views** start at app, and the drawings are in art/.
+
+The scripts in test/ drive the built page in Chromium, for what a page test can't set up.
 
 The page uses Stet's look, tabs, dialog, toasts, icons and data table. It leaves out the tooltips,
 since a phone has no pointer to rest, and what they would say is written on the page.

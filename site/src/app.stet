@@ -7,6 +7,7 @@ import ./controls { Controls }
 import ./game { Game }
 import ./hall { Hall }
 import ./house
+import ./listening
 import ./phrasebook { Phrasebook }
 import ./scrapbook { Scrapbook }
 import ./stage { Stage }
@@ -20,12 +21,26 @@ with Speaker = BrowserSpeaker {}
 claim before house.start_over() { dialog.confirm returned true }
 claim before house.forget(_) { dialog.confirm returned true }
 claim never uses Game.new except [house.start_over, house.saved]
-claim never uses Storage.set except [house.saved, house.play, house.start_over]
+
+claim never uses Storage.set except [
+  house.saved,
+  house.play,
+  house.start_over,
+  listening.saved,
+  listening.advance,
+  listening.tidy_up,
+]
 
 // A browser has no lock on its storage, so a save can undo one that another tab has just made. Only
 // the moves that the player presses for may save the game.
-claim never uses house.play
-  except [house.say, house.go, house.answer, house.set_covered, house.offer_cracker, house.forget]
+claim never uses house.play except [
+  house.say,
+  house.go,
+  house.answer,
+  house.set_covered,
+  house.offer_cracker,
+  house.forget,
+]
 
 // One move can't bring another with it, such as a line that's said whenever a cracker is offered.
 claim never uses Game.say except [house.say]

@@ -287,6 +287,10 @@ spec fn Game.has_taken(self, answer: Answer, audience: Person, before: Game) -> 
   }
 }
 
+pub spec fn Game.has_only_been_overheard_since(self, before: Game) -> Bool {
+  identical(self, Game { ..before, lines: @lines, unheard: @unheard, overheard: @overheard })
+}
+
 spec fn Game.has_only_spoken_since(self, before: Game) -> Bool {
   identical(self, Game {
     ..before,

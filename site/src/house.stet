@@ -1,16 +1,23 @@
 // The saved game, and the pace at which its lines are shown.
 import storage
 import ./answers { Answer }
+import ./bookmarks
 import ./clippings
 import ./game { Game }
 import ./lines { Line }
+import ./listening
 import ./reactions { Performance }
 import ./scenes { Scene }
 import ./voice
 
-live saved = storage.slot("parrot", Game(), on.outside_change: play_out(0))
+live saved = storage.slot("parrot", Game(), on.outside_change: take_in_new_game())
 
-pub live now = @saved.value
+pub live now = {
+  var game = @saved.value
+  bookmarks.catch_up(edit game, listening.bookmark)
+  game
+}
+
 pub live is_unreadable = @saved.is_unreadable
 
 // This tells one scene from any other, even if another tab has played a whole day in between.
@@ -49,9 +56,17 @@ pub live offered_answers = Answer.all.filter(it => not @is_retort_pending and @n
 
 pub live is_stopped = not @is_retort_pending and not @now.can_say_a_line()
 
-// Every move is saved through this, so that a claim can rule out any other write to the storage.
+// Every move that's pressed for is saved through this, so that a claim can rule out any other write
+// of the game. What has been overheard since the last one is saved with it.
 fn play<R: Owned>(move: pure fn(edit Game) -> R) -> R {
-  @saved.change(it => make_move(edit it, move))
+  bookmark = listening.bookmark
+  outcome = @saved.change(it => {
+    make_move(edit it, game => bookmarks.catch_up(edit game, bookmark))
+    make_move(edit it, move)
+  })
+
+  listening.tidy_up(@saved.value)
+  outcome
 }
 
 // The game's own claims cover only its methods. This one is proved for each closure that's played,
@@ -96,12 +111,18 @@ pub fn offer_cracker() {
 pub fn forget(id: Int) { play(it => it.forget(id)) }
 
 pub fn eavesdrop() {
-  play(it => it.eavesdrop())
+  listening.advance(@saved.value)
   if @now.lines.last() is some(:mutter(id)) { voice.mutter(@now.memory.text(id)) }
 }
 
 pub fn start_over() {
   @saved.set(Game())
+  take_in_new_game()
+}
+
+// The game has been replaced, here or by another tab.
+fn take_in_new_game() {
+  listening.tidy_up(@saved.value)
   play_out(0)
 }
 

@@ -1,13 +1,21 @@
 import json
 import test_tabs { BrowserTab, css, in_row, open_tab, wait }
+import ./bookmarks { Bookmark }
 import ./helpers { go_through, left_alone_with }
 import ./playing { cause_uproar, choose, leave_for_work }
 import ./scenes
 
 with test_tabs
 
+// What he has been overheard to mutter since the last press is saved beside the game.
 fn saved_game(tab: BrowserTab) -> Game {
-  json.decode<Game>(tab.stored(:local, "parrot") else panic("it wasn't saved"))
+  var game = json.decode<Game>(tab.stored(:local, "parrot") else panic("it wasn't saved"))
+  if json.decode<Bookmark?>(tab.stored(:local, "parrot.door") else "null") is some(it) {
+    expect it.day == game.day and it.scene == game.scene
+    while game.unheard.size > it.to_come { game.eavesdrop() }
+  }
+
+  game
 }
 
 test "listening at the door on day 3 earns the absent inspector nothing" {
@@ -123,7 +131,9 @@ test "forgetting makes that one move, and a second tab sees it" {
 test "between presses, the page never writes the saved game, whatever it's in the middle of" {
   set_time_limit(120s)
   tab = open_tab("/")
-  tab.store(:local, "parrot", json.encode(left_alone_with(["Lovely casserole! Big casserole dish!"])))
+  tab.store(:local, "parrot", json.encode(left_alone_with([
+    "Lovely casserole! Big casserole dish!",
+  ])))
   presses = [
     "Voice", "Listen at the door", "Phrasebook", "The house", "Listen at the door",
     "Sit down to dinner", "Scold him", "Give me a line", "Say it", "Cover him", "Let Gran in",
