@@ -53,6 +53,41 @@ async function check(openTab, theme) {
   for (const label of [...night, ...leave]) await tab.press(label)
   assert.equal(await fills(tab, doorstep("Gran")), "●●")
   assert.equal(await fills(tab, doorstep("Mrs. Pry")), "○○○")
+
+  await checkEveryMeter(tab)
+  await checkOtherMarks(tab)
+}
+
+const wariness = { gran: 2, neighbor: 3, vicar: 3, landlord: 4, boss: 5, inspector: 7 }
+
+// Every visitor has every number of points, on the doorstep, whether or not they're staying away.
+async function checkEveryMeter(tab) {
+  const game = JSON.parse(await tab.run(() => localStorage.parrot))
+  for (let points = 0; points <= 7; points++) {
+    for (const away of [Object.keys(wariness), []]) {
+      const earned = Object.entries(wariness).map(([name, most]) => [name, Math.min(points, most)])
+      const walkouts = away.map(name => [name, game.day - 1])
+      const saved = JSON.stringify({ ...game, trust: { earned }, walkouts })
+      await tab.run(saved => { localStorage.parrot = saved }, saved)
+      await tab.reload()
+      const meters = earned.map(([name, it]) => "●".repeat(it).padEnd(wariness[name], "○"))
+      assert.equal(await fills(tab, ".doorstep .meter span"), meters.join(""))
+    }
+  }
+}
+
+// These are all else that the page tells by a color alone. Each is read just inside its edge.
+async function checkOtherMarks(tab) {
+  assert.equal(await fills(tab, "[role=tab]", 0.06), "●○○")
+  assert.equal(await fills(tab, ".settings button", 0.06), "○○")
+  await tab.press("Voice")
+  assert.equal(await fills(tab, ".settings button", 0.06), "●○")
+
+  await tab.press("Turn in for the night")
+  await tab.say("The cat is big! The dog is small!")
+  for (const label of ["Switch off the lamp", "Listen at the door"]) await tab.press(label)
+  await tab.until(() => document.querySelector(".mutter .joint") !== null)
+  assert.match(await fills(tab, ".mutter .joint", 0.1), /^●+$/)
 }
 
 for (const theme of ["light", "dark"]) await withChromium(openTab => check(openTab, theme))
