@@ -26,7 +26,8 @@ It's written in Stet, whose pages are experimental. It has only been tried in Ch
    from. Drive all eight people to uproar, and he makes the front page.
 
 On a phone that's held sideways, the room is beside the controls. From 667 by 375 to 932 by 430, with
-the keyboard closed, his remark, the retort, the answers and the line are in sight together.
+the keyboard closed, his remark, the retort, the answers and the line are in sight together. With
+high-contrast (forced) colors, earned points of trust are solid and the rest are rings.
 
 The game is saved in your browser, and nothing that you type leaves it. "Voice" reads his words
 aloud, if your device has a voice of its own.

@@ -136,6 +136,11 @@ dialog.confirm { overflow-wrap: anywhere }
   }
 }
 
+@media (forced-colors: active) {
+  [role="tab"][aria-selected="true"],
+  .settings button[aria-pressed="true"] { background: Highlight; color: HighlightText }
+}
+
 @media (prefers-reduced-motion: reduce) {
   *,
   *::before,

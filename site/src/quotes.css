@@ -30,3 +30,7 @@ small {
   color: var(--faded);
   font: 0.75em var(--font-sans);
 }
+
+@media (forced-colors: active) {
+  .joint { background: Highlight; color: HighlightText; forced-color-adjust: none }
+}

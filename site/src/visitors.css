@@ -55,3 +55,8 @@
 
 .visit > b { min-width: 6.5rem; font: 700 1.1rem var(--font-heading) }
 .visit .meter { margin-right: 0.5rem; font-size: 1.3rem }
+
+/* A contrast theme drops any background that isn't one of its own colors. */
+@media (forced-colors: active) {
+  .meter .earned { background: CanvasText }
+}
