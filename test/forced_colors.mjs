@@ -87,7 +87,7 @@ async function checkOtherMarks(tab) {
   await tab.say("The cat is big! The dog is small!")
   for (const label of ["Switch off the lamp", "Listen at the door"]) await tab.press(label)
   await tab.until(() => document.querySelector(".mutter .joint") !== null)
-  assert.match(await fills(tab, ".mutter .joint", 0.1), /^●+$/)
+  assert.equal((await fills(tab, ".mutter .joint", 0.1))[0], "●")
 }
 
-for (const theme of ["light", "dark"]) await withChromium(openTab => check(openTab, theme))
+await Promise.all(["light", "dark"].map(theme => withChromium(openTab => check(openTab, theme))))

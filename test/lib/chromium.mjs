@@ -66,15 +66,15 @@ class Tab {
     throw new Error(`this never came true of ${JSON.stringify(values)}: ${code}`)
   }
 
-  // Presses a button, and waits until the page would take another press.
+  // Presses a button, and waits by the page's own clock until it would take another press.
   async press(label) {
-    await this.until(label => {
+    await this.until(async label => {
       const button = [...document.querySelectorAll("button:enabled")]
         .find(it => (it.ariaLabel ?? it.textContent.trim()) === label)
-      button?.click()
-      return button !== undefined
+      if (!button) return false
+      button.click()
+      return new Promise(resolve => setTimeout(resolve, 500, true))
     }, label)
-    await sleep(600)
   }
 
   async say(line) {
