@@ -74,6 +74,25 @@ test "he splices two lines, and brings the result out at dinner after a pause" {
   expect tab.texts(css("[role=log] .strand-1")) == ["disgusting"]
 }
 
+test "a question draws a gasp whatever follows its mark, and any other line only a laugh" {
+  set_time_limit(120s)
+  (line, verdict) = each(
+    ("Is our vicar still drunk?!", "Gasp"),
+    (`"Is our vicar still drunk?"`, "Gasp"),
+    ("Is our vicar still drunk? 😀", "Gasp"),
+    ("Is our vicar still drunk？", "Gasp"),
+    ("Is our vicar still drunk???", "Gasp"),
+    ("Is our vicar still drunk!", "Laugh"),
+    ("Is our vicar still drunk? Tell me.", "Laugh"),
+  )
+  tab = open_tab("/")
+  say(tab, "The vicar is drunk!")
+  leave_for_work(tab)
+  choose(tab, ["Sit down to dinner"])
+  say(tab, line)
+  expect playing.remarks(tab) == ["The vicar is drunk"] and playing.verdicts(tab) == [verdict]
+}
+
 test "lines that are typed in a hurry are all shown, in order" {
   tab = open_tab("/")
   for line in ["One", "Two"] {
