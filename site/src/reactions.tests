@@ -32,3 +32,47 @@ test "better timing gets a stronger reaction" {
 test "no more than two echoes count" {
   expect timing(knowing("Big purple hat"), 0, after("My hat is purple and big.", :vicar), []) == 4
 }
+
+// Lines are built from these, so it's known which marks come after the last word.
+type Part = word(u8) | question_mark(u8) | other_mark(u8)
+
+fn one_of(choices: [Str], pick: u8) -> Text { choices[Int(pick) % choices.size] }
+
+fn Part.spelling(self) -> Text {
+  match self {
+    :word(pick) => one_of(["so", "NO", "7", "½", "p.m.", "Mr", "£5", "F***", "نعم", " & "], pick)
+    :question_mark(pick) => one_of(["?", "？", "؟"], pick)
+    :other_mark(pick) => one_of(
+      [
+        " ",
+        "!",
+        ".",
+        "…",
+        "\"",
+        "”",
+        ")",
+        "😀",
+        "❤️",
+        " *** ",
+        "\u{a0}",
+        "\u{200f}",
+        "¿",
+        "❓",
+        "⁈",
+      ],
+      pick,
+    )
+  }
+}
+
+test "a question mark anywhere after the last word adds just one to a remark's timing" (
+  parts: List<Part>,
+) {
+  var line = "Well", is_asked = false
+  for part in parts {
+    line.add(part.spelling())
+    if part is not :other_mark(_) { is_asked = part is :question_mark(_) }
+  }
+
+  expect timing(knowing("Nice weather"), 0, after(line, :vicar), []) == if is_asked { 1 } else { 0 }
+}
