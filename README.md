@@ -134,7 +134,8 @@ These are only tested:
 
 - That each word is whole. The proofs allow a word to be cut at anything but a letter or a digit, so
   they don't say that `don't` or `24/7` is one word. Nor do they say which words are titles such as
-  "Mr.", which are shouted, or whether a line is calm.
+  "Mr.", which are shouted, whether a line is calm or a question, or that every kind of number does
+  just what a `7` does.
 - Which fragments stick, which splices he tries, that he practices anything but his favorites, and
   that each of those gets only one mutter.
 - That a forgotten phrase is picked up at once when it's said again, that it's then his latest and no
@@ -150,7 +151,7 @@ These are only tested:
 - That the bookmark at the door moves on by one mutter at a time, and goes when its scene does.
 - All else that the page shows and does. That includes how long a mutter stays, that it offers no
   answer before the retort has shown, that it makes just the one move that you asked for, and that it
-  hands the rules the line that you typed.
+  hands the rules the line that you typed. So too for the sideways layout and for forced colors.
 - The voice, which breaks off when a scene ends, when he's covered and when the audience storms out.
   It's tested against fakes, and nobody has listened to it.
 
@@ -185,8 +186,8 @@ That shows that a save agrees with itself, and not that it was played. Someone w
 still add a whole sentence, a second copy of a phrase, a rehearsal, some trust or a better score, or
 a number so large that the page breaks until they start over. That honest saves from earlier
 versions load is tested, on two that the first version wrote, one from before `sh!t` was a word, one
-from before there were answers and one from before he could forget. Such a game has nothing
-forgotten. One from before answers has no favorites, bans or towel, and no remark to answer.
+from before there were answers, one from before he could forget and one from before `½` was a digit.
+A game from before forgetting has nothing forgotten. One from before answers has no favorites, bans or towel, and no remark to answer.
 
 Listening at the door goes on by itself, so it never saves the game. It keeps a bookmark under
 "parrot.door", with just the day, the scene and how many mutters are still to come. Every tab shows
@@ -237,6 +238,13 @@ in a sentence, with no word between them.
 - Which fragments stick goes by each word, and not by the line. There a word with no small letter,
   such as `I`, `TV` or `6`, is also shouted if it's beside one that's shouted in its own right. So
   `At 6 PM` is calm, but he picks up `6 PM` at once.
+
+## What counts as a question
+
+A line is a question if there's a `?`, `？` or `؟` anywhere after its last word. So `Who?!`, `"Who?"` and
+`Who? 😀` are questions, and `Who? Tell me.` isn't. A remark is better timed by 1 after a question,
+however many marks it has. Whether the line is also exclaimed or shouted is judged separately. A saved
+remark keeps the reaction that it got.
 
 ## Limits
 

@@ -32,7 +32,7 @@ pub fn timing(known: Memory, id: Int, opening: Opening, past: [Performance]) -> 
   remark = known.words(id)
   var score = 2 * echoes(remark, words.all_in(opening.line)) + sting(remark, opening.audience)
   if known.is_spliced(id) { score += 2 }
-  if opening.line.trim().ends_with("?") { score += 1 }
+  if words.is_question(opening.line) { score += 1 }
   score - 3 * times_told(past, id, opening.audience)
 }
 

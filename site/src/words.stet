@@ -98,6 +98,12 @@ pub fn tone(line: [Sentence]) -> Tone {
   if line.any(it => it.is_exclaimed) { :excited } else { :calm }
 }
 
+// Anything but another word may follow the question mark, as in "Who?!" or "“Who?” 😀".
+pub fn is_question(line: Str) -> Bool {
+  (_, gap) = split_words(unicode.nfc(line)).last() else return false
+  gap.chars.any(c => c is '?' | '？' | '؟')
+}
+
 pub fn spell(words: [Word]) -> Text { words.map(word => word.spelling).join(" ") }
 
 pub fn Word.key_without_signs(self) -> Str {
