@@ -80,6 +80,14 @@ alone, or on the phrase of a remark that can still be answered, and it gives him
 - The transcript goes on showing what has happened in the scene, and the forgetting adds no line to it.
 - If another tab leaves him alone or starts over while the question is open, the question goes.
 
+## Two tabs
+
+Every tab plays the same game, and nothing that the page does by itself undoes a move or a "Start
+over". Listening at the door goes on by itself, so it never saves the game. It keeps a bookmark under
+"parrot.door", with just the day, the scene and how many mutters are still to come. Every tab shows
+the mutters up to it, and the next move in any tab saves them with the game. Listening doesn't pause
+while you're in another tab. Two presses at the same instant can still clash, as "Limits" says.
+
 ## The rules that he keeps
 
 The rules in these tables are proved, for every line that could be typed and every move of the game.
@@ -187,12 +195,8 @@ still add a whole sentence, a second copy of a phrase, a rehearsal, some trust o
 a number so large that the page breaks until they start over. That honest saves from earlier
 versions load is tested, on two that the first version wrote, one from before `sh!t` was a word, one
 from before there were answers, one from before he could forget and one from before `½` was a digit.
-A game from before forgetting has nothing forgotten. One from before answers has no favorites, bans or towel, and no remark to answer.
-
-Listening at the door goes on by itself, so it never saves the game. It keeps a bookmark under
-"parrot.door", with just the day, the scene and how many mutters are still to come. Every tab shows
-the mutters up to it, and the next move in any tab saves them with the game. So nothing that the page
-does by itself undoes a move or a "Start over", and listening needn't pause while you're in another tab.
+A game from before forgetting has nothing forgotten. One from before answers has no favorites, bans
+or towel, and no remark to answer.
 
 A refused save is kept in the browser under "parrot.unread", even after "Start over". If there's no
 room for that copy, the refused save stays where it is, and the page says that it can't save.
@@ -263,6 +267,8 @@ remark keeps the reaction that it got.
   after that is lost when the tab closes.
 - A browser has no lock on its storage. If you press something in each of two tabs within a few
   milliseconds, one press may undo the other with no warning, even "Start over".
+- Held sideways, a splice of several enormous words can be too tall for the window, and lose its top.
+  The transcript has all of it.
 - A save need only agree with itself, as "Which saves load" says.
 
 ## Where the brief was silent
@@ -292,8 +298,9 @@ It's all in site/src, with each file's tests and styles beside it.
 
 - **The rules** have no vars or views. In the order that a line passes through them, they're words,
   attention, memory, practice, choice, reactions, answers, training and clippings, and game ties them
-  together. bookmarks says how far the player has listened at the door. words_spec says what a line's words have to be, saves.tests tries honest and forged
-  saves, and answers.tests and game.tests compare random play with plain records of the rules.
+  together. bookmarks says how far the player has listened at the door. words_spec says what a line's
+  words have to be, saves.tests tries honest and forged saves, and answers.tests and game.tests
+  compare random play with plain records of the rules.
 - **The writing** is in people, scenes, script, narration and hints.
 - **The state** is in house, which saves the game and paces its lines, and in listening, which saves
   the bookmark.

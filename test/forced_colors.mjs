@@ -1,6 +1,6 @@
 #!/usr/bin/env node
-// With forced colors, as in a Windows contrast theme, the browser drops the page's backgrounds. This
-// reads the pixels that are left.
+// With forced colors, as in a Windows contrast theme, the browser drops the page's backgrounds.
+// This reads the pixels that are left.
 import assert from "node:assert/strict"
 import { withChromium } from "./lib/chromium.mjs"
 

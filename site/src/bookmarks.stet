@@ -24,7 +24,7 @@ pub fn Bookmark.furthest(self, other: Bookmark?) -> Bookmark {
 }
 
 // The player overhears the mutters up to the bookmark, in order. The rest are still to come.
-pub fn catch_up(edit game: Game, bookmark: Bookmark?) {
+pub fn overhear_up_to(edit game: Game, bookmark: Bookmark?) {
   spec waiting = old game.unheard
   spec count = if bookmark is some(it) and it.day == old game.day and it.scene == old game.scene {
     max(waiting.size - it.to_come, 0)

@@ -10,11 +10,11 @@ import ./reactions { Performance }
 import ./scenes { Scene }
 import ./voice
 
-live saved = storage.slot("parrot", Game(), on.outside_change: take_in_new_game())
+live saved = storage.slot("parrot", Game(), on.outside_change: take_in_game())
 
 pub live now = {
   var game = @saved.value
-  bookmarks.catch_up(edit game, listening.bookmark)
+  bookmarks.overhear_up_to(edit game, listening.bookmark)
   game
 }
 
@@ -61,7 +61,7 @@ pub live is_stopped = not @is_retort_pending and not @now.can_say_a_line()
 fn play<R: Owned>(move: pure fn(edit Game) -> R) -> R {
   bookmark = listening.bookmark
   outcome = @saved.change(it => {
-    make_move(edit it, game => bookmarks.catch_up(edit game, bookmark))
+    make_move(edit it, game => bookmarks.overhear_up_to(edit game, bookmark))
     make_move(edit it, move)
   })
 
@@ -117,11 +117,11 @@ pub fn eavesdrop() {
 
 pub fn start_over() {
   @saved.set(Game())
-  take_in_new_game()
+  take_in_game()
 }
 
 // The game has been replaced, here or by another tab.
-fn take_in_new_game() {
+fn take_in_game() {
   listening.tidy_up(@saved.value)
   play_out(0)
 }

@@ -19,7 +19,7 @@ svg {
   }
 }
 
-/* Held sideways, it fills the window under the header, and stays there as the controls scroll. */
+/* Held sideways, it's as high as the window under the header, and stays as the controls scroll. */
 @media (40rem < width <= 64rem) and (height <= 30rem) {
   .stage {
     position: sticky;
