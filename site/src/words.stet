@@ -180,8 +180,13 @@ fn split_runs(line: Str) -> List<Piece> {
       continue
     }
 
+    spec before = found
+    prove encoded(chars[..at]) == lead + joined(before)
     edit last = found[found.size - 1]
     if is_in_run { last.0.push_char(c) } else { last.1.push_char(c) }
+
+    // Without this step, the first invariant takes a long search.
+    prove joined(found) == joined(before) + "{c}".bytes
   }
 
   // Without these steps, the claim takes a long search.
