@@ -1,7 +1,8 @@
-import json
 import test_tabs { css, open_tab, wait }
 import ./helpers { played_for }
-import ./playing { choose, leave_for_work, say, script }
+import ./playing {
+  choose, leave_for_work, load_save, open_game, say, script, store_save, stored_save,
+}
 
 with test_tabs
 
@@ -155,8 +156,7 @@ test "a saved game in which he performed without rehearsing is refused" {
   say(tab, "Lovely casserole!")
   leave_for_work(tab)
   choose(tab, ["Sit down to dinner"])
-  saved = tab.stored(:local, "parrot") else ""
-  tab.store(:local, "parrot", saved.replace(`"rehearsals":1`, `"rehearsals":0`))
+  store_save(tab, stored_save(tab).replace(`"rehearsals":1`, `"rehearsals":0`))
   tab.reload()
   expect tab.is_visible("The saved game couldn’t be read, so this is a new one.")
   say(tab, "Hello!")
@@ -167,9 +167,7 @@ test "a saved game in which he performed without rehearsing is refused" {
 const earlier_save: [u8] = embed "samples/earlier_save.json"
 
 test "a game that an earlier version saved has each phrase just as he learned it" {
-  tab = open_tab("/")
-  tab.store(:local, "parrot", earlier_save.utf8_lossy())
-  tab.reload()
+  tab = load_save(earlier_save.utf8_lossy())
   say(tab, "Hello!")
   tab.click("Phrasebook")
   expect tab.texts(css("tbody tr > :first-child")) == [
@@ -182,9 +180,7 @@ test "a game that an earlier version saved has each phrase just as he learned it
 const half_words_save: [u8] = embed "samples/half_words_save.json"
 
 test "a game that was saved with half words loads with no warning, and still has them" {
-  tab = open_tab("/")
-  tab.store(:local, "parrot", half_words_save.utf8_lossy())
-  tab.reload()
+  tab = load_save(half_words_save.utf8_lossy())
   expect tab.count(css(".alert")) == 0
   tab.click("Phrasebook")
   expect tab.texts(css("tbody tr > :first-child")) == ["It is 5 or 30 C bob smith", "t", "Oh sh"]
@@ -194,9 +190,7 @@ test "a game that was saved with half words loads with no warning, and still has
 const uproar_save: [u8] = embed "samples/uproar_save.json"
 
 test "a game that was saved just after an uproar, before there were answers, plays on" {
-  tab = open_tab("/")
-  tab.store(:local, "parrot", uproar_save.utf8_lossy())
-  tab.reload()
+  tab = load_save(uproar_save.utf8_lossy())
   expect tab.count(css(".alert")) == 0 and tab.count(css(".answers")) == 0
   expect tab.is_visible("Cover him")
   say(tab, "Not a penny.")
@@ -213,9 +207,7 @@ test "a game that was saved just after an uproar, before there were answers, pla
 const trained_save: [u8] = embed "samples/trained_save.json"
 
 test "a game that was saved before he could forget loads with no warning, and has every phrase" {
-  tab = open_tab("/")
-  tab.store(:local, "parrot", trained_save.utf8_lossy())
-  tab.reload()
+  tab = load_save(trained_save.utf8_lossy())
   tab.click("Phrasebook")
   expect tab.count(css(".alert")) == 0
   expect tab.texts(css("tbody .phrase")) == [
@@ -232,9 +224,7 @@ test "a game that was saved before he could forget loads with no warning, and ha
 const lost_fraction_save: [u8] = embed "samples/lost_fraction_save.json"
 
 test "a game that was saved with a fraction lost keeps its phrases and its reactions" {
-  tab = open_tab("/")
-  tab.store(:local, "parrot", lost_fraction_save.utf8_lossy())
-  tab.reload()
+  tab = load_save(lost_fraction_save.utf8_lossy())
   expect tab.count(css(".alert")) == 0
   tab.click("Phrasebook")
   expect tab.texts(css("tbody .phrase"))
@@ -245,10 +235,8 @@ test "a game that was saved with a fraction lost keeps its phrases and its react
 }
 
 test "a saved game whose remark was moved to a stranger is refused, and he isn't shown in uproar" {
-  tab = open_tab("/")
   forged = earlier_save.utf8_lossy().replace(`"audience":"dennis"`, `"audience":"inspector"`)
-  tab.store(:local, "parrot", forged)
-  tab.reload()
+  tab = load_save(forged)
   expect tab.is_visible("The saved game couldn’t be read, so this is a new one.")
   tab.click("Scrapbook")
   expect tab.texts(css(".tally")) == ["0 of 8 driven to uproar"]
@@ -283,8 +271,7 @@ test "random play never breaks the page" {
 
 test "a month of busy days can be loaded and played on" {
   set_time_limit(120s)
-  tab = open_tab("/")
-  tab.store(:local, "parrot", json.encode(played_for(30)))
+  tab = open_game(played_for(30))
   say(tab, "The rent is a walrus!")
   expect script(tab).has("Gerald picks up “The rent is a walrus”.")
   leave_for_work(tab)

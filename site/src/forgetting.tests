@@ -1,6 +1,9 @@
 // The ticket's cases for forgetting a phrase, played on the page.
 import test_tabs { BrowserTab, css, in_row, open_tab, wait }
-import ./playing { choose, leave_for_work, listen, remarks, say, script, teach_him, verdicts }
+import ./playing {
+  choose, leave_for_work, listen, remarks, say, script, store_save, stored_save, teach_him,
+  verdicts,
+}
 
 with test_tabs
 
@@ -30,12 +33,12 @@ test "a mistyped phrase is forgotten only after a yes, and never while he's alon
   tab = open_tab("/")
   say(tab, "The vicar is drnuk!")
   say(tab, "Reverend Bell loves gin!")
-  before = tab.stored(:local, "parrot")
+  before = stored_save(tab)
   tab.click("Phrasebook")
   tab.click(in_row("The vicar is drnuk", "Forget it"))
   expect tab.is_visible("Forget “The vicar is drnuk”?")
   choose(tab, ["No, keep it"])
-  expect tab.stored(:local, "parrot") == before and phrases(tab).size == 2
+  expect stored_save(tab) == before and phrases(tab).size == 2
 
   forget(tab, "The vicar is drnuk")
   for _ in 0..2 {
@@ -195,11 +198,11 @@ test "the question is withdrawn if another tab leaves him alone or starts over" 
 test "a yes never reaches another game's phrase, even if this tab didn't see the new game begin" {
   tab = open_tab("/")
   say(tab, "Good grief!")
-  other_game = tab.stored(:local, "parrot") else panic("it wasn't saved")
+  other_game = stored_save(tab)
   choose(tab, ["Start over", "Forget it all"])
   say(tab, "Oh bother!")
   choose(tab, ["Phrasebook", "Forget it"])
-  tab.store(:local, "parrot", other_game)
+  store_save(tab, other_game)
   wait(1s)
   expect not tab.is_visible("Yes, forget it")
 

@@ -1,8 +1,7 @@
-import json
 import test_tabs { BrowserTab, css, open_tab, wait }
 import ./game { Game }
 import ./helpers { go_through, left_alone_with }
-import ./playing { choose, leave_for_work, say }
+import ./playing { choose, leave_for_work, open_game, say, store_game }
 import ./scenes { Scene }
 
 with test_tabs
@@ -76,8 +75,7 @@ fn line_of_length(size: Int) -> Text {
 test "every mutter gets 0.4 seconds a word, and at least 2.2 seconds, or 4 for a splice" {
   lines: List<Text> = List.filled_by(12, at => line_of_length(12 - at))
   game = left_alone_with(lines.map(line => "{line}!").map(line => line[..]))
-  tab = open_tab("/")
-  tab.store(:local, "parrot", json.encode(game))
+  tab = open_game(game)
   if each(false, true) { tab.click("Voice") }
   tab.click("Listen at the door")
   wait(650ms)
@@ -95,8 +93,7 @@ test "every mutter gets 0.4 seconds a word, and at least 2.2 seconds, or 4 for a
 
 test "a mutter that's still showing when the player comes back to the door gets its time too" {
   (size, time) = each((1, 600ms), (12, 4800ms))
-  tab = open_tab("/")
-  tab.store(:local, "parrot", json.encode(left_alone_with(["{line_of_length(size)}!", "Hello!"])))
+  tab = open_game(left_alone_with(["{line_of_length(size)}!", "Hello!"]))
   tab.click("Listen at the door")
   wait(1s)
   if each(false, true) { tab.reload() } else { choose(tab, ["Phrasebook", "The house"]) }
@@ -142,11 +139,10 @@ test "a reload at the door loses no mutter, and repeats none" {
 // A tab that was frozen, or that Back returns to, gets all of another tab's moves at once.
 test "a tab that was left at the door can listen again once another has played on to the night" {
   var game = left_alone_with(["Oh bother!"])
-  tab = open_tab("/")
-  tab.store(:local, "parrot", json.encode(game))
+  tab = open_game(game)
   choose(tab, ["Listen at the door"])
   go_through(edit game, [:lights_out, :asleep])
-  tab.store(:local, "parrot", json.encode(game))
+  store_game(tab, game)
   wait(20s)
   expect tab.count(css(".listen")) == 1 and mutters(tab).is_empty()
   choose(tab, ["Listen at the door"])
@@ -161,15 +157,14 @@ const routes: List<List<Scene>> = [
 
 test "whichever rehearsal a tab catches up with, and whenever, all of it can be overheard" {
   (route, time_at_door) = (each(routes), each(1s, 20s))
-  tab = open_tab("/")
-  tab.store(:local, "parrot", json.encode(left_alone_with(["Oh bother! Good grief!"])))
+  tab = open_game(left_alone_with(["Oh bother! Good grief!"]))
   tab.click("Listen at the door")
   wait(time_at_door)
 
   // The other tab has started over, so it may even be the same scene of the same day.
   var game = left_alone_with(["Big feet! Purple hat!"])
   go_through(edit game, route)
-  tab.store(:local, "parrot", json.encode(game))
+  store_game(tab, game)
   wait(20s)
   if not route.is_empty() { choose(tab, ["Listen at the door"]) }
   expect mutters(tab) == game.unheard.map(id => game.memory.text(id))
@@ -190,8 +185,7 @@ fn muttering_from(sources: Int) -> Game {
 }
 
 test "the sources of a splice of splices don't cover the buttons" {
-  tab = open_tab("/")
-  tab.store(:local, "parrot", json.encode(muttering_from(7)))
+  tab = open_game(muttering_from(7))
   tab.click("Listen at the door")
   expect tab.count(css(".sources li")) == 7
   expect not tab.bounding_box(css(".evidence")).overlaps(tab.bounding_box(css(".controls")))
@@ -206,8 +200,7 @@ fn muttering_enormous_words() -> Game {
 test "all that's overheard stays inside the hall, however long it is and whatever the screen" {
   set_time_limit(120s)
   game = each(muttering_from(1), muttering_from(4), muttering_from(7), muttering_enormous_words())
-  tab = open_tab("/")
-  tab.store(:local, "parrot", json.encode(game))
+  tab = open_game(game)
   tab.click("Listen at the door")
   for width in [360, 700, 1000, 1600] {
     tab.resize(width, 800)

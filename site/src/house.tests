@@ -1,16 +1,16 @@
-import json
 import test_tabs { BrowserTab, css, in_row, open_tab, wait }
-import ./bookmarks { Bookmark }
 import ./helpers { go_through, left_alone_with }
-import ./playing { cause_uproar, choose, leave_for_work }
+import ./playing {
+  cause_uproar, choose, leave_for_work, open_game, stored_bookmark, stored_game, stored_save,
+}
 import ./scenes
 
 with test_tabs
 
 // What he has been overheard to mutter since the last press is saved beside the game.
 fn saved_game(tab: BrowserTab) -> Game {
-  var game = json.decode<Game>(tab.stored(:local, "parrot") else panic("it wasn't saved"))
-  if json.decode<Bookmark?>(tab.stored(:local, "parrot.door") else "null") is some(it) {
+  var game = stored_game(tab)
+  if stored_bookmark(tab) is some(it) {
     expect it.day == game.day and it.scene == game.scene
     while game.unheard.size > it.to_come { game.eavesdrop() }
   }
@@ -63,8 +63,7 @@ test "in every scene, each thing that the player does makes that one move and ch
   set_time_limit(120s)
   day = each(2, 40)
   var game = morning_of(day)
-  tab = open_tab("/")
-  tab.store(:local, "parrot", json.encode(game))
+  tab = open_game(game)
   while game.day == day {
     if game.stranger() is some(visitor) {
       choose(tab, ["Have {visitor.title} offer a cracker"])
@@ -130,10 +129,7 @@ test "forgetting makes that one move, and a second tab sees it" {
 // A tab's write can land on top of one that it hasn't seen, so it's only safe if there's none.
 test "between presses, the page never writes the saved game, whatever it's in the middle of" {
   set_time_limit(120s)
-  tab = open_tab("/")
-  tab.store(:local, "parrot", json.encode(left_alone_with([
-    "Lovely casserole! Big casserole dish!",
-  ])))
+  tab = open_game(left_alone_with(["Lovely casserole! Big casserole dish!"]))
   presses = [
     "Voice", "Listen at the door", "Phrasebook", "The house", "Listen at the door",
     "Sit down to dinner", "Scold him", "Give me a line", "Say it", "Cover him", "Let Gran in",
@@ -142,7 +138,7 @@ test "between presses, the page never writes the saved game, whatever it's in th
   ]
   for label in presses {
     tab.click(label)
-    written = tab.stored(:local, "parrot")
-    always(() => tab.stored(:local, "parrot") == written, () => wait(5s))
+    written = stored_save(tab)
+    always(() => stored_save(tab) == written, () => wait(5s))
   }
 }

@@ -1,7 +1,9 @@
 import json
 import test_tabs { BrowserTab, css, open_tab, wait }
 import ./helpers { left_alone_with }
-import ./playing { choose, leave_for_work, listen, say }
+import ./playing {
+  bookmark_key, choose, leave_for_work, listen, open_game, say, stored_bookmark, stored_save,
+}
 
 with test_tabs
 
@@ -9,9 +11,7 @@ fn mutters(tab: BrowserTab) -> List<Text> { tab.texts(css(".mutter .quote")) }
 
 fn at_the_door() -> (BrowserTab, BrowserTab, List<Text>) {
   game = left_alone_with(["The vicar is drunk!", "The cat is asleep!", "Dennis is a fool!"])
-  first = open_tab("/")
-  first.store(:local, "parrot", json.encode(game))
-  (first, open_tab("/"), game.unheard.map(id => game.memory.text(id)))
+  (open_game(game), open_tab("/"), game.unheard.map(id => game.memory.text(id)))
 }
 
 test "both tabs go to dinner, or to a new game, whether or not a mutter has just come" {
@@ -30,10 +30,8 @@ test "both tabs go to dinner, or to a new game, whether or not a mutter has just
     expect tab.texts(css(".transcript h2")) == [heading]
   }
 
-  expect (second.stored(:local, "parrot.door") else "null") == "null"
-  if is_starting_over {
-    expect second.stored(:local, "parrot") == json.encode(Game())
-  }
+  expect stored_bookmark(second) is none
+  if is_starting_over { expect stored_save(second) == json.encode(Game()) }
 }
 
 test "two tabs that listen at once both get each mutter, once and in order" {
@@ -59,10 +57,10 @@ test "a splice that one tab overheard stays in the phrasebook when another moves
 test "a bookmark that's saved just after Start over skips none of the new game's mutters" {
   (first, second, _) = at_the_door()
   _ = listen(first)
-  late = first.stored(:local, "parrot.door")
+  late = first.stored(:local, bookmark_key)
   first.close()
   choose(second, ["Start over", "Forget it all"])
-  second.store(:local, "parrot.door", late)
+  second.store(:local, bookmark_key, late)
 
   say(second, "Oh bother! Good grief!")
   leave_for_work(second)

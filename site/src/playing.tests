@@ -1,5 +1,8 @@
 // Steps that the page tests share.
-import test_tabs { BrowserTab, css, wait }
+import json
+import test_tabs { BrowserTab, css, open_tab, wait }
+import ./bookmarks { Bookmark }
+import ./game { Game }
 
 pub fn say(tab: BrowserTab, line: Str) {
   tab.type(css("#line"), line)
@@ -46,4 +49,36 @@ pub fn listen(tab: BrowserTab) -> List<Text> {
   tab.click("Listen at the door")
   wait(1m)
   tab.texts(css(".mutter .quote"))
+}
+
+// The keys are written out, so that a change to the page's own can't lose old saves unnoticed.
+const save_key = "parrot"
+pub const bookmark_key = "parrot.door"
+
+pub fn stored_save(tab: BrowserTab) -> Text {
+  tab.stored(:local, save_key) else panic("it wasn't saved")
+}
+
+pub fn stored_game(tab: BrowserTab) -> Game { json.decode<Game>(stored_save(tab)) }
+
+pub fn stored_bookmark(tab: BrowserTab) -> Bookmark? {
+  json.decode<Bookmark?>(tab.stored(:local, bookmark_key) else "null")
+}
+
+// The page takes what's stored by these for another tab's move.
+pub fn store_save(tab: BrowserTab, saved: Str) { tab.store(:local, save_key, Text(saved)) }
+pub fn store_game(tab: BrowserTab, game: Game) { store_save(tab, json.encode(game)) }
+
+pub fn open_game(game: Game) -> BrowserTab {
+  tab = open_tab("/")
+  store_game(tab, game)
+  tab
+}
+
+// The page finds this save as it loads.
+pub fn load_save(saved: Str) -> BrowserTab {
+  tab = open_tab("/")
+  store_save(tab, saved)
+  tab.reload()
+  tab
 }

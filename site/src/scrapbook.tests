@@ -1,8 +1,7 @@
-import json
 import test_tabs { css, open_tab, wait }
 import ./game { Game }
 import ./helpers { go_through, say_all }
-import ./playing { cause_uproar, choose, leave_for_work, say }
+import ./playing { cause_uproar, choose, leave_for_work, open_game, say }
 import ./scenes { Scene }
 
 with test_tabs
@@ -91,8 +90,7 @@ fn won_game() -> Game {
 }
 
 test "driving everyone to uproar makes the front page" {
-  tab = open_tab("/")
-  tab.store(:local, "parrot", json.encode(won_game()))
+  tab = open_game(won_game())
   tab.click(css("[role=tab]:nth-child(2)"))
   expect tab.texts(css(".tally")) == ["8 of 8 driven to uproar"]
   expect tab.count(css(".front-page")) == 1

@@ -1,9 +1,8 @@
 // A phone that's held sideways has to show the whole joke at once.
-import json
 import test_tabs { BrowserTab, css, open_blank_tab, open_tab, wait }
 import ./game { Game }
 import ./helpers { go_through, left_alone_with }
-import ./playing { choose, leave_for_work, say, verdicts }
+import ./playing { choose, leave_for_work, say, store_game, verdicts }
 
 with test_tabs
 
@@ -51,7 +50,7 @@ fn held_sideways(width: Int, height: Int, game: Game) -> BrowserTab {
   tab = open_blank_tab()
   tab.add_touch_screen()
   tab.resize(width, height)
-  tab.store(:local, "parrot", json.encode(game))
+  store_game(tab, game)
   tab.visit("/")
   tab
 }
@@ -76,7 +75,7 @@ test "in any sideways window, and however the page was scrolled, a line's joke i
   tab = held_sideways(844, 390, game)
   for at, (width, height) in windows {
     tab.resize(width, height)
-    tab.store(:local, "parrot", json.encode(game))
+    store_game(tab, game)
     tab.paste(css("#line"), line)
     tab.scroll_by(css("#line"), 0.0, [0.0, 110.0, 900.0][at % 3])
     tab.press("enter")
@@ -91,7 +90,7 @@ test "in any sideways window, a joke that opens a scene is all in sight" {
   tab = held_sideways(844, 390, game)
   for (width, height) in windows {
     tab.resize(width, height)
-    tab.store(:local, "parrot", json.encode(game))
+    store_game(tab, game)
     tab.tap("Sit down to dinner")
     wait(6s)
     expect_whole_joke(tab, width, height)

@@ -1,7 +1,7 @@
 import json
 import test_tabs { BrowserTab, css, open_tab }
 import ./helpers { left_alone_with }
-import ./playing { cause_uproar, choose, leave_for_work, say, script }
+import ./playing { cause_uproar, choose, leave_for_work, say, script, store_save }
 
 with test_tabs
 
@@ -135,7 +135,7 @@ test "it fits even with a refused line, and with everyone else staying away" {
     .replace(`"walkouts":[]`, "\"walkouts\":{walkouts}")
   tab = open_tab("/")
   tab.resize(1280, 800)
-  tab.store(:local, "parrot", saved)
+  store_save(tab, saved)
   choose(tab, ["Let Inspector Finch in"])
   say(tab, "?!")
   expect tab.count(css(".excuse")) == 5 and tab.is_visible("Type a word or two first.")

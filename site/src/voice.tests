@@ -1,8 +1,6 @@
-import json
 import test_tabs { css, open_tab, wait }
-import ./game { Game }
 import ./helpers { left_alone_with }
-import ./playing { choose, leave_for_work, say }
+import ./playing { choose, leave_for_work, open_game, say, store_game, stored_game }
 
 data Recorder { spoken: List<Text> = [] }
 
@@ -73,17 +71,16 @@ type Exit = here | in_another_tab | start_over
 test "whatever he's saying, and however its scene ends, the voice ends with it"
     with test_tabs, Speaker = Drawler {} {
   (prompt, exit) = (each("Listen at the door", "Sit down to dinner"), each(Exit.all))
-  tab = open_tab("/")
-  tab.store(:local, "parrot", json.encode(left_alone_with(["Lovely casserole!"])))
+  tab = open_game(left_alone_with(["Lovely casserole!"]))
   choose(tab, ["Voice", prompt])
   expect Speaker.saying == "Lovely casserole"
 
   match exit {
     :here => tab.click("Let Gran in")
     :in_another_tab => {
-      var game = json.decode<Game>(tab.stored(:local, "parrot") else panic("it wasn't saved"))
+      var game = stored_game(tab)
       game.go(:gran, 1)
-      tab.store(:local, "parrot", json.encode(game))
+      store_game(tab, game)
     }
     :start_over => choose(tab, ["Start over", "Forget it all"])
   }
