@@ -1,7 +1,8 @@
 import test_tabs { css, open_tab, wait }
 import ./helpers { played_for }
 import ./playing {
-  choose, leave_for_work, load_save, open_game, say, script, store_save, stored_save,
+  choose, favorites, heading, leave_for_work, load_save, open_game, phrases, remarks, say, script,
+  store_save, stored_save, verdicts,
 }
 
 with test_tabs
@@ -91,7 +92,7 @@ test "a question draws a gasp whatever follows its mark, and any other line only
   leave_for_work(tab)
   choose(tab, ["Sit down to dinner"])
   say(tab, line)
-  expect playing.remarks(tab) == ["The vicar is drunk"] and playing.verdicts(tab) == [verdict]
+  expect remarks(tab) == ["The vicar is drunk"] and verdicts(tab) == [verdict]
 }
 
 test "lines that are typed in a hurry are all shown, in order" {
@@ -148,7 +149,7 @@ test "a double click starts one scene, and the focus goes to the line" {
   expect tab.is_focused(css("#line"))
   tab.click("Lose the keys")
   wait(1s)
-  expect tab.texts(css(".transcript h2")) == ["Day 1 On the phone"]
+  expect heading(tab) == "Day 1 On the phone"
 }
 
 test "a saved game in which he performed without rehearsing is refused" {
@@ -169,8 +170,7 @@ const earlier_save: [u8] = embed "samples/earlier_save.json"
 test "a game that an earlier version saved has each phrase just as he learned it" {
   tab = load_save(earlier_save.utf8_lossy())
   say(tab, "Hello!")
-  tab.click("Phrasebook")
-  expect tab.texts(css("tbody tr > :first-child")) == [
+  expect phrases(tab) == [
     "Hello", "Fish the toast", "Oh sh t the chips", "TV", "Fish the chips", "Oh sh t the toast",
     "m",
   ]
@@ -182,8 +182,7 @@ const half_words_save: [u8] = embed "samples/half_words_save.json"
 test "a game that was saved with half words loads with no warning, and still has them" {
   tab = load_save(half_words_save.utf8_lossy())
   expect tab.count(css(".alert")) == 0
-  tab.click("Phrasebook")
-  expect tab.texts(css("tbody tr > :first-child")) == ["It is 5 or 30 C bob smith", "t", "Oh sh"]
+  expect phrases(tab) == ["It is 5 or 30 C bob smith", "t", "Oh sh"]
 }
 
 // The version that saved this had no answers, so its scene went on after the vicar's uproar.
@@ -200,7 +199,7 @@ test "a game that was saved just after an uproar, before there were answers, pla
   choose(tab, ["The house", "Turn in for the night", "Switch off the lamp", "Burn the toast"])
   leave_for_work(tab)
   choose(tab, ["Let Rev. Bell in"])
-  expect tab.texts(css(".transcript h2")) == ["Day 2 The vicar calls"]
+  expect heading(tab) == "Day 2 The vicar calls"
 }
 
 // The version that saved this couldn't forget a phrase.
@@ -208,16 +207,15 @@ const trained_save: [u8] = embed "samples/trained_save.json"
 
 test "a game that was saved before he could forget loads with no warning, and has every phrase" {
   tab = load_save(trained_save.utf8_lossy())
-  tab.click("Phrasebook")
   expect tab.count(css(".alert")) == 0
-  expect tab.texts(css("tbody .phrase")) == [
+  expect phrases(tab) == [
     "still",
     "The vicar is asleep",
     "The cat is drunk",
     "The cat is asleep",
     "The vicar is drunk",
   ]
-  expect tab.texts(css(".favorites q")) == ["The cat is asleep"]
+  expect favorites(tab) == ["The cat is asleep"]
 }
 
 // The version that saved this dropped the ½ of "1½", and didn't take "?!" for a question.
@@ -226,9 +224,7 @@ const lost_fraction_save: [u8] = embed "samples/lost_fraction_save.json"
 test "a game that was saved with a fraction lost keeps its phrases and its reactions" {
   tab = load_save(lost_fraction_save.utf8_lossy())
   expect tab.count(css(".alert")) == 0
-  tab.click("Phrasebook")
-  expect tab.texts(css("tbody .phrase"))
-    == ["Is our vicar still drunk", "The vicar is drunk", "I drank 1 pints"]
+  expect phrases(tab) == ["Is our vicar still drunk", "The vicar is drunk", "I drank 1 pints"]
   tab.click("Scrapbook (1)")
   expect tab.texts(css(".setup")) == ["Maggie: “Is our vicar still drunk?!”"]
   expect tab.texts(css("article .verdict")) == ["Laugh"]

@@ -1,8 +1,8 @@
 // The ticket's cases for forgetting a phrase, played on the page.
 import test_tabs { BrowserTab, css, in_row, open_tab, wait }
 import ./playing {
-  choose, leave_for_work, listen, remarks, say, script, store_save, stored_save, teach_him,
-  verdicts,
+  choose, column, favorites, forget_phrase, latest_phrases, leave_for_work, listen, look_up,
+  phrases, remarks, say, script, store_save, stored_save, teach_him, verdicts,
 }
 
 with test_tabs
@@ -11,23 +11,7 @@ const drunk = "The vicar is drunk"
 const setup = "Is our vicar still drunk?"
 const to_bed = ["Turn in for the night", "Switch off the lamp"]
 
-fn forget(tab: BrowserTab, phrase: Str) {
-  tab.click("Phrasebook")
-  tab.click(in_row(phrase, "Forget it"))
-  choose(tab, ["Yes, forget it", "The house"])
-}
-
-// Looks in the phrasebook, and goes back to the house.
-fn look_up(tab: BrowserTab, selector: Str) -> List<Text> {
-  tab.click("Phrasebook")
-  found = tab.texts(css(selector))
-  tab.click("The house")
-  found
-}
-
-fn phrases(tab: BrowserTab) -> List<Text> { look_up(tab, "tbody .phrase") }
 fn locked(tab: BrowserTab) -> List<Text> { look_up(tab, "tr:has(.forget:disabled) .phrase") }
-fn latest(tab: BrowserTab) -> List<Text> { tab.texts(css("aside li")) }
 
 test "a mistyped phrase is forgotten only after a yes, and never while he's alone" {
   tab = open_tab("/")
@@ -40,10 +24,10 @@ test "a mistyped phrase is forgotten only after a yes, and never while he's alon
   choose(tab, ["No, keep it"])
   expect stored_save(tab) == before and phrases(tab).size == 2
 
-  forget(tab, "The vicar is drnuk")
+  forget_phrase(tab, "The vicar is drnuk")
   for _ in 0..2 {
     expect phrases(tab) == ["Reverend Bell loves gin"] and look_up(tab, ".why-not").is_empty()
-    expect latest(tab) == ["Reverend Bell loves gin needs practice"]
+    expect latest_phrases(tab) == ["Reverend Bell loves gin needs practice"]
     tab.reload()
   }
 
@@ -58,15 +42,15 @@ test "a forgotten phrase is taught again by saying it, and then needs practice" 
   teach_him(tab)
   choose(tab, ["Sit down to dinner"])
   before = script(tab)
-  forget(tab, drunk)
+  forget_phrase(tab, drunk)
   expect script(tab) == before
   say(tab, setup)
-  expect remarks(tab).is_empty() and latest(tab) == ["Reverend Bell loves gin"]
+  expect remarks(tab).is_empty() and latest_phrases(tab) == ["Reverend Bell loves gin"]
 
   say(tab, "The vicar is drunk.")
   expect script(tab).has("Gerald picks up “The vicar is drunk”.")
   tab.reload()
-  expect latest(tab) == ["The vicar is drunk needs practice", "Reverend Bell loves gin"]
+  expect latest_phrases(tab) == ["The vicar is drunk needs practice", "Reverend Bell loves gin"]
   choose(tab, ["Turn in for the night"])
   say(tab, setup)
   expect remarks(tab).is_empty()
@@ -86,8 +70,8 @@ test "a forgotten favorite keeps its clipping, and isn't stale once it's taught 
     == ["He can’t forget his latest remark while it can still be answered."]
 
   choose(tab, ["Praise him"])
-  expect look_up(tab, ".favorites q") == [drunk]
-  forget(tab, drunk)
+  expect favorites(tab) == [drunk]
+  forget_phrase(tab, drunk)
   expect look_up(tab, ".favorites").is_empty()
   choose(tab, ["Scrapbook (1)", "The evidence"])
   expect tab.texts(css("article :is(h3, .verdict, .answer, q)"))
@@ -116,7 +100,7 @@ test "forgetting a splice, or a phrase that he spliced, leaves him just the othe
   expect listen(tab).sorted() == all
 
   choose(tab, ["Sit down to dinner"])
-  forget(tab, lost)
+  forget_phrase(tab, lost)
   kept = all.filter(it => it != lost)
   expect phrases(tab).sorted() == kept
   choose(tab, to_bed)
@@ -128,7 +112,7 @@ test "a phrase that's forgotten before he practices it is never spliced" {
   tab = open_tab("/")
   say(tab, "The vicar is drunk!")
   say(tab, "The cat is asleep!")
-  forget(tab, "The cat is asleep")
+  forget_phrase(tab, "The cat is asleep")
   leave_for_work(tab)
   expect look_up(tab, ".secrets").is_empty() and listen(tab) == [drunk]
 }
@@ -139,9 +123,9 @@ test "a phrase that's taught again is still banned with whoever he was scolded f
   choose(tab, ["Sit down to dinner"])
   say(tab, setup)
   choose(tab, ["Scold him"])
-  forget(tab, drunk)
+  forget_phrase(tab, drunk)
   say(tab, "The vicar is drunk.")
-  expect look_up(tab, "tbody tr > :nth-child(6)") == ["Dennis", ""]
+  expect column(tab, "Banned with") == ["Dennis", ""]
 
   choose(tab, to_bed)
   choose(tab, ["Answer the phone"])
@@ -206,6 +190,6 @@ test "a yes never reaches another game's phrase, even if this tab didn't see the
   wait(1s)
   expect not tab.is_visible("Yes, forget it")
 
-  forget(tab, "Good grief")
+  forget_phrase(tab, "Good grief")
   expect phrases(tab).is_empty()
 }

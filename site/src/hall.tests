@@ -1,12 +1,10 @@
 import test_tabs { BrowserTab, css, open_tab, wait }
 import ./game { Game }
 import ./helpers { go_through, left_alone_with }
-import ./playing { choose, leave_for_work, open_game, say, store_game }
+import ./playing { choose, leave_for_work, mutters, open_game, say, store_game }
 import ./scenes { Scene }
 
 with test_tabs
-
-fn mutters(tab: BrowserTab) -> List<Text> { tab.texts(css(".mutter .quote")) }
 
 test "his rehearsal is heard only at the door, and ends with the sources of a splice" {
   tab = open_tab("/")

@@ -1,13 +1,11 @@
 // The ticket's cases for answers, uproars and the tea towel, played on the page.
 import test_tabs { BrowserTab, css, open_tab, wait }
 import ./playing {
-  cause_uproar, choose, leave_for_work, listen, remarks, say, script, teach_him, verdicts,
-  win_over_the_vicar,
+  answer_buttons, cause_uproar, choose, column, favorites, heading, leave_for_work, listen, phrases,
+  pips, remarks, say, script, teach_him, verdicts, win_over_the_vicar,
 }
 
 with test_tabs
-
-fn offered(tab: BrowserTab) -> List<Text> { tab.texts(css(".answers button")) }
 
 fn in_picture(tab: BrowserTab) -> Int { tab.count(css(".stage .figure")) }
 
@@ -19,13 +17,6 @@ fn can_say(tab: BrowserTab) -> Bool {
 const roof = "Rev. Bell Have you any money for the roof?"
 const next_morning = ["Turn in for the night", "Switch off the lamp", "Burn the toast"]
 
-// Each phrase, whether it's a favorite, and with whom it's banned.
-fn phrasebook(tab: BrowserTab) -> List<(Text, Text, Text)> {
-  tab.click("Phrasebook")
-  cells = [1, 5, 6].map(column => tab.texts(css("tbody tr > :nth-child({column})")))
-  List.filled_by(cells[0].size, row => (cells[0][row], cells[1][row], cells[2][row]))
-}
-
 test "a remark can be answered once its retort has shown, and only once" {
   (label, direction) = each(
     ("Praise him", "Maggie slips Gerald a nut. That one is now a favorite."),
@@ -36,17 +27,18 @@ test "a remark can be answered once its retort has shown, and only once" {
   leave_for_work(tab)
   tab.click("Sit down to dinner")
   wait(2500ms)
-  expect remarks(tab) == ["Lovely casserole"] and offered(tab).is_empty()
+  expect remarks(tab) == ["Lovely casserole"] and answer_buttons(tab).is_empty()
   expect tab.has_text(css(".hint"), "Dennis is touchy")
   wait(2s)
-  expect offered(tab) == ["Praise him", "Scold him"] and tab.has_text(css(".hint"), "Praise makes")
+  expect answer_buttons(tab) == ["Praise him", "Scold him"]
+    and tab.has_text(css(".hint"), "Praise makes")
 
   before = script(tab)
   choose(tab, [label])
   expect script(tab) == before + [direction] and tab.texts(css(".caption")) == [direction]
-  expect offered(tab).is_empty() and tab.is_focused(css("#line"))
+  expect answer_buttons(tab).is_empty() and tab.is_focused(css("#line"))
   tab.reload()
-  expect offered(tab).is_empty()
+  expect answer_buttons(tab).is_empty()
 }
 
 test "the chance to answer outlasts a reload and a refused line, but not a line or the scene" {
@@ -56,9 +48,9 @@ test "the chance to answer outlasts a reload and a refused line, but not a line 
   choose(tab, ["Sit down to dinner"])
   tab.reload()
   say(tab, "?!")
-  expect offered(tab).size == 2
+  expect answer_buttons(tab).size == 2
   if each(true, false) { say(tab, "Hm.") } else { choose(tab, ["Let Gran in"]) }
-  expect offered(tab).is_empty()
+  expect answer_buttons(tab).is_empty()
 }
 
 test "the second half of a double click on an answer doesn't start a scene" {
@@ -68,7 +60,7 @@ test "the second half of a double click on an answer doesn't start a scene" {
   choose(tab, ["Sit down to dinner"])
   tab.click("Praise him")
   choose(tab, ["Watch the match"])
-  expect tab.texts(css(".transcript h2")) == ["Day 1 At dinner"]
+  expect heading(tab) == "Day 1 At dinner"
 }
 
 test "a fourth favorite pushes out the first, and he goes over the rest first" {
@@ -88,9 +80,9 @@ test "a fourth favorite pushes out the first, and he goes over the rest first" {
     choose(tab, ["Praise him"])
   }
 
-  expect phrasebook(tab).filter(row => row.1 == "").map(row => row.0) == ["Red apples"]
-  expect tab.texts(css(".favorites q")) == ["Green pears", "Blue plums", "Ripe figs"]
-  tab.click("The house")
+  expect phrases(tab) == ["Ripe figs", "Blue plums", "Green pears", "Red apples"]
+  expect column(tab, "Favorite") == ["★ Favorite", "★ Favorite", "★ Favorite", ""]
+  expect favorites(tab) == ["Green pears", "Blue plums", "Ripe figs"]
   leave_for_work(tab)
   expect listen(tab)[..3] == ["Green pears", "Blue plums", "Ripe figs"]
 }
@@ -101,7 +93,7 @@ test "an uproar stops the scene until a scolding, whose ban outlasts praise" {
   for _ in 0..2 {
     expect remarks(tab) == ["The vicar is drunk"] and verdicts(tab) == ["Uproar"]
     expect not script(tab).has(roof) and not can_say(tab)
-    expect offered(tab) == ["Praise him", "Scold him", "Deny everything"]
+    expect answer_buttons(tab) == ["Praise him", "Scold him", "Deny everything"]
     tab.reload()
   }
 
@@ -113,7 +105,7 @@ test "an uproar stops the scene until a scolding, whose ban outlasts praise" {
       "Rev. Bell There is joy in heaven over one parrot that repents.",
       roof,
     ]
-  expect can_say(tab) and offered(tab).is_empty()
+  expect can_say(tab) and answer_buttons(tab).is_empty()
   expect in_picture(tab) == 2 and tab.count(css(".shaken")) == 0
   expect tab.texts(css(".bubble"))
     == ["There is joy in heaven over one parrot that repents.", "Have you any money for the roof?"]
@@ -121,15 +113,16 @@ test "an uproar stops the scene until a scolding, whose ban outlasts praise" {
   choose(tab, next_morning)
   say(tab, "Is our vicar still drunk?")
   expect remarks(tab) == ["The vicar is drunk"] and verdicts(tab) == ["Gasp"]
-  expect offered(tab) == ["Praise him", "Scold him"]
+  expect answer_buttons(tab) == ["Praise him", "Scold him"]
   choose(tab, ["Praise him"])
   leave_for_work(tab)
   choose(tab, ["Let Rev. Bell in"])
   say(tab, "Are you drunk, vicar?")
   expect remarks(tab) == ["Reverend Bell loves gin"]
   tab.reload()
-  expect phrasebook(tab)
-    == [("Reverend Bell loves gin", "", ""), ("The vicar is drunk", "★ Favorite", "Rev. Bell")]
+  expect phrases(tab) == ["Reverend Bell loves gin", "The vicar is drunk"]
+  expect column(tab, "Favorite") == ["", "★ Favorite"]
+  expect column(tab, "Banned with") == ["", "Rev. Bell"]
 }
 
 test "praise for an uproar drives the vicar out, and the phrase comes first that night" {
@@ -139,7 +132,7 @@ test "praise for an uproar drives the vicar out, and the phrase comes first that
   for _ in 0..2 {
     expect script(tab).reversed()[..2]
       == ["Rev. Bell storms out.", "Rev. Bell The bishop shall hear of this! Good evening!"]
-    expect not can_say(tab) and offered(tab).is_empty() and not script(tab).has(roof)
+    expect not can_say(tab) and answer_buttons(tab).is_empty() and not script(tab).has(roof)
     expect in_picture(tab) == 1 and tab.attribute(css(".stage .figure"), "data-person") == "dennis"
     expect tab.count(css(".visit")) == 0
     tab.reload()
@@ -166,7 +159,8 @@ test "the vicar believes one denial, and storms out at the second" {
   expect verdicts(tab) == ["Uproar"]
   choose(tab, ["Deny everything"])
   expect script(tab).last() == "Rev. Bell storms out." and not can_say(tab)
-  expect phrasebook(tab) == [("Reverend Bell loves gin", "", ""), ("The vicar is drunk", "", "")]
+  expect phrases(tab) == ["Reverend Bell loves gin", "The vicar is drunk"]
+  expect column(tab, "Favorite") == ["", ""] and column(tab, "Banned with") == ["", ""]
 }
 
 test "moving on from an uproar makes the audience storm out, and the next scene says so" {
@@ -175,7 +169,7 @@ test "moving on from an uproar makes the audience storm out, and the next scene 
   choose(tab, ["Turn in for the night"])
   expect script(tab)[1]
     == "Rev. Bell got no answer, and stormed out: “The bishop shall hear of this! Good evening!”"
-  expect can_say(tab) and offered(tab).is_empty()
+  expect can_say(tab) and answer_buttons(tab).is_empty()
 }
 
 test "when Dennis storms out, Gerald doesn't rehearse, and Dennis is back for the next scene" {
@@ -187,15 +181,14 @@ test "when Dennis storms out, Gerald doesn't rehearse, and Dennis is back for th
   expect verdicts(tab) == ["Uproar"]
   choose(tab, ["Praise him"])
   expect script(tab).last() == "Dennis storms out." and in_picture(tab) == 1
-  tab.click("Phrasebook")
-  expect tab.texts(css("tbody tr > :nth-child(3)")) == ["1"]
+  expect column(tab, "Rehearsed") == ["1"]
 
-  choose(tab, ["The house", "Turn in for the night"])
+  choose(tab, ["Turn in for the night"])
   expect tab.count(css(".stage [data-person=dennis]")) == 1 and can_say(tab)
   choose(tab, next_morning[1..])
   leave_for_work(tab)
   choose(tab, ["Sit down to dinner"])
-  expect tab.texts(css(".transcript h2")) == ["Day 2 At dinner"]
+  expect heading(tab) == "Day 2 At dinner"
 }
 
 test "a line that's typed before an uproar has shown isn't said, and is kept for afterward" {
@@ -216,7 +209,7 @@ test "an uproar can be answered by keys alone, and not by a stray one" {
   tab = open_tab("/")
   cause_uproar(tab)
   for key in ["space", "enter"] { tab.press(key) }
-  expect offered(tab).size == 3
+  expect answer_buttons(tab).size == 3
   if each(true, false) {
     for key in ["tab", "tab", "enter"] { tab.press(key) }
     expect can_say(tab) and tab.is_focused(css("#line"))
@@ -225,24 +218,23 @@ test "an uproar can be answered by keys alone, and not by a stray one" {
     expect not can_say(tab) and tab.is_focused(css(".handling"))
   }
 
-  expect offered(tab).is_empty()
+  expect answer_buttons(tab).is_empty()
 }
 
 fn is_drawn_covered(tab: BrowserTab) -> Bool { tab.count(css("svg .towel")) == 1 }
-fn trust(tab: BrowserTab) -> Int { tab.count(css(".visit .earned")) }
 
 test "under the tea towel he learns, but makes no friends and no remarks" {
   tab = open_tab("/")
   teach_him(tab)
   choose(tab, ["Let Rev. Bell in", "Cover him"])
   say(tab, "Do come in.")
-  expect trust(tab) == 0 and tab.is_disabled("Have Rev. Bell offer a cracker")
+  expect pips(tab) == (0, 3) and tab.is_disabled("Have Rev. Bell offer a cracker")
   expect script(tab).has("Under the tea towel, Gerald makes no friends.")
   choose(tab, ["Uncover him"])
   say(tab, "Have some tea.")
   say(tab, "Take a seat.")
   choose(tab, ["Have Rev. Bell offer a cracker"])
-  expect trust(tab) == 3
+  expect pips(tab) == (3, 3)
 
   choose(tab, ["Cover him"])
   expect tab.has_text(css(".visit"), "He’ll talk in front of Rev. Bell, once he’s uncovered.")
@@ -285,7 +277,7 @@ test "the tea towel is no answer, and he's never seen to speak from under it" {
   for label in ["Cover him", "Uncover him"] {
     tab.click(label)
     expect remarks(tab) == ["The vicar is drunk"] and tab.count(css(".gerald .bubble")) == 0
-    expect offered(tab).size == 3 and not can_say(tab)
+    expect answer_buttons(tab).size == 3 and not can_say(tab)
   }
 
   choose(tab, ["Praise him", "Cover him"])
@@ -305,5 +297,5 @@ test "on a phone, each new move is a tap, and nothing runs off the screen" {
     expect not tab.overflows_horizontally(css("html"))
   }
 
-  expect tab.texts(css(".favorites q")) == ["The vicar is drunk"]
+  expect favorites(tab) == ["The vicar is drunk"]
 }

@@ -1,7 +1,8 @@
-import test_tabs { BrowserTab, css, in_row, open_tab, wait }
+import test_tabs { BrowserTab, css, open_tab, wait }
 import ./helpers { go_through, left_alone_with }
 import ./playing {
-  cause_uproar, choose, leave_for_work, open_game, stored_bookmark, stored_game, stored_save,
+  answer_buttons, cause_uproar, choose, forget_phrase, heading, latest_phrases, leave_for_work,
+  mutters, open_game, script, stored_bookmark, stored_game, stored_save,
 }
 import ./scenes
 
@@ -28,8 +29,8 @@ test "listening at the door on day 3 earns the absent inspector nothing" {
 
   leave_for_work(tab)
   choose(tab, ["Listen at the door"])
-  expect tab.texts(css(".transcript h2")) == ["Day 3 Nobody home"]
-  expect tab.texts(css(".mutter .quote")) == ["Hello there"]
+  expect heading(tab) == "Day 3 Nobody home"
+  expect mutters(tab) == ["Hello there"]
   expect tab.attribute(css("[aria-label='Let Inspector Finch in'] .meter"), "aria-label")
     == "Trust: 0 of 7"
 }
@@ -107,23 +108,21 @@ test "each answer makes that one move, and a second tab can't answer again" {
   (first, second) = (open_tab("/"), open_tab("/"))
   cause_uproar(first)
   var game = saved_game(first)
-  expect second.is_disabled("Say it") and second.count(css(".answers button")) == 3
+  expect second.is_disabled("Say it") and answer_buttons(second).size == 3
 
   choose(second, [answer.label])
   game.answer(answer)
-  expect saved_game(first) == game and first.count(css(".answers button")) == 0
-  expect playing.script(first) == playing.script(second)
+  expect saved_game(first) == game and answer_buttons(first).size == 0
+  expect script(first) == script(second)
 }
 
 test "forgetting makes that one move, and a second tab sees it" {
   (first, second) = (open_tab("/"), open_tab("/"))
   cause_uproar(first)
   var game = saved_game(first)
-  choose(second, ["Phrasebook"])
-  second.click(in_row("Reverend Bell loves gin", "Forget it"))
-  choose(second, ["Yes, forget it"])
+  forget_phrase(second, "Reverend Bell loves gin")
   game.forget(1)
-  expect saved_game(first) == game and first.texts(css("aside li")) == ["The vicar is drunk"]
+  expect saved_game(first) == game and latest_phrases(first) == ["The vicar is drunk"]
 }
 
 // A tab's write can land on top of one that it hasn't seen, so it's only safe if there's none.

@@ -1,13 +1,12 @@
 import json
-import test_tabs { BrowserTab, css, open_tab, wait }
+import test_tabs { BrowserTab, open_tab, wait }
 import ./helpers { left_alone_with }
 import ./playing {
-  bookmark_key, choose, leave_for_work, listen, open_game, say, stored_bookmark, stored_save,
+  bookmark_key, choose, heading, leave_for_work, listen, mutters, open_game, phrases, say,
+  stored_bookmark, stored_save,
 }
 
 with test_tabs
-
-fn mutters(tab: BrowserTab) -> List<Text> { tab.texts(css(".mutter .quote")) }
 
 fn at_the_door() -> (BrowserTab, BrowserTab, List<Text>) {
   game = left_alone_with(["The vicar is drunk!", "The cat is asleep!", "Dennis is a fool!"])
@@ -23,11 +22,11 @@ test "both tabs go to dinner, or to a new game, whether or not a mutter has just
   wait(delay)
   choose(second, [if is_starting_over { "Forget it all" } else { "Sit down to dinner" }])
 
-  heading = if is_starting_over { "Day 1 Burning the toast" } else { "Day 1 At dinner" }
+  expected = if is_starting_over { "Day 1 Burning the toast" } else { "Day 1 At dinner" }
   for tab in [first, second] {
-    expect tab.texts(css(".transcript h2")) == [heading]
+    expect heading(tab) == expected
     tab.reload()
-    expect tab.texts(css(".transcript h2")) == [heading]
+    expect heading(tab) == expected
   }
 
   expect stored_bookmark(second) is none
@@ -49,8 +48,7 @@ test "a splice that one tab overheard stays in the phrasebook when another moves
   expect all.size > 4
   choose(second, ["Let Inspector Finch in"])
   first.reload()
-  first.click("Phrasebook")
-  expect first.texts(css("tbody .phrase")).sorted()
+  expect phrases(first).sorted()
     == ["Dennis is a fool", "The cat is asleep", "The vicar is a fool", "The vicar is drunk"]
 }
 
@@ -72,7 +70,7 @@ test "he can be overheard to the end when nothing more can be saved" {
   (tab, _, all) = at_the_door()
   tab.set_storage_full(true)
   expect listen(tab) == all
-  choose(tab, ["Let Inspector Finch in", "Phrasebook"])
-  expect tab.count(css("tbody .phrase")) == all.size
+  choose(tab, ["Let Inspector Finch in"])
+  expect phrases(tab).size == all.size
   expect tab.screen().split_text("couldn't be saved").list().size == 2
 }

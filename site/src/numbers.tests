@@ -1,20 +1,19 @@
 // Fractions and raised or lowered digits, from the line to the scrapbook.
 import test_tabs { css, open_tab }
-import ./playing { choose, leave_for_work, listen, remarks, say, script, verdicts }
+import ./playing { choose, leave_for_work, listen, phrases, remarks, say, script, verdicts }
 
 with test_tabs
 
 test "he picks up a fraction, a raised digit and a lowered one as they were typed" {
-  phrases: List<Text> = ["I drank 1½ pints", "The flat is 40m²", "CO₂ is bad", "¾"]
+  taught: List<Text> = ["I drank 1½ pints", "The flat is 40m²", "CO₂ is bad", "¾"]
   tab = open_tab("/")
-  for phrase in phrases {
+  for phrase in taught {
     say(tab, "{phrase}!")
     expect script(tab).has("Gerald picks up “{phrase}”.")
   }
 
   if each(false, true) { tab.reload() }
-  tab.click("Phrasebook")
-  expect tab.texts(css("tbody .phrase")) == phrases.reversed()
+  expect phrases(tab) == taught.reversed()
 }
 
 test "he mutters and performs a fraction, and it's in the clipping's evidence" {

@@ -1,11 +1,7 @@
-import test_tabs { BrowserTab, css, open_tab, wait }
-import ./playing { choose, leave_for_work, say }
+import test_tabs { css, open_tab, wait }
+import ./playing { choose, column, latest_phrases, leave_for_work, phrases, say }
 
 with test_tabs
-
-fn column(tab: BrowserTab, number: Int) -> List<Text> {
-  tab.texts(css("tbody tr > :nth-child({number})"))
-}
 
 test "the phrasebook starts empty" {
   tab = open_tab("/")
@@ -19,18 +15,19 @@ test "it counts rehearsals and performances, and keeps a splice secret until it'
   say(tab, "The casserole is ready! Bob is tall!")
   leave_for_work(tab)
   tab.click("Phrasebook")
-  expect column(tab, 1) == ["Bob is tall", "The casserole is ready"]
+  expect tab.texts(css("thead th"))
+    == ["Phrase", "How he got it", "Rehearsed", "Performed", "Favorite", "Banned with", "Forget"]
+  expect phrases(tab) == ["Bob is tall", "The casserole is ready"]
   expect tab.texts(css(".secrets")) == ["He’s keeping 2 splices to himself."]
 
   choose(tab, ["The house", "Sit down to dinner", "Deny everything"])
   say(tab, "Hush!")
-  expect tab.texts(css("aside li"))[..2] == ["Hush needs practice", "The casserole is tall"]
+  expect latest_phrases(tab)[..2] == ["Hush needs practice", "The casserole is tall"]
   tab.click("Phrasebook")
-  expect column(tab, 1)
-    == ["Hush", "The casserole is tall", "Bob is tall", "The casserole is ready"]
-  expect column(tab, 2) == ["Picked up", "Spliced", "Picked up", "Picked up"]
-  expect column(tab, 3) == ["0", "1", "1", "1"]
-  expect column(tab, 4) == ["0", "1", "0", "0"]
+  expect phrases(tab) == ["Hush", "The casserole is tall", "Bob is tall", "The casserole is ready"]
+  expect column(tab, "How he got it") == ["Picked up", "Spliced", "Picked up", "Picked up"]
+  expect column(tab, "Rehearsed") == ["0", "1", "1", "1"]
+  expect column(tab, "Performed") == ["0", "1", "0", "0"]
   expect tab.texts(css(".secrets")) == ["He’s keeping 1 splice to himself."]
 }
 
@@ -40,7 +37,7 @@ test "listening gives a splice away, but only while the player is at the door" {
   leave_for_work(tab)
   choose(tab, ["Listen at the door", "Phrasebook"])
   wait(30s)
-  expect column(tab, 2) == ["Spliced", "Picked up", "Picked up"]
+  expect column(tab, "How he got it") == ["Spliced", "Picked up", "Picked up"]
 }
 
 test "it lists everyone with whom a phrase is banned" {
@@ -57,5 +54,5 @@ test "it lists everyone with whom a phrase is banned" {
   }
 
   tab.click("Phrasebook")
-  expect column(tab, 6).last() == "Maggie, Dennis" and tab.count(css(".favorites")) == 0
+  expect column(tab, "Banned with").last() == "Maggie, Dennis" and tab.count(css(".favorites")) == 0
 }

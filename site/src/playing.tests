@@ -1,6 +1,6 @@
 // Steps that the page tests share.
 import json
-import test_tabs { BrowserTab, css, open_tab, wait }
+import test_tabs { BrowserTab, css, in_row, open_tab, wait }
 import ./bookmarks { Bookmark }
 import ./game { Game }
 
@@ -44,11 +44,47 @@ pub fn cause_uproar(tab: BrowserTab) {
 pub fn script(tab: BrowserTab) -> List<Text> { tab.texts(css("[role=log] p")) }
 pub fn remarks(tab: BrowserTab) -> List<Text> { tab.texts(css(".remark .quote")) }
 pub fn verdicts(tab: BrowserTab) -> List<Text> { tab.texts(css(".retort .verdict")) }
+pub fn mutters(tab: BrowserTab) -> List<Text> { tab.texts(css(".mutter .quote")) }
+pub fn latest_phrases(tab: BrowserTab) -> List<Text> { tab.texts(css("aside li")) }
+pub fn answer_buttons(tab: BrowserTab) -> List<Text> { tab.texts(css(".answers button")) }
+
+pub fn heading(tab: BrowserTab) -> Text {
+  [only] = tab.texts(css(".transcript h2")) else panic("there isn't just one scene")
+  only
+}
+
+// The points of trust that the visitor has earned, and how many they need.
+pub fn pips(tab: BrowserTab) -> (Int, Int) {
+  (tab.count(css(".visit .earned")), tab.count(css(".visit .meter span")))
+}
+
+// Looks in the phrasebook, and goes back to the part of the page that was showing.
+pub fn look_up(tab: BrowserTab, selector: Str) -> List<Text> {
+  showing = tab.texts(css("[role=tab][aria-selected=true]"))[0]
+  tab.click("Phrasebook")
+  found = tab.texts(css(selector))
+  tab.click(showing)
+  found
+}
+
+pub fn column(tab: BrowserTab, title: Str) -> List<Text> {
+  at = look_up(tab, "thead th").find_where(it => it == title) else panic("there's no such column")
+  look_up(tab, "tbody tr > :nth-child({at + 1})")
+}
+
+pub fn phrases(tab: BrowserTab) -> List<Text> { column(tab, "Phrase") }
+pub fn favorites(tab: BrowserTab) -> List<Text> { look_up(tab, ".favorites q") }
+
+pub fn forget_phrase(tab: BrowserTab, phrase: Str) {
+  tab.click("Phrasebook")
+  tab.click(in_row(phrase, "Forget it"))
+  choose(tab, ["Yes, forget it", "The house"])
+}
 
 pub fn listen(tab: BrowserTab) -> List<Text> {
   tab.click("Listen at the door")
   wait(1m)
-  tab.texts(css(".mutter .quote"))
+  mutters(tab)
 }
 
 // The keys are written out, so that a change to the page's own can't lose old saves unnoticed.

@@ -2,7 +2,7 @@
 import test_tabs { BrowserTab, css, open_blank_tab, open_tab, wait }
 import ./game { Game }
 import ./helpers { go_through, left_alone_with }
-import ./playing { choose, leave_for_work, say, store_game, verdicts }
+import ./playing { answer_buttons, choose, leave_for_work, say, store_game, verdicts }
 
 with test_tabs
 
@@ -40,7 +40,7 @@ test "sideways, his remark, the retort, the answers and the line are in sight to
   choose(tab, ["Sit down to dinner"])
   say_by_keys(tab, "Is our vicar still drunk?")
   expect tab.texts(css(".gerald .bubble")) == ["The vicar is drunk"] and verdicts(tab) == ["Gasp"]
-  expect tab.texts(css(".answers button")) == ["Praise him", "Scold him"]
+  expect answer_buttons(tab) == ["Praise him", "Scold him"]
   expect_whole_joke(tab, width, height)
 }
 

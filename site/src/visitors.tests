@@ -1,13 +1,9 @@
 import json
 import test_tabs { BrowserTab, css, open_tab }
 import ./helpers { left_alone_with }
-import ./playing { cause_uproar, choose, leave_for_work, say, script, store_save }
+import ./playing { cause_uproar, choose, heading, leave_for_work, pips, say, script, store_save }
 
 with test_tabs
-
-fn pips(tab: BrowserTab) -> (Int, Int) {
-  (tab.count(css(".visit .earned")), tab.count(css(".visit .meter span")))
-}
 
 test "he says nothing to the vicar until a cracker and two calm lines have won him over" {
   tab = open_tab("/")
@@ -103,7 +99,7 @@ test "a visitor who stormed out stays away for one day, and the doorstep says wh
   on_to_the_next_evening(tab)
   expect tab.count(css(".excuse")) == 0
   choose(tab, ["Let Rev. Bell in"])
-  expect tab.texts(css(".transcript h2")) == ["Day 3 The vicar calls"] and pips(tab) == (3, 3)
+  expect heading(tab) == "Day 3 The vicar calls" and pips(tab) == (3, 3)
 }
 
 test "a visitor who stayed after an uproar can come the next day" {
