@@ -1,8 +1,8 @@
 import test_tabs { css, open_tab, wait }
 import ./helpers { played_for }
 import ./playing {
-  choose, favorites, heading, leave_for_work, load_save, open_game, phrases, remarks, say, script,
-  store_save, stored_save, verdicts,
+  choose, enter, favorites, heading, leave_for_work, load_save, on_to_the_next_evening, open_game,
+  phrases, remarks, say, script, start_afresh, store_save, stored_save, verdicts,
 }
 
 with test_tabs
@@ -97,10 +97,7 @@ test "a question draws a gasp whatever follows its mark, and any other line only
 
 test "lines that are typed in a hurry are all shown, in order" {
   tab = open_tab("/")
-  for line in ["One", "Two"] {
-    tab.type(css("#line"), line)
-    tab.press("enter")
-  }
+  for line in ["One", "Two"] { enter(tab, line) }
 
   wait(6s)
   expect tab.texts(css(".speech"))[1..] == [
@@ -131,7 +128,7 @@ test "starting over asks first, and then he forgets everything" {
   choose(tab, ["Sit down to dinner", "Scrapbook (1)", "Start over"])
   tab.press("escape")
   expect tab.count(css("article")) == 1
-  choose(tab, ["Start over", "Forget it all"])
+  start_afresh(tab)
   tab.reload()
   expect script(tab).size == 2 and tab.is_visible("Scrapbook") and tab.count(css("aside")) == 0
 }
@@ -196,8 +193,8 @@ test "a game that was saved just after an uproar, before there were answers, pla
   expect script(tab).has("Dennis Not a penny.")
   tab.click("Scrapbook (1)")
   expect tab.texts(css("article h3")) == ["The vicar is drunk"]
-  choose(tab, ["The house", "Turn in for the night", "Switch off the lamp", "Burn the toast"])
-  leave_for_work(tab)
+  tab.click("The house")
+  on_to_the_next_evening(tab)
   choose(tab, ["Let Rev. Bell in"])
   expect heading(tab) == "Day 2 The vicar calls"
 }

@@ -1,15 +1,15 @@
 // The ticket's cases for forgetting a phrase, played on the page.
 import test_tabs { BrowserTab, css, in_row, open_tab, wait }
 import ./playing {
-  choose, column, favorites, forget_phrase, latest_phrases, leave_for_work, listen, look_up,
-  phrases, remarks, say, script, store_save, stored_save, teach_him, verdicts,
+  choose, column, favorites, forget_phrase, go_to_bed, latest_phrases, leave_for_work, listen,
+  look_up, open_phone, phrases, remarks, say, script, sleep_until_morning, start_afresh, store_save,
+  stored_save, teach_him, verdicts,
 }
 
 with test_tabs
 
 const drunk = "The vicar is drunk"
 const setup = "Is our vicar still drunk?"
-const to_bed = ["Turn in for the night", "Switch off the lamp"]
 
 fn locked(tab: BrowserTab) -> List<Text> { look_up(tab, "tr:has(.forget:disabled) .phrase") }
 
@@ -55,7 +55,7 @@ test "a forgotten phrase is taught again by saying it, and then needs practice" 
   say(tab, setup)
   expect remarks(tab).is_empty()
 
-  choose(tab, ["Switch off the lamp", "Burn the toast"])
+  sleep_until_morning(tab)
   say(tab, setup)
   expect remarks(tab) == [drunk] and verdicts(tab) == ["Gasp"]
 }
@@ -83,7 +83,7 @@ test "a forgotten favorite keeps its clipping, and isn't stale once it's taught 
   expect look_up(tab, "tbody tr:first-child > *")
     == [drunk, "Picked up", "0", "0", "", "", "Forget it"]
 
-  choose(tab, ["Switch off the lamp", "Burn the toast"])
+  sleep_until_morning(tab)
   leave_for_work(tab)
   choose(tab, ["Sit down to dinner"])
   say(tab, setup)
@@ -103,7 +103,7 @@ test "forgetting a splice, or a phrase that he spliced, leaves him just the othe
   forget_phrase(tab, lost)
   kept = all.filter(it => it != lost)
   expect phrases(tab).sorted() == kept
-  choose(tab, to_bed)
+  go_to_bed(tab)
   expect listen(tab).sorted() == kept and phrases(tab).sorted() == kept
   expect look_up(tab, ".secrets").is_empty()
 }
@@ -127,7 +127,7 @@ test "a phrase that's taught again is still banned with whoever he was scolded f
   say(tab, "The vicar is drunk.")
   expect column(tab, "Banned with") == ["Dennis", ""]
 
-  choose(tab, to_bed)
+  go_to_bed(tab)
   choose(tab, ["Answer the phone"])
   say(tab, setup)
   expect not remarks(tab).has(drunk)
@@ -153,10 +153,7 @@ test "by keyboard, Escape and a stray Enter both keep the phrase, and a yes keep
 }
 
 test "on a phone it takes two taps, and the question fits even one enormous word" {
-  tab = test_tabs.open_blank_tab()
-  tab.add_touch_screen()
-  tab.resize(360, 740)
-  tab.visit("/")
+  tab = open_phone(360, 740)
   say(tab, "Casserole {"W".repeat(108)}!")
   tab.tap("Phrasebook")
   expect tab.bounding_box("Forget it").height >= 44.0
@@ -172,10 +169,7 @@ test "the question is withdrawn if another tab leaves him alone or starts over" 
   say(first, "Oh bother!")
   choose(first, ["Phrasebook", "Forget it"])
   expect first.is_visible("Yes, forget it")
-  choose(
-    second,
-    each(["Leave for work", "Shut the door behind you"], ["Start over", "Forget it all"]),
-  )
+  if each(true, false) { leave_for_work(second) } else { start_afresh(second) }
   expect not first.is_visible("Yes, forget it")
 }
 
@@ -183,7 +177,7 @@ test "a yes never reaches another game's phrase, even if this tab didn't see the
   tab = open_tab("/")
   say(tab, "Good grief!")
   other_game = stored_save(tab)
-  choose(tab, ["Start over", "Forget it all"])
+  start_afresh(tab)
   say(tab, "Oh bother!")
   choose(tab, ["Phrasebook", "Forget it"])
   store_save(tab, other_game)

@@ -1,8 +1,9 @@
 // The ticket's cases for answers, uproars and the tea towel, played on the page.
 import test_tabs { BrowserTab, css, open_tab, wait }
 import ./playing {
-  answer_buttons, cause_uproar, choose, column, favorites, heading, leave_for_work, listen, phrases,
-  pips, remarks, say, script, teach_him, verdicts, win_over_the_vicar,
+  answer_buttons, cause_uproar, choose, column, enter, favorites, heading, leave_for_work, listen,
+  on_to_the_next_morning, open_phone, phrases, pips, remarks, say, script, sleep_until_morning,
+  teach_him, verdicts, win_over_the_vicar,
 }
 
 with test_tabs
@@ -15,7 +16,6 @@ fn can_say(tab: BrowserTab) -> Bool {
 }
 
 const roof = "Rev. Bell Have you any money for the roof?"
-const next_morning = ["Turn in for the night", "Switch off the lamp", "Burn the toast"]
 
 test "a remark can be answered once its retort has shown, and only once" {
   (label, direction) = each(
@@ -63,22 +63,24 @@ test "the second half of a double click on an answer doesn't start a scene" {
   expect heading(tab) == "Day 1 At dinner"
 }
 
+fn draw_out_and_praise(tab: BrowserTab, line: Str, phrase: Text) {
+  say(tab, line)
+  expect remarks(tab) == [phrase] and verdicts(tab) == ["Gasp"]
+  choose(tab, ["Praise him"])
+}
+
 test "a fourth favorite pushes out the first, and he goes over the rest first" {
   tab = open_tab("/")
   say(tab, "Red apples! Green pears! Blue plums! Ripe figs!")
   leave_for_work(tab)
-  steps: List<(List<Str>, Str, Text)> = [
-    (["Sit down to dinner"], "Are the apples red?", "Red apples"),
-    (["Watch the match"], "Are the pears green?", "Green pears"),
-    (["Turn in for the night"], "Are the plums blue?", "Blue plums"),
-    (["Switch off the lamp", "Burn the toast"], "Are the figs ripe?", "Ripe figs"),
-  ]
-  for (route, line, phrase) in steps {
-    choose(tab, route)
-    say(tab, line)
-    expect remarks(tab) == [phrase] and verdicts(tab) == ["Gasp"]
-    choose(tab, ["Praise him"])
-  }
+  choose(tab, ["Sit down to dinner"])
+  draw_out_and_praise(tab, "Are the apples red?", "Red apples")
+  choose(tab, ["Watch the match"])
+  draw_out_and_praise(tab, "Are the pears green?", "Green pears")
+  choose(tab, ["Turn in for the night"])
+  draw_out_and_praise(tab, "Are the plums blue?", "Blue plums")
+  sleep_until_morning(tab)
+  draw_out_and_praise(tab, "Are the figs ripe?", "Ripe figs")
 
   expect phrases(tab) == ["Ripe figs", "Blue plums", "Green pears", "Red apples"]
   expect column(tab, "Favorite") == ["★ Favorite", "★ Favorite", "★ Favorite", ""]
@@ -110,7 +112,7 @@ test "an uproar stops the scene until a scolding, whose ban outlasts praise" {
   expect tab.texts(css(".bubble"))
     == ["There is joy in heaven over one parrot that repents.", "Have you any money for the roof?"]
 
-  choose(tab, next_morning)
+  on_to_the_next_morning(tab)
   say(tab, "Is our vicar still drunk?")
   expect remarks(tab) == ["The vicar is drunk"] and verdicts(tab) == ["Gasp"]
   expect answer_buttons(tab) == ["Praise him", "Scold him"]
@@ -185,7 +187,7 @@ test "when Dennis storms out, Gerald doesn't rehearse, and Dennis is back for th
 
   choose(tab, ["Turn in for the night"])
   expect tab.count(css(".stage [data-person=dennis]")) == 1 and can_say(tab)
-  choose(tab, next_morning[1..])
+  sleep_until_morning(tab)
   leave_for_work(tab)
   choose(tab, ["Sit down to dinner"])
   expect heading(tab) == "Day 2 At dinner"
@@ -196,8 +198,7 @@ test "a line that's typed before an uproar has shown isn't said, and is kept for
   win_over_the_vicar(tab)
   for line in ["Are you drunk, vicar?", "More tea!"] {
     expect can_say(tab)
-    tab.type(css("#line"), line)
-    tab.press("enter")
+    enter(tab, line)
   }
 
   expect verdicts(tab) == ["Uproar"] and not can_say(tab) and tab.count(css("[role=alert]")) == 0
@@ -271,8 +272,7 @@ test "his standard falls under the tea towel, which stays on until he's left alo
 test "the tea towel is no answer, and he's never seen to speak from under it" {
   tab = open_tab("/")
   win_over_the_vicar(tab)
-  tab.type(css("#line"), "Are you drunk, vicar?")
-  tab.press("enter")
+  enter(tab, "Are you drunk, vicar?")
   wait(each(100ms, 6s))
   for label in ["Cover him", "Uncover him"] {
     tab.click(label)
@@ -285,10 +285,7 @@ test "the tea towel is no answer, and he's never seen to speak from under it" {
 }
 
 test "on a phone, each new move is a tap, and nothing runs off the screen" {
-  tab = test_tabs.open_blank_tab()
-  tab.add_touch_screen()
-  tab.resize(360, 740)
-  tab.visit("/")
+  tab = open_phone(360, 740)
   cause_uproar(tab)
   expect tab.bounding_box("Deny everything").height >= 44.0
   for label in ["Cover him", "Uncover him", "Praise him", "Phrasebook"] {

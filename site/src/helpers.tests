@@ -1,9 +1,13 @@
+// What the tests share to set up a game or a memory. The steps on the page are in playing.tests.
 import ./game { Game }
 import ./memory { Heard, Memory }
 import ./reactions { Opening, Performance }
 import ./scenes { Scene }
 import ./training { Training }
 import ./words
+
+// Turns a generated number into one of the choices.
+pub fn one_of(choices: [Str], pick: Int) -> Text { choices[pick % choices.size] }
 
 // A memory in which each sentence has been picked up whole.
 pub fn knowing(line: Str, scene: Scene = :phone) -> Memory {

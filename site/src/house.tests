@@ -2,7 +2,8 @@ import test_tabs { BrowserTab, css, open_tab, wait }
 import ./helpers { go_through, left_alone_with }
 import ./playing {
   answer_buttons, cause_uproar, choose, forget_phrase, heading, latest_phrases, leave_for_work,
-  mutters, open_game, script, stored_bookmark, stored_game, stored_save,
+  mutters, on_to_the_next_evening, open_game, script, start_afresh, stored_bookmark, stored_game,
+  stored_save,
 }
 import ./scenes
 
@@ -22,12 +23,8 @@ fn saved_game(tab: BrowserTab) -> Game {
 test "listening at the door on day 3 earns the absent inspector nothing" {
   tab = open_tab("/")
   playing.say(tab, "Hello there!")
-  for _ in 1..3 {
-    leave_for_work(tab)
-    choose(tab, ["Turn in for the night", "Switch off the lamp", "Burn the toast"])
-  }
-
   leave_for_work(tab)
+  for _ in 1..3 { on_to_the_next_evening(tab) }
   choose(tab, ["Listen at the door"])
   expect heading(tab) == "Day 3 Nobody home"
   expect mutters(tab) == ["Hello there"]
@@ -99,7 +96,7 @@ test "in every scene, each thing that the player does makes that one move and ch
     }
   }
 
-  choose(tab, ["Start over", "Forget it all"])
+  start_afresh(tab)
   expect saved_game(tab) == Game()
 }
 

@@ -3,7 +3,7 @@ import test_tabs { BrowserTab, open_tab, wait }
 import ./helpers { left_alone_with }
 import ./playing {
   bookmark_key, choose, heading, leave_for_work, listen, mutters, open_game, phrases, say,
-  stored_bookmark, stored_save,
+  start_afresh, stored_bookmark, stored_save,
 }
 
 with test_tabs
@@ -57,7 +57,7 @@ test "a bookmark that's saved just after Start over skips none of the new game's
   _ = listen(first)
   late = first.stored(:local, bookmark_key)
   first.close()
-  choose(second, ["Start over", "Forget it all"])
+  start_afresh(second)
   second.store(:local, bookmark_key, late)
 
   say(second, "Oh bother! Good grief!")

@@ -1,6 +1,6 @@
-// Steps that the page tests share.
+// Steps that the page tests share: playing, then reading the page, then its storage and its tabs.
 import json
-import test_tabs { BrowserTab, css, in_row, open_tab, wait }
+import test_tabs { BrowserTab, css, in_row, open_blank_tab, open_tab, wait }
 import ./bookmarks { Bookmark }
 import ./game { Game }
 
@@ -8,6 +8,12 @@ pub fn say(tab: BrowserTab, line: Str) {
   tab.type(css("#line"), line)
   tab.click("Say it")
   wait(6s)
+}
+
+// Says the line by keyboard, and doesn't wait for what follows it.
+pub fn enter(tab: BrowserTab, line: Str) {
+  tab.type(css("#line"), line)
+  tab.press("enter")
 }
 
 pub fn choose(tab: BrowserTab, invitations: [Str]) {
@@ -20,6 +26,38 @@ pub fn choose(tab: BrowserTab, invitations: [Str]) {
 pub fn leave_for_work(tab: BrowserTab) {
   choose(tab, ["Leave for work", "Shut the door behind you"])
 }
+
+const through_the_night = ["Turn in for the night", "Switch off the lamp", "Burn the toast"]
+
+// From the evening until he's alone in the dark.
+pub fn go_to_bed(tab: BrowserTab) { choose(tab, through_the_night[..2]) }
+
+// From bedtime to the toast.
+pub fn sleep_until_morning(tab: BrowserTab) { choose(tab, through_the_night[1..]) }
+
+// From the evening to the toast.
+pub fn on_to_the_next_morning(tab: BrowserTab) { choose(tab, through_the_night) }
+
+// From the evening to the next day's empty house, where any of the evening's scenes can follow.
+pub fn on_to_the_next_evening(tab: BrowserTab) {
+  on_to_the_next_morning(tab)
+  leave_for_work(tab)
+}
+
+// Gives all that he mutters.
+pub fn listen(tab: BrowserTab) -> List<Text> {
+  tab.click("Listen at the door")
+  wait(1m)
+  mutters(tab)
+}
+
+pub fn forget_phrase(tab: BrowserTab, phrase: Str) {
+  tab.click("Phrasebook")
+  tab.click(in_row(phrase, "Forget it"))
+  choose(tab, ["Yes, forget it", "The house"])
+}
+
+pub fn start_afresh(tab: BrowserTab) { choose(tab, ["Start over", "Forget it all"]) }
 
 // He's taught two things about the vicar, and left alone with them.
 pub fn teach_him(tab: BrowserTab) {
@@ -75,18 +113,6 @@ pub fn column(tab: BrowserTab, title: Str) -> List<Text> {
 pub fn phrases(tab: BrowserTab) -> List<Text> { column(tab, "Phrase") }
 pub fn favorites(tab: BrowserTab) -> List<Text> { look_up(tab, ".favorites q") }
 
-pub fn forget_phrase(tab: BrowserTab, phrase: Str) {
-  tab.click("Phrasebook")
-  tab.click(in_row(phrase, "Forget it"))
-  choose(tab, ["Yes, forget it", "The house"])
-}
-
-pub fn listen(tab: BrowserTab) -> List<Text> {
-  tab.click("Listen at the door")
-  wait(1m)
-  mutters(tab)
-}
-
 // The keys are written out, so that a change to the page's own can't lose old saves unnoticed.
 const save_key = "parrot"
 pub const bookmark_key = "parrot.door"
@@ -116,5 +142,15 @@ pub fn load_save(saved: Str) -> BrowserTab {
   tab = open_tab("/")
   store_save(tab, saved)
   tab.reload()
+  tab
+}
+
+// A touch screen has to be there before the page loads.
+pub fn open_phone(width: Int, height: Int, saved: Game? = none) -> BrowserTab {
+  tab = open_blank_tab()
+  tab.add_touch_screen()
+  tab.resize(width, height)
+  if saved is some(game) { store_game(tab, game) }
+  tab.visit("/")
   tab
 }

@@ -1,4 +1,4 @@
-import ./helpers { after, knowing, told }
+import ./helpers { after, knowing, one_of, told }
 import ./memory { Joint }
 
 test "each thing that makes a remark land adds to its timing" {
@@ -35,8 +35,6 @@ test "no more than two echoes count" {
 
 // Lines are built from these, so it's known which marks come after the last word.
 type Part = word(u8) | question_mark(u8) | other_mark(u8)
-
-fn one_of(choices: [Str], pick: u8) -> Text { choices[Int(pick) % choices.size] }
 
 fn Part.spelling(self) -> Text {
   match self {

@@ -1,8 +1,10 @@
 // A phone that's held sideways has to show the whole joke at once.
-import test_tabs { BrowserTab, css, open_blank_tab, open_tab, wait }
+import test_tabs { BrowserTab, css, open_tab, wait }
 import ./game { Game }
 import ./helpers { go_through, left_alone_with }
-import ./playing { answer_buttons, choose, leave_for_work, say, store_game, verdicts }
+import ./playing {
+  answer_buttons, choose, enter, leave_for_work, open_phone, say, store_game, verdicts,
+}
 
 with test_tabs
 
@@ -25,12 +27,6 @@ fn expect_whole_joke(tab: BrowserTab, width: Int, height: Int) {
   }
 }
 
-fn say_by_keys(tab: BrowserTab, line: Str) {
-  tab.type(css("#line"), line)
-  tab.press("enter")
-  wait(6s)
-}
-
 test "sideways, his remark, the retort, the answers and the line are in sight together" {
   (width, height) = each((844, 390), (667, 375), (932, 430))
   tab = open_tab("/")
@@ -38,22 +34,14 @@ test "sideways, his remark, the retort, the answers and the line are in sight to
   say(tab, "The vicar is drunk!")
   leave_for_work(tab)
   choose(tab, ["Sit down to dinner"])
-  say_by_keys(tab, "Is our vicar still drunk?")
+  enter(tab, "Is our vicar still drunk?")
+  wait(6s)
   expect tab.texts(css(".gerald .bubble")) == ["The vicar is drunk"] and verdicts(tab) == ["Gasp"]
   expect answer_buttons(tab) == ["Praise him", "Scold him"]
   expect_whole_joke(tab, width, height)
 }
 
 const windows = [(667, 375), (667, 430), (740, 375), (844, 390), (896, 414), (932, 375), (932, 430)]
-
-fn held_sideways(width: Int, height: Int, game: Game) -> BrowserTab {
-  tab = open_blank_tab()
-  tab.add_touch_screen()
-  tab.resize(width, height)
-  store_game(tab, game)
-  tab.visit("/")
-  tab
-}
 
 // What he's taught, and the line that draws it from him.
 type Joke = laugh | uproar | longest_line | longest_splice
@@ -72,7 +60,7 @@ test "in any sideways window, and however the page was scrolled, a line's joke i
   go_through(edit game, [:gran])
   game.offer_cracker()
   _ = game.say("Do come in.")
-  tab = held_sideways(844, 390, game)
+  tab = open_phone(844, 390, saved: game)
   for at, (width, height) in windows {
     tab.resize(width, height)
     store_game(tab, game)
@@ -87,7 +75,7 @@ test "in any sideways window, and however the page was scrolled, a line's joke i
 test "in any sideways window, a joke that opens a scene is all in sight" {
   set_time_limit(120s)
   game = left_alone_with([each("Lovely casserole!", "The casserole is ready! It is disgusting!")])
-  tab = held_sideways(844, 390, game)
+  tab = open_phone(844, 390, saved: game)
   for (width, height) in windows {
     tab.resize(width, height)
     store_game(tab, game)

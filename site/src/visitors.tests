@@ -1,7 +1,10 @@
 import json
 import test_tabs { BrowserTab, css, open_tab }
 import ./helpers { left_alone_with }
-import ./playing { cause_uproar, choose, heading, leave_for_work, pips, say, script, store_save }
+import ./playing {
+  cause_uproar, choose, go_to_bed, heading, leave_for_work, on_to_the_next_evening, pips, say,
+  script, store_save,
+}
 
 with test_tabs
 
@@ -22,7 +25,8 @@ test "he says nothing to the vicar until a cracker and two calm lines have won h
   say(tab, "A very fine sermon.")
   expect pips(tab) == (2, 3) and tab.count(css(".remark")) == 0
 
-  choose(tab, ["Turn in for the night", "Switch off the lamp", "Lose the keys"])
+  go_to_bed(tab)
+  choose(tab, ["Lose the keys"])
   leave_for_work(tab)
   expect tab.attribute(css("[aria-label='Let Rev. Bell in'] .meter"), "aria-label")
     == "Trust: 2 of 3"
@@ -78,11 +82,6 @@ test "each visitor comes once an evening" {
   expect tab.count(css(".visitor")) == 6
   choose(tab, ["Let Gran in", "Let Mr. Grimsby in"])
   expect tab.texts(css(".visitor b")) == ["Mrs. Pry", "Rev. Bell", "Ms. Sharp", "Inspector Finch"]
-}
-
-fn on_to_the_next_evening(tab: BrowserTab) {
-  choose(tab, ["Turn in for the night", "Switch off the lamp", "Burn the toast"])
-  leave_for_work(tab)
 }
 
 test "a visitor who stormed out stays away for one day, and the doorstep says why" {

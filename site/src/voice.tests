@@ -1,6 +1,6 @@
 import test_tabs { css, open_tab, wait }
 import ./helpers { left_alone_with }
-import ./playing { choose, leave_for_work, open_game, say, store_game, stored_game }
+import ./playing { choose, leave_for_work, open_game, say, start_afresh, store_game, stored_game }
 
 data Recorder { spoken: List<Text> = [] }
 
@@ -82,7 +82,7 @@ test "whatever he's saying, and however its scene ends, the voice ends with it"
       game.go(:gran, 1)
       store_game(tab, game)
     }
-    :start_over => choose(tab, ["Start over", "Forget it all"])
+    :start_over => start_afresh(tab)
   }
 
   expect tab.count(css("[role=log] .quote")) == 0

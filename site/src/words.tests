@@ -1,3 +1,5 @@
+import ./helpers { one_of }
+
 fn keys(line: Str) -> List<Text> {
   sentences(line).map(it => it.words.map(word => word.key).join(" "))
 }
@@ -110,8 +112,6 @@ type Pick = Int where 0 <= it < 60
 type Stem = plain(Pick) | initials(Pick)
 type Typed = ampersand | title(Pick) | negative(Pick) | word(Pick, Stem, List<(Pick, Stem)>, Pick)
 type Gap = pause(Pick) | stop(Pick) | exclamation(Pick)
-
-fn one_of(choices: [Str], pick: Pick) -> Text { choices[pick % choices.size] }
 
 fn Stem.spelling(self) -> Text {
   match self {
