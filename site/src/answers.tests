@@ -1,7 +1,7 @@
 // Compares random play with a plain record that's kept from the README's rules alone.
 import json
 import ./game { Game }
-import ./helpers { go_through, left_alone_with, say_all }
+import ./helpers { go_through, left_alone_with, load, say_all }
 import ./people { Person }
 import ./scenes { Scene }
 
@@ -205,7 +205,7 @@ fn play(moves: [Move]) -> Record {
     record.compare(game)
   }
 
-  expect json.try_decode<Game>(json.encode(game)) == game
+  expect load(json.encode(game)) == game
   record
 }
 

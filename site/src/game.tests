@@ -1,4 +1,4 @@
-import ./helpers { go_through, left_alone_with, say_all }
+import ./helpers { go_through, left_alone_with, load, say_all }
 
 fn remarks(game: Game) -> List<Text> { game.performances.map(it => game.memory.text(it.phrase)) }
 
@@ -148,7 +148,7 @@ test "however the game is played, he keeps to the rules" (moves: List<Move>, see
     for i in 1..said.size { expect typed.contains(" {said[i - 1]} {said[i]} ") }
   }
 
-  expect json.try_decode<Game>(json.encode(game)) == game
+  expect load(json.encode(game)) == game
 }
 
 type Few = Int where 0 <= it < 5
@@ -197,7 +197,7 @@ test "a forgotten phrase comes back just when it's said as a whole sentence" (
     expect Set.of(phrases(game)).size == phrases(game).size
   }
 
-  expect json.try_decode<Game>(json.encode(game)) == game
+  expect load(json.encode(game)) == game
 }
 
 type Courtesy = talk | exclaim | shout | feed | move_on(Small) | towel
@@ -250,4 +250,13 @@ test "however visitors are treated, each has the trust that they've earned" (
       expect game.trust.trusts(person) == (points[at] == needed[at])
     }
   }
+}
+
+test "whatever is typed, the game that's saved loads again" (line: Text) {
+  var game = left_alone_with([line, "{line}!"])
+  game.eavesdrop()
+  expect load(json.encode(game)) == game
+  go_through(edit game, [:dinner])
+  _ = game.say(line)
+  expect load(json.encode(game)) == game
 }

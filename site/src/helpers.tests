@@ -1,4 +1,5 @@
 // What the tests share to set up a game or a memory. The steps on the page are in playing.tests.
+import json
 import ./game { Game }
 import ./memory { Heard, Memory }
 import ./reactions { Opening, Performance }
@@ -34,6 +35,9 @@ pub fn praised(phrases: [Int]) -> Training {
   for phrase in phrases { taught.praise(phrase) }
   taught
 }
+
+// It's none if the save is refused.
+pub fn load(saved: Str) -> Game? { json.try_decode<Game>(saved) }
 
 pub fn say_all(edit game: Game, lines: [Str]) {
   for line in lines { _ = game.say(line) }

@@ -1,5 +1,5 @@
 import test_tabs { BrowserTab, css, open_tab, wait }
-import ./helpers { go_through, left_alone_with }
+import ./helpers { go_through, left_alone_with, played_for }
 import ./playing {
   answer_buttons, cause_uproar, choose, forget_phrase, heading, latest_phrases, leave_for_work,
   mutters, on_to_the_next_evening, open_game, script, start_afresh, stored_bookmark, stored_game,
@@ -137,4 +137,25 @@ test "between presses, the page never writes the saved game, whatever it's in th
     written = stored_save(tab)
     always(() => stored_save(tab) == written, () => wait(5s))
   }
+}
+
+test "the game goes on when nothing more can be saved" {
+  tab = open_tab("/")
+  tab.set_storage_full(true)
+  playing.say(tab, "Hello!")
+  playing.say(tab, "Goodbye!")
+  expect script(tab).size == 8
+  expect tab.has_text(css("body"), "Your changes couldn't be saved on this device.")
+}
+
+test "a month of busy days can be loaded and played on" {
+  set_time_limit(120s)
+  tab = open_game(played_for(30))
+  playing.say(tab, "The rent is a walrus!")
+  expect script(tab).has("Gerald picks up “The rent is a walrus”.")
+  leave_for_work(tab)
+  choose(tab, ["Listen at the door"])
+  expect tab.count(css(".mutter")) > 0
+  choose(tab, ["Scrapbook (12)"])
+  expect tab.count(css("article")) == 12
 }

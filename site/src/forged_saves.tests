@@ -1,52 +1,14 @@
-// Which saved games load, and which are refused.
+// A save that doesn't agree with itself is refused. Each of these is an honest one with one change.
 import json
+import test_tabs { css, open_tab }
 import unicode
-import ./attention
-import ./game { Game }
-import ./helpers { go_through, left_alone_with, played_for }
-import ./words
-
-// The first version wrote both of these, and it split words in other places than this one does.
-const earlier_save: [u8] = embed "samples/earlier_save.json"
-const awkward_save: [u8] = embed "samples/awkward_save.json"
-
-fn load(saved: Str) -> Game? { json.try_decode<Game>(saved) }
-
-fn with_new_fields(saved: Str) -> Text {
-  saved[..saved.size - 1]
-      .replace(`},"lines":`, `,"phase":"talk"},"lines":`)
-      .replace(`},"trust":`, `,"forgotten":[]},"trust":`)
-    + `,"training":{"favorites":[],"bans":[]},"answers":[],"walkouts":[],"is_covered":false}`
-}
-
-test "an honest save from an earlier version loads, and is written back with only blank new fields" {
-  saved = each(earlier_save, awkward_save).utf8_lossy()
-  game = load(saved) else panic("it was refused")
-  expect json.encode(game) == with_new_fields(saved.trim())
-}
-
-test "an honest save keeps its awkward spellings, and each visitor's trust" {
-  game = load(awkward_save.utf8_lossy()) else panic("it was refused")
-  expect game.memory.ids().map(id => game.memory.text(id))
-    == ["DON’T visit İSTANBUL", "ΟΔΟΣ STRAẞE CAFÉ Ⅷ", "\u{301} ǅ bro ken 9:30", "m", "owe"]
-  expect game.trust.trusts(:gran) and game.trust.points(:boss) == 1
-}
-
-test "any phrase, spliced or picked up, old or new, is taught again by saying it calmly once" {
-  saved = each(earlier_save.utf8_lossy(), json.encode(played_for(1)))
-  game = load(saved) else panic("it was refused")
-  expect game.memory.phrases.size > 5
-  for id in game.memory.ids() {
-    var known = copy game.memory
-    known.forget(id)
-    expect attention.listen(edit known, words.sentences(known.text(id)), :phone, 2)
-      == :picked_up([game.memory.phrases.size])
-  }
-}
+import ./helpers { go_through, left_alone_with, load }
+import ./old_saves { odd_spellings, one_remark }
+import ./playing { choose, leave_for_work, load_save, say, script, store_save, stored_save }
 
 // Gives the sample save once for each place that has `honest`, with just that one changed.
 fn forgeries(honest: Str, forged: Str) -> List<Text> {
-  parts = earlier_save.utf8_lossy().split_text(honest).list().map(part => Text(part))
+  parts = one_remark.utf8_lossy().split_text(honest).list().map(part => Text(part))
   List.filled_by(parts.size - 1, at => {
     parts[..at + 1].join(honest) + forged + parts[at + 1..].join(honest)
   })
@@ -90,13 +52,13 @@ test "a save is refused if a word isn't spelled like its key" {
 
 test "a save is refused if a word is blank, or is really two" {
   forged = each(`"spelling":"","key":""`, `"spelling":"the old","key":"the old"`)
-  expect load(earlier_save.utf8_lossy().replace(`"spelling":"the","key":"the"`, forged)) is none
+  expect load(one_remark.utf8_lossy().replace(`"spelling":"the","key":"the"`, forged)) is none
 }
 
 // Gives the sample save with each "the" respelled, in its key too.
 fn with_word(spelling: Str) -> Text {
   quoted = json.encode(Text(spelling))
-  earlier_save.utf8_lossy()
+  one_remark.utf8_lossy()
     .replace(`"spelling":"the","key":"the"`, "\"spelling\":{quoted},\"key\":{quoted}")
 }
 
@@ -129,23 +91,14 @@ test "a save is refused if he mutters with someone in the room" {
 }
 
 test "a save is refused if it has more trust than a person can earn, or less than none" {
-  saved = awkward_save.utf8_lossy()
+  saved = odd_spellings.utf8_lossy()
   expect [-1, 0, 5, 6].map(
     points => load(saved.replace(`["boss",1]`, "[\"boss\",{points}]")) is none
   ) == [true, false, false, true]
 }
 
-test "whatever is typed, the game that's saved loads again" (line: Text) {
-  var game = left_alone_with([line, "{line}!"])
-  game.eavesdrop()
-  expect load(json.encode(game)) == game
-  go_through(edit game, [:dinner])
-  _ = game.say(line)
-  expect load(json.encode(game)) == game
-}
-
 // He has been scolded for one remark and praised for another, and a third is waiting.
-fn trained_save() -> Text {
+fn save_with_answers() -> Text {
   var game = left_alone_with(["Red apples! Green pears! Blue plums!"])
   go_through(edit game, [:dinner])
   _ = game.say("Are the apples red?")
@@ -166,8 +119,8 @@ test "a save is refused if its favorites, bans and answers don't fit his remarks
     (`[1,"praise"]`, `[3,"praise"]`),
     (`[1,"praise"]`, `[2,"praise"]`),
   )
-  expect trained_save().contains(honest) and load(trained_save()) is not none
-  expect load(trained_save().replace(honest, forged)) is none
+  expect save_with_answers().contains(honest) and load(save_with_answers()) is not none
+  expect load(save_with_answers().replace(honest, forged)) is none
 }
 
 test "a save is refused if he's covered, or has a remark to be answered, in an empty room" {
@@ -178,7 +131,7 @@ test "a save is refused if he's covered, or has a remark to be answered, in an e
 
 test "a save is refused if he has forgotten a favorite, a remark to be answered or no phrase at all" {
   expect [0, 1, 2, 3, -1].map(
-    id => load(trained_save().replace(`"forgotten":[]`, "\"forgotten\":[{id}]")) is none
+    id => load(save_with_answers().replace(`"forgotten":[]`, "\"forgotten\":[{id}]")) is none
   ) == [false, true, true, true, true]
 }
 
@@ -186,4 +139,25 @@ test "a save is refused if he has forgotten a mutter, whether or not it has been
   var game = left_alone_with(["Oh bother!"])
   if each(true, false) { game.eavesdrop() }
   expect load(json.encode(game).replace(`"forgotten":[]`, `"forgotten":[0]`)) is none
+}
+
+test "a saved game in which he performed without rehearsing is refused" with test_tabs {
+  tab = open_tab("/")
+  say(tab, "Lovely casserole!")
+  leave_for_work(tab)
+  choose(tab, ["Sit down to dinner"])
+  store_save(tab, stored_save(tab).replace(`"rehearsals":1`, `"rehearsals":0`))
+  tab.reload()
+  expect tab.is_visible("The saved game couldn’t be read, so this is a new one.")
+  say(tab, "Hello!")
+  expect script(tab).size == 5 and tab.count(css(".alert")) == 0
+}
+
+test "a saved game whose remark was moved to a stranger is refused, and he isn't shown in uproar"
+    with test_tabs {
+  forged = one_remark.utf8_lossy().replace(`"audience":"dennis"`, `"audience":"inspector"`)
+  tab = load_save(forged)
+  expect tab.is_visible("The saved game couldn’t be read, so this is a new one.")
+  tab.click("Scrapbook")
+  expect tab.texts(css(".tally")) == ["0 of 8 driven to uproar"]
 }
