@@ -39,6 +39,10 @@ pub fn praised(phrases: [Int]) -> Training {
 // It's none if the save is refused.
 pub fn load(saved: Str) -> Game? { json.try_decode<Game>(saved) }
 
+pub fn remarks_in(game: Game) -> List<Text> {
+  game.performances.map(it => game.memory.text(it.phrase))
+}
+
 pub fn say_all(edit game: Game, lines: [Str]) {
   for line in lines { _ = game.say(line) }
 }

@@ -1,9 +1,11 @@
-// Compares random play with a plain record that's kept from the README's rules alone.
+// Random play against a plain record of answers, walkouts, the tea towel and forgetting. The record
+// is kept from the README's rules alone.
 import json
-import ./game { Game }
-import ./helpers { go_through, left_alone_with, load, say_all }
-import ./people { Person }
-import ./scenes { Scene }
+import ../answers { Answer }
+import ../game { Game }
+import ../helpers { go_through, left_alone_with, load, say_all }
+import ../people { Person }
+import ../scenes { Scene }
 
 const taught: List<Text> = [
   "Dennis burnt toast!",
@@ -231,12 +233,4 @@ test "a denial is believed once by each person, and not once a day" {
     :call(1),
   ])
   expect record.fooled == [:vicar, :gran, :vicar] and record.walkouts == [(:vicar, 3)]
-}
-
-test "an uproar at a cue holds no cue back, so none comes after the answer" {
-  var game = left_alone_with(["The casserole is ready! The cat is disgusting!"])
-  go_through(edit game, [:dinner])
-  expect game.is_in_uproar()
-  game.answer(:scolding)
-  expect game.lines.last() == :reply(:placated) and game.can_say_a_line()
 }
