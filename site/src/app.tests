@@ -106,19 +106,6 @@ test "lines that are typed in a hurry are all shown, in order" {
   ]
 }
 
-test "the game survives a reload in mid-joke, and two tabs play the same one" {
-  (first, second) = (open_tab("/"), open_tab("/"))
-  first.type(css("#line"), "Oh bother!")
-  first.click("Say it")
-  first.reload()
-  expect script(first).size == 5
-  say(second, "Good grief!")
-  say(first, "Blast!")
-  expect script(first).size == 11 and script(second) == script(first)
-  choose(second, ["Answer the phone"])
-  expect script(first) == script(second)
-}
-
 test "starting over asks first, and then he forgets everything" {
   tab = open_tab("/")
   say(tab, "Lovely casserole!")

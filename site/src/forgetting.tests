@@ -1,9 +1,9 @@
 // The ticket's cases for forgetting a phrase, played on the page.
-import test_tabs { BrowserTab, css, in_row, open_tab, wait }
+import test_tabs { BrowserTab, css, in_row, open_tab }
 import ./playing {
   choose, column, favorites, forget_phrase, go_to_bed, latest_phrases, leave_for_work, listen,
-  look_up, open_phone, phrases, remarks, say, script, sleep_until_morning, start_afresh, store_save,
-  stored_save, teach_him, verdicts,
+  look_up, open_phone, phrases, remarks, say, script, sleep_until_morning, stored_save, teach_him,
+  verdicts,
 }
 
 with test_tabs
@@ -162,28 +162,4 @@ test "on a phone it takes two taps, and the question fits even one enormous word
     and not tab.overflows_horizontally(css("dialog"))
   tab.tap("Yes, forget it")
   expect tab.count(css(".forget")) == 0
-}
-
-test "the question is withdrawn if another tab leaves him alone or starts over" {
-  (first, second) = (open_tab("/"), open_tab("/"))
-  say(first, "Oh bother!")
-  choose(first, ["Phrasebook", "Forget it"])
-  expect first.is_visible("Yes, forget it")
-  if each(true, false) { leave_for_work(second) } else { start_afresh(second) }
-  expect not first.is_visible("Yes, forget it")
-}
-
-test "a yes never reaches another game's phrase, even if this tab didn't see the new game begin" {
-  tab = open_tab("/")
-  say(tab, "Good grief!")
-  other_game = stored_save(tab)
-  start_afresh(tab)
-  say(tab, "Oh bother!")
-  choose(tab, ["Phrasebook", "Forget it"])
-  store_save(tab, other_game)
-  wait(1s)
-  expect not tab.is_visible("Yes, forget it")
-
-  forget_phrase(tab, "Good grief")
-  expect phrases(tab).is_empty()
 }

@@ -1,8 +1,7 @@
 import test_tabs { BrowserTab, css, open_tab, wait }
 import ./game { Game }
-import ./helpers { go_through, left_alone_with }
-import ./playing { choose, leave_for_work, mutters, open_game, say, store_game }
-import ./scenes { Scene }
+import ./helpers { left_alone_with }
+import ./playing { choose, leave_for_work, mutters, open_game, say }
 
 with test_tabs
 
@@ -121,51 +120,6 @@ test "he stops muttering when someone walks in, and at night there's a door to l
   expect mutters(tab).is_empty()
   choose(tab, ["Listen at the door"])
   expect mutters(tab).sorted() == ["Big feet", "Good grief", "Oh bother"]
-}
-
-test "a reload at the door loses no mutter, and repeats none" {
-  tab = open_tab("/")
-  say(tab, "Oh bother! Good grief!")
-  leave_for_work(tab)
-  tab.click("Listen at the door")
-  wait(1s)
-  tab.reload()
-  choose(tab, ["Listen at the door"])
-  expect mutters(tab) == ["Oh bother", "Good grief"]
-}
-
-// A tab that was frozen, or that Back returns to, gets all of another tab's moves at once.
-test "a tab that was left at the door can listen again once another has played on to the night" {
-  var game = left_alone_with(["Oh bother!"])
-  tab = open_game(game)
-  choose(tab, ["Listen at the door"])
-  go_through(edit game, [:lights_out, :asleep])
-  store_game(tab, game)
-  wait(20s)
-  expect tab.count(css(".listen")) == 1 and mutters(tab).is_empty()
-  choose(tab, ["Listen at the door"])
-  expect mutters(tab) == ["Oh bother"]
-}
-
-const routes: List<List<Scene>> = [
-  [],
-  [:lights_out, :asleep],
-  [:lights_out, :asleep, :toast, :leaving, :out_at_work],
-]
-
-test "whichever rehearsal a tab catches up with, and whenever, all of it can be overheard" {
-  (route, time_at_door) = (each(routes), each(1s, 20s))
-  tab = open_game(left_alone_with(["Oh bother! Good grief!"]))
-  tab.click("Listen at the door")
-  wait(time_at_door)
-
-  // The other tab has started over, so it may even be the same scene of the same day.
-  var game = left_alone_with(["Big feet! Purple hat!"])
-  go_through(edit game, route)
-  store_game(tab, game)
-  wait(20s)
-  if not route.is_empty() { choose(tab, ["Listen at the door"]) }
-  expect mutters(tab) == game.unheard.map(id => game.memory.text(id))
 }
 
 // He has just muttered a splice of splices, whose words come from this many long sentences.

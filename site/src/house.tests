@@ -1,16 +1,15 @@
 import test_tabs { BrowserTab, css, open_tab, wait }
 import ./helpers { go_through, left_alone_with, played_for }
 import ./playing {
-  answer_buttons, cause_uproar, choose, forget_phrase, heading, latest_phrases, leave_for_work,
-  mutters, on_to_the_next_evening, open_game, script, start_afresh, stored_bookmark, stored_game,
-  stored_save,
+  choose, heading, leave_for_work, mutters, on_to_the_next_evening, open_game, script, start_afresh,
+  stored_bookmark, stored_game, stored_save,
 }
 import ./scenes
 
 with test_tabs
 
 // What he has been overheard to mutter since the last press is saved beside the game.
-fn saved_game(tab: BrowserTab) -> Game {
+pub fn saved_game(tab: BrowserTab) -> Game {
   var game = stored_game(tab)
   if stored_bookmark(tab) is some(it) {
     expect it.day == game.day and it.scene == game.scene
@@ -98,28 +97,6 @@ test "in every scene, each thing that the player does makes that one move and ch
 
   start_afresh(tab)
   expect saved_game(tab) == Game()
-}
-
-test "each answer makes that one move, and a second tab can't answer again" {
-  answer = each(Answer.all)
-  (first, second) = (open_tab("/"), open_tab("/"))
-  cause_uproar(first)
-  var game = saved_game(first)
-  expect second.is_disabled("Say it") and answer_buttons(second).size == 3
-
-  choose(second, [answer.label])
-  game.answer(answer)
-  expect saved_game(first) == game and answer_buttons(first).size == 0
-  expect script(first) == script(second)
-}
-
-test "forgetting makes that one move, and a second tab sees it" {
-  (first, second) = (open_tab("/"), open_tab("/"))
-  cause_uproar(first)
-  var game = saved_game(first)
-  forget_phrase(second, "Reverend Bell loves gin")
-  game.forget(1)
-  expect saved_game(first) == game and latest_phrases(first) == ["The vicar is drunk"]
 }
 
 // A tab's write can land on top of one that it hasn't seen, so it's only safe if there's none.

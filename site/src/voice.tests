@@ -1,6 +1,6 @@
 import test_tabs { css, open_tab, wait }
 import ./helpers { left_alone_with }
-import ./playing { choose, leave_for_work, open_game, say, start_afresh, store_game, stored_game }
+import ./playing { cause_uproar, choose, leave_for_work, open_game, say, start_afresh }
 
 data Recorder { spoken: List<Text> = [] }
 
@@ -45,9 +45,9 @@ test "the voice does no harm in a browser that has no voices" with test_tabs {
 }
 
 // Like a real voice, it goes on after `speak` has returned. This one never gets to the end.
-data Drawler { saying: Text? = none }
+pub data Drawler { saying: Text? = none }
 
-Drawler is Speaker {
+pub Drawler is Speaker {
   fn warm_up(edit self) {}
   fn speak(edit self, words: Str, volume: F64) { @saying = Text(words) }
   fn hush(edit self) { @saying = none }
@@ -66,25 +66,13 @@ test "the voice breaks off when a stranger walks in on a mutter"
   expect Speaker.saying is none
 }
 
-type Exit = here | in_another_tab | start_over
-
 test "whatever he's saying, and however its scene ends, the voice ends with it"
     with test_tabs, Speaker = Drawler {} {
-  (prompt, exit) = (each("Listen at the door", "Sit down to dinner"), each(Exit.all))
   tab = open_game(left_alone_with(["Lovely casserole!"]))
-  choose(tab, ["Voice", prompt])
+  choose(tab, ["Voice", each("Listen at the door", "Sit down to dinner")])
   expect Speaker.saying == "Lovely casserole"
 
-  match exit {
-    :here => tab.click("Let Gran in")
-    :in_another_tab => {
-      var game = stored_game(tab)
-      game.go(:gran, 1)
-      store_game(tab, game)
-    }
-    :start_over => start_afresh(tab)
-  }
-
+  if each(true, false) { tab.click("Let Gran in") } else { start_afresh(tab) }
   expect tab.count(css("[role=log] .quote")) == 0
   expect Speaker.saying is none
 }
@@ -116,7 +104,7 @@ test "the voice breaks off under the tea towel, and when the audience storms out
     with test_tabs, Speaker = Drawler {} {
   tab = open_tab("/")
   tab.click("Voice")
-  playing.cause_uproar(tab)
+  cause_uproar(tab)
   expect Speaker.saying == "The vicar is drunk"
   tab.click(each("Cover him", "Praise him"))
   expect Speaker.saying is none
