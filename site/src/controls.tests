@@ -1,5 +1,5 @@
 import test_tabs { css, open_tab, wait }
-import ./playing { say, script }
+import ./playing { choose, heading, say, script }
 
 with test_tabs
 
@@ -26,4 +26,38 @@ test "a line of any length is heard whole, or else is refused and kept whole to 
   } else {
     expect script(tab).size == 2 and tab.has_text(css("form [role=alert]"), "120 characters")
   }
+}
+
+test "a line with no words is refused, and kept to be mended" {
+  line = each("?!", "&", "***", "+ _ °")
+  tab = open_tab("/")
+  say(tab, line)
+  expect tab.is_visible("Type a word or two first.") and script(tab).size == 2
+  expect tab.value(css("#line")) == line
+  tab.type(css("#line"), "What?!")
+  expect not tab.is_visible("Type a word or two first.")
+}
+
+test "a suggested line isn't heard until it's said, and doesn't outlast its scene" {
+  tab = open_tab("/")
+  tab.click("Give me a line")
+  expect tab.value(css("#line")) == "The toast is on fire again!" and script(tab).size == 2
+  choose(tab, ["Answer the phone"])
+  expect tab.value(css("#line")) == ""
+}
+
+test "a half-typed line is still there after a look at the phrasebook" {
+  tab = open_tab("/")
+  tab.type(css("#line"), "I was just")
+  choose(tab, ["Phrasebook", "The house"])
+  expect tab.value(css("#line")) == "I was just"
+}
+
+test "a double click starts one scene, and the focus goes to the line" {
+  tab = open_tab("/")
+  tab.click("Answer the phone")
+  expect tab.is_focused(css("#line"))
+  tab.click("Lose the keys")
+  wait(1s)
+  expect heading(tab) == "Day 1 On the phone"
 }

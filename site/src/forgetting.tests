@@ -1,4 +1,4 @@
-// The ticket's cases for forgetting a phrase, played on the page.
+// Forgetting a phrase and teaching it again, played on the page.
 import test_tabs { BrowserTab, css, in_row, open_tab }
 import ./playing {
   choose, column, favorites, forget_phrase, go_to_bed, latest_phrases, leave_for_work, listen,

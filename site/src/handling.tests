@@ -1,4 +1,4 @@
-// The ticket's cases for answers, uproars and the tea towel, played on the page.
+// Answers, uproars and the tea towel, played on the page.
 import test_tabs { BrowserTab, css, open_tab, wait }
 import ./playing {
   answer_buttons, cause_uproar, choose, column, enter, favorites, heading, leave_for_work, listen,
@@ -284,7 +284,7 @@ test "the tea towel is no answer, and he's never seen to speak from under it" {
   expect is_drawn_covered(tab) and in_picture(tab) == 1
 }
 
-test "on a phone, each new move is a tap, and nothing runs off the screen" {
+test "on a phone, the tea towel and an answer each take a tap, and nothing runs off the screen" {
   tab = open_phone(360, 740)
   cause_uproar(tab)
   expect tab.bounding_box("Deny everything").height >= 44.0

@@ -1,5 +1,7 @@
+import test_tabs { open_tab }
 import ./helpers { after, knowing, one_of, told }
 import ./memory { Joint }
+import ./playing { choose, leave_for_work, remarks, say, verdicts }
 
 test "each thing that makes a remark land adds to its timing" {
   var known = knowing("The rent is late. Grimsby is a toad. Nice weather.")
@@ -73,4 +75,24 @@ test "a question mark anywhere after the last word adds just one to a remark's t
   }
 
   expect timing(knowing("Nice weather"), 0, after(line, :vicar), []) == if is_asked { 1 } else { 0 }
+}
+
+test "a question draws a gasp whatever follows its mark, and any other line only a laugh"
+    with test_tabs {
+  set_time_limit(120s)
+  (line, verdict) = each(
+    ("Is our vicar still drunk?!", "Gasp"),
+    (`"Is our vicar still drunk?"`, "Gasp"),
+    ("Is our vicar still drunk? 😀", "Gasp"),
+    ("Is our vicar still drunk？", "Gasp"),
+    ("Is our vicar still drunk???", "Gasp"),
+    ("Is our vicar still drunk!", "Laugh"),
+    ("Is our vicar still drunk? Tell me.", "Laugh"),
+  )
+  tab = open_tab("/")
+  say(tab, "The vicar is drunk!")
+  leave_for_work(tab)
+  choose(tab, ["Sit down to dinner"])
+  say(tab, line)
+  expect remarks(tab) == ["The vicar is drunk"] and verdicts(tab) == [verdict]
 }
