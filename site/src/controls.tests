@@ -1,5 +1,5 @@
-import test_tabs { css, open_tab, wait }
-import ./playing { choose, heading, say, script }
+import test_tabs { BrowserTab, css, open_tab, wait }
+import ./playing { cause_uproar, choose, heading, say, script }
 
 with test_tabs
 
@@ -60,4 +60,16 @@ test "a double click starts one scene, and the focus goes to the line" {
   tab.click("Lose the keys")
   wait(1s)
   expect heading(tab) == "Day 1 On the phone"
+}
+
+fn empty_line(tab: BrowserTab) -> Text? { tab.attribute(css("#line"), "placeholder") }
+
+test "the empty line says why nothing can be said, until the next scene" {
+  tab = open_tab("/")
+  cause_uproar(tab)
+  expect empty_line(tab) == "Answer him first."
+  choose(tab, ["Praise him"])
+  expect empty_line(tab) == "There’s nothing more to be said."
+  choose(tab, ["Turn in for the night"])
+  expect empty_line(tab) == "Anything at all. He’s only a bird."
 }

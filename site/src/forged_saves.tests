@@ -1,10 +1,14 @@
-// A save that doesn't agree with itself is refused. Each of these is an honest one with one change.
+// A save that doesn't agree with itself is refused. Most are honest ones with one change.
 import json
 import test_tabs { css, open_tab }
 import unicode
 import ./helpers { go_through, left_alone_with, load }
 import ./old_saves { odd_spellings, one_remark }
-import ./playing { choose, leave_for_work, load_save, say, script, store_save, stored_save }
+import ./playing {
+  choose, leave_for_work, load_save, say, script, start_afresh, store_save, stored_save,
+}
+
+const warning = "The saved game couldn’t be read, so this is a new one."
 
 // Gives the sample save once for each place that has `honest`, with just that one changed.
 fn forgeries(honest: Str, forged: Str) -> List<Text> {
@@ -148,7 +152,7 @@ test "a saved game in which he performed without rehearsing is refused" with tes
   choose(tab, ["Sit down to dinner"])
   store_save(tab, stored_save(tab).replace(`"rehearsals":1`, `"rehearsals":0`))
   tab.reload()
-  expect tab.is_visible("The saved game couldn’t be read, so this is a new one.")
+  expect tab.is_visible(warning)
   say(tab, "Hello!")
   expect script(tab).size == 5 and tab.count(css(".alert")) == 0
 }
@@ -157,7 +161,16 @@ test "a saved game whose remark was moved to a stranger is refused, and he isn't
     with test_tabs {
   forged = one_remark.utf8_lossy().replace(`"audience":"dennis"`, `"audience":"inspector"`)
   tab = load_save(forged)
-  expect tab.is_visible("The saved game couldn’t be read, so this is a new one.")
+  expect tab.is_visible(warning)
   tab.click("Scrapbook")
   expect tab.texts(css(".tally")) == ["0 of 8 driven to uproar"]
+}
+
+test "a save that can't be read is kept aside, even after Start over" with test_tabs {
+  tab = load_save("not a game")
+  expect tab.is_visible(warning)
+  say(tab, "Hello!")
+  start_afresh(tab)
+  tab.reload()
+  expect tab.count(css(".alert")) == 0 and tab.stored(:local, "parrot.unread") == "not a game"
 }

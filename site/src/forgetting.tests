@@ -1,9 +1,9 @@
 // Forgetting a phrase and teaching it again, played on the page.
-import test_tabs { BrowserTab, css, in_row, open_tab }
+import test_tabs { BrowserTab, css, in_row, open_tab, wait }
 import ./playing {
-  choose, column, favorites, forget_phrase, go_to_bed, latest_phrases, leave_for_work, listen,
-  look_up, open_phone, phrases, remarks, say, script, sleep_until_morning, stored_save, teach_him,
-  verdicts,
+  choose, column, directions, favorites, forget_phrase, go_to_bed, latest_phrases, leave_for_work,
+  listen, look_up, open_phone, phrases, remarks, say, script, sleep_until_morning, stored_save,
+  teach_him, verdicts,
 }
 
 with test_tabs
@@ -162,4 +162,33 @@ test "on a phone it takes two taps, and the question fits even one enormous word
     and not tab.overflows_horizontally(css("dialog"))
   tab.tap("Yes, forget it")
   expect tab.count(css(".forget")) == 0
+}
+
+test "a forgotten piece of a long outburst comes back only when it's said by itself" {
+  opening = "If you burn that toast one more time I will leave you"
+  tab = open_tab("/")
+  say(tab, "{opening} for the milkman!")
+  expect directions(tab).last() == "Gerald picks up “{opening}” and “for the milkman”."
+
+  forget_phrase(tab, "for the milkman")
+  say(tab, "{opening} for the milkman!")
+  expect directions(tab).last() == "Gerald was told to forget some of that, and lets it go by."
+  say(tab, "For the milkman.")
+  expect directions(tab).last() == "Gerald picks up “For the milkman”."
+}
+
+test "a phrase can be forgotten from a search of the phrasebook, and no other goes with it" {
+  tab = open_tab("/")
+  say(tab, "The vicar is drunk!")
+  say(tab, "The cat is asleep!")
+  leave_for_work(tab)
+  _ = listen(tab)
+  choose(tab, ["Let Inspector Finch in", "Phrasebook"])
+  tab.type("Search", "cat")
+  wait(1s)
+  expect phrases(tab) == ["The cat is drunk", "The cat is asleep"]
+
+  forget_phrase(tab, "The cat is drunk")
+  tab.reload()
+  expect phrases(tab) == ["The vicar is asleep", "The cat is asleep", drunk]
 }

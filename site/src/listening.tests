@@ -1,6 +1,6 @@
-import test_tabs { open_tab, wait }
+import test_tabs { css, open_tab, wait }
 import ./helpers { left_alone_with }
-import ./playing { choose, leave_for_work, listen, mutters, open_game, phrases, say }
+import ./playing { bookmark_key, choose, leave_for_work, listen, mutters, open_game, phrases, say }
 
 with test_tabs
 
@@ -23,4 +23,18 @@ test "he can be overheard to the end when nothing more can be saved" {
   choose(tab, ["Let Inspector Finch in"])
   expect phrases(tab).size == all.size
   expect tab.screen().split_text("couldn't be saved").list().size == 2
+}
+
+test "a bookmark that can't be read counts for nothing, and brings no warning" {
+  tab = open_tab("/")
+  say(tab, "Oh bother! Good grief!")
+  leave_for_work(tab)
+  tab.click("Listen at the door")
+  wait(1s)
+  expect mutters(tab) == ["Oh bother"]
+
+  tab.store(:local, bookmark_key, "junk")
+  tab.reload()
+  expect tab.count(css(".alert")) == 0 and mutters(tab).is_empty()
+  expect listen(tab) == ["Oh bother", "Good grief"]
 }

@@ -1,5 +1,7 @@
 import test_tabs { css, open_tab, wait }
-import ./playing { choose, column, latest_phrases, leave_for_work, phrases, say }
+import ./playing {
+  choose, column, directions, latest_phrases, leave_for_work, look_up, phrases, say,
+}
 
 with test_tabs
 
@@ -55,4 +57,25 @@ test "it lists everyone with whom a phrase is banned" {
 
   tab.click("Phrasebook")
   expect column(tab, "Banned with").last() == "Maggie, Dennis" and tab.count(css(".favorites")) == 0
+}
+
+test "Rev. is a title, but Insp. and No. end a sentence, and two hyphens part a word" {
+  tab = open_tab("/")
+  for line in ["Insp. Finch is a fool!", "Rev. Bell is late!", "F--k it!", "Go to No. 10!"] {
+    say(tab, line)
+  }
+
+  expect phrases(tab) == ["10", "F k it", "Rev Bell is late", "Finch is a fool"]
+}
+
+test "a splice stays secret even if the player happens to type it" {
+  tab = open_tab("/")
+  say(tab, "The vicar is drunk!")
+  say(tab, "The cat is asleep!")
+  leave_for_work(tab)
+  choose(tab, ["Let Inspector Finch in"])
+  say(tab, "The cat is drunk!")
+  expect directions(tab).has("Gerald knows that one already.")
+  expect phrases(tab) == ["The cat is asleep", "The vicar is drunk"]
+  expect look_up(tab, ".secrets") == ["He’s keeping 2 splices to himself."]
 }

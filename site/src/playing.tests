@@ -80,6 +80,7 @@ pub fn cause_uproar(tab: BrowserTab) {
 }
 
 pub fn script(tab: BrowserTab) -> List<Text> { tab.texts(css("[role=log] p")) }
+pub fn directions(tab: BrowserTab) -> List<Text> { tab.texts(css(".direction")) }
 pub fn remarks(tab: BrowserTab) -> List<Text> { tab.texts(css(".remark .quote")) }
 pub fn verdicts(tab: BrowserTab) -> List<Text> { tab.texts(css(".retort .verdict")) }
 pub fn mutters(tab: BrowserTab) -> List<Text> { tab.texts(css(".mutter .quote")) }

@@ -1,7 +1,9 @@
 import test_tabs { css, open_tab, wait }
 import ./game { Game }
 import ./helpers { go_through, say_all }
-import ./playing { cause_uproar, choose, leave_for_work, open_game, say }
+import ./playing {
+  cause_uproar, choose, leave_for_work, on_to_the_next_morning, open_game, remarks, say, verdicts,
+}
 import ./scenes { Scene }
 
 with test_tabs
@@ -111,4 +113,23 @@ test "a remark keeps its place whatever the answer, and its own clipping tells t
   expect tab.texts(css("article h3")) == ["The vicar is drunk", "Reverend Bell loves gin"]
   expect tab.texts(css("article:first-child :is(.verdict, .answer)")) == ["Uproar", told]
   expect tab.count(css("article .answer")) == 1
+}
+
+test "a later, weaker remark goes second, and its evidence says when praise was his reason" {
+  tab = open_tab("/")
+  say(tab, "Big feet!")
+  leave_for_work(tab)
+  choose(tab, ["Sit down to dinner"])
+  say(tab, "Are my feet big?")
+  choose(tab, ["Praise him"])
+  on_to_the_next_morning(tab)
+  say(tab, "Any news?")
+  expect remarks(tab) == ["Big feet"] and verdicts(tab) == ["Smirk"]
+
+  tab.click("Scrapbook (2)")
+  expect tab.texts(css(".aftermath p"))
+    == ["Gasp Dennis: “Maggie! Did you teach him that?”", "Smirk Maggie: “Well, he’s not wrong.”"]
+  tab.click(css("article:last-child summary"))
+  expect tab.texts(css("details[open] > :last-child"))
+    == ["He chose it because he had been praised for it."]
 }

@@ -1,5 +1,5 @@
 import test_tabs { css, open_tab, wait }
-import ./playing { choose, enter, leave_for_work, say, script }
+import ./playing { choose, directions, enter, leave_for_work, say, script }
 
 with test_tabs
 
@@ -20,7 +20,7 @@ test "when the page says that once more should do it, it does" {
   tab = open_tab("/")
   choose(tab, ["Answer the phone"])
   for _ in 0..4 { say(tab, "Wrong number") }
-  expect tab.texts(css(".direction"))[1..] == [
+  expect directions(tab)[1..] == [
     "Gerald half listens. It hasn’t stuck yet.",
     "Gerald tilts his head. Once more should do it.",
     "Gerald picks up “Wrong number”.",
@@ -34,7 +34,7 @@ test "he isn't said to have heard a line before, when it's one that he made up h
   leave_for_work(tab)
   choose(tab, ["Let Inspector Finch in"])
   say(tab, "Bob is small!")
-  expect tab.texts(css(".direction"))[3] == "Gerald knows that one already."
+  expect directions(tab)[3] == "Gerald knows that one already."
 }
 
 test "he splices two lines, and brings the result out at dinner after a pause" {
