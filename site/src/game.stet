@@ -1,4 +1,5 @@
-// The whole game: the days and scenes of the house, and the parrot's part in them.
+// The whole game: the days and scenes of the house, and the parrot's part in them. Its state comes
+// first, then the moves, then what the page can ask of it, and last the moves' own steps.
 import json { Json }
 import random
 import ./answers { Answer }
@@ -14,6 +15,8 @@ import ./script { Beat }
 import ./training { Ban, Training }
 import ./trust { Trust }
 import ./words { Sentence, Tone }
+
+part game_spec
 
 // His standard for a remark drops by one at each opening that he lets pass.
 const first_standard = 6
@@ -132,174 +135,6 @@ Phase is Json
 Progress is Json
 pub Game is Json
 
-// He has rehearsed the phrase. The people that the remark names are those of its scene, and he
-// trusts them.
-fn may_perform(known: Memory, trusted: Trust, remark: Performance) -> Bool {
-  opening = remark.opening
-  known.is_rehearsed(remark.phrase)
-    and opening.scene.audience == opening.audience
-    and (opening.speaker == opening.audience or opening.speaker == opening.scene.speaker)
-    and trusted.trusts(opening.audience)
-    and trusted.trusts(opening.speaker)
-}
-
-fn is_in_character(line: Line, known: Memory, trusted: Trust, scene: Scene) -> Bool {
-  match line {
-    :remark(it) | :retort(it) => it.opening.scene == scene and may_perform(known, trusted, it)
-    :mutter(id) => scene.is_empty() and known.is_rehearsed(id) and known.remembers(id)
-    :uptake(:picked_up(ids)) => ids.all(id => known.has(id))
-    else => true
-  }
-}
-
-// He has kept quiet wherever he had to, and nothing that keeps him quiet has lapsed by itself.
-pub spec fn Game.has_obeyed_since(self, before: Game) -> Bool {
-  is_same_scene = @scene == before.scene
-  (@performances == before.performances or @was_free_to_perform(before))
-    and (every id in before.memory.forgotten { @memory.forgotten.has(id) })
-    and @memory.has_only_been_retaught(before.memory.phrases.size, before.memory.heard.size)
-    and (every at, answer in before.answers { @answers.get(at) == answer })
-    and (if is_same_scene and before.progress.phase == :stormed_out {
-      @progress.phase == :stormed_out
-    })
-    and if is_same_scene and before.is_in_uproar() {
-      @is_in_uproar() or @answers.has(before.performances.size - 1)
-    }
-}
-
-// This goes by the scoldings that he was given, and not by the bans that the code looks up.
-spec fn Game.was_free_to_perform(self, before: Game) -> Bool {
-  remark = @performances.last() else return false
-  was_stopped = before.is_in_uproar() or before.progress.phase == :stormed_out
-  @performances == before.performances + [remark]
-    and @progress.phase == :unanswered
-    and not @memory.forgotten.has(remark.phrase)
-    and not (before.is_covered or @is_covered)
-    and not (was_stopped and @scene == before.scene)
-    and every at, answer in before.answers {
-      scolded = before.performances[at]
-      answer != :scolding
-        or not @memory.is_same_phrase(scolded.phrase, remark.phrase)
-        or scolded.opening.audience != @scene.audience
-    }
-}
-
-// All that one move may do to his trust, to what he has heard and to what he has rehearsed. Unless
-// it changes the scene or adds a typed line, it can do no more than a cracker does.
-pub spec fn Game.is_one_move_on_from(self, before: Game) -> Bool {
-  if @scene != before.scene {
-    @has_only_rehearsed_since(before)
-  } else if @lines.get(before.lines.size) is some(:typed(line)) {
-    @has_only_heard_since(before, words.sentences(line))
-  } else {
-    is_fed = @progress.has_had_cracker and not before.progress.has_had_cracker
-    @memory.heard == before.memory.heard
-      and @memory.phrases == before.memory.phrases
-      and every person: Person {
-        gain = if is_fed and before.stranger() == person { 1 } else { 0 }
-        @trust.points(person) == before.trust.points(person) + gain
-      }
-  }
-}
-
-spec fn Game.has_only_rehearsed_since(self, before: Game) -> Bool {
-  identical(@trust, before.trust)
-    and @memory.heard == before.memory.heard
-    and @memory.has_kept(before.memory)
-    and every id in 0..@memory.phrases.size {
-      @memory.times_rehearsed(id) == before.memory.times_rehearsed(id) + @unheard.count_of(id)
-    }
-}
-
-spec fn Game.has_only_heard_since(self, before: Game, line: [Sentence]) -> Bool {
-  heard = line.map(sentence => Heard { sentence, scene: before.scene, day: before.day })
-  @memory.heard == before.memory.heard + heard
-    and @memory.has_only_learned_since(before.memory)
-    and @has_weighed_up(before, words.tone(line))
-    and every person: Person {
-      before.scene.audience == person or @trust.points(person) == before.trust.points(person)
-    }
-}
-
-// Shouting costs a stranger a point. Each of the first two calm lines that he hears uncovered in a
-// visit earns one.
-spec fn Game.has_weighed_up(self, before: Game, tone: Tone) -> Bool {
-  person = before.stranger() else return identical(@trust, before.trust)
-  is_gentle = tone == :calm and not before.is_covered and before.progress.gentle_words < 2
-  gain = if is_gentle { 1 } else if tone == :shouted { -1 } else { 0 }
-  @trust.points(person) == max(before.trust.points(person) + gain, 0)
-    and @progress.gentle_words == before.progress.gentle_words + max(gain, 0)
-}
-
-spec fn Game.has_performed_since(self, before: Game) -> Bool {
-  @performances.last() is some(remark)
-    and @performances == before.performances + [remark]
-    and before.memory.is_rehearsed(remark.phrase)
-    and remark.opening.scene == @scene
-    and remark.opening.day == @day
-    and @lines.has(:remark(remark))
-}
-
-// Whatever he has said after this person's line was the best choice, even if that was nothing.
-spec fn Game.chose_well(
-  self,
-  speaker: Person,
-  line: Str,
-  past: [Performance],
-  standard: Int,
-) -> Bool {
-  audience = @scene.audience else return true
-  opening = Opening { scene: @scene, day: @day, audience, speaker, line }
-  remark = if @has_spoken_after(speaker, past) { @performances.last() } else { none }
-  if @trust.trusts(audience) and not @is_covered {
-    choice.is_best_choice(remark, @memory, @training, opening, past, standard)
-  } else {
-    remark is none
-  }
-}
-
-spec fn Game.chose_well_at_cue(self, past: [Performance], standard: Int) -> Bool {
-  if @scene.audience is some(audience) and @beat() is some(beat) {
-    @chose_well(audience, beat.cue, past, standard)
-  } else {
-    @performances == past
-  }
-}
-
-spec fn Game.has_spoken_after(self, speaker: Person, past: [Performance]) -> Bool {
-  @performances.size > past.size and @performances[past.size].opening.speaker == speaker
-}
-
-// The audience storms out of an uproar unless he's scolded, or it's the first denial that they
-// hear.
-spec fn Game.has_taken(self, answer: Answer, audience: Person, before: Game) -> Bool {
-  is_first_denial = answer == :denial and every at, earlier in before.answers {
-    earlier != :denial or before.performances[at].opening.audience != audience
-  }
-
-  if before.is_in_uproar() and answer != :scolding and not is_first_denial {
-    @progress.phase == :stormed_out and every person: Person {
-      @walkouts.get(person)
-        == if person == audience { some(@day) } else { before.walkouts.get(person) }
-    }
-  } else {
-    @progress.phase == :talk and identical(@walkouts, before.walkouts)
-  }
-}
-
-pub spec fn Game.has_only_been_overheard_since(self, before: Game) -> Bool {
-  identical(self, Game { ..before, lines: @lines, unheard: @unheard, overheard: @overheard })
-}
-
-spec fn Game.has_only_spoken_since(self, before: Game) -> Bool {
-  identical(self, Game {
-    ..before,
-    lines: @lines,
-    performances: @performances,
-    progress: Progress { ..before.progress, standard: @progress.standard, phase: @progress.phase },
-  })
-}
-
 pub fn Game.new() -> Game {
   claim every person: Person {
     result.trust.points(person) == 0
@@ -314,41 +149,57 @@ pub fn Game.new() -> Game {
   game
 }
 
-pub fn Game.beat(self) -> Beat? { script.beat_at(@scene, @day, @progress.turn) }
-
-// The visitor, for as long as he doesn't trust them.
-pub fn Game.stranger(self) -> Person? {
-  claim every person: Person {
-    (result == person) == (@scene.audience == person and @trust.points(person) < person.wariness)
+// The household says a line. Returns false if it has no words, or no line can be said now.
+pub fn Game.say(edit self, line: Str) -> Bool {
+  spec is_stopped = old (@is_in_uproar() or @progress.phase == :stormed_out)
+  claim result == not (old @scene.is_empty() or is_stopped or words.sentences(line).is_empty())
+  claim if not result { identical(self, old self) }
+  claim if result {
+    @memory.heard
+      == old @memory.heard + words.sentences(line)
+        .map(sentence => Heard { sentence, scene: old @scene, day: old @day })
   }
 
-  person = try @scene.audience
-  if @trust.trusts(person) { none } else { person }
-}
-
-// A visitor who stormed out stays away the next day.
-pub fn Game.is_boycotted(self, scene: Scene) -> Bool {
-  scene.visitor() is some(person) and @walkouts.get(person) == @day - 1
-}
-
-pub fn Game.next_scenes(self) -> List<Scene> {
-  claim every next: Scene {
-    is_offended = next.audience is some(person)
-      and person is not :maggie | :dennis
-      and @walkouts.get(person) is some(day)
-      and day + 1 == @day
-    result.has(next) == (@due_scenes().has(next) and not is_offended)
+  claim if result {
+    @lines.get(old @lines.size) is some(:typed(said)) and said == line
   }
 
-  @due_scenes().filter(next => not @is_boycotted(next))
-}
+  claim if result { @has_weighed_up(old self, words.tone(words.sentences(line))) }
+  claim @progress.has_had_cracker == old @progress.has_had_cracker
 
-// The scenes that could come next, if every visitor were willing.
-pub fn Game.due_scenes(self) -> List<Scene> {
-  Scene.all.filter(next => {
-    is_done = next == @scene or @earlier_today.has(next)
-    scenes.can_follow(@scene.hour, next.hour) and (@scene.hour == :night or not is_done)
-  })
+  // He has a chance to speak after the line and, if he lets that pass, another after the cue.
+  claim if result {
+    (past, standard) = (old @performances, old @progress.standard)
+    @chose_well(@scene.speaker, line, past, standard)
+      and (@has_spoken_after(@scene.speaker, past)
+        or @chose_well_at_cue(past, max(standard - 1, 0)))
+  }
+
+  // An earlier remark can no longer be answered, and no cue follows an uproar.
+  claim if result and @performances == old @performances { @progress.phase == :talk }
+  claim if result and @is_in_uproar() { @lines.last() is some(:retort(_)) }
+
+  sentences = words.sentences(line)
+  if not @can_say_a_line() or sentences.is_empty() { return false }
+
+  uptake = attention.listen(edit @memory, sentences, @scene, @day)
+  @lines.push(:typed(line))
+  @lines.push(:uptake(uptake))
+  @weigh_up_stranger(words.tone(sentences))
+  @progress.turn += 1
+  @progress.phase = :talk
+
+  // If he interrupts the speaker, he lets the next cue go by. An uproar holds it back.
+  if @pipe_up(@scene.speaker, line) {
+    if not @is_in_uproar() { @let_cue_go_by() }
+  } else {
+    @give_cue()
+
+    // Without this step, the claim about his chances takes a long search.
+    prove @chose_well_at_cue(old @performances, max(old @progress.standard - 1, 0))
+  }
+
+  true
 }
 
 // Does nothing if that scene can't come next. The seed decides what he tries in an empty room.
@@ -427,87 +278,19 @@ pub fn Game.eavesdrop(edit self) {
   @lines.push(:mutter(id))
 }
 
-pub fn Game.can_say_a_line(self) -> Bool {
-  not @scene.is_empty() and not @is_in_uproar() and not @has_stormed_out()
-}
-
-// The household says a line. Returns false if it has no words, or no line can be said now.
-pub fn Game.say(edit self, line: Str) -> Bool {
-  spec is_stopped = old (@is_in_uproar() or @progress.phase == :stormed_out)
-  claim result == not (old @scene.is_empty() or is_stopped or words.sentences(line).is_empty())
-  claim if not result { identical(self, old self) }
-  claim if result {
-    @memory.heard
-      == old @memory.heard + words.sentences(line)
-        .map(sentence => Heard { sentence, scene: old @scene, day: old @day })
-  }
-
-  claim if result {
-    @lines.get(old @lines.size) is some(:typed(said)) and said == line
-  }
-
-  claim if result { @has_weighed_up(old self, words.tone(words.sentences(line))) }
-  claim @progress.has_had_cracker == old @progress.has_had_cracker
-
-  // He has a chance to speak after the line and, if he lets that pass, another after the cue.
-  claim if result {
-    (past, standard) = (old @performances, old @progress.standard)
-    @chose_well(@scene.speaker, line, past, standard)
-      and (@has_spoken_after(@scene.speaker, past)
-        or @chose_well_at_cue(past, max(standard - 1, 0)))
-  }
-
-  // An earlier remark can no longer be answered, and no cue follows an uproar.
-  claim if result and @performances == old @performances { @progress.phase == :talk }
-  claim if result and @is_in_uproar() { @lines.last() is some(:retort(_)) }
-
-  sentences = words.sentences(line)
-  if not @can_say_a_line() or sentences.is_empty() { return false }
-
-  uptake = attention.listen(edit @memory, sentences, @scene, @day)
-  @lines.push(:typed(line))
-  @lines.push(:uptake(uptake))
-  @weigh_up_stranger(words.tone(sentences))
-  @progress.turn += 1
-  @progress.phase = :talk
-
-  // If he interrupts the speaker, he lets the next cue go by. An uproar holds it back.
-  if @pipe_up(@scene.speaker, line) {
-    if not @is_in_uproar() { @let_cue_go_by() }
+pub fn Game.offer_cracker(edit self) {
+  // A stranger's first cracker of the visit earns a point, unless he's covered. Any other does
+  // nothing.
+  claim if old @stranger() is some(person) and not old (@progress.has_had_cracker or @is_covered) {
+    @trust.points(person) == (old self).trust.points(person) + 1
+      and @progress == Progress { ..old @progress, has_had_cracker: true }
   } else {
-    @give_cue()
-
-    // Without this step, the claim about his chances takes a long search.
-    prove @chose_well_at_cue(old @performances, max(old @progress.standard - 1, 0))
+    identical(self, old self)
   }
 
-  true
-}
-
-// The remark that can still be answered.
-pub fn Game.open_remark(self) -> Performance? {
-  if @progress.phase == :unanswered { @performances.last() } else { none }
-}
-
-pub fn Game.is_in_uproar(self) -> Bool {
-  claim result
-    == (@progress.phase == :unanswered and @performances.last() is some(it) and it.timing >= 8)
-
-  @open_remark()?.reaction() == :uproar
-}
-
-pub fn Game.has_stormed_out(self) -> Bool { @progress.phase == :stormed_out }
-
-pub fn Game.can_answer(self, answer: Answer) -> Bool {
-  if answer == :denial { @is_in_uproar() } else { @open_remark() is not none }
-}
-
-pub fn Game.answer_to(self, remark: Performance) -> Answer? {
-  @answers.get(try @performances.find(remark))
-}
-
-pub fn Game.has_heard_a_denial(self, person: Person) -> Bool {
-  @answers.any((at, it) => it == :denial and @performances[at].opening.audience == person)
+  if not @can_offer_cracker() { return }
+  @progress.has_had_cracker = true
+  @warm_to_stranger(:fed)
 }
 
 // Does nothing if that answer isn't on offer.
@@ -564,10 +347,6 @@ pub fn Game.set_covered(edit self, is_covered: Bool) {
   @lines.push(:towel(if is_covered { :put_on } else { :taken_off }))
 }
 
-pub fn Game.can_forget(self, id: Int) -> Bool {
-  @memory.remembers(id) and not @scene.is_empty() and @open_remark()?.phrase != id
-}
-
 // Does nothing if that phrase can't be forgotten now.
 pub fn Game.forget(edit self, id: Int) {
   spec is_open = old (@progress.phase == :unanswered and @performances.last()?.phrase == id)
@@ -592,6 +371,47 @@ pub fn Game.forget(edit self, id: Int) {
   @training.forget(id)
 }
 
+pub fn Game.beat(self) -> Beat? { script.beat_at(@scene, @day, @progress.turn) }
+
+// The visitor, for as long as he doesn't trust them.
+pub fn Game.stranger(self) -> Person? {
+  claim every person: Person {
+    (result == person) == (@scene.audience == person and @trust.points(person) < person.wariness)
+  }
+
+  person = try @scene.audience
+  if @trust.trusts(person) { none } else { person }
+}
+
+pub fn Game.next_scenes(self) -> List<Scene> {
+  claim every next: Scene {
+    is_offended = next.audience is some(person)
+      and person is not :maggie | :dennis
+      and @walkouts.get(person) is some(day)
+      and day + 1 == @day
+    result.has(next) == (@due_scenes().has(next) and not is_offended)
+  }
+
+  @due_scenes().filter(next => not @is_boycotted(next))
+}
+
+// The scenes that could come next, if every visitor were willing.
+pub fn Game.due_scenes(self) -> List<Scene> {
+  Scene.all.filter(next => {
+    is_done = next == @scene or @earlier_today.has(next)
+    scenes.can_follow(@scene.hour, next.hour) and (@scene.hour == :night or not is_done)
+  })
+}
+
+// A visitor who stormed out stays away the next day.
+pub fn Game.is_boycotted(self, scene: Scene) -> Bool {
+  scene.visitor() is some(person) and @walkouts.get(person) == @day - 1
+}
+
+pub fn Game.can_say_a_line(self) -> Bool {
+  not @scene.is_empty() and not @is_in_uproar() and not @has_stormed_out()
+}
+
 pub fn Game.has_use_for_gentle_words(self) -> Bool {
   @progress.gentle_words < gentle_words_per_visit
 }
@@ -600,19 +420,34 @@ pub fn Game.can_offer_cracker(self) -> Bool {
   @stranger() is not none and not @progress.has_had_cracker and not @is_covered
 }
 
-pub fn Game.offer_cracker(edit self) {
-  // A stranger's first cracker of the visit earns a point, unless he's covered. Any other does
-  // nothing.
-  claim if old @stranger() is some(person) and not old (@progress.has_had_cracker or @is_covered) {
-    @trust.points(person) == (old self).trust.points(person) + 1
-      and @progress == Progress { ..old @progress, has_had_cracker: true }
-  } else {
-    identical(self, old self)
-  }
+// The remark that can still be answered.
+pub fn Game.open_remark(self) -> Performance? {
+  if @progress.phase == :unanswered { @performances.last() } else { none }
+}
 
-  if not @can_offer_cracker() { return }
-  @progress.has_had_cracker = true
-  @warm_to_stranger(:fed)
+pub fn Game.is_in_uproar(self) -> Bool {
+  claim result
+    == (@progress.phase == :unanswered and @performances.last() is some(it) and it.timing >= 8)
+
+  @open_remark()?.reaction() == :uproar
+}
+
+pub fn Game.has_stormed_out(self) -> Bool { @progress.phase == :stormed_out }
+
+pub fn Game.can_answer(self, answer: Answer) -> Bool {
+  if answer == :denial { @is_in_uproar() } else { @open_remark() is not none }
+}
+
+pub fn Game.answer_to(self, remark: Performance) -> Answer? {
+  @answers.get(try @performances.find(remark))
+}
+
+pub fn Game.has_heard_a_denial(self, person: Person) -> Bool {
+  @answers.any((at, it) => it == :denial and @performances[at].opening.audience == person)
+}
+
+pub fn Game.can_forget(self, id: Int) -> Bool {
+  @memory.remembers(id) and not @scene.is_empty() and @open_remark()?.phrase != id
 }
 
 // He judges a stranger by how the household talks to them.
