@@ -119,7 +119,13 @@ pub type Game {
 
   claim every pub method except [say, offer_cracker] { identical(@trust, old @trust) }
 
-  claim every method { @has_obeyed_since(old self) }
+  // He keeps quiet wherever he has to, and nothing that keeps him quiet lapses by itself.
+  claim every method { @has_performed_only_when_free(old self) }
+  claim every method { @has_undone_no_forgetting(old self) }
+  claim every method { @has_gained_no_second_copy(old self) }
+  claim every method { @has_kept_each_answer(old self) }
+  claim every method { @has_undone_no_walkout(old self) }
+  claim every method { @has_let_no_uproar_lapse(old self) }
 
   // He forgets nothing unless he's told to.
   claim every method except [forget] { identical(@memory.forgotten, old @memory.forgotten) }
@@ -426,6 +432,8 @@ pub fn Game.open_remark(self) -> Performance? {
 }
 
 pub fn Game.is_in_uproar(self) -> Bool {
+  // An uproar takes a timing of 8. That's written out, so that a slip in `reactions.reaction_to`
+  // can't change the claim too.
   claim result
     == (@progress.phase == :unanswered and @performances.last() is some(it) and it.timing >= 8)
 

@@ -22,19 +22,9 @@ fn is_in_character(line: Line, known: Memory, trusted: Trust, scene: Scene) -> B
   }
 }
 
-// He has kept quiet wherever he had to, and nothing that keeps him quiet has lapsed by itself.
-pub spec fn Game.has_obeyed_since(self, before: Game) -> Bool {
-  is_same_scene = @scene == before.scene
-  (@performances == before.performances or @was_free_to_perform(before))
-    and (every id in before.memory.forgotten { @memory.forgotten.has(id) })
-    and @memory.has_only_been_retaught(before.memory.phrases.size, before.memory.heard.size)
-    and (every at, answer in before.answers { @answers.get(at) == answer })
-    and (if is_same_scene and before.progress.phase == :stormed_out {
-      @progress.phase == :stormed_out
-    })
-    and if is_same_scene and before.is_in_uproar() {
-      @is_in_uproar() or @answers.has(before.performances.size - 1)
-    }
+// He makes no remark while he's covered or the scene is stopped, nor a forgotten or banned one.
+pub spec fn Game.has_performed_only_when_free(self, before: Game) -> Bool {
+  @performances == before.performances or @was_free_to_perform(before)
 }
 
 // This goes by the scoldings that he was given, and not by the bans that the code looks up.
@@ -52,6 +42,33 @@ spec fn Game.was_free_to_perform(self, before: Game) -> Bool {
         or not @memory.is_same_phrase(scolded.phrase, remark.phrase)
         or scolded.opening.audience != @scene.audience
     }
+}
+
+pub spec fn Game.has_undone_no_forgetting(self, before: Game) -> Bool {
+  every id in before.memory.forgotten { @memory.forgotten.has(id) }
+}
+
+// A new phrase has an old one's words only if that's forgotten, and they've just been said whole.
+pub spec fn Game.has_gained_no_second_copy(self, before: Game) -> Bool {
+  @memory.has_only_been_retaught(before.memory.phrases.size, before.memory.heard.size)
+}
+
+pub spec fn Game.has_kept_each_answer(self, before: Game) -> Bool {
+  every at, answer in before.answers { @answers.get(at) == answer }
+}
+
+// Whoever has stormed out is gone for the rest of the scene.
+pub spec fn Game.has_undone_no_walkout(self, before: Game) -> Bool {
+  if @scene == before.scene and before.progress.phase == :stormed_out {
+    @progress.phase == :stormed_out
+  }
+}
+
+// An uproar lasts for the rest of the scene unless it's answered.
+pub spec fn Game.has_let_no_uproar_lapse(self, before: Game) -> Bool {
+  if @scene == before.scene and before.is_in_uproar() {
+    @is_in_uproar() or @answers.has(before.performances.size - 1)
+  }
 }
 
 // All that one move may do to his trust, to what he has heard and to what he has rehearsed. Unless
@@ -92,7 +109,8 @@ spec fn Game.has_only_heard_since(self, before: Game, line: [Sentence]) -> Bool 
 }
 
 // Shouting costs a stranger a point. Each of the first two calm lines that he hears uncovered in a
-// visit earns one.
+// visit earns one. The 2 is written out, so that a slip in `gentle_words_per_visit` can't change
+// the claim too.
 spec fn Game.has_weighed_up(self, before: Game, tone: Tone) -> Bool {
   person = before.stranger() else return identical(@trust, before.trust)
   is_gentle = tone == :calm and not before.is_covered and before.progress.gentle_words < 2

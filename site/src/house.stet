@@ -69,11 +69,16 @@ fn play<R: Owned>(move: pure fn(edit Game) -> R) -> R {
   outcome
 }
 
-// The game's own claims cover only its methods. This one is proved for each closure that's played,
+// The game's own claims cover only its methods. These are proved for each closure that's played,
 // whatever it calls.
 fn make_move<R: Owned>(edit state: Game, move: pure fn(edit Game) -> R) -> R {
   claim state.is_one_move_on_from(old state)
-  claim state.has_obeyed_since(old state)
+  claim state.has_performed_only_when_free(old state)
+  claim state.has_undone_no_forgetting(old state)
+  claim state.has_gained_no_second_copy(old state)
+  claim state.has_kept_each_answer(old state)
+  claim state.has_undone_no_walkout(old state)
+  claim state.has_let_no_uproar_lapse(old state)
 
   move(edit state)
 }
