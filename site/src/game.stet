@@ -82,6 +82,9 @@ pub type Game {
       and not @answers.has(@performances.size - 1)
   }
 
+  // Each of these says what a method may change. A private step that's excepted lets off nothing
+  // else, since whatever calls it is still held to the claim.
+
   // He hears only what's typed, and rehearses only when he has the room to himself.
   claim every method except [say] { @memory.heard == old @memory.heard }
   claim every method {
@@ -89,7 +92,7 @@ pub type Game {
   }
 
   // He rehearses only as a scene begins, and what he rehearsed can't be reworded afterward.
-  claim every method except [go] { @memory.has_only_learned_since(old @memory) }
+  claim every method except [go, rehearse] { @memory.has_only_learned_since(old @memory) }
   claim every method { @memory.has_kept(old @memory) }
 
   // A move adds at most one remark, here and now, of a phrase that he had already rehearsed.
@@ -100,7 +103,7 @@ pub type Game {
   claim every pub method except [say, go] { @performances == old @performances }
 
   // Until the scene ends, a mutter waits for the player to listen.
-  claim every method except [go, eavesdrop] { @unheard == old @unheard }
+  claim every method except [go, set_scene, rehearse, eavesdrop] { @unheard == old @unheard }
 
   // No move shifts anyone's trust by more than a point, or that of anyone who isn't in the room.
   claim every method {
@@ -134,8 +137,8 @@ pub type Game {
   // moves the tea towel.
   claim every method except [answer, forget] { identical(@training, old @training) }
   claim every method except [answer] { identical(@answers, old @answers) }
-  claim every method except [go, set_covered] { @is_covered == old @is_covered }
-  claim every method except [go, answer] { identical(@walkouts, old @walkouts) }
+  claim every method except [go, set_scene, set_covered] { @is_covered == old @is_covered }
+  claim every method except [go, settle_walkout, answer] { identical(@walkouts, old @walkouts) }
 
 Phase is Json
 Progress is Json
@@ -241,31 +244,10 @@ pub fn Game.go(edit self, next: Scene, seed: Int) {
   if not @next_scenes().has(next) { return }
 
   was_alone = @scene.is_empty()
-  outraged = if @is_in_uproar() { @scene.audience } else { none }
-  if outraged is some(person) { @walkouts[person] = @day }
-  if @scene.hour == :night {
-    @day += 1
-    @earlier_today = []
-  } else {
-    @earlier_today.push(@scene)
-  }
-
-  @lines = []
-  @unheard = []
-  @progress = Progress {}
-  @scene = next
-  if outraged is some(person) { @lines.push(:left_in_uproar(person)) }
-  if next.is_empty() {
-    if @is_covered { @lines.push(:towel(:shaken_off)) }
-    @is_covered = false
-    var rng = random.new(seed)
-    @unheard = practice.practice(edit @memory, @training.favorites, edit rng)
-    return
-  }
-
-  if was_alone { @lines.push(:aside(:alibi)) }
-  @give_cue()
-  if @stranger() is not none { @keep_distance() }
+  outraged = @settle_walkout()
+  @pass_the_time()
+  @set_scene(next, outraged)
+  if next.is_empty() { @rehearse(seed) } else { @open_scene(was_alone) }
 }
 
 // The player listens at the door for one more mutter.
@@ -456,6 +438,55 @@ pub fn Game.has_heard_a_denial(self, person: Person) -> Bool {
 
 pub fn Game.can_forget(self, id: Int) -> Bool {
   @memory.remembers(id) and not @scene.is_empty() and @open_remark()?.phrase != id
+}
+
+// Returns whoever storms out because their scene is ending in uproar.
+fn Game.settle_walkout(edit self) -> Person? {
+  if not @is_in_uproar() { return none }
+  person = try @scene.audience
+  @walkouts[person] = @day
+  person
+}
+
+// The scene is over for today, and the end of the night begins a new day.
+fn Game.pass_the_time(edit self) {
+  if @scene.hour == :night {
+    @day += 1
+    @earlier_today = []
+  } else {
+    @earlier_today.push(@scene)
+  }
+}
+
+// Clears the last scene away. The new one says if anyone stormed out, or if the tea towel came off.
+fn Game.set_scene(edit self, next: Scene, outraged: Person?) {
+  proved require next != @scene
+
+  @scene = next
+  @progress = Progress {}
+  @lines = []
+  @unheard = []
+  if outraged is some(person) { @lines.push(:left_in_uproar(person)) }
+  if next.is_empty() and @is_covered {
+    @is_covered = false
+    @lines.push(:towel(:shaken_off))
+  }
+}
+
+fn Game.rehearse(edit self, seed: Int) {
+  proved require @scene.is_empty()
+
+  var rng = random.new(seed)
+  @unheard = practice.practice(edit @memory, @training.favorites, edit rng)
+}
+
+// The audience has the first word.
+fn Game.open_scene(edit self, was_alone: Bool) {
+  proved require @progress.phase == :talk
+
+  if was_alone { @lines.push(:aside(:alibi)) }
+  @give_cue()
+  if @stranger() is not none { @keep_distance() }
 }
 
 // He judges a stranger by how the household talks to them.
