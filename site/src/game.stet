@@ -215,11 +215,6 @@ pub fn Game.say(edit self, line: Str) -> Bool {
 pub fn Game.go(edit self, next: Scene, seed: Int) {
   claim if old @next_scenes().has(next) { @scene == next } else { identical(self, old self) }
 
-  // Each phrase that newly counts as rehearsed can be overheard at the door.
-  claim every id in 0..@memory.phrases.size {
-    if @memory.is_rehearsed(id) { (old self).memory.is_rehearsed(id) or @unheard.has(id) }
-  }
-
   // There's one mutter to overhear for each rehearsal, and no other.
   claim if old @next_scenes().has(next) {
     every id in 0..@memory.phrases.size {
@@ -461,6 +456,7 @@ fn Game.pass_the_time(edit self) {
 // Clears the last scene away. The new one says if anyone stormed out, or if the tea towel came off.
 fn Game.set_scene(edit self, next: Scene, outraged: Person?) {
   proved require next != @scene
+  claim @scene == next and @progress == Progress {}
 
   @scene = next
   @progress = Progress {}

@@ -22,12 +22,9 @@ pub fn practice(edit known: Memory, favorites: [Int], edit rng: Rng) -> List<Int
     known.has(id) and if (old known).is_rehearsed(id) { known.is_rehearsed(id) }
   }
 
-  // Nothing comes to count as rehearsed unless he muttered it.
-  claim every id in 0..known.phrases.size {
-    if known.is_rehearsed(id) { (old known).is_rehearsed(id) or result.has(id) }
-  }
-
   claim known.has_kept(old known)
+
+  // Each mutter counts as one rehearsal, and nothing else does.
   claim every id in 0..known.phrases.size {
     known.times_rehearsed(id) == (old known).times_rehearsed(id) + result.count_of(id)
   }
@@ -67,8 +64,14 @@ fn plan(known: Memory) -> List<Step> {
   steps
 }
 
-// The session began with this many favorites, which have no bearing on the splices that he tries.
-fn choose(edit known: Memory, step: Step, session: [Int], favorites: Int, edit rng: Rng) -> Int? {
+// The session began with his favorites, which have no bearing on the splices that he tries.
+fn choose(
+  edit known: Memory,
+  step: Step,
+  session: [Int],
+  favorite_count: Int,
+  edit rng: Rng,
+) -> Int? {
   proved require every id in session { known.remembers(id) }
   claim known.heard == old known.heard and known.has_only_learned_since(old known)
   claim identical(known.forgotten, old known.forgotten)
@@ -77,7 +80,7 @@ fn choose(edit known: Memory, step: Step, session: [Int], favorites: Int, edit r
 
   match step {
     :go_over(id) => id
-    :invent => known.splice(try choose_joint(known, session[favorites..], edit rng))
+    :invent => known.splice(try choose_joint(known, session[favorite_count..], edit rng))
     :fill_in if session.size < shortest_session => rng.choice(old_phrases(known, session))
     :fill_in => none
   }

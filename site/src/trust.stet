@@ -21,13 +21,12 @@ pub fn Trust.points(self, person: Person) -> Int { @earned.get(person) else 0 }
 pub fn Trust.trusts(self, person: Person) -> Bool { @points(person) >= person.wariness }
 
 pub fn Trust.note(edit self, person: Person, gesture: Gesture) {
-  // Trust is earned a point at a time, by kindness alone, and once it's won it's never lost.
-  claim @points(person) <= old @points(person) + (if gesture == :kindness { 1 } else { 0 })
   claim every other: Person {
     other == person or @points(other) == (old self).points(other)
   }
 
-  claim if old @trusts(person) { @trusts(person) }
+  // Once it's won it's never lost. Until then it's earned a point at a time, by kindness alone.
+  claim if old @trusts(person) { @trusts(person) and @points(person) == old @points(person) }
   claim if not old @trusts(person) {
     @points(person) == max(old @points(person) + (if gesture == :kindness { 1 } else { -1 }), 0)
   }
