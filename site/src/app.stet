@@ -8,6 +8,7 @@ import ./game { Game }
 import ./hall { Hall }
 import ./house
 import ./listening
+import ./pacing
 import ./phrasebook { Phrasebook }
 import ./scrapbook { Scrapbook }
 import ./stage { Stage }
@@ -57,8 +58,8 @@ var part = Part.house
 fn title(of: Part) -> Text {
   match of {
     :house => "The house"
-    :scrapbook if house.clipped.is_empty() => "Scrapbook"
-    :scrapbook => "Scrapbook ({house.clipped.size})"
+    :scrapbook if pacing.clipped.is_empty() => "Scrapbook"
+    :scrapbook => "Scrapbook ({pacing.clipped.size})"
     :phrasebook => "Phrasebook"
   }
 }

@@ -4,6 +4,7 @@ import ./answers { Answer }
 import ./handling { Handling }
 import ./hints
 import ./house
+import ./pacing
 import ./scenes { Scene }
 import ./visitors { VisitInProgress, VisitorButton }
 
@@ -29,7 +30,7 @@ pub view Controls() {
     }
     <p class="hint">
       <Icon name={icons.feather}/>
-      {hints.hint(house.now, is_retort_pending: house.is_retort_pending)}
+      {hints.hint(house.now, is_retort_pending: pacing.is_retort_pending)}
     </p>
     <NextScenes/>
   </div>
@@ -38,7 +39,7 @@ pub view Controls() {
 view SayForm() {
   var refusal: Text? = none
 
-  live placeholder = if not house.is_stopped {
+  live placeholder = if not pacing.is_stopped {
     "Anything at all. He’s only a bird."
   } else if house.now.has_stormed_out() {
     "There’s nothing more to be said."
@@ -48,7 +49,7 @@ view SayForm() {
 
   fn submit() {
     // A line that's typed in a hurry can run into an uproar that hasn't shown yet. It's kept.
-    if not house.now.can_say_a_line() { return house.catch_up() }
+    if not house.now.can_say_a_line() { return pacing.catch_up() }
 
     length = @draft.trim().char_count()
     if length > longest_line {
@@ -78,13 +79,13 @@ view SayForm() {
       autocomplete="off"
       enterkeyhint="send"
       placeholder={@placeholder}
-      disabled={house.is_stopped}
+      disabled={pacing.is_stopped}
       value={edit @draft}
       on.input={@refusal = none}
     />
-    <button class="primary" disabled={house.is_stopped}>"Say it"</button>
+    <button class="primary" disabled={pacing.is_stopped}>"Say it"</button>
     if house.now.beat() is some(beat) {
-      <button type="button" disabled={house.is_stopped} on.click={borrow(beat.idea)}>
+      <button type="button" disabled={pacing.is_stopped} on.click={borrow(beat.idea)}>
         <Icon name={icons.lightbulb}/>
         "Give me a line"
       </button>

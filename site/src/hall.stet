@@ -4,6 +4,7 @@ import ./art/door { ClosedDoor, Keyhole }
 import ./art/parrot { Parrot, Perch }
 import ./art/room { Room }
 import ./house
+import ./pacing
 import ./quotes { Quote, Sources }
 
 const time_per_word = 400ms
@@ -11,7 +12,7 @@ const time_per_word = 400ms
 pub view Hall() {
   var is_listening = false
 
-  live latest: Int? = if house.shown.last() is some(:mutter(id)) { id } else { none }
+  live latest: Int? = if pacing.shown.last() is some(:mutter(id)) { id } else { none }
   live is_over = house.now.unheard.is_empty()
 
   // How long to leave the latest mutter before the next, so that it can be read and heard out.

@@ -1,6 +1,7 @@
 // What the player can do to the parrot without a word.
 import ./answers { Answer }
 import ./house
+import ./pacing
 
 pub view Handling(on.answer: Answer) {
   // This takes the focus from an answer that leaves no line to be typed.
@@ -11,7 +12,7 @@ pub view Handling(on.answer: Answer) {
         if house.now.is_covered { "Uncover him" } else { "Cover him" }
       </button>
     </div>
-    if not house.offered_answers.is_empty() { <Answers on.answer={on.answer(value)}/> }
+    if not pacing.offered_answers.is_empty() { <Answers on.answer={on.answer(value)}/> }
   </div>
 }
 
@@ -22,10 +23,10 @@ view Answers(on.answer: Answer) {
     role="group"
     aria-label="Answer him"
     tabindex="-1"
-    autofocus={house.is_stopped}
+    autofocus={pacing.is_stopped}
   >
     <b>"Answer him"</b>
-    for answer in house.offered_answers {
+    for answer in pacing.offered_answers {
       <button on.click={on.answer(answer)}>{answer.label}</button>
     }
   </div>

@@ -1,12 +1,10 @@
-// The saved game, and the pace at which its lines are shown.
+// The saved game, and the moves that the player makes in it.
 import storage
 import ./answers { Answer }
 import ./bookmarks
-import ./clippings
 import ./game { Game }
-import ./lines { Line }
 import ./listening
-import ./reactions { Performance }
+import ./pacing
 import ./scenes { Scene }
 import ./voice
 
@@ -22,39 +20,6 @@ pub live is_unreadable = @saved.is_unreadable
 
 // This tells one scene from any other, even if another tab has played a whole day in between.
 pub live occasion = (@now.day, @now.scene)
-
-live is_silenced = @now.is_covered or @now.has_stormed_out()
-
-// A phrase takes a while to say, and whoever walks in mustn't hear the end of it. Nor may it go on
-// under the tea towel, or after the audience has gone.
-task fall_silent {
-  restart on @occasion, @is_silenced
-
-  voice.break_off()
-}
-
-// A move is played and saved all at once, but a joke needs timing, so its last lines are held back.
-var held_back = 0
-pub live shown: List<Line> = @now.lines[..max(@now.lines.size - @held_back, 0)]
-
-// The picture shows the lines since the player last spoke, or since the answer that ended an
-// uproar.
-live typed_at = @shown.find_last_where(line => line is :typed(_)) else 0
-live reply_at = @shown.find_last_where(line => line is :reply(_)) else 0
-pub live exchange_start = max(@typed_at, @reply_at - 1)
-pub live exchange: List<Line> = @shown[@exchange_start..]
-
-// A remark isn't counted until the audience has been seen to react, so as not to spoil it.
-pub live performed: List<Performance> =
-  @now.performances.filter(it => { not @now.lines[@shown.size..].has(:retort(it)) })
-
-pub live clipped = clippings.best(@performed)
-
-// Nor can it be answered until then.
-pub live is_retort_pending = @now.lines[@shown.size..].any(line => line is :retort(_))
-pub live offered_answers = Answer.all.filter(it => not @is_retort_pending and @now.can_answer(it))
-
-pub live is_stopped = not @is_retort_pending and not @now.can_say_a_line()
 
 // Every move that's pressed for is saved through this, so that a claim can rule out any other write
 // of the game. What has been overheard since the last one is saved with it.
@@ -84,33 +49,33 @@ fn make_move<R: Owned>(edit state: Game, move: pure fn(edit Game) -> R) -> R {
 }
 
 pub fn say(line: Str) -> Bool {
-  before = @now.lines.size
+  next_line = @now.lines.size
   typed = Text(line)
   if not play(it => it.say(typed)) { return false }
-  play_out(@now.lines.size - before - 1)
+  pacing.play_out_from(next_line)
   true
 }
 
 pub fn go(next: Scene) {
   seed = Random.below(1_000_000_000)
   play(it => it.go(next, seed))
-  play_out(@now.lines.size - 1)
+  pacing.play_out_from(0)
 }
 
 pub fn answer(given: Answer) {
-  before = @now.lines.size
+  next_line = @now.lines.size
   play(it => it.answer(given))
-  play_out(@now.lines.size - before - 1)
+  pacing.play_out_from(next_line)
 }
 
 pub fn set_covered(is_covered: Bool) {
   play(it => it.set_covered(is_covered))
-  play_out(0)
+  pacing.catch_up()
 }
 
 pub fn offer_cracker() {
   play(it => it.offer_cracker())
-  play_out(0)
+  pacing.catch_up()
 }
 
 pub fn forget(id: Int) { play(it => it.forget(id)) }
@@ -128,27 +93,5 @@ pub fn start_over() {
 // The game has been replaced, here or by another tab.
 fn take_in_game() {
   listening.tidy_up(@saved.value)
-  play_out(0)
-}
-
-pub fn catch_up() { play_out(0) }
-
-action play_out(count: Int) {
-  restart if running
-
-  @held_back = count.clamp(0, @now.lines.size)
-  while @held_back > 0 {
-    next = @now.lines.get(@now.lines.size - @held_back) else break
-    await sleep(pause_before(next))
-    @held_back -= 1
-    if next is :remark(it) { voice.perform(@now.memory.text(it.phrase)) }
-  }
-}
-
-table pause_before(line: Line) -> Duration {
-  :remark(_)            => 1200ms
-  :retort(_)            => 1300ms
-  :reply(_) or :walkout => 1300ms
-  :cue(_)               => 800ms
-  else                  => 400ms
+  pacing.catch_up()
 }

@@ -2,13 +2,14 @@
 import extra/data_table { DataTable }
 import widgets/dialog
 import ./house
+import ./pacing
 import ./quotes { Quote }
 import ./repertoire { Entry }
 
 const reminders = 4
 
 live entries =
-  repertoire.entries(house.now.memory, house.now.training, house.now.overheard, house.performed)
+  repertoire.entries(house.now.memory, house.now.training, house.now.overheard, pacing.performed)
 
 live secrets = house.now.memory.remembered().size - @entries.size
 

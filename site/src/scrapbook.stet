@@ -5,12 +5,13 @@ import ./art/figures { Portrait }
 import ./clippings
 import ./house
 import ./narration
+import ./pacing
 import ./people { Person }
 import ./quotes { Quote, Sources }
 import ./reactions { Performance }
 
 pub view Scrapbook() {
-  live scandalized = clippings.scandalized(house.performed)
+  live scandalized = clippings.scandalized(pacing.performed)
 
   <div class="book">
     if @scandalized == Person.all.size { <FrontPage/> }
@@ -25,13 +26,13 @@ pub view Scrapbook() {
       <h2>"His best-timed remarks"</h2>
       <p>"There’s room for {clippings.pages}, with the best first."</p>
     </header>
-    if house.clipped.is_empty() {
+    if pacing.clipped.is_empty() {
       <p class="blank">
         "Nothing yet. Teach him a few phrases, leave him alone to practice, and come home to dinner."
       </p>
     }
     <div class="clippings">
-      for i, it in house.clipped key i { <Clipping performance={it}/> }
+      for i, it in pacing.clipped key i { <Clipping performance={it}/> }
     </div>
   </div>
 }
@@ -48,7 +49,7 @@ view FrontPage() {
 }
 
 view Victim(person: Person) {
-  live strongest = clippings.strongest_reaction(house.performed, person)
+  live strongest = clippings.strongest_reaction(pacing.performed, person)
 
   <li class.untouched={@strongest is none}>
     <span class="photo"><Portrait person={person} reaction={@strongest}/></span>

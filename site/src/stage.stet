@@ -6,10 +6,11 @@ import ./art/room { Room }
 import ./bubbles { Bubbles }
 import ./house
 import ./lines { Line }
+import ./pacing
 import ./people { Person, Reaction }
 
 // He holds the pose of the last thing that he did.
-live last_pose = house.exchange.filter_map(pose_for).last() else Pose.idle
+live last_pose = pacing.exchange.filter_map(pose_for).last() else Pose.idle
 live pose = if house.now.is_covered { Pose.covered } else { @last_pose }
 
 table pose_for(line: Line) -> Pose? {
@@ -22,7 +23,7 @@ table pose_for(line: Line) -> Pose? {
   else                                => none
 }
 
-live reaction: Reaction? = house.exchange.filter_map(reaction_in).last()
+live reaction: Reaction? = pacing.exchange.filter_map(reaction_in).last()
 
 fn reaction_in(line: Line) -> Reaction? {
   match line {
@@ -64,7 +65,7 @@ view Cast(audience: Person) {
       has_phone={house.now.scene == :phone}
     />
   </g>
-  if not house.shown.has(:walkout) {
+  if not pacing.shown.has(:walkout) {
     <g transform="translate(676 244) scale(-1 1)">
       <Figure person={audience} reaction={@reaction}/>
     </g>

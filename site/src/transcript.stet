@@ -2,6 +2,7 @@
 import ./house
 import ./lines { Line }
 import ./narration
+import ./pacing
 import ./people
 import ./phrasebook { LatestPhrases }
 import ./quotes { Quote }
@@ -10,9 +11,9 @@ import ./scenes
 pub view Transcript() {
   <section class="transcript" aria-label="The scene so far">
     <h2><small>"Day {house.now.day}"</small>" "{house.now.scene.title}</h2>
-    <div class="lines" role="log" tabindex="0" follow={house.shown.size}>
+    <div class="lines" role="log" tabindex="0" follow={pacing.shown.size}>
       <p class="direction">{scenes.setting(house.now.scene)}</p>
-      for i, line in house.shown key i { <ScriptLine line={line} at={i}/> }
+      for i, line in pacing.shown key i { <ScriptLine line={line} at={i}/> }
     </div>
     <LatestPhrases/>
   </section>
@@ -35,7 +36,7 @@ view ScriptLine(line: Line, at: Int) {
     :retort(it) => <p class="speech">
       <b>{@audience.title}</b>
       " {people.retort(@audience, it.reaction())}"
-      if house.clipped.has(it) { <small class="clipped">" Saved in the scrapbook."</small> }
+      if pacing.clipped.has(it) { <small class="clipped">" Saved in the scrapbook."</small> }
     </p>
     :reply(outcome) => <p class="speech">
       <b>{@audience.title}</b>
