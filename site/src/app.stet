@@ -27,9 +27,9 @@ claim never uses Storage.set except [
   house.saved,
   house.play,
   house.start_over,
-  listening.saved,
-  listening.advance,
-  listening.tidy_up,
+  listening.slot,
+  listening.mark_next_overheard,
+  listening.drop_stale_bookmark,
 ]
 
 // A browser has no lock on its storage, so a save can undo one that another tab has just made. Only

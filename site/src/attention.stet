@@ -17,7 +17,7 @@ pub type Uptake = picked_up(List<Int>) | familiar | ignored | not_yet(grip: Int)
 
 Uptake is Json
 
-pub fn listen(edit known: Memory, line: [Sentence], scene: Scene, day: Int) -> Uptake {
+pub fn learn_from(edit known: Memory, line: [Sentence], scene: Scene, day: Int) -> Uptake {
   claim known.heard == old known.heard + line.map(sentence => Heard { sentence, scene, day })
   claim known.has_only_learned_since(old known)
   claim identical(known.forgotten, old known.forgotten)

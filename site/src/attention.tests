@@ -1,17 +1,17 @@
 // Says the lines in turn, and gives all that he picked up.
 fn learned(lines: [Str], scene: Scene = :phone) -> List<Text> {
   var known = Memory()
-  for line in lines { _ = listen(edit known, words.sentences(line), scene, 1) }
+  for line in lines { _ = learn_from(edit known, words.sentences(line), scene, 1) }
   known.ids().map(id => known.text(id))
 }
 
 test "a calm line sticks the third time, and is then familiar" {
   var known = Memory()
   line = words.sentences("Tell him I'm out.")
-  expect listen(edit known, line, :phone, 1) == :not_yet(1)
-  expect listen(edit known, line, :phone, 1) == :not_yet(2)
-  expect listen(edit known, line, :phone, 1) == :picked_up([0])
-  expect listen(edit known, line, :phone, 1) == :familiar
+  expect learn_from(edit known, line, :phone, 1) == :not_yet(1)
+  expect learn_from(edit known, line, :phone, 1) == :not_yet(2)
+  expect learn_from(edit known, line, :phone, 1) == :picked_up([0])
+  expect learn_from(edit known, line, :phone, 1) == :familiar
   expect known.phrases.size == 1
 }
 
@@ -109,8 +109,8 @@ test "a line is only as near to sticking as its least familiar pair" {
   // These are all fillers, so no single word sticks at its third hearing.
   earlier = each("So it. It is.", "So it. Is here.", "It is. Is here.")
   var known = Memory()
-  _ = listen(edit known, words.sentences(earlier), :phone, 1)
-  expect listen(edit known, words.sentences("So it is here"), :phone, 1) == :not_yet(1)
+  _ = learn_from(edit known, words.sentences(earlier), :phone, 1)
+  expect learn_from(edit known, words.sentences("So it is here"), :phone, 1) == :not_yet(1)
 }
 
 type Pick = Int where 0 <= it < 6
@@ -130,14 +130,14 @@ test "whatever is exclaimed sticks at once, and is familiar only if he already h
     while said.size > 12 and kept > 1 and ["the", "and"].has(said[kept - 1].key) { kept -= 1 }
     had_it = known.ids().any(id => words.contains(known.words(id), said[..kept]))
 
-    if listen(edit known, line, :phone, 1) == :familiar { expect had_it }
+    if learn_from(edit known, line, :phone, 1) == :familiar { expect had_it }
     expect known.ids().any(id => words.contains(known.words(id), said[..kept]))
   }
 }
 
 fn forgetting(line: Str) -> Memory {
   var known = Memory()
-  _ = listen(edit known, words.sentences(line), :phone, 1)
+  _ = learn_from(edit known, words.sentences(line), :phone, 1)
   known.forget(0)
   known
 }
@@ -145,29 +145,29 @@ fn forgetting(line: Str) -> Memory {
 test "he picks up neither a forgotten phrase nor a scrap of it from another sentence" {
   var known = forgetting("The vicar is drunk!")
   line = each("Is our vicar still DRUNK?", "I hear the vicar is drunk", "The vicar is late")
-  expect listen(edit known, words.sentences(line), :phone, 1) == :not_yet(1)
+  expect learn_from(edit known, words.sentences(line), :phone, 1) == :not_yet(1)
   expect known.remembered().is_empty()
 }
 
 test "a forgotten phrase sticks at once as a whole sentence, and is then familiar" {
   var known = forgetting("That is a TOTAL DISGRACE")
   line = words.sentences("Total disgrace. Total disgrace.")
-  expect listen(edit known, line, :phone, 1) == :picked_up([1])
-  expect listen(edit known, line, :phone, 1) == :familiar
+  expect learn_from(edit known, line, :phone, 1) == :picked_up([1])
+  expect learn_from(edit known, line, :phone, 1) == :familiar
   expect known.remembered() == [1] and known.text(1) == "Total disgrace"
 }
 
 test "a whole sentence is a phrase of its own, even if it's shorter or longer than a forgotten one" {
   var known = forgetting("I love you too!")
-  _ = listen(edit known, words.sentences("I love you! I love you too much!"), :phone, 1)
+  _ = learn_from(edit known, words.sentences("I love you! I love you too much!"), :phone, 1)
   expect known.remembered().map(id => known.text(id)) == ["I love you", "I love you too much"]
 }
 
 test "he isn't said to know a long outburst while a piece of it is forgotten" {
   outburst = "b c d e f g h j k l m n o p!"
   var known = forgetting(outburst)
-  expect listen(edit known, words.sentences(outburst), :phone, 1) == :ignored
-  expect listen(edit known, words.sentences("b c d e f g h j k l m n"), :phone, 1)
+  expect learn_from(edit known, words.sentences(outburst), :phone, 1) == :ignored
+  expect learn_from(edit known, words.sentences("b c d e f g h j k l m n"), :phone, 1)
     == :picked_up([2])
-  expect listen(edit known, words.sentences(outburst), :phone, 1) == :familiar
+  expect learn_from(edit known, words.sentences(outburst), :phone, 1) == :familiar
 }

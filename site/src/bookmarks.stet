@@ -37,5 +37,5 @@ pub fn overhear_up_to(edit game: Game, bookmark: Bookmark?) {
   claim every id in waiting[..count] { game.overheard.has(id) }
   claim game.has_only_been_overheard_since(old game)
 
-  for _ in of(game).furthest(bookmark).to_come..game.unheard.size { game.eavesdrop() }
+  for _ in of(game).furthest(bookmark).to_come..game.unheard.size { game.overhear_next() }
 }

@@ -141,7 +141,7 @@ test "a save is refused if he has forgotten a favorite, a remark to be answered 
 
 test "a save is refused if he has forgotten a mutter, whether or not it has been overheard" {
   var game = left_alone_with(["Oh bother!"])
-  if each(true, false) { game.eavesdrop() }
+  if each(true, false) { game.overhear_next() }
   expect load(json.encode(game).replace(`"forgotten":[]`, `"forgotten":[0]`)) is none
 }
 

@@ -103,7 +103,7 @@ pub type Game {
   claim every pub method except [say, go] { @performances == old @performances }
 
   // Until the scene ends, a mutter waits for the player to listen.
-  claim every method except [go, set_scene, rehearse, eavesdrop] { @unheard == old @unheard }
+  claim every method except [go, set_scene, rehearse, overhear_next] { @unheard == old @unheard }
 
   // No move shifts anyone's trust by more than a point, or that of anyone who isn't in the room.
   claim every method {
@@ -191,7 +191,7 @@ pub fn Game.say(edit self, line: Str) -> Bool {
   sentences = words.sentences(line)
   if not @can_say_a_line() or sentences.is_empty() { return false }
 
-  uptake = attention.listen(edit @memory, sentences, @scene, @day)
+  uptake = attention.learn_from(edit @memory, sentences, @scene, @day)
   @lines.push(:typed(line))
   @lines.push(:uptake(uptake))
   @weigh_up_stranger(words.tone(sentences))
@@ -245,8 +245,8 @@ pub fn Game.go(edit self, next: Scene, seed: Int) {
   if next.is_empty() { @rehearse(seed) } else { @open_scene(was_alone) }
 }
 
-// The player listens at the door for one more mutter.
-pub fn Game.eavesdrop(edit self) {
+// The player, who is listening at the door, overhears one more mutter.
+pub fn Game.overhear_next(edit self) {
   claim if (old @unheard).first() is some(next) {
     @lines == old @lines + [:mutter(next)]
       and @unheard == (old @unheard)[1..]

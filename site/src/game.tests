@@ -35,10 +35,10 @@ test "he hears nothing from the hall, and nothing that wasn't typed" {
 
 test "he rehearses whether or not anyone listens" {
   var game = left_alone_with(["Oh bother!", "Good grief!"])
-  game.eavesdrop()
+  game.overhear_next()
   expect game.lines == [:mutter(0)] and game.unheard == [1]
   go_through(edit game, [:dinner])
-  game.eavesdrop()
+  game.overhear_next()
   expect game.overheard == Set.of([0]) and game.memory.is_rehearsed(1)
 }
 
@@ -103,7 +103,7 @@ test "nothing is forgotten while he's alone, and nor is a remark that can still 
 
 test "whatever is typed, the game that's saved loads again" (line: Text) {
   var game = left_alone_with([line, "{line}!"])
-  game.eavesdrop()
+  game.overhear_next()
   expect load(json.encode(game)) == game
   go_through(edit game, [:dinner])
   _ = game.say(line)

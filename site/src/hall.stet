@@ -26,7 +26,7 @@ pub view Hall() {
 
     await sleep(pause(600ms))
     loop {
-      house.eavesdrop()
+      house.overhear_next()
 
       // A splice takes longer to read, since it comes with its sources.
       is_splice = @latest is some(id) and house.now.memory.is_spliced(id)

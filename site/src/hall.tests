@@ -128,7 +128,7 @@ fn muttering_from(sources: Int) -> Game {
   var game = left_alone_with(lines.map(line => line[..]))
   loop {
     while game.unheard.first() is some(id) {
-      game.eavesdrop()
+      game.overhear_next()
       if game.memory.clips(id).size == sources { return game }
     }
 
@@ -145,7 +145,7 @@ test "the sources of a splice of splices don't cover the buttons" {
 
 fn muttering_enormous_words() -> Game {
   var game = left_alone_with(["{"W".repeat(116)} is!", "is {"M".repeat(116)}!"])
-  while not game.unheard.is_empty() { game.eavesdrop() }
+  while not game.unheard.is_empty() { game.overhear_next() }
   game
 }
 

@@ -8,8 +8,11 @@ import ./pacing
 import ./scenes { Scene }
 import ./voice
 
-live saved = storage.slot("parrot", Game(), on.outside_change: take_in_game())
+// `saved.value` lacks any mutters that have been overheard since the last move. It's read only to
+// hand to listening.stet, whose bookmark counts on from it.
+live saved = storage.slot("parrot", Game(), on.outside_change: catch_up_with_save())
 
+// The game with those mutters in it. Whatever the page shows or decides goes by this.
 pub live now = {
   var game = @saved.value
   bookmarks.overhear_up_to(edit game, listening.bookmark)
@@ -30,7 +33,7 @@ fn play<R: Owned>(move: pure fn(edit Game) -> R) -> R {
     make_move(edit it, move)
   })
 
-  listening.tidy_up(@saved.value)
+  listening.drop_stale_bookmark(@saved.value)
   outcome
 }
 
@@ -80,18 +83,20 @@ pub fn offer_cracker() {
 
 pub fn forget(id: Int) { play(it => it.forget(id)) }
 
-pub fn eavesdrop() {
-  listening.advance(@saved.value)
+// This isn't pressed for, so it moves the bookmark and leaves the saved game alone.
+pub fn overhear_next() {
+  listening.mark_next_overheard(@saved.value)
   if @now.lines.last() is some(:mutter(id)) { voice.mutter(@now.memory.text(id)) }
 }
 
 pub fn start_over() {
   @saved.set(Game())
-  take_in_game()
+  catch_up_with_save()
 }
 
-// The game has been replaced, here or by another tab.
-fn take_in_game() {
-  listening.tidy_up(@saved.value)
+// The save has been replaced, by starting over or by another tab, so the bookmark and the lines
+// that were held back may be from a game that's gone.
+fn catch_up_with_save() {
+  listening.drop_stale_bookmark(@saved.value)
   pacing.catch_up()
 }

@@ -13,7 +13,7 @@ pub fn saved_game(tab: BrowserTab) -> Game {
   var game = stored_game(tab)
   if stored_bookmark(tab) is some(it) {
     expect it.day == game.day and it.scene == game.scene
-    while game.unheard.size > it.to_come { game.eavesdrop() }
+    while game.unheard.size > it.to_come { game.overhear_next() }
   }
 
   game
@@ -71,7 +71,7 @@ test "in every scene, each thing that the player does makes that one move and ch
     if game.scene.is_empty() {
       tab.click("Listen at the door")
       wait(2m)
-      while not game.unheard.is_empty() { game.eavesdrop() }
+      while not game.unheard.is_empty() { game.overhear_next() }
     } else {
       line = if Int(game.scene) % 2 == 0 { "It is {game.scene.name} time" } else { "IT IS LATE" }
       playing.say(tab, line)

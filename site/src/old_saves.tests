@@ -40,7 +40,7 @@ test "any phrase, spliced or picked up, old or new, is taught again by saying it
   for id in game.memory.ids() {
     var known = copy game.memory
     known.forget(id)
-    expect attention.listen(edit known, words.sentences(known.text(id)), :phone, 2)
+    expect attention.learn_from(edit known, words.sentences(known.text(id)), :phone, 2)
       == :picked_up([game.memory.phrases.size])
   }
 }

@@ -32,7 +32,7 @@ test "however the game is played, he says only what he has heard and rehearsed" 
         if game.say(if is_excited { "{line}!" } else { line }) { typed.add(" {line} |") }
       }
       :move_on(at) => game.go(game.next_scenes()[at % game.next_scenes().size], seed)
-      :listen => game.eavesdrop()
+      :listen => game.overhear_next()
       :feed => game.offer_cracker()
       :answer(answer) => game.answer(answer)
       :towel(is_on) => game.set_covered(is_on)
