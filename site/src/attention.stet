@@ -132,6 +132,6 @@ fn excitement(heard: Heard, run: [Word]) -> Int {
   var total = 1
   if heard.scene.is_hectic() { total += 1 }
   if heard.sentence.is_exclaimed { total += 2 }
-  if run.all(word => word.is_shouted) { total += 2 }
+  if run.all(word => word.is_loud_enough_to_stick) { total += 2 }
   total
 }

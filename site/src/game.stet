@@ -492,7 +492,7 @@ fn Game.weigh_up_stranger(edit self, tone: Tone) {
   claim @performances == old @performances and identical(@memory, old @memory)
 
   stranger = @stranger() else return
-  if tone == :shouted {
+  if tone == :frightening {
     @trust.note(stranger, :fright)
     @lines.push(:aside(:frightened))
   } else if tone == :calm and not @is_covered and @has_use_for_gentle_words() {

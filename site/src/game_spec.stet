@@ -114,7 +114,7 @@ spec fn Game.has_only_heard_since(self, before: Game, line: [Sentence]) -> Bool 
 spec fn Game.has_weighed_up(self, before: Game, tone: Tone) -> Bool {
   person = before.stranger() else return identical(@trust, before.trust)
   is_gentle = tone == :calm and not before.is_covered and before.progress.gentle_words < 2
-  gain = if is_gentle { 1 } else if tone == :shouted { -1 } else { 0 }
+  gain = if is_gentle { 1 } else if tone == :frightening { -1 } else { 0 }
   @trust.points(person) == max(before.trust.points(person) + gain, 0)
     and @progress.gentle_words == before.progress.gentle_words + max(gain, 0)
 }

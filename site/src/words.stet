@@ -8,7 +8,7 @@ part tone, words_spec
 pub type Word {
   pub readonly spelling: Text,
   pub readonly key: Text,
-  pub readonly is_shouted: Bool = false,
+  pub readonly is_loud_enough_to_stick: Bool = false,
 }
   // A save is checked by the first as it loads. The second says what that means, for the proofs.
   claim @key == key_of(@spelling)
@@ -21,7 +21,8 @@ pub type Word {
 
 pub data Sentence { words: List<Word>, is_exclaimed: Bool = false }
 
-pub Word is Json
+// Saves keep the name that they have always had for that field.
+pub Word is Json { is_loud_enough_to_stick as "is_shouted" }
 Sentence is Json
 
 // A word as it was typed, and the gap of spaces and punctuation that follows it.
@@ -330,7 +331,11 @@ fn sentence(spellings: [Text], is_exclaimed: Bool = false) -> Sentence {
 
   var words = List<Word>()
   for at, spelling in spellings {
-    words.push(Word { spelling, key: key_of(spelling), is_shouted: is_shouted(spellings, at) })
+    words.push(Word {
+      spelling,
+      key: key_of(spelling),
+      is_loud_enough_to_stick: is_loud_enough_to_stick(spellings, at),
+    })
   }
 
   Sentence { words, is_exclaimed }

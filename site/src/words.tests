@@ -264,7 +264,9 @@ test "every letter and number that can be seen is heard, in a word or by itself"
 // Each word's spelling, whether it's shouted and whether its sentence is exclaimed.
 fn as_heard(line: Str, digit: Str) -> List<List<(Text, Bool, Bool)>> {
   sentences(line).map(it => {
-    it.words.map(word => (word.spelling.replace(digit, "7"), word.is_shouted, it.is_exclaimed))
+    it.words.map(
+      word => (word.spelling.replace(digit, "7"), word.is_loud_enough_to_stick, it.is_exclaimed)
+    )
   })
 }
 
