@@ -1,4 +1,5 @@
 @import "stet/look";
+@import "./sideways.css";
 
 @palette { color: #c8322b; gray: warm }
 
@@ -119,21 +120,6 @@ dialog.confirm { overflow-wrap: anywhere }
   [role="tab"] { padding-inline: 0.75rem }
   .settings { gap: 0 }
   .settings span { position: absolute; width: 1px; overflow: hidden; clip-path: inset(50%) }
-}
-
-/* A phone that's held sideways has the stage beside the controls, under a header of one row. */
-@media (40rem < width <= 64rem) and (height <= 30rem) {
-  .page { padding: 0 0.5rem 0.5rem }
-  .page > header { flex-wrap: nowrap; gap: 0.25rem; height: 3rem; padding: 0 }
-  h1 { font-size: 1.1rem; line-height: 1.1 }
-  [role="tablist"] { flex: none }
-  [role="tab"] { padding-inline: 0.75rem }
-  .settings span { position: absolute; width: 1px; overflow: hidden; clip-path: inset(50%) }
-
-  .house:has(.stage) {
-    grid-template: "stage controls" auto "stage script" 22rem / minmax(0, 1fr) minmax(0, 1fr);
-    gap: 0.5rem;
-  }
 }
 
 @media (forced-colors: active) {

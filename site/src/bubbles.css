@@ -105,19 +105,3 @@
 
   .caption { position: static; align-self: center; padding: 0; background: none; text-align: center; translate: none }
 }
-
-/* Held sideways, the chat starts under the picture and grows over it, losing its oldest first. */
-@media (40rem < width <= 64rem) and (height <= 30rem) {
-  .bubbles {
-    position: absolute;
-    justify-content: end;
-    gap: 0.3rem;
-    padding: 0 0.3rem;
-    font-size: 0.9rem;
-  }
-
-  .bubbles::before { content: ""; flex: 0 1 calc(100cqw * 520 / 960) }
-  .bubbles::after { content: ""; flex: 1; order: 2 }
-  .bubble { max-width: 100%; padding: 0.35em 0.7em }
-  .caption { padding: 0.2em 0.7em; background: var(--pine) }
-}

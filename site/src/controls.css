@@ -70,17 +70,11 @@ button:not(.primary):hover { border-color: var(--scarlet) }
 
 .doorstep:empty { display: none }
 
+/* On an upright phone, the line has a row of its own, and the visitors wait two abreast. */
 @media (max-width: 40rem) {
   input,
   h2 { flex-basis: 100% }
 
   form button { flex: 1 }
   .doorstep { display: grid; grid-template-columns: 1fr 1fr }
-}
-
-@media (40rem < width <= 64rem) and (height <= 30rem) {
-  .controls { padding-inline: 0.65rem }
-  form { gap: 0.4rem }
-  input { flex-basis: 100%; scroll-margin-top: 2rem }
-  form button { flex: 1 }
 }

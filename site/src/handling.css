@@ -20,7 +20,8 @@ button:hover { border-color: var(--scarlet) }
 .answers { animation: fade-in 0.3s }
 .answers button { background: var(--butter) }
 
-@media (max-width: 40rem), (width <= 64rem) and (height <= 30rem) {
+/* On an upright phone, the answers share a row of their own, and each button is a finger high. */
+@media (max-width: 40rem) {
   .answers,
   .answers b { flex-basis: 100% }
 

@@ -1,4 +1,4 @@
-// A phone that's held sideways has to show the whole joke at once.
+// A phone that's held sideways has to show the whole joke at once, by the rules in sideways.css.
 import test_tabs { BrowserTab, css, open_tab, wait }
 import ./game { Game }
 import ./helpers { go_through, left_alone_with }
